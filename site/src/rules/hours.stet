@@ -1,0 +1,57 @@
+// Weekly hours, as a license writes them.
+import json { Json }
+import ./week { Day, Quarter, Time, at, dawn, per_day }
+
+// One line of hours, such as "Friday and Saturday, 18:00 to 01:00". It begins during each of its
+// licensing days, and ends when the clock next says `until`.
+pub data Period { days: List<Day>, from: Time, until: Time }
+pub Period is Json
+
+pub fn Period.length(self) -> Int {
+  if @until > @from { @until - @from } else { @until - @from + per_day }
+}
+
+pub fn Period.covers(self, quarter: Quarter) -> Bool {
+  @days.any(day => week.wrap(quarter - week.during(day, @from)) < @length())
+}
+
+pub fn Period.toggle(edit self, day: Day) {
+  claim every other: Day {
+    @days.has(other) == ((old @days).has(other) != (other == day))
+  }
+
+  @days = Day.all.filter(other => @days.has(other) != (other == day))
+}
+
+pub fn covers(hours: [Period], quarter: Quarter) -> Bool {
+  hours.any(period => period.covers(quarter))
+}
+
+// The claims below say by the calendar just when each kind of period is in force. `previous` comes
+// from a table, so they share no arithmetic with the code about the end of the week.
+pub proof fn daytime_hours_stay_on_their_day(period: Period, day: Day, time: Time) {
+  require dawn <= period.from < period.until
+  claim period.covers(at(day, time))
+    == (period.days.has(day) and period.from <= time < period.until)
+}
+
+pub proof fn late_hours_belong_to_their_evening(period: Period, day: Day, time: Time) {
+  require dawn <= period.from and period.until <= period.from
+
+  spec began_today = period.days.has(day) and time >= period.from
+  spec began_yesterday = period.days.has(day.previous) and time < period.until
+  claim period.covers(at(day, time)) == (began_today or began_yesterday)
+}
+
+pub proof fn small_hours_belong_to_the_night_before(period: Period, day: Day, time: Time) {
+  require period.from < dawn and period.from < period.until
+
+  spec is_between = period.from <= time < period.until
+  claim period.covers(at(day, time)) == (period.days.has(day.previous) and is_between)
+}
+
+// A venue never loses the end of its Sunday night because the week has run out.
+pub proof fn sunday_night_runs_into_monday(period: Period, time: Time) {
+  require period.days.has(:sunday) and dawn <= period.from and time < period.until <= period.from
+  claim period.covers(at(:monday, time))
+}

@@ -1,0 +1,33 @@
+import ./week { clock, per_week }
+
+test "Friday's late hours reach into Saturday, and not into Friday's own small hours" {
+  late = Period { days: [:friday], from: clock(18), until: clock(1) }
+  expect not late.covers(at(:friday, clock(0, minute: 30)))
+  expect not late.covers(at(:friday, clock(17, minute: 45)))
+  expect late.covers(at(:friday, clock(18)))
+  expect late.covers(at(:saturday, clock(0, minute: 45)))
+  expect not late.covers(at(:saturday, clock(1)))
+}
+
+test "Sunday's late hours reach into Monday" {
+  late = Period { days: [:sunday], from: clock(20), until: clock(2) }
+  expect late.covers(at(:monday, clock(1, minute: 45)))
+  expect not late.covers(at(:monday, clock(2)))
+  expect not late.covers(at(:sunday, clock(1)))
+  expect week.licensing_day(at(:monday, clock(1))) == :sunday
+}
+
+test "a period covers what walking the clock from its start does" (period: Period) {
+  var walked = List.filled(per_week, false)
+  for day in period.days {
+    var now = Int(day) * 96 + 24
+    while now % 96 != period.from { now += 1 }
+    loop {
+      walked[now % 672] = true
+      now += 1
+      if now % 96 == period.until { break }
+    }
+  }
+
+  for quarter in 0..per_week { expect period.covers(quarter) == walked[quarter] }
+}
