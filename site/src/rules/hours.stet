@@ -27,6 +27,51 @@ pub fn covers(hours: [Period], quarter: Quarter) -> Bool {
   hours.any(period => period.covers(quarter))
 }
 
+// Writes a set of quarters as periods, which cover just those and never overlap. Days that have the
+// same times share a period.
+pub fn from_quarters(quarters: [Quarter]) -> List<Period> {
+  var periods = List<Period>()
+  for stretch in stretches(quarters) {
+    day = week.licensing_day(stretch.start)
+    from = week.time_of(stretch.start)
+    until = week.time_of(stretch.end())
+    if edit periods.first_where(it => it.from == from and it.until == until) is some(period) {
+      period.days.push(day)
+    } else {
+      periods.push(Period { days: [day], from, until })
+    }
+  }
+
+  periods
+}
+
+data Stretch { start: Quarter, length: Int }
+
+fn Stretch.end(self) -> Quarter { week.wrap(@start + @length) }
+
+// Joins neighboring quarters into stretches of at most a day, which is the longest that a period
+// can be.
+fn stretches(quarters: [Quarter]) -> List<Stretch> {
+  members = Set.of(quarters)
+
+  // Starting at a gap keeps a stretch whole if it runs over the end of the week.
+  gaps = week.quarters_where(quarter => not members.has(quarter))
+  origin = gaps.min_by(week.since_start) else dawn
+
+  var found = List<Stretch>()
+  for step in 0..week.per_week {
+    quarter = week.wrap(origin + step)
+    if not members.has(quarter) { continue }
+    if edit found.last() is some(last) and last.end() == quarter and last.length < per_day {
+      last.length += 1
+    } else {
+      found.push(Stretch { start: quarter, length: 1 })
+    }
+  }
+
+  found.sorted_by(stretch => week.since_start(stretch.start))
+}
+
 // The claims below say by the calendar just when each kind of period is in force. `previous` comes
 // from a table, so they share no arithmetic with the code about the end of the week.
 pub proof fn daytime_hours_stay_on_their_day(period: Period, day: Day, time: Time) {

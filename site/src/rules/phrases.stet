@@ -1,0 +1,81 @@
+// How days, times and lists are put into English.
+import ./hours { Period }
+import ./week { Day, Quarter, Time, dawn, per_hour }
+
+pub fn time(value: Time) -> Text {
+  "{(value / per_hour).zero_pad(2)}:{(value % per_hour * 15).zero_pad(2)}"
+}
+
+// Gives "a", "a and b" or "a, b and c".
+pub fn listed(items: [Text]) -> Text {
+  last = items.last() else return ""
+  if items.size == 1 { last } else { "{items[..items.size - 1].join(", ")} and {last}" }
+}
+
+// Splits days into runs of neighbors. A run can pass from Sunday to Monday.
+fn runs(chosen: [Day]) -> List<List<Day>> {
+  var found = List<List<Day>>()
+  for first in Day.all {
+    if not chosen.has(first) or chosen.has(first.previous) { continue }
+    var run = List<Day>(), day = first
+    while chosen.has(day) {
+      run.push(day)
+      day = Day.all[(day.number + 1) % 7]
+    }
+
+    found.push(run)
+  }
+
+  found
+}
+
+// Gives "Friday and Saturday", "Sunday to Thursday" or "every day".
+pub fn days(chosen: [Day], is_short: Bool = false) -> Text {
+  if chosen.is_empty() { return "no days" }
+  if Day.all.all(day => chosen.has(day)) { return "every day" }
+
+  var parts = List<Text>()
+  for run in runs(chosen) {
+    names = run.map(day => "{if is_short { day.short } else { day.label }}")
+    if names.size >= 3 {
+      parts.push("{names[0]} to {names[names.size - 1]}")
+    } else {
+      parts.append(names)
+    }
+  }
+
+  listed(parts)
+}
+
+pub fn span(period: Period) -> Text { "{time(period.from)}–{time(period.until)}" }
+
+// Gives "from 22:00 to 02:00 on Friday and Saturday", to go in a sentence.
+pub fn when(periods: [Period]) -> Text {
+  used = periods.filter(period => not period.days.is_empty())
+  if used.is_empty() { return "at no time" }
+  used.map(it => "from {time(it.from)} to {time(it.until)} {on_days(it)}").join(", and ")
+}
+
+// A period that starts after midnight is said to be on a night, so that nobody reads Friday's 01:00
+// as Friday morning.
+fn on_days(period: Period) -> Text {
+  is_night = period.from < dawn
+  if Day.all.all(day => period.days.has(day)) {
+    return if is_night { "every night" } else { "every day" }
+  }
+
+  nights = if not is_night { "" } else if period.days.size == 1 { " night" } else { " nights" }
+  "on {days(period.days)}{nights}"
+}
+
+// Gives "Saturday night" for the half hour after Saturday's midnight.
+pub fn part_of_week(quarter: Quarter) -> Text {
+  part = match week.time_of(quarter) / per_hour {
+    6..=11 => "morning"
+    12..=17 => "afternoon"
+    18..=21 => "evening"
+    else => "night"
+  }
+
+  "{week.licensing_day(quarter).label} {part}"
+}
