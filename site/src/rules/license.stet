@@ -1,0 +1,85 @@
+// What a license is made of. It's plain data that may contradict itself, since the officer has to
+// be able to write a mistake before she's told of it.
+import json { Json }
+import time
+import ./hours { Period }
+import ./roll { Id, Identified, Roll }
+import ./week { Quarter }
+
+pub table Activity | label: Str        | noun: Str             | is_music: Bool {
+  alcohol          | "Sale of alcohol" | "the sale of alcohol" | false
+  live_music       | "Live music"      | "live music"          | true
+  recorded_music   | "Recorded music"  | "recorded music"      | true
+  dancing          | "Dancing"         | "dancing"             | false
+  films            | "Films"           | "showing films"       | false
+  late_food        | "Late hot food"   | "late hot food"       | false
+}
+
+pub type Headcount = Int where it >= 0, "Enter a number of people."
+
+pub data Particulars {
+  venue: Text = "",
+  address: Text = "",
+  holder: Text = "",
+  supervisor: Text = "",
+  number: Text = "",
+  hearing: time.Date? = none,
+}
+
+pub data Area { key id: Id, name: Text = "", is_outdoors: Bool = false, capacity: Headcount = 50 }
+
+// Leave to carry on one activity in some areas.
+pub data Permission { key id: Id, activity: Activity, areas: List<Id>, hours: List<Period> }
+
+// What a condition does while it's in force. A duty is only what its wording says.
+pub type Effect = duty | shut | ban(Activity) | limit(Headcount)
+
+// A piece of a condition's wording. `unmatched` was written as a reference, but named nothing.
+pub type Piece = words(Text) | area(Id) | condition(Id) | unmatched(Text)
+
+pub data Condition {
+  key id: Id,
+  title: Text = "",
+  effect: Effect = :duty,
+  area: Id? = none,             // None is the whole premises.
+  hours: List<Period>? = none,  // None is at all times.
+  wording: List<Piece> = [],
+  stock_code: Text? = none,  // The standard condition that it began as.
+}
+
+pub data License {
+  particulars: Particulars = Particulars {},
+  opening: List<Period> = [],
+  areas: Roll<Area> = Roll(),
+  permissions: Roll<Permission> = Roll(),
+  conditions: Roll<Condition> = Roll(),
+}
+
+pub License is Json
+
+pub Area is Identified {
+  fn id(self) -> Id { @id }
+}
+
+pub Permission is Identified {
+  fn id(self) -> Id { @id }
+}
+
+pub Condition is Identified {
+  fn id(self) -> Id { @id }
+}
+
+// A part of the license that can be cited, lit up or flagged.
+pub type Clause = opening | area(Id) | permission(Id) | condition(Id)
+
+pub fn Condition.is_in_force(self, quarter: Quarter) -> Bool {
+  if @hours is some(periods) { hours.covers(periods, quarter) } else { true }
+}
+
+pub fn Condition.governs(self, area: Id, quarter: Quarter) -> Bool {
+  (@area is none or @area == area) and @is_in_force(quarter)
+}
+
+pub fn Permission.grants(self, activity: Activity, area: Id, quarter: Quarter) -> Bool {
+  @activity == activity and @areas.has(area) and hours.covers(@hours, quarter)
+}
