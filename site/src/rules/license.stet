@@ -15,7 +15,8 @@ pub table Activity | label: Str        | noun: Str             | is_music: Bool 
   late_food        | "Late hot food"   | "late hot food"       | false
 }
 
-pub type Headcount = Int where it >= 0, "Enter a number of people."
+// The form has five boxes for a number of people.
+pub type Headcount = Int where 0 <= it <= 99_999, "Enter a number of people, up to 99,999."
 
 pub data Particulars {
   venue: Text = "",

@@ -1,0 +1,35 @@
+// A small, sound license for the rules' tests to spoil.
+import ./hours { Period }
+import ./license { Activity, Area, Condition, Effect, License, Permission }
+import ./roll { Id }
+import ./week { Day, clock }
+
+pub const bar = 1
+pub const terrace = 2
+
+pub fn daily(from: Int, until: Int) -> List<Period> { weekly(Day.all, from, until) }
+
+pub fn weekly(days: [Day], from: Int, until: Int) -> List<Period> {
+  [Period { days, from: clock(from), until: clock(until) }]
+}
+
+// It opens from noon to 01:00, and has a bar for 80 and a terrace for 30.
+pub fn tavern() -> License {
+  var license = License { opening: daily(12, 1) }
+  license.areas.add(Area { id: bar, name: "Bar", capacity: 80 })
+  license.areas.add(Area { id: terrace, name: "Terrace", is_outdoors: true, capacity: 30 })
+  license
+}
+
+pub fn permit(edit license: License, activity: Activity, areas: [Id], hours: [Period]) {
+  license.permissions.add(Permission { id: license.permissions.next_id, activity, areas, hours })
+}
+
+pub fn impose(
+  edit license: License,
+  effect: Effect,
+  area: Id? = none,
+  hours: List<Period>? = none,
+) {
+  license.conditions.add(Condition { id: license.conditions.next_id, effect, area, hours })
+}

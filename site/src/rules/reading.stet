@@ -1,0 +1,109 @@
+// What an inspector would find allowed at one time, and the clauses that are responsible.
+import ./allowed
+import ./hours
+import ./license { Activity, Area, Clause, Condition, License, Permission }
+import ./roll { Id }
+import ./week { Quarter }
+
+pub data AreaReading {
+  key id: Id,
+  is_open: Bool,
+  capacity: Int,
+  allowed: List<Activity>,
+  barred: List<Activity>,  // Permitted at this hour, but stopped here by a condition.
+}
+
+pub type Role = allows | restricts | requires
+
+pub data Citation { key clause: Clause, role: Role }
+
+pub data Reading {
+  is_open: Bool,
+  capacity: Int,
+  areas: List<AreaReading>,
+  citations: List<Citation>,
+}
+
+pub fn Reading.role_of(self, clause: Clause) -> Role? {
+  @citations.first_where(citation => citation.clause == clause)?.role
+}
+
+pub fn read_off(license: License, quarter: Quarter) -> Reading {
+  claim result.areas.size == license.areas.items.size
+  claim every place, area in license.areas.items {
+    result.areas[place].id == area.id and every activity: Activity {
+      result.areas[place].allowed.has(activity)
+        == allowed.allows(license, activity, area.id, quarter)
+    }
+  }
+
+  Reading {
+    is_open: allowed.is_open(license, quarter),
+    capacity: allowed.capacity(license, quarter),
+    areas: license.areas.items.map(area => read_area(license, area, quarter)),
+    citations: cite(license, quarter),
+  }
+}
+
+fn read_area(license: License, area: Area, quarter: Quarter) -> AreaReading {
+  AreaReading {
+    id: area.id,
+    is_open: allowed.is_area_open(license, area.id, quarter),
+    capacity: allowed.area_capacity(license, area, quarter),
+    allowed: Activity.all.filter(activity => allowed.allows(license, activity, area.id, quarter)),
+    barred: Activity.all.filter(activity => is_barred(license, activity, area.id, quarter)),
+  }
+}
+
+fn is_barred(license: License, activity: Activity, area: Id, quarter: Quarter) -> Bool {
+  license.permissions.items.any(it => it.grants(activity, area, quarter))
+    and allowed.is_area_open(license, area, quarter)
+    and not allowed.allows(license, activity, area, quarter)
+}
+
+fn cite(license: License, quarter: Quarter) -> List<Citation> {
+  opening_role = if hours.covers(license.opening, quarter) { Role.allows } else { :restricts }
+  var citations: List<Citation> = [Citation { clause: :opening, role: opening_role }]
+  for permission in license.permissions.items {
+    if is_in_use(license, permission, quarter) {
+      citations.push(Citation { clause: :permission(permission.id), role: :allows })
+    }
+  }
+
+  for condition in license.conditions.items {
+    if is_responsible(license, condition, quarter) {
+      role = if condition.effect == :duty { Role.requires } else { :restricts }
+      citations.push(Citation { clause: :condition(condition.id), role })
+    }
+  }
+
+  citations
+}
+
+fn is_in_use(license: License, permission: Permission, quarter: Quarter) -> Bool {
+  hours.covers(permission.hours, quarter)
+    and permission.areas.any(area => allowed.allows(license, permission.activity, area, quarter))
+}
+
+// A restriction is only cited while it takes something away. A duty that holds at all times is
+// never cited, since it says nothing about this hour in particular.
+fn is_responsible(license: License, condition: Condition, quarter: Quarter) -> Bool {
+  if not condition.is_in_force(quarter) { return false }
+  if condition.area is some(id) and not license.areas.has(id) { return false }
+
+  match condition.effect {
+    :duty => condition.hours is not none
+    :shut => hours.covers(license.opening, quarter)
+    :ban(activity) => license.areas.items.any(area => {
+      condition.governs(area.id, quarter) and is_barred(license, activity, area.id, quarter)
+    })
+    :limit(people) => capacity_if_open(license, condition.area, quarter) == people
+  }
+}
+
+fn capacity_if_open(license: License, place: Id?, quarter: Quarter) -> Int? {
+  if not allowed.is_open(license, quarter) { return none }
+  id = place else return allowed.capacity(license, quarter)
+  if not allowed.is_area_open(license, id, quarter) { return none }
+  allowed.area_capacity(license, try license.areas.get(id), quarter)
+}
