@@ -81,6 +81,11 @@ pub fn Condition.governs(self, area: Id, quarter: Quarter) -> Bool {
   (@area is none or @area == area) and @is_in_force(quarter)
 }
 
+// Its wording, along with the area that it's about.
+pub fn Condition.mentions(self) -> List<Piece> {
+  if @area is some(id) { @wording + [Piece.area(id)] } else { @wording }
+}
+
 pub fn Permission.grants(self, activity: Activity, area: Id, quarter: Quarter) -> Bool {
   @activity == activity and @areas.has(area) and hours.covers(@hours, quarter)
 }

@@ -1,0 +1,179 @@
+// Finds the conflicts and broken references in a license, each with the clause that it's written
+// in.
+import ./allowed
+import ./hours { Period, covers }
+import ./license { Clause, Condition, License, Permission, Piece }
+import ./roll { Id }
+import ./soundness
+import ./town { Bylaw }
+import ./week { Quarter }
+
+pub type Fault =
+  | outside_opening
+  | overlapping_lines
+  | permitted_twice
+  | left_nowhere  // Conditions stop an activity in every area that it's permitted in.
+  | limit_over_capacity
+  | breaks(Bylaw)
+  | broken(Piece)
+
+// `quarters` is when the conflict bites, and is empty for a fault that has nothing to do with time.
+pub data Problem { clause: Clause, fault: Fault, quarters: List<Quarter> = [] }
+
+// The certificate is stamped as a draft whenever this finds anything.
+pub fn find(license: License) -> List<Problem> {
+  claim result.is_empty() == soundness.is_sound(license)
+
+  in_opening(license)
+    + license.permissions.items.flat_map(permission => in_permission(license, permission))
+    + license.conditions.items.flat_map(condition => in_condition(license, condition))
+}
+
+fn in_opening(license: License) -> List<Problem> {
+  claim result.is_empty() == soundness.is_opening_sound(license)
+
+  overlaps(:opening, license.opening)
+    + whenever(
+      :opening,
+      :breaks(:dead_hours),
+      now => town.is_dead_hour(now) and covers(license.opening, now),
+    )
+    + whenever(:opening, :breaks(:door_staff), now => lacks_door_staff(license, now))
+}
+
+fn in_permission(license: License, permission: Permission) -> List<Problem> {
+  claim result.is_empty() == soundness.is_permission_sound(license, permission)
+
+  clause = Clause.permission(permission.id)
+  broken(license, clause, permission.areas.map(id => Piece.area(id)))
+    + overlaps(clause, permission.hours)
+    + while_permitted(permission, :outside_opening, now => not covers(license.opening, now))
+    + while_permitted(permission, :permitted_twice, now => is_repeated(license, permission, now))
+    + while_permitted(permission, :left_nowhere, now => is_left_nowhere(license, permission, now))
+    + while_permitted(
+      permission,
+      :breaks(:drinking_up),
+      now => lacks_drinking_up(license, permission, now),
+    )
+    + while_permitted(
+      permission,
+      :breaks(:outdoor_music),
+      now => disturbs_street(license, permission, now),
+    )
+    + while_permitted(
+      permission,
+      :breaks(:proof_of_age),
+      now => lacks_proof_of_age(license, permission, now),
+    )
+}
+
+fn in_condition(license: License, condition: Condition) -> List<Problem> {
+  claim result.is_empty() == soundness.is_condition_sound(license, condition)
+
+  clause = Clause.condition(condition.id)
+  var found = broken(license, clause, condition.mentions())
+  if condition.hours is some(periods) { found.append(overlaps(clause, periods)) }
+  if is_over_capacity(license, condition) {
+    found.push(Problem { clause, fault: :limit_over_capacity })
+  }
+
+  found
+}
+
+// Returns one problem that has all the times at which `is_wrong` holds, if there are any.
+fn whenever(clause: Clause, fault: Fault, is_wrong: pure fn(Quarter) -> Bool) -> List<Problem> {
+  claim result.is_empty() == every now in 0..week.per_week { not is_wrong(now) }
+
+  quarters = week.quarters_where(is_wrong)
+  if quarters.is_empty() { [] } else { [Problem { clause, fault, quarters }] }
+}
+
+fn while_permitted(
+  permission: Permission,
+  fault: Fault,
+  is_wrong: pure fn(Quarter) -> Bool,
+) -> List<Problem> {
+  whenever(
+    :permission(permission.id),
+    fault,
+    now => covers(permission.hours, now) and is_wrong(now),
+  )
+}
+
+fn overlaps(clause: Clause, periods: [Period]) -> List<Problem> {
+  whenever(clause, :overlapping_lines, now => periods.count(period => period.covers(now)) > 1)
+}
+
+pub fn is_broken(license: License, piece: Piece) -> Bool {
+  match piece {
+    :words(_) => false
+    :area(id) => not license.areas.has(id)
+    :condition(id) => not license.conditions.has(id)
+    :unmatched(_) => true
+  }
+}
+
+// A reference that a clause makes twice is only reported once.
+fn broken(license: License, clause: Clause, pieces: [Piece]) -> List<Problem> {
+  claim result.is_empty() == every piece in pieces { not is_broken(license, piece) }
+
+  var found = List<Problem>()
+  for piece in pieces {
+    problem = Problem { clause, fault: :broken(piece) }
+    if is_broken(license, piece) and not found.has(problem) { found.push(problem) }
+  }
+
+  found
+}
+
+// Of two permissions that cover the same ground, the one that was written later is at fault.
+fn is_repeated(license: License, permission: Permission, now: Quarter) -> Bool {
+  license.permissions.items.any(other => {
+    other.id < permission.id
+      and permission.areas.any(area => other.grants(permission.activity, area, now))
+  })
+}
+
+fn is_left_nowhere(license: License, permission: Permission, now: Quarter) -> Bool {
+  covers(license.opening, now)
+    and permission.areas.any(area => license.areas.has(area))
+    and not permission.areas.any(area => allowed.allows(license, permission.activity, area, now))
+}
+
+fn is_over_capacity(license: License, condition: Condition) -> Bool {
+  :limit(people) = condition.effect else return false
+  id = condition.area else return false
+  license.areas.get(id) is some(area) and people > area.capacity
+}
+
+fn lacks_drinking_up(license: License, permission: Permission, now: Quarter) -> Bool {
+  permission.activity == :alcohol
+    and allowed.is_open(license, now)
+    and not (allowed.is_open(license, week.wrap(now + 1))
+      and allowed.is_open(license, week.wrap(now + 2)))
+}
+
+fn disturbs_street(license: License, permission: Permission, now: Quarter) -> Bool {
+  permission.activity.is_music and town.is_quiet_hour(now) and license.areas.items.any(area => {
+    area.is_outdoors
+      and permission.areas.has(area.id)
+      and allowed.allows(license, permission.activity, area.id, now)
+  })
+}
+
+fn lacks_proof_of_age(license: License, permission: Permission, now: Quarter) -> Bool {
+  permission.activity == :alcohol and permission.areas.any(area => {
+    is_checked = license.conditions.items.any(
+      it => it.stock_code == town.proof_of_age_code and it.governs(area, now)
+    )
+    not is_checked and allowed.allows(license, :alcohol, area, now)
+  })
+}
+
+fn lacks_door_staff(license: License, now: Quarter) -> Bool {
+  town.needs_door_staff(now)
+    and allowed.is_open(license, now)
+    and not license.conditions.items.any(it => {
+      it.stock_code == town.door_staff_code and it.area is none and it.is_in_force(now)
+    })
+}

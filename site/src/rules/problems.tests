@@ -1,0 +1,69 @@
+import ./fixtures { bar, daily, impose, permit, tavern, terrace, weekly }
+import ./phrases
+
+// Each problem, with its times in words.
+fn found(license: License) -> List<(Clause, Fault, Text)> {
+  find(license).map(it => (it.clause, it.fault, phrases.when(hours.from_quarters(it.quarters))))
+}
+
+test "music may run up to closing time, but not past it, even on Sunday night" {
+  var license = tavern()
+  permit(edit license, :live_music, [bar], weekly([:saturday], 19, 1))
+  expect found(license).is_empty()
+  permit(edit license, :live_music, [bar], weekly([:sunday], 19, 2))
+  expect found(license)
+    == [(:permission(2), :outside_opening, "from 01:00 to 02:00 on Sunday night")]
+}
+
+test "two lines or two permissions can't cover the same time" {
+  var license = tavern()
+  license.opening.append(weekly([:friday], 10, 13))
+  permit(edit license, :dancing, [bar], daily(19, 23))
+  permit(edit license, :dancing, [terrace], daily(19, 23))
+  permit(edit license, :dancing, [bar], weekly([:friday], 22, 1))
+  expect found(license) == [
+    (:opening, :overlapping_lines, "from 12:00 to 13:00 on Friday"),
+    (:permission(3), :permitted_twice, "from 22:00 to 23:00 on Friday"),
+  ]
+}
+
+test "a condition may narrow a permission, but not leave it nowhere to happen" {
+  var license = tavern()
+  permit(edit license, :dancing, [bar, terrace], daily(19, 23))
+  permit(edit license, :films, [terrace], daily(19, 23))
+  impose(edit license, :shut, area: terrace, hours: daily(22, 9))
+  expect found(license) == [(:permission(2), :left_nowhere, "from 22:00 to 23:00 every day")]
+}
+
+test "a limit can't be more than its area holds" {
+  var license = tavern()
+  impose(edit license, :limit(30), area: terrace)
+  impose(edit license, :limit(31), area: terrace)
+  expect found(license) == [(:condition(2), :limit_over_capacity, "at no time")]
+}
+
+test "everything about a deleted area is flagged once, until it's restored" {
+  var license = tavern()
+  permit(edit license, :films, [terrace], daily(19, 22))
+  license.conditions.add(Condition { id: 1, area: terrace, wording: [:area(terrace)] })
+  license.areas.delete(terrace)
+  expect found(license) == [
+    (:permission(1), :broken(:area(terrace)), "at no time"),
+    (:condition(1), :broken(:area(terrace)), "at no time"),
+  ]
+  license.areas.restore(terrace)
+  expect found(license).is_empty()
+}
+
+test "each bylaw is held to its own hours" {
+  var license = License { ..tavern(), opening: weekly([:sunday], 20, 4) }
+  permit(edit license, :alcohol, [bar], weekly([:sunday], 21, 4))
+  permit(edit license, :recorded_music, [terrace], weekly([:sunday], 20, 23))
+  expect found(license) == [
+    (:opening, :breaks(:dead_hours), "from 03:00 to 04:00 on Sunday night"),
+    (:opening, :breaks(:door_staff), "from 01:00 to 04:00 on Sunday night"),
+    (:permission(1), :breaks(:drinking_up), "from 03:30 to 04:00 on Sunday night"),
+    (:permission(1), :breaks(:proof_of_age), "from 21:00 to 04:00 on Sunday"),
+    (:permission(2), :breaks(:outdoor_music), "from 22:00 to 23:00 on Sunday"),
+  ]
+}
