@@ -35,8 +35,13 @@ pub data Permission { key id: Id, activity: Activity, areas: List<Id>, hours: Li
 // What a condition does while it's in force. A duty is only what its wording says.
 pub type Effect = duty | shut | ban(Activity) | limit(Headcount)
 
-// A piece of a condition's wording. `unmatched` was written as a reference, but named nothing.
-pub type Piece = words(Text) | area(Id) | condition(Id) | unmatched(Text)
+// A piece of a condition's wording.
+pub type Piece =
+  | words(Text)
+  | area(Id)
+  | condition(Id)
+  | unmatched(Text)  // It was written as a reference, but named nothing.
+  | range(Text)      // The end of "conditions 2 to 5", whose meaning a reordering would change.
 
 pub data Condition {
   key id: Id,

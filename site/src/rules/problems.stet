@@ -109,7 +109,7 @@ pub fn is_broken(license: License, piece: Piece) -> Bool {
     :words(_) => false
     :area(id) => not license.areas.has(id)
     :condition(id) => not license.conditions.has(id)
-    :unmatched(_) => true
+    :unmatched(_) | :range(_) => true
   }
 }
 

@@ -1,0 +1,55 @@
+// What the clauses are called. Every label is worked out from the present order.
+import ./license { Area, Clause, Condition, License }
+import ./roll { Id }
+
+// Gives "H" for the opening hours, "A2" for an area, "P1" for a permission or "7" for a condition.
+pub fn label(license: License, clause: Clause) -> Text {
+  (prefix, number) = match clause {
+    :opening => return "H"
+    :area(id) => ("A", license.areas.number(id))
+    :permission(id) => ("P", license.permissions.number(id))
+    :condition(id) => ("", license.conditions.number(id))
+  }
+
+  if number is some(found) { "{prefix}{found}" } else { "–" }
+}
+
+// Gives a name that's unique in the license, such as "condition 7".
+pub fn full(license: License, clause: Clause) -> Text {
+  match clause {
+    :opening => "opening hours"
+    :area(_) => "area {label(license, clause)}"
+    :permission(_) => "activity {label(license, clause)}"
+    :condition(_) => "condition {label(license, clause)}"
+  }
+}
+
+// A deleted area or condition keeps its title.
+pub fn title(license: License, clause: Clause) -> Text {
+  match clause {
+    :opening => "Opening hours"
+    :area(id) => area(license, id)
+    :permission(id) => if license.permissions.get(id) is some(it) { it.activity.label } else { "" }
+    :condition(id) => condition(license, id)
+  }
+}
+
+// Areas that share a name are told apart by their labels.
+pub fn area(license: License, id: Id) -> Text {
+  found = license.areas.get(id) else (license.areas.get_deleted(id) else return "Unknown area")
+  name = given_name(found)
+  is_shared = license.areas.has(id) and license.areas.items.count(it => given_name(it) == name) > 1
+  if is_shared { "{name} ({label(license, :area(id))})" } else { name }
+}
+
+fn given_name(found: Area) -> Text { tidy(found.name, "Unnamed area") }
+
+fn condition(license: License, id: Id) -> Text {
+  found = license.conditions.get(id) else (license.conditions.get_deleted(id) else return "Unknown")
+  tidy(found.title, "Untitled")
+}
+
+// Square brackets mark a reference, so a name can't have any of its own.
+fn tidy(name: Str, if_blank: Str) -> Text {
+  if name.is_blank() { if_blank } else { name.trim().replace("[", "(").replace("]", ")") }
+}
