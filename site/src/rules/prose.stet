@@ -1,0 +1,41 @@
+// A condition as the certificate prints it. The sentence that gives its place and hours is built
+// from the same fields that the reading uses, so the two can't drift apart.
+import ./license { Condition, License, Piece }
+import ./names
+import ./phrases
+import ./wording
+
+pub fn pieces(license: License, condition: Condition) -> List<Piece> {
+  when = if condition.hours is some(periods) { " {phrases.when(periods)}" } else { "" }
+  rule = match condition.effect {
+    :duty => return condition.wording + reach_of_duty(license, condition, when)
+    :shut => "be closed to the public"
+    :ban(activity) => "not be used for {activity.noun}"
+    :limit(people) => "hold no more than {people.with_noun("person", "people")}"
+  }
+
+  place(license, condition, "The") + [Piece.words(" shall {rule}{when}. ")] + condition.wording
+}
+
+fn reach_of_duty(license: License, condition: Condition, when: Str) -> List<Piece> {
+  if condition.area is none {
+    return if when.is_empty() { [] } else { [:words(" This applies{when}.")] }
+  }
+
+  [Piece.words(" This applies to ")] + place(license, condition, "the") + [Piece.words("{when}.")]
+}
+
+fn place(license: License, condition: Condition, article: Str) -> List<Piece> {
+  id = condition.area else return [:words("{article} premises")]
+  has_article = names.area(license, id).lower_ascii().starts_with("the ")
+  if has_article { [:area(id)] } else { [:words("{article} "), :area(id)] }
+}
+
+pub fn print(license: License, piece: Piece) -> Text {
+  if piece is :area(id) and license.areas.has(id) { return names.area(license, id) }
+  wording.spell(license, piece)
+}
+
+pub fn text(license: License, condition: Condition) -> Text {
+  pieces(license, condition).map(piece => print(license, piece)).join("").trim()
+}
