@@ -11,7 +11,7 @@ pub table Activity | label: Str        | noun: Str             | is_music: Bool 
   live_music       | "Live music"      | "live music"          | true
   recorded_music   | "Recorded music"  | "recorded music"      | true
   dancing          | "Dancing"         | "dancing"             | false
-  films            | "Films"           | "showing films"       | false
+  films            | "Film screening"  | "film screening"      | false
   late_food        | "Late hot food"   | "late hot food"       | false
 }
 
@@ -93,4 +93,24 @@ pub fn Condition.mentions(self) -> List<Piece> {
 
 pub fn Permission.grants(self, activity: Activity, area: Id, quarter: Quarter) -> Bool {
   @activity == activity and @areas.has(area) and hours.covers(@hours, quarter)
+}
+
+pub fn License.hours_of(self, clause: Clause) -> List<Period> {
+  match clause {
+    :opening => @opening
+    :area(_) => []
+    :permission(id) => @permissions.get(id)?.hours else []
+    :condition(id) => @conditions.get(id)?.hours else []
+  }
+}
+
+pub fn License.set_hours(edit self, clause: Clause, take periods: List<Period>) {
+  match clause {
+    :opening => @opening = periods
+    :area(_) => {}
+    :permission(id) =>
+      @permissions.update(Permission { ..(@permissions.get(id) else return), hours: periods })
+    :condition(id) =>
+      @conditions.update(Condition { ..(@conditions.get(id) else return), hours: periods })
+  }
 }

@@ -1,0 +1,74 @@
+// Says what a problem is, in the officer's terms.
+import ./hours
+import ./license { Clause, License, Permission, Piece }
+import ./names
+import ./phrases
+import ./problems { Problem }
+import ./town { Bylaw }
+import ./week { Quarter }
+
+pub fn explain(license: License, problem: Problem) -> Text {
+  subject = names.title(license, problem.clause)
+  when = phrases.when(hours.from_quarters(problem.quarters))
+  match problem.fault {
+    :outside_opening => "{subject} runs while the premises are closed, {when}."
+    :overlapping_lines => "Two lines of these hours overlap, {when}."
+    :permitted_twice => "{subject} is already permitted by {culprits(license, problem)}, {when}."
+    :left_nowhere =>
+      "{subject} has nowhere to take place {when}, because of {culprits(license, problem)}."
+    :limit_over_capacity => "This limit is more than the area’s own capacity."
+    :breaks(bylaw) => "{breach(bylaw)} {when}, against Bylaw {bylaw.number}."
+    :broken(piece) => explain_reference(license, piece)
+  }
+}
+
+table breach(bylaw: Bylaw) -> Str {
+  :dead_hours    => "The opening hours reach into the dead hours"
+  :drinking_up   => "Alcohol is sold in the last half hour before closing,"
+  :outdoor_music => "Music is allowed outdoors"
+  :proof_of_age  => "Alcohol is sold without the standard Proof of age condition"
+  :door_staff    => "The premises are open without the standard Door staff condition"
+}
+
+fn explain_reference(license: License, piece: Piece) -> Text {
+  match piece {
+    :area(id) => "It refers to the area “{names.area(license, id)}”, which has been deleted."
+    :condition(id) =>
+      "It refers to the condition “{names.title(license, :condition(id))}”, which has been deleted."
+    :range(_) => "A range of conditions can’t follow a reordering. List each of them instead."
+    :unmatched(text) | :words(text) => "The reference “{text}” matched nothing when it was typed. Type it again, or type @ to choose."
+  }
+}
+
+// Names the other clauses that a permission is at odds with.
+fn culprits(license: License, problem: Problem) -> Text {
+  :permission(id) = problem.clause else return ""
+  permission = license.permissions.get(id) else return ""
+  clauses = if problem.fault == :permitted_twice {
+    earlier_grants(license, permission, problem.quarters)
+  } else {
+    obstacles(license, permission, problem.quarters)
+  }
+
+  phrases.listed(clauses.map(clause => names.full(license, clause)))
+}
+
+fn earlier_grants(license: License, permission: Permission, quarters: [Quarter]) -> List<Clause> {
+  earlier = license.permissions.items.filter(other => {
+    other.id < permission.id
+      and permission.areas.any(
+        area => quarters.any(now => other.grants(permission.activity, area, now))
+      )
+  })
+
+  earlier.map(other => Clause.permission(other.id))
+}
+
+fn obstacles(license: License, permission: Permission, quarters: [Quarter]) -> List<Clause> {
+  stopping = license.conditions.items.filter(condition => {
+    (condition.effect == :shut or condition.effect == :ban(permission.activity))
+      and permission.areas.any(area => quarters.any(now => condition.governs(area, now)))
+  })
+
+  stopping.map(condition => Clause.condition(condition.id))
+}
