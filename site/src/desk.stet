@@ -1,0 +1,8 @@
+// The license that's being drafted.
+import ./rules/problems { find }
+import ./rules/sample
+
+pub var license = sample.patched()
+
+pub live problems = find(@license)
+pub live is_draft = not @problems.is_empty()

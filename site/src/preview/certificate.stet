@@ -1,0 +1,157 @@
+// The certificate, as a ruled form on two sheets.
+import locale
+import ../desk
+import ../rules/hours { Period }
+import ../rules/license { Clause, Piece }
+import ../rules/names
+import ../rules/phrases
+import ../rules/problems
+import ../rules/prose
+import ../rules/town
+import ../rules/week
+import ./crest { Crest }
+
+pub view Certificate() {
+  <article class="certificate light" aria-label="Certificate">
+    <Sheet>
+      <header>
+        <Crest/>
+        <div><p>{town.name}</p><h2>"Premises License"</h2></div>
+        <p class="serial">"No. " <span>{desk.license.particulars.number}</span></p>
+      </header>
+      <Particulars/>
+      <Opening/>
+      <Areas/>
+      <Permissions/>
+    </Sheet>
+    <Sheet>
+      <Conditions/>
+      <footer>
+        <p>
+          "Hours that run past midnight belong to the day on which they began. "
+          "Every permission is subject to these conditions."
+        </p>
+        <div class="signatures"><span>"Licensing Officer"</span><span>"Date of issue"</span></div>
+      </footer>
+    </Sheet>
+  </article>
+}
+
+view Sheet(children: view()) {
+  <div class="leaf">
+    children()
+    if desk.is_draft {
+      <p class="stamp"><b>"Draft"</b> <small>"Not for issue"</small></p>
+    }
+  </div>
+}
+
+view Particulars() {
+  live given = desk.license.particulars
+
+  <dl class="particulars">
+    <div><dt>"Premises"</dt><dd class="venue">{@given.venue}</dd></div>
+    <div class="address"><dt>"Address"</dt><dd>{@given.address}</dd></div>
+    <div><dt>"License holder"</dt><dd>{@given.holder}</dd></div>
+    <div><dt>"Supervisor"</dt><dd>{@given.supervisor}</dd></div>
+    <div>
+      <dt>"Heard on"</dt>
+      <dd>
+        if @given.hearing is some(day) { {locale.date(day)} }
+      </dd>
+    </div>
+  </dl>
+}
+
+view Opening() {
+  <h3>"Part 1 · Opening hours"</h3>
+  <Entry clause={:opening}>
+    <b>"Open to the public"</b>
+    <Hours periods={desk.license.opening}/>
+  </Entry>
+}
+
+view Areas() {
+  <h3>"Part 2 · Licensed areas"</h3>
+  if desk.license.areas.items.is_empty() { <p class="nil">"None"</p> }
+  for area in desk.license.areas.items {
+    <Entry clause={:area(area.id)}>
+      <b>{names.area(desk.license, area.id)}</b>
+      <div class="line">
+        <span>
+          if area.is_outdoors { "Outdoors " } else { "Indoors " }
+        </span>
+        <span>{area.capacity.with_noun("person", "people")}</span>
+      </div>
+    </Entry>
+  }
+}
+
+view Permissions() {
+  <h3>"Part 3 · Permitted activities"</h3>
+  if desk.license.permissions.items.is_empty() { <p class="nil">"None"</p> }
+  for permission in desk.license.permissions.items {
+    <Entry clause={:permission(permission.id)}>
+      <div>
+        <b>{permission.activity.label}</b>
+        <p class="places">
+          if permission.areas.is_empty() { "In no area" }
+          for i, id in permission.areas key i {
+            if i > 0 { ", " }
+            <Printed piece={:area(id)}/>
+          }
+        </p>
+      </div>
+      <Hours periods={permission.hours}/>
+    </Entry>
+  }
+}
+
+view Conditions() {
+  <h3>"Part 4 · Conditions"</h3>
+  if desk.license.conditions.items.is_empty() { <p class="nil">"None"</p> }
+  for condition in desk.license.conditions.items {
+    <Entry clause={:condition(condition.id)}>
+      <p class="condition">
+        if not condition.title.is_blank() { <b>"{condition.title.trim()}. "</b> }
+        for i, piece in prose.pieces(desk.license, condition) key i { <Printed piece={piece}/> }
+      </p>
+    </Entry>
+  }
+}
+
+view Entry(clause: Clause, children: view()) {
+  live label = names.label(desk.license, clause)
+
+  <div
+    id="clause-{@label}"
+    class="entry"
+    class.flagged={desk.problems.any(it => it.clause == clause)}
+  >
+    <span class="label">{@label}</span>
+    children()
+  </div>
+}
+
+view Hours(periods: [Period]) {
+  live used = periods.filter(period => not period.days.is_empty())
+
+  <div>
+    if @used.is_empty() { <i>"No hours"</i> }
+    for i, period in @used key i {
+      <div class="line">
+        <span>
+          "{phrases.days(period.days, is_short: true)} "
+          if period.from < week.dawn { "(after midnight) " }
+        </span>
+        <span>{phrases.span(period)}</span>
+      </div>
+    }
+  </div>
+}
+
+view Printed(piece: Piece) {
+  <span class.broken={problems.is_broken(desk.license, piece)}>
+    {prose.print(desk.license, piece)}
+  </span>
+}
