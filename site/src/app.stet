@@ -1,5 +1,7 @@
-import ./preview/certificate { Certificate }
+import widgets/tooltips
+import ./preview/preview { Preview }
 
 view Page() {
-  <main><Certificate/></main>
+  <main><Preview/></main>
+  <tooltips.Tooltips/>
 }

@@ -58,6 +58,8 @@ h3 {
 .places, .nil { font-style: italic }
 .nil { padding: 0.4em; border-bottom: 1px solid var(--rule); text-align: center }
 
+.entry.lit { background: var(--wash) }
+.entry.lit > .label { color: var(--tone); box-shadow: inset 3px 0 var(--tone) }
 .entry.flagged > .label { background: var(--fault); color: white }
 .broken { color: var(--fault); text-decoration: underline wavy }
 

@@ -1,6 +1,7 @@
 // The certificate, as a ruled form on two sheets.
 import locale
 import ../desk
+import ../inspection
 import ../rules/hours { Period }
 import ../rules/license { Clause, Piece }
 import ../rules/names
@@ -120,12 +121,14 @@ view Conditions() {
   }
 }
 
+// One ruled row, which is lit while it's responsible for what the inspector finds.
 view Entry(clause: Clause, children: view()) {
   live label = names.label(desk.license, clause)
+  live role = inspection.findings.role_of(clause)
 
   <div
     id="clause-{@label}"
-    class="entry"
+    class={if @role is some(role) { "entry lit role-{role.name}" } else { "entry" }}
     class.flagged={desk.problems.any(it => it.clause == clause)}
   >
     <span class="label">{@label}</span>

@@ -107,3 +107,14 @@ fn capacity_if_open(license: License, place: Id?, quarter: Quarter) -> Int? {
   if not allowed.is_area_open(license, id, quarter) { return none }
   allowed.area_capacity(license, try license.areas.get(id), quarter)
 }
+
+// Returns the nearest time at which the reading changes, looking forward for a `direction` of 1 and
+// back for -1. It's none if the whole week reads the same.
+pub fn next_change(license: License, from: Quarter, direction: Int) -> Quarter? {
+  for distance in 1..=week.per_week {
+    quarter = week.wrap(from + direction * distance)
+    if read_off(license, quarter) != read_off(license, week.wrap(quarter - 1)) { return quarter }
+  }
+
+  none
+}

@@ -1,0 +1,73 @@
+import test_tabs { BrowserTab, css, open_tab }
+import ./steps { dial, inspect, lit }
+
+with test_tabs
+
+test "at half past midnight on Saturday there's music indoors, and the terrace is shut" {
+  tab = open_tab("/")
+  inspect(tab, 2, 12)
+  inspect(tab, 5, 24, minute: 30)
+  expect dial(tab) == ["00:30 Saturday night", "Early Sunday · Open, up to 180"]
+  expect steps.findings(tab) == [
+    "Main Bar up to 120", "Sale of alcohol · Live music",
+    "Cellar up to 60", "Sale of alcohol · Live music · Dancing",
+    "Terrace shut", "Closed to the public",
+  ]
+  expect lit(tab) == ["H", "P1", "P2", "P4", "2", "5", "8"]
+  expect tab.texts(css(".citations .role-restricts")) == ["5 Outdoor curfew", "8 Cellar stairs"]
+}
+
+test "a ban shows in the area where it bites" {
+  tab = open_tab("/")
+  inspect(tab, 1, 20)
+  expect dial(tab) == ["20:00 Tuesday evening", "Open, up to 240"]
+  expect steps.findings(tab)[5] == "Sale of alcohol · No recorded music"
+  expect lit(tab) == ["H", "P1", "P3", "7"]
+}
+
+test "Sunday night is at the end of the strip, and the steps come round to Monday" {
+  tab = open_tab("/")
+  inspect(tab, 6, 24, minute: 45)
+  expect dial(tab) == ["00:45 Sunday night", "Early Monday · Open, up to 200"]
+  tab.click("15 minutes later")
+  expect dial(tab) == ["01:00 Sunday night", "Early Monday · Closed"]
+  expect tab.texts(css(".entry.role-restricts .label")) == ["H"]
+  tab.click("Next change")
+  expect dial(tab)[0] == "11:00 Monday morning"
+  tab.click("Previous change")
+  tab.click("15 minutes earlier")
+  expect dial(tab)[0] == "00:45 Sunday night"
+}
+
+fn bars(tab: BrowserTab, lane: Int, group: Str) -> List<Text> {
+  rects = ".lane:nth-child({lane + 2}) .{group} rect"
+  List.filled_by(tab.count(css(rects)), i => {
+    rect = css("{rects}:nth-child({i + 1})")
+    "{tab.attribute(rect, "x") else "?"}+{tab.attribute(rect, "width") else "?"}"
+  })
+}
+
+test "the strip draws what's allowed, and marks the conflict" {
+  tab = open_tab("/")
+  expect tab.texts(css(".lane span")).join(", ")
+    == "Premises, Main Bar, Cellar, Terrace, Sale of alcohol, Live music, Recorded music, Dancing"
+  expect bars(tab, 0, "open")
+    == ["20+50", "116+50", "212+50", "308+50", "404+60", "500+60", "600+52"]
+  expect bars(tab, 3, "open")[5..] == ["500+44", "600+40"]
+  expect bars(tab, 5, "open") == ["436+20", "532+28"]
+  expect bars(tab, 5, "conflict") == ["560+2"]
+  expect tab.count(css(".conflict rect")) == 1
+}
+
+test "the needle follows a drag, and stays where it's let go" {
+  tab = open_tab("/")
+  track = tab.bounding_box(css(".track"))
+  tab.point_at(css(".track"), 10.0, 40.0)
+  tab.pointer_down()
+  tab.point_at(css(".track"), track.width * 458.0 / 672.0, 60.0)
+  expect dial(tab)[0] == "00:30 Friday night"
+  tab.pointer_up()
+  tab.point_at(css(".track"), 10.0, 40.0)
+  expect dial(tab)[0] == "00:30 Friday night"
+  expect (tab.bounding_box(css(".needle")).x - track.x - track.width * 458.0 / 672.0).abs() < 1.0
+}

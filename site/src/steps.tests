@@ -1,0 +1,15 @@
+// Steps and questions that the page tests share.
+import test_tabs { BrowserTab, css }
+
+// Moves the needle. Monday is day 0, and an hour past 24 is in that day's night.
+pub fn inspect(tab: BrowserTab, day: Int, hour: Int, minute: Int = 0) {
+  tab.type("Time of the week", "{day * 96 + (hour - 6) * 4 + minute / 15}")
+}
+
+pub fn dial(tab: BrowserTab) -> List<Text> { tab.texts(css(".dial h2, .dial p")) }
+
+pub fn findings(tab: BrowserTab) -> List<Text> { tab.texts(css(".areas h3, .areas p")) }
+
+pub fn lit(tab: BrowserTab) -> List<Text> { tab.texts(css(".entry.lit .label")) }
+
+pub fn is_stamped(tab: BrowserTab) -> Bool { tab.count(css(".stamp")) > 0 }
