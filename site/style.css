@@ -23,3 +23,10 @@
 .role-allows { --tone: var(--allows); --wash: var(--allows-wash) }
 .role-restricts { --tone: var(--restricts); --wash: var(--restricts-wash) }
 .role-requires { --tone: var(--requires); --wash: var(--requires-wash) }
+
+/* The editor's cards, and the sentences that explain them. */
+.slip { display: grid; grid-template-columns: minmax(0, 1fr); gap: 10px; padding: 10px 12px; border: 1px solid var(--border); border-radius: 8px; background: var(--card) }
+.slip:has(.flag) { border-color: var(--fault) }
+.slip h2 { margin: 0; font: 700 17px var(--serif) }
+.aside { margin: 0; color: var(--muted-foreground); font-size: 12.5px; line-height: 1.4 }
+.pair { display: grid; grid-template-columns: repeat(2, minmax(0, 1fr)); gap: 10px }

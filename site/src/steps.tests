@@ -13,3 +13,11 @@ pub fn findings(tab: BrowserTab) -> List<Text> { tab.texts(css(".areas h3, .area
 pub fn lit(tab: BrowserTab) -> List<Text> { tab.texts(css(".entry.lit .label")) }
 
 pub fn is_stamped(tab: BrowserTab) -> Bool { tab.count(css(".stamp")) > 0 }
+
+pub fn open_part(tab: BrowserTab, part: Str) { tab.click(css("[role=tab] > span", text: part)) }
+
+pub fn flags(tab: BrowserTab) -> List<Text> { tab.texts(css(".flag p")) }
+
+pub fn printed_hours(tab: BrowserTab, clause: Str) -> List<Text> {
+  tab.texts(css("#clause-{clause} .line"))
+}

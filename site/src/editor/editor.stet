@@ -1,0 +1,28 @@
+// The editor, with a tab for each part of the license.
+import widgets/tabs
+import ../desk
+import ./place { Section }
+import ./premises { Premises }
+
+pub view Editor() {
+  <section class="editor" aria-label="Editor">
+    <tabs.Tabs
+      id="parts"
+      aria-label="Parts of the license"
+      items={Section.all}
+      selected={place.section}
+      on.select={place.show(value)}
+    >
+      view label(section) {
+        count = desk.problems.count(problem => place.section_of(problem.clause) == section)
+        <span>{section.label}</span>
+        if count > 0 {
+          <span class="tally">"{count}"<span class="sr-only">" to resolve"</span></span>
+        }
+      }
+    </tabs.Tabs>
+    <tabs.Panel id="parts" class="part" key={place.section}>
+      if place.section == :premises { <Premises/> }
+    </tabs.Panel>
+  </section>
+}

@@ -1,0 +1,35 @@
+// The problems of one clause, shown where it's written.
+import icons { Icon }
+import ../desk
+import ../inspection
+import ../rules/advice
+import ../rules/license { Clause }
+import ../rules/problems { Problem }
+import ../rules/remedies
+import ../rules/week
+
+pub view Flags(clause: Clause) {
+  for problem in desk.problems.filter(it => it.clause == clause) key problem.fault {
+    <Flag problem={problem}/>
+  }
+}
+
+view Flag(problem: Problem) {
+  <div class="flag">
+    <Icon name={if problem.fault is :broken(_) { icons.unlink } else { icons.triangle_alert }}/>
+    <p>{advice.explain(desk.license, problem)}</p>
+    <div class="remedies">
+      for remedy in remedies.offered(desk.license, problem) key remedy {
+        <button
+          class="small"
+          on.click={desk.change(it => remedies.apply(edit it, problem, remedy))}
+        >
+          {remedies.label(desk.license, remedy)}
+        </button>
+      }
+      if problem.quarters.min_by(week.since_start) is some(first) {
+        <button class="small ghost" on.click={inspection.go_to(first)}>"Show on the strip"</button>
+      }
+    </div>
+  </div>
+}
