@@ -1,6 +1,8 @@
 // The editor, with a tab for each part of the license.
 import widgets/tabs
 import ../desk
+import ./activities { Activities }
+import ./areas { Areas }
 import ./place { Section }
 import ./premises { Premises }
 
@@ -22,7 +24,12 @@ pub view Editor() {
       }
     </tabs.Tabs>
     <tabs.Panel id="parts" class="part" key={place.section}>
-      if place.section == :premises { <Premises/> }
+      match place.section {
+        :premises => <Premises/>
+        :areas => <Areas/>
+        :activities => <Activities/>
+        :conditions => {}
+      }
     </tabs.Panel>
   </section>
 }

@@ -10,5 +10,5 @@
 
 .times { display: flex; align-items: center; gap: 2px; margin-left: auto }
 .times button { width: 24px; min-width: 0 }
-select { width: 4.9em; height: 28px; min-height: 0; padding: 0 0 0 6px; background-position: right 3px center; font-variant-numeric: tabular-nums }
+select { width: 4.2em; height: 28px; min-height: 0; padding: 0; background-image: none; text-align: center; font-variant-numeric: tabular-nums }
 .at-fault select { border-color: var(--fault); background-color: var(--fault-wash) }

@@ -114,3 +114,12 @@ pub fn License.set_hours(edit self, clause: Clause, take periods: List<Period>) 
       @conditions.update(Condition { ..(@conditions.get(id) else return), hours: periods })
   }
 }
+
+pub fn License.delete(edit self, clause: Clause) {
+  match clause {
+    :opening => @opening.clear()
+    :area(id) => @areas.delete(id)
+    :permission(id) => @permissions.delete(id)
+    :condition(id) => @conditions.delete(id)
+  }
+}
