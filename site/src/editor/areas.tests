@@ -1,4 +1,4 @@
-import test_tabs { browser_only, css, open_tab }
+import test_tabs { css, open_tab }
 import ../steps { dial, is_stamped, open_part }
 
 with test_tabs
@@ -41,9 +41,12 @@ test "deleting the terrace flags every clause about it, and restoring it clears 
 }
 
 test "a double click deletes one area" {
-  browser_only()
   tab = open_tab("/")
   open_part(tab, "Areas")
+  button = tab.bounding_box("Delete area A1")
   tab.double_click("Delete area A1")
+
+  // The next area's has taken its place.
+  expect tab.bounding_box("Delete area A1").overlaps(button)
   expect tab.texts(css(".areas h3")) == ["Cellar up to 60", "Terrace shut"]
 }

@@ -35,13 +35,11 @@ pub view Tag(clause: Clause) {
 }
 
 pub view Delete(clause: Clause) {
-  // The next card slides under the pointer, and the second half of a double click mustn't delete
-  // it.
   <button
     class="ghost icon small"
     aria-label="Delete {names.full(desk.license, clause)}"
     data-tip="Delete"
-    on.click={if event.click_count < 2 { desk.change(it => it.delete(clause)) }}
+    on.click={desk.change(it => it.delete(clause))}
   >
     <Icon name={icons.trash}/>
   </button>

@@ -3,6 +3,7 @@ import widgets/tabs
 import ../desk
 import ./activities { Activities }
 import ./areas { Areas }
+import ./conditions { Conditions }
 import ./place { Section }
 import ./premises { Premises }
 
@@ -28,7 +29,7 @@ pub view Editor() {
         :premises => <Premises/>
         :areas => <Areas/>
         :activities => <Activities/>
-        :conditions => {}
+        :conditions => <Conditions/>
       }
     </tabs.Panel>
   </section>

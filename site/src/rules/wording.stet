@@ -45,6 +45,13 @@ pub fn parse(license: License, text: Str, previous: [Piece] = []) -> List<Piece>
   pieces
 }
 
+// Adds a reference to the end of some text, with the word "condition" if a number needs that.
+pub fn with_reference(license: License, text: Str, target: Piece) -> Text {
+  bare = "{text}{spell(license, target)}"
+  if target is not :condition(_) or parse(license, bare).last() == target { return bare }
+  "{text}condition {spell(license, target)}"
+}
+
 // The latest deletion comes first, in case an earlier one had the same name.
 fn all_targets(license: License) -> List<Piece> {
   conditions = license.conditions.items + license.conditions.deleted.reversed()

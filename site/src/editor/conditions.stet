@@ -1,0 +1,43 @@
+// The numbered conditions.
+import icons { Icon }
+import extra/sortable { Sortable }
+import ../desk
+import ../rules/license { Condition }
+import ../rules/names
+import ../rules/prose
+import ./card { Card }
+import ./condition_form { ConditionForm }
+import ./place
+
+pub view Conditions() {
+  <div class="pair">
+    <button class="adder" on.click={add()}><Icon name={icons.plus}/>"Write a condition"</button>
+  </div>
+  if desk.license.conditions.items.is_empty() {
+    <p class="aside">"This license has no conditions yet."</p>
+  } else {
+    <p class="aside">"Drag a condition by its handle to renumber it. References to it follow."</p>
+    <Sortable
+      class="conditions"
+      label="Numbered conditions"
+      items={desk.license.conditions.items}
+      id={condition => condition.id}
+      name={condition => names.title(desk.license, :condition(condition.id))}
+      by_handle_only={true}
+      on.move={desk.change(it => it.conditions.move(value.id, value.to.index))}
+    >
+      view row(condition) {
+        <Card clause={:condition(condition.id)} summary={prose.text(desk.license, condition)}>
+          <ConditionForm condition={condition}/>
+        </Card>
+      }
+    </Sortable>
+  }
+}
+
+fn add() {
+  id = desk.license.conditions.next_id
+  desk.change(it => it.conditions.add(Condition { id }))
+  place.go_to(:condition(id))
+  Window.focus("condition-title")
+}
