@@ -31,3 +31,7 @@
 .aside { margin: 0; color: var(--muted-foreground); font-size: 12.5px; line-height: 1.4 }
 .adder { border: 1px dashed var(--input); background: var(--card) }
 .pair { display: grid; grid-template-columns: repeat(2, minmax(0, 1fr)); gap: 10px }
+
+dialog.broad { width: min(52rem, 100vw - 1rem); max-width: none }
+dialog.broad header { display: flex; align-items: center; justify-content: space-between; gap: 1rem }
+dialog.broad header h2 { margin: 0; font: 700 21px var(--serif) }

@@ -5,12 +5,25 @@ import ../desk
 import ../rules/license { Condition }
 import ../rules/names
 import ../rules/prose
+import ../rules/roll { Id }
 import ./card { Card }
 import ./condition_form { ConditionForm }
 import ./place
+import ./stock_dialog { StockDialog }
 
 pub view Conditions() {
+  var is_browsing = false
+
+  fn stop_browsing(added: Id?) {
+    @is_browsing = false
+    if added is some(id) { place.go_to(:condition(id)) }
+  }
+
+  if @is_browsing { <StockDialog on.close={stop_browsing(value)}/> }
   <div class="pair">
+    <button class="adder" on.click={@is_browsing = true}>
+      <Icon name={icons.library}/>"Add from stock"
+    </button>
     <button class="adder" on.click={add()}><Icon name={icons.plus}/>"Write a condition"</button>
   </div>
   if desk.license.conditions.items.is_empty() {

@@ -140,7 +140,7 @@ pub fn find_in(license: License, code: Str) -> Id? {
 }
 
 // Adds a standard condition, after the one that it cites if the license doesn't have that yet. One
-// that's meant for outdoors is given the first outdoor area, if there is one.
+// that's meant for outdoors is given the first outdoor area that lacks it.
 pub fn adopt(edit license: License, code: Str) -> ignorable Id {
   standard = get(code)
   var wording: List<Piece> = [:words(standard.wording)]
@@ -151,12 +151,11 @@ pub fn adopt(edit license: License, code: Str) -> ignorable Id {
   }
 
   id = license.conditions.next_id
-  outdoors = license.areas.items.first_where(area => area.is_outdoors)?.id
   license.conditions.add(Condition {
     id,
     title: standard.title,
     effect: standard.effect,
-    area: if standard.is_for_outdoors { outdoors } else { none },
+    area: if standard.is_for_outdoors { outdoors_without(license, code) } else { none },
     hours: standard.hours,
     wording,
     stock_code: code,
@@ -165,7 +164,15 @@ pub fn adopt(edit license: License, code: Str) -> ignorable Id {
   id
 }
 
-// Without an outdoor area, an outdoor curfew would shut the whole premises.
+// Whether the license has a use for one more of this condition.
 pub fn suits(license: License, code: Str) -> Bool {
-  not get(code).is_for_outdoors or license.areas.items.any(area => area.is_outdoors)
+  if get(code).is_for_outdoors { return outdoors_without(license, code) is not none }
+  find_in(license, code) is none
+}
+
+fn outdoors_without(license: License, code: Str) -> Id? {
+  adopted = license.conditions.items.filter(condition => condition.stock_code == code)
+  license.areas.items.first_where(
+    area => area.is_outdoors and not adopted.any(it => it.area == area.id)
+  )?.id
 }

@@ -36,3 +36,10 @@ test "the whole stock can be adopted without a conflict" {
   expect license.conditions.items.map(it => it.title) == all.map(it => it.title)
   expect problems.find(license).is_empty()
 }
+
+test "an outdoor condition can be added once for each outdoor area" {
+  var license = tavern()
+  license.areas.add(Area { id: 3, name: "Yard", is_outdoors: true })
+  while suits(license, "N1") { adopt(edit license, "N1") }
+  expect license.conditions.items.map(it => it.area else 0) == [terrace, 3]
+}
