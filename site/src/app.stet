@@ -1,5 +1,10 @@
 import extra/panes { Pane, Panes }
+import widgets/dialog
+import widgets/shortcuts
+import widgets/toasts
 import widgets/tooltips
+import ./commands
+import ./desk
 import ./editor/editor { Editor }
 import ./masthead { Masthead }
 import ./preview/preview { Preview }
@@ -10,8 +15,18 @@ const layout = [
 ]
 
 view Page() {
-  <div class="app">
+  var listener = shortcuts.Listener()
+
+  <div
+    class="app"
+    on.keydown={if @listener.press(event, commands.keys) is some(command) { commands.run(command) }}
+  >
     <Masthead/>
+    if desk.is_unreadable {
+      <p class="alert warning" role="alert">
+        "The license saved in this browser couldn’t be read, so this is the sample."
+      </p>
+    }
     <main>
       <Panes panes={layout}>
         view pane(index) {
@@ -19,6 +34,8 @@ view Page() {
         }
       </Panes>
     </main>
+    <dialog.ConfirmDialog/>
+    <toasts.ToastList/>
     <tooltips.Tooltips/>
   </div>
 }

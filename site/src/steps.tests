@@ -21,3 +21,5 @@ pub fn flags(tab: BrowserTab) -> List<Text> { tab.texts(css(".flag p")) }
 pub fn printed_hours(tab: BrowserTab, clause: Str) -> List<Text> {
   tab.texts(css("#clause-{clause} .line"))
 }
+
+pub fn venue(tab: BrowserTab) -> Text { tab.texts(css(".venue")).join("") }

@@ -21,7 +21,9 @@ pub view Areas() {
 view AreaCard(area: Area) {
   live label = names.label(desk.license, :area(area.id))
 
-  fn update(changed: Area) { desk.change(it => it.areas.update(changed)) }
+  fn update(changed: Area, typed_in: Text? = none) {
+    desk.change(it => it.areas.update(changed), typed_in: typed_in)
+  }
 
   <div class="slip">
     <div class="fields">
@@ -33,7 +35,7 @@ view AreaCard(area: Area) {
         placeholder="Name, such as Beer Garden"
         autocomplete="off"
         value={area.name}
-        on.input={update(Area { ..area, name: value })}
+        on.input={update(Area { ..area, name: value }, typed_in: "name {area.id}")}
       />
       <Delete clause={:area(area.id)}/>
     </div>

@@ -24,7 +24,9 @@ table kind_of(effect: Effect) -> Kind {
 
 const overnight: List<Period> = [Period { days: Day.all, from: clock(22), until: clock(6) }]
 
-fn update(changed: Condition) { desk.change(it => it.conditions.update(changed)) }
+fn update(changed: Condition, typed_in: Text? = none) {
+  desk.change(it => it.conditions.update(changed), typed_in: typed_in)
+}
 
 pub view ConditionForm(condition: Condition) {
   <label>
@@ -33,7 +35,7 @@ pub view ConditionForm(condition: Condition) {
       id="condition-title"
       autocomplete="off"
       value={condition.title}
-      on.input={update(Condition { ..condition, title: value })}
+      on.input={update(Condition { ..condition, title: value }, typed_in: "title {condition.id}")}
     />
   </label>
   <div class="pair">
@@ -65,7 +67,10 @@ pub view ConditionForm(condition: Condition) {
   <WordingField
     pieces={condition.wording}
     is_extra={condition.effect != :duty}
-    on.change={update(Condition { ..condition, wording: value })}
+    on.change={update(
+      Condition { ..condition, wording: value },
+      typed_in: "wording {condition.id}",
+    )}
   />
 }
 

@@ -27,6 +27,7 @@ test "a reference follows its target, on the certificate and in an open field" {
 }
 
 test "a drag renumbers the conditions, and one that's abandoned doesn't" {
+  set_time_limit(3m)  // Chromium draws every frame of the drag.
   tab = open_conditions()
   tab.focus(handle(2))
   for key in ["space", "down", "escape"] { tab.press(key) }

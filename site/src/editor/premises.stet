@@ -27,28 +27,28 @@ view Particulars() {
     <Field
       label="Venue"
       text={@given.venue}
-      on.input={desk.change(it => it.particulars.venue = value)}
+      on.input={desk.change(it => it.particulars.venue = value, typed_in: "venue")}
     />
     <Field
       label="Address"
       text={@given.address}
-      on.input={desk.change(it => it.particulars.address = value)}
+      on.input={desk.change(it => it.particulars.address = value, typed_in: "address")}
     />
     <div class="pair">
       <Field
         label="License holder"
         text={@given.holder}
-        on.input={desk.change(it => it.particulars.holder = value)}
+        on.input={desk.change(it => it.particulars.holder = value, typed_in: "holder")}
       />
       <Field
         label="Supervisor"
         text={@given.supervisor}
-        on.input={desk.change(it => it.particulars.supervisor = value)}
+        on.input={desk.change(it => it.particulars.supervisor = value, typed_in: "supervisor")}
       />
       <Field
         label="License number"
         text={@given.number}
-        on.input={desk.change(it => it.particulars.number = value)}
+        on.input={desk.change(it => it.particulars.number = value, typed_in: "number")}
       />
       <label>
         "Hearing date"

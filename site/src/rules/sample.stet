@@ -1,5 +1,6 @@
 // The sample venue, before and after its latest hearing.
 import time
+import ./casefile { Casefile }
 import ./hours { Period }
 import ./license { Activity, Area, Condition, License, Particulars, Permission }
 import ./roll { Id }
@@ -13,6 +14,8 @@ const roof_garden = 4
 
 const midweek: List<Day> = [:monday, :tuesday, :wednesday, :thursday]
 const weekend: List<Day> = [:friday, :saturday]
+
+pub fn casefile() -> Casefile { Casefile { draft: patched() } }
 
 // The license as it was last issued.
 pub fn issued() -> License {

@@ -1,0 +1,31 @@
+import test_tabs { css, open_tab }
+import ./steps { is_stamped, venue }
+
+with test_tabs
+
+test "a license that's saved to a file opens as it was" {
+  tab = open_tab("/")
+  tab.click("Trim the hours")
+  before = tab.texts(css(".certificate"))
+  for target in ["File", "Save to a file", "File", "Start a blank license", "Replace"] {
+    tab.click(target)
+  }
+
+  expect venue(tab) == "" and not is_stamped(tab) and steps.dial(tab)[1] == "Early Sunday · Closed"
+
+  saved = tab.downloads()[0]
+  expect saved.name == "The Eel & Lantern.json"
+  tab.add_file(saved.name, "application/json", saved.body)
+  tab.type("License file", saved.name)
+  tab.click("Replace")
+  expect tab.texts(css(".certificate")) == before
+}
+
+test "a wrong file or a change of mind leaves the license alone" {
+  tab = open_tab("/")
+  tab.add_file("other.json", "application/json", `{"name":"x"}`.bytes)
+  tab.type("License file", "other.json")
+  expect tab.is_visible("That file isn’t a license saved from this page.")
+  for target in ["File", "Start a blank license", "Cancel"] { tab.click(target) }
+  expect venue(tab) == "The Eel & Lantern"
+}

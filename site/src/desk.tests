@@ -1,0 +1,46 @@
+import test_tabs { css, open_tab, wait }
+import ./steps { open_part, venue }
+
+with test_tabs
+
+test "typing in one field is one step of Undo, and the work survives a reload" {
+  tab = open_tab("/")
+  expect tab.is_disabled("Undo")
+  open_part(tab, "Premises")
+  for typed in ["T", "The", "The Ship"] { tab.type("Venue", typed) }
+  tab.type("Address", "1 Quay")
+  tab.click("Undo")
+  expect venue(tab) == "The Ship" and tab.value("Address").starts_with("14 ")
+  tab.click("Undo")
+  expect venue(tab) == "The Eel & Lantern" and tab.is_disabled("Undo")
+  tab.press("ctrl+shift+z")
+  tab.reload()
+  expect venue(tab) == "The Ship"
+}
+
+test "undoing a deletion puts the condition back at its number" {
+  tab = open_tab("/")
+  open_part(tab, "Conditions")
+  before = tab.texts(css(".certificate"))
+  tab.click("Delete condition 2")
+  tab.press("ctrl+z")
+  expect tab.texts(css(".certificate")) == before
+}
+
+test "Undo can't erase what another tab has done" {
+  (first, second) = (open_tab("/"), open_tab("/"))
+  first.click("Trim the hours")
+  wait(1s)
+  open_part(second, "Premises")
+  second.type("Venue", "The Ship")
+  wait(1s)
+  expect venue(first) == "The Ship" and first.is_disabled("Undo")
+  expect first.count(css(".flag")) == 0
+}
+
+test "the officer is told if what was saved can't be read" {
+  tab = open_tab("/")
+  tab.store(:unsent, "casefile", "not a license")
+  tab.reload()
+  expect tab.has_text(css("[role=alert].warning"), "couldn’t be read")
+}
