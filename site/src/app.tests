@@ -22,3 +22,9 @@ test "the certificate prints the sample, with its two faults marked and both she
   expect tab.texts(css(".entry.flagged .label")) == ["P2", "9"]
   expect tab.count(css(".stamp")) == 2
 }
+
+test "a click on a clause of the certificate opens it in the editor" {
+  tab = open_tab("/")
+  tab.click("Go to condition 4")
+  expect tab.value("Title") == "Last entry"
+}

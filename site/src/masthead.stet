@@ -4,9 +4,13 @@ import widgets/menus { Menu, MenuItem }
 import ./commands
 import ./desk
 import ./preview/crest { Crest }
+import ./review { Review }
 import ./rules/town
+import ./verdict { Verdict }
 
 pub view Masthead() {
+  var is_reviewing = false
+
   <header class="masthead dark">
     <Crest/>
     <h1>"Premises License Drafter " <small>{town.name}</small></h1>
@@ -29,14 +33,10 @@ pub view Masthead() {
       <Icon name={icons.redo_2}/>
     </button>
     <FileMenu/>
-    <div class="verdict" role="status">
-      if desk.is_draft {
-        "Draft: {desk.problems.size.with_noun("problem", "problems")}"
-      } else {
-        "In order"
-      }
-    </div>
+    <Verdict/>
+    <button on.click={@is_reviewing = true}>"Review and issue"</button>
   </header>
+  if @is_reviewing { <Review on.close={@is_reviewing = false}/> }
 }
 
 view FileMenu() {

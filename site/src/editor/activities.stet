@@ -5,7 +5,6 @@ import widgets/combobox { Option }
 import widgets/menus
 import ../desk
 import ../rules/license { Activity, Permission }
-import ../rules/phrases
 import ../rules/prose
 import ../rules/roll { Id }
 import ./card { Card }
@@ -15,7 +14,7 @@ import ./place
 pub view Activities() {
   <p class="aside">"Only what’s listed here is allowed. Conditions can narrow it further."</p>
   for permission in desk.license.permissions.items {
-    <Card clause={:permission(permission.id)} summary={summary(permission)}>
+    <Card clause={:permission(permission.id)} summary={prose.summary(desk.license, permission)}>
       <AreasField permission={permission}/>
       <HoursField clause={:permission(permission.id)}/>
     </Card>
@@ -36,19 +35,7 @@ fn permit(activity: Activity) {
   place.go_to(:permission(id))
 }
 
-fn area_name(id: Id) -> Text { prose.print(desk.license, :area(id)) }
-
-fn summary(permission: Permission) -> Text {
-  places = if permission.areas.is_empty() {
-    "In no area"
-  } else {
-    phrases.listed(permission.areas.map(area_name))
-  }
-
-  "{places}, {phrases.when(permission.hours)}."
-}
-
-fn option(id: Id) -> Option { Option { value: "{id}", label: area_name(id) } }
+fn option(id: Id) -> Option { Option { value: "{id}", label: prose.print(desk.license, :area(id)) } }
 
 view AreasField(permission: Permission) {
   var search = ""

@@ -51,7 +51,8 @@ h3 {
 .entry { display: grid; grid-template-columns: 2.6em 1fr 1fr; border-bottom: 1px solid var(--rule) }
 .entry > * { padding: 0.22em 0.5em }
 .entry > * + * { border-left: 1px solid var(--rule) }
-.entry > .label { padding-inline: 0; font-weight: 700; text-align: center }
+.entry > .label { display: flex; align-items: start; justify-content: center; height: auto; padding-inline: 0; border-radius: 0; font: inherit; font-weight: 700 }
+.entry > .label:hover { text-decoration: underline }
 .entry > .condition { grid-column: span 2; padding-bottom: 0.45em }
 .line { display: flex; justify-content: space-between; gap: 0.6em }
 .line > :last-child { flex: none }
@@ -60,13 +61,14 @@ h3 {
 
 .entry.lit { background: var(--wash) }
 .entry.lit > .label { color: var(--tone); box-shadow: inset 3px 0 var(--tone) }
-.entry.flagged > .label { background: var(--fault); color: white }
+.entry.flagged > .label { background: var(--fault); color: white; box-shadow: none }
 .broken { color: var(--fault); text-decoration: underline wavy }
 
 footer { margin-top: auto; padding-top: 1em }
 footer p { font-style: italic }
-.signatures { display: flex; gap: 3em; margin-top: 3.4em }
-.signatures span { flex: 1; padding-top: 0.3em; border-top: 1px solid var(--ink) }
+.signatures { display: flex; gap: 3em; margin-top: 6em }
+.dated { position: absolute; bottom: 100%; left: 0; color: var(--ink); font-size: 1.5em; letter-spacing: 0; text-transform: none }
+.signatures span { position: relative; flex: 1; padding-top: 0.3em; border-top: 1px solid var(--ink) }
 
 .stamp {
   position: absolute;
@@ -88,7 +90,7 @@ footer p { font-style: italic }
 }
 .stamp b { font-size: 2em; font-weight: 800; line-height: 1 }
 .stamp small { color: inherit; font-size: 0.7em; font-weight: 700 }
-.leaf:last-child .stamp { top: auto; right: auto; bottom: 1.8em; left: 4em; rotate: -5deg }
+.leaf:last-child .stamp { top: auto; right: auto; bottom: 2.9em; left: 4em; rotate: -5deg }
 
 @media (prefers-reduced-motion: no-preference) {
   .stamp { animation: thump 0.18s ease-in }

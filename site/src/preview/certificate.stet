@@ -1,6 +1,7 @@
 // The certificate, as a ruled form on two sheets.
 import locale
 import ../desk
+import ../editor/place
 import ../inspection
 import ../rules/hours { Period }
 import ../rules/license { Clause, Piece }
@@ -32,7 +33,13 @@ pub view Certificate() {
           "Hours that run past midnight belong to the day on which they began. "
           "Every permission is subject to these conditions."
         </p>
-        <div class="signatures"><span>"Licensing Officer"</span><span>"Date of issue"</span></div>
+        <div class="signatures">
+          <span>"Licensing Officer"</span>
+          <span>
+            "Date of issue "
+            if desk.casefile.issue_date() is some(date) { <b class="dated">{locale.date(date)}</b> }
+          </span>
+        </div>
       </footer>
     </Sheet>
   </article>
@@ -131,7 +138,7 @@ view Entry(clause: Clause, children: view()) {
     class={if @role is some(role) { "entry lit role-{role.name}" } else { "entry" }}
     class.flagged={desk.problems.any(it => it.clause == clause)}
   >
-    <span class="label">{@label}</span>
+    <button class="plain label" aria-label="Go to {names.full(desk.license, clause)}" on.click={place.go_to(clause)}>{@label}</button>
     children()
   </div>
 }

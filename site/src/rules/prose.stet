@@ -1,6 +1,6 @@
-// A condition as the certificate prints it. The sentence that gives its place and hours is built
+// The clauses in words. The sentence that gives a condition's place and hours is built
 // from the same fields that the reading uses, so the two can't drift apart.
-import ./license { Condition, License, Piece }
+import ./license { Condition, License, Permission, Piece }
 import ./names
 import ./phrases
 import ./wording
@@ -38,4 +38,9 @@ pub fn print(license: License, piece: Piece) -> Text {
 
 pub fn text(license: License, condition: Condition) -> Text {
   pieces(license, condition).map(piece => print(license, piece)).join("").trim()
+}
+
+pub fn summary(license: License, permission: Permission) -> Text {
+  places = phrases.listed(permission.areas.map(id => print(license, :area(id))))
+  "{if places.is_empty() { "In no area" } else { places }}, {phrases.when(permission.hours)}."
 }

@@ -1,6 +1,6 @@
 // The sample venue, before and after its latest hearing.
 import time
-import ./casefile { Casefile }
+import ./casefile { Casefile, Issue }
 import ./hours { Period }
 import ./license { Activity, Area, Condition, License, Particulars, Permission }
 import ./roll { Id }
@@ -15,7 +15,10 @@ const roof_garden = 4
 const midweek: List<Day> = [:monday, :tuesday, :wednesday, :thursday]
 const weekend: List<Day> = [:friday, :saturday]
 
-pub fn casefile() -> Casefile { Casefile { draft: patched() } }
+pub fn casefile() -> Casefile {
+  date = time.Date.parse("2025-03-14") else panic("this is a date")
+  Casefile { draft: patched(), last_issue: Issue { license: issued(), date } }
+}
 
 // The license as it was last issued.
 pub fn issued() -> License {

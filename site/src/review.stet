@@ -1,0 +1,78 @@
+// What has changed since the license was last issued, and the button that issues it.
+import locale
+import extra/diff_view
+import extra/prose_diff { Paragraph, Span }
+import widgets/dialog
+import widgets/toasts
+import ./desk
+import ./rules/license { Clause, License }
+import ./rules/names
+import ./rules/phrases
+import ./rules/prose
+
+pub view Review(on.close) {
+  live is_current = desk.casefile.issue_date() is not none
+
+  fn issue() {
+    var changed = copy desk.casefile
+    if not changed.issue(locale.local_date(Clock.now()) else return) { return }
+    desk.put(changed)
+    toasts.show("Issued. The certificate is dated, and ready to print and sign.", kind: :success)
+    on.close()
+  }
+
+  <dialog.Dialog class="broad" aria-label="Review" on.close={on.close()}>
+    <header>
+      <h2>"Review the changes"</h2>
+      <div class="row">
+        <button class="ghost" on.click={on.close()}>"Close"</button>
+        <button class="primary" disabled={desk.is_draft or @is_current} on.click={issue()}>
+          "Issue"
+        </button>
+      </div>
+    </header>
+    if desk.is_draft {
+      <p class="alert danger">
+        "It can’t be issued with {desk.problems.size.with_noun("problem", "problems")} unresolved."
+      </p>
+    }
+    match desk.casefile.last_issue {
+      none => <p>"This license hasn’t been issued before."</p>
+      some(last) if @is_current => <p>
+        "Nothing has changed since it was issued on {locale.date(last.date)}."
+      </p>
+      some(last) => {
+        <p class="aside">"Compared with the license issued on {locale.date(last.date)}."</p>
+        <diff_view.Prose before={paragraphs(last.license)} after={paragraphs(desk.license)}/>
+      }
+    }
+  </dialog.Dialog>
+}
+
+fn paragraphs(license: License) -> List<Paragraph> {
+  given = license.particulars
+  heard = if given.hearing is some(date) { " Heard on {locale.date(date)}." } else { "" }
+  about = "No. {given.number}: {given.venue}, {given.address}. Held by {given.holder}, and supervised by {given.supervisor}.{heard}"
+
+  var written: List<Paragraph> = [Paragraph { spans: [Span { text: about }] }]
+  written.push(paragraph(license, :opening, "Open {phrases.when(license.opening)}."))
+  for area in license.areas.items {
+    kind = if area.is_outdoors { "Outdoors" } else { "Indoors" }
+    written.push(paragraph(license, :area(area.id), "{kind}, for {area.capacity}."))
+  }
+
+  for it in license.permissions.items {
+    written.push(paragraph(license, :permission(it.id), prose.summary(license, it)))
+  }
+
+  for it in license.conditions.items {
+    written.push(paragraph(license, :condition(it.id), prose.text(license, it)))
+  }
+
+  written
+}
+
+fn paragraph(license: License, clause: Clause, text: Str) -> Paragraph {
+  title = Span { text: "{names.title(license, clause)}. ", marks: [:bold] }
+  Paragraph { label: names.label(license, clause), spans: [title, Span { text }] }
+}

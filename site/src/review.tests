@@ -1,0 +1,35 @@
+import test_tabs { css, open_tab }
+import ./steps { is_stamped }
+
+with test_tabs
+
+test "a draft can't be issued, and the review shows what the patch changed" {
+  tab = open_tab("/")
+  tab.click("Review and issue")
+  expect tab.is_disabled("Issue")
+    and tab.is_visible("It can’t be issued with 2 problems unresolved.")
+  expect tab.texts(css("dialog del")).join(" ").contains("Roof Garden")
+  expect tab.texts(css("dialog ins")).join(" ").contains("02:30")
+}
+
+test "the list of problems leads to each one, and then the license can be issued" {
+  tab = open_tab("/")
+  tab.click("2 problems")
+  expect tab.texts(css(".problem b")) == ["P2 · Live music", "9 · Parapet"]
+  tab.click(css(".problem b", text: "9 · Parapet"))
+  expect tab.value("Title") == "Parapet"
+  tab.click("Delete condition 9")
+  tab.click("1 problem")
+  tab.click(css(".problem"))
+  tab.click("Trim the hours")
+  expect tab.is_visible("No conflicts") and not is_stamped(tab) and tab.count(css(".dated")) == 0
+
+  for target in ["Review and issue", "Issue", "Review and issue"] { tab.click(target) }
+  expect tab.is_disabled("Issue")
+  tab.click("Close")
+  expect tab.count(css(".dated")) == 1
+
+  // A sound change takes the date off, but doesn't bring the stamp back.
+  tab.type("Until, line 2", "01:00")
+  expect tab.count(css(".dated")) == 0 and not is_stamped(tab)
+}
