@@ -35,3 +35,7 @@
 dialog.broad { width: min(52rem, 100vw - 1rem); max-width: none }
 dialog.broad header { display: flex; align-items: center; justify-content: space-between; gap: 1rem }
 dialog.broad header h2 { margin: 0; font: 700 21px var(--serif) }
+
+@media print {
+  .masthead, .editor, .inspection { display: none !important }
+}

@@ -28,3 +28,20 @@ test "a click on a clause of the certificate opens it in the editor" {
   tab.click("Go to condition 4")
   expect tab.value("Title") == "Last entry"
 }
+
+test "the page fits a phone, and prints only the stamped certificate" {
+  set_time_limit(2m)
+  tab = open_tab("/")
+  tab.resize(390, 800)
+  expect not tab.overflows_horizontally(css("html")) and tab.is_visible(css(".editor"))
+  expect tab.bounding_box(css(".strip")).x + tab.bounding_box(css(".strip")).width <= 390.0
+  tab.set_printing(true)
+  expect tab.count(css(".stamp")) == 2 and tab.is_visible(css("#clause-9 .label"))
+  expect not tab.is_visible(css(".editor")) and not tab.is_visible(css(".strip"))
+}
+
+test "nothing panics under random use" {
+  set_time_limit(3m)
+  tab = open_tab("/")
+  tab.run_random_steps(80)
+}

@@ -14,7 +14,8 @@ test "at half past midnight on Saturday there's music indoors, and the terrace i
     "Terrace shut", "Closed to the public",
   ]
   expect lit(tab) == ["H", "P1", "P2", "P4", "2", "5", "8"]
-  expect tab.texts(css(".citations .role-restricts")) == ["5 Outdoor curfew", "8 Cellar stairs"]
+  expect tab.texts(css(".citations button.role-restricts"))
+    == ["5 Outdoor curfew", "8 Cellar stairs"]
 }
 
 test "a ban shows in the area where it bites" {

@@ -34,7 +34,7 @@ pub view Masthead() {
     </button>
     <FileMenu/>
     <Verdict/>
-    <button on.click={@is_reviewing = true}>"Review and issue"</button>
+    <button class="review" on.click={@is_reviewing = true}>"Review and issue"</button>
   </header>
   if @is_reviewing { <Review on.close={@is_reviewing = false}/> }
 }
@@ -49,6 +49,7 @@ view FileMenu() {
     <MenuItem on.click={commands.load_sample()}>"Load the sample"</MenuItem>
     <MenuItem on.click={Window.click_match("#license-file", 0)}>"Open a file…"</MenuItem>
     <MenuItem on.click={commands.download()}>"Save to a file"</MenuItem>
+    <MenuItem on.click={Window.print()}>"Print the certificate"</MenuItem>
   </Menu>
   <input
     type="file"

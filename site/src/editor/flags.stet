@@ -6,7 +6,7 @@ import ../rules/advice
 import ../rules/license { Clause }
 import ../rules/problems { Problem }
 import ../rules/remedies
-import ../rules/week
+import ../rules/week { Quarter }
 
 pub view Flags(clause: Clause) {
   for problem in desk.problems.filter(it => it.clause == clause) key problem.fault {
@@ -28,8 +28,13 @@ view Flag(problem: Problem) {
         </button>
       }
       if problem.quarters.min_by(week.since_start) is some(first) {
-        <button class="small ghost" on.click={inspection.go_to(first)}>"Show on the strip"</button>
+        <button class="small ghost" on.click={show_on_strip(first)}>"Show on the strip"</button>
       }
     </div>
   </div>
+}
+
+fn show_on_strip(quarter: Quarter) {
+  inspection.go_to(quarter)
+  Window.scroll_into_view("strip")
 }

@@ -27,10 +27,9 @@ p, h2, h3, dl, dd { margin: 0 }
 }
 
 header { display: flex; align-items: center; gap: 0.9em; margin-bottom: 0.7em }
-header :global(.crest) { flex: none; width: 2.9em }
-header div p { font-size: 0.85em; letter-spacing: 0.16em; text-transform: uppercase }
+header :global(.crest) { flex: none; width: 3.2em }
+.town { font-size: 0.85em; letter-spacing: 0.1em; text-transform: uppercase }
 h2 { font: 700 1.8em / 1.1 var(--serif) }
-.serial { margin-left: auto; text-align: right }
 .serial span { display: inline-block; min-width: 4em; border-bottom: 1px solid; font-weight: 700 }
 
 .particulars { display: grid; grid-template-columns: 5fr 4fr 3fr; gap: 0; border: solid var(--ink); border-width: 1px 0 0 1px }
@@ -48,7 +47,7 @@ h3 {
   text-transform: uppercase;
 }
 
-.entry { display: grid; grid-template-columns: 2.6em 1fr 1fr; border-bottom: 1px solid var(--rule) }
+.entry { display: grid; grid-template-columns: 2.6em 1fr minmax(12.5em, 1fr); border-bottom: 1px solid var(--rule) }
 .entry > * { padding: 0.22em 0.5em }
 .entry > * + * { border-left: 1px solid var(--rule) }
 .entry > .label { display: flex; align-items: start; justify-content: center; height: auto; padding-inline: 0; border-radius: 0; font: inherit; font-weight: 700 }
@@ -72,8 +71,8 @@ footer p { font-style: italic }
 
 .stamp {
   position: absolute;
-  top: 0.9em;
-  right: 9.5em;
+  top: 1.9em;
+  right: 0.9em;
   display: grid;
   padding: 0.25em 0.8em;
   border: 4px double;
@@ -96,3 +95,18 @@ footer p { font-style: italic }
   .stamp { animation: thump 0.18s ease-in }
 }
 @keyframes thump { from { scale: 1.8 } }
+
+@media print {
+  .certificate { display: block; font-size: 11.5pt }
+  .leaf { display: block; background: none; box-shadow: none; box-decoration-break: clone }
+  .leaf + .leaf { break-before: page }
+  .entry, footer { break-inside: avoid }
+
+  /* The needle's position is no part of the license. */
+  .entry.lit { background: none }
+  .entry.lit > .label { color: inherit; box-shadow: none }
+  .entry.flagged > .label { background: none; color: var(--fault) }
+
+  /* A fixed element is repeated on every page, however many the conditions run to. */
+  .leaf:first-child .stamp { position: fixed; top: 38%; right: 28%; font-size: 2.6em; opacity: 0.4 }
+}

@@ -18,8 +18,11 @@ pub view Certificate() {
     <Sheet>
       <header>
         <Crest/>
-        <div><p>{town.name}</p><h2>"Premises License"</h2></div>
-        <p class="serial">"No. " <span>{desk.license.particulars.number}</span></p>
+        <div>
+          <p class="town">{town.name}</p>
+          <h2>"Premises License"</h2>
+          <p class="serial">"No. " <span>{desk.license.particulars.number}</span></p>
+        </div>
       </header>
       <Particulars/>
       <Opening/>

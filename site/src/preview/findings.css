@@ -2,7 +2,7 @@
 
 h2, h3, p, ul { margin: 0 }
 
-.dial { display: grid; align-content: start; gap: 3px; width: 15.5rem }
+.dial { display: grid; align-content: start; gap: 3px; width: 14rem }
 h2 { font: 16px / 1.1 var(--serif); white-space: nowrap }
 h2 b { font-size: 28px; font-variant-numeric: lining-nums tabular-nums }
 .dial p { color: var(--muted-foreground); font-size: 12.5px }
@@ -19,3 +19,5 @@ em { color: var(--restricts) }
 
 .citations { display: flex; flex-wrap: wrap; gap: 3px }
 .citations button { display: block; width: auto; padding: 1px 6px; border-radius: 4px; background: var(--wash); color: var(--tone); font-size: 11.5px; line-height: 1.45 }
+.legend { display: flex; align-items: center; gap: 8px; margin-left: auto; color: var(--muted-foreground); font-size: 11px }
+.legend span::before { content: "■ "; color: var(--tone) }

@@ -4,7 +4,7 @@ import ../desk
 import ../inspection
 import ../rules/names
 import ../rules/phrases
-import ../rules/reading { AreaReading, Citation }
+import ../rules/reading { AreaReading, Citation, Role }
 import ../rules/week
 
 pub view Findings() {
@@ -19,6 +19,9 @@ pub view Findings() {
       </ul>
       <div class="citations" role="group" aria-label="Clauses responsible">
         for citation in inspection.findings.citations { <Cited citation={citation}/> }
+        <p class="legend">
+          for role in Role.all { <span class="role-{role.name}">{role.name}</span> }
+        </p>
       </div>
     </div>
   </div>

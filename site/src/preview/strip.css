@@ -42,3 +42,8 @@ input::-moz-range-thumb { width: 1px; border: 0 }
 input:focus-visible + .needle span { outline: 2px solid var(--ring); outline-offset: 2px }
 
 .hint { margin: 0; color: var(--muted-foreground); font-style: italic; line-height: 18px }
+
+@media (width < 700px) {
+  .strip { --labels: 5.6rem }
+  .days span { padding-inline: 2px; letter-spacing: 0 }
+}

@@ -10,7 +10,7 @@ pub view Strip() {
   live position: Int = week.since_start(inspection.now)
   live clock = phrases.time(week.time_of(inspection.now))
 
-  <div class="strip">
+  <div id="strip" class="strip">
     <div class="days" aria-hidden="true">
       for day in Day.all {
         <span class.today={day == week.licensing_day(inspection.now)}>{day.short}</span>
