@@ -16,6 +16,7 @@ pub fn explain(license: License, problem: Problem) -> Text {
     :permitted_twice => "{subject} is already permitted by {culprits(license, problem)}, {when}."
     :left_nowhere =>
       "{subject} has nowhere to take place {when}, because of {culprits(license, problem)}."
+    :canceled_in(area) => "{subject} is permitted in “{names.area(license, area)}”, but the conditions never allow it there."
     :limit_over_capacity => "This limit is more than the area’s own capacity."
     :breaks(bylaw) => "{breach(bylaw)} {when}, against Bylaw {bylaw.number}."
     :broken(piece) => explain_reference(license, piece)

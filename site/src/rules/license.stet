@@ -86,6 +86,11 @@ pub fn Condition.governs(self, area: Id, quarter: Quarter) -> Bool {
   (@area is none or @area == area) and @is_in_force(quarter)
 }
 
+// A standard condition may be reworded to suit a venue, but doesn't count once it has been emptied.
+pub fn Condition.is_standard(self, code: Str) -> Bool {
+  @stock_code == code and @wording.any(piece => piece is :words(text) and not text.is_blank())
+}
+
 // Its wording, along with the area that it's about.
 pub fn Condition.mentions(self) -> List<Piece> {
   if @area is some(id) { @wording + [Piece.area(id)] } else { @wording }

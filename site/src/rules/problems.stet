@@ -12,7 +12,8 @@ pub type Fault =
   | outside_opening
   | overlapping_lines
   | permitted_twice
-  | left_nowhere  // Conditions stop an activity in every area that it's permitted in.
+  | left_nowhere     // Conditions stop an activity in every area that it's permitted in.
+  | canceled_in(Id)  // Conditions stop an activity in this area for all of its hours.
   | limit_over_capacity
   | breaks(Bylaw)
   | broken(Piece)
@@ -46,6 +47,7 @@ fn in_permission(license: License, permission: Permission) -> List<Problem> {
 
   clause = Clause.permission(permission.id)
   broken(license, clause, permission.areas.map(id => Piece.area(id)))
+    + canceled_areas(license, permission)
     + overlaps(clause, permission.hours)
     + while_permitted(permission, :outside_opening, now => not covers(license.opening, now))
     + while_permitted(permission, :permitted_twice, now => is_repeated(license, permission, now))
@@ -140,6 +142,29 @@ fn is_left_nowhere(license: License, permission: Permission, now: Quarter) -> Bo
     and not permission.areas.any(area => allowed.allows(license, permission.activity, area, now))
 }
 
+// A permission that's stopped everywhere is left to `is_left_nowhere`, so that it's flagged once.
+fn canceled_areas(license: License, permission: Permission) -> List<Problem> {
+  claim result.is_empty() == soundness.has_no_idle_area(license, permission)
+
+  if not permission.areas.any(area => is_ever_used(license, permission, area)) { return [] }
+  idle = permission.areas.filter(
+    area => license.areas.has(area) and not is_ever_used(license, permission, area)
+  )
+  idle.map(area => Problem { clause: :permission(permission.id), fault: :canceled_in(area) })
+}
+
+fn is_ever_used(license: License, permission: Permission, area: Id) -> Bool {
+  claim result == soundness.is_used_in(license, permission, area)
+
+  for now in 0..week.per_week {
+    if covers(permission.hours, now) and allowed.allows(license, permission.activity, area, now) {
+      return true
+    }
+  }
+
+  false
+}
+
 fn is_over_capacity(license: License, condition: Condition) -> Bool {
   :limit(people) = condition.effect else return false
   id = condition.area else return false
@@ -164,7 +189,7 @@ fn disturbs_street(license: License, permission: Permission, now: Quarter) -> Bo
 fn lacks_proof_of_age(license: License, permission: Permission, now: Quarter) -> Bool {
   permission.activity == :alcohol and permission.areas.any(area => {
     is_checked = license.conditions.items.any(
-      it => it.stock_code == town.proof_of_age_code and it.governs(area, now)
+      it => it.is_standard(town.proof_of_age_code) and it.governs(area, now)
     )
     not is_checked and allowed.allows(license, :alcohol, area, now)
   })
@@ -174,6 +199,6 @@ fn lacks_door_staff(license: License, now: Quarter) -> Bool {
   town.needs_door_staff(now)
     and allowed.is_open(license, now)
     and not license.conditions.items.any(it => {
-      it.stock_code == town.door_staff_code and it.area is none and it.is_in_force(now)
+      it.is_standard(town.door_staff_code) and it.area is none and it.is_in_force(now)
     })
 }

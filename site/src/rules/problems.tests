@@ -1,5 +1,6 @@
 import ./fixtures { bar, daily, impose, permit, tavern, terrace, weekly }
 import ./phrases
+import ./stock
 
 // Each problem, with its times in words.
 fn found(license: License) -> List<(Clause, Fault, Text)> {
@@ -66,4 +67,20 @@ test "each bylaw is held to its own hours" {
     (:permission(1), :breaks(:proof_of_age), "from 21:00 to 04:00 on Sunday"),
     (:permission(2), :breaks(:outdoor_music), "from 22:00 to 23:00 on Sunday"),
   ]
+}
+
+test "an activity can't be permitted in an area where it's always banned" {
+  var license = tavern()
+  permit(edit license, :dancing, [bar, terrace], daily(19, 23))
+  impose(edit license, :ban(:dancing), area: terrace, hours: daily(18, 23))
+  expect found(license) == [(:permission(1), :canceled_in(terrace), "at no time")]
+}
+
+test "a standard condition that's been emptied doesn't satisfy a bylaw" {
+  var license = tavern()
+  permit(edit license, :alcohol, [bar], daily(19, 23))
+  stock.adopt(edit license, town.proof_of_age_code)
+  expect found(license).is_empty()
+  license.conditions.update(Condition { ..license.conditions.items[0], wording: [:words(" ")] })
+  expect find(license).map(it => it.fault) == [:breaks(:proof_of_age)]
 }

@@ -22,6 +22,7 @@ pub fn offered(license: License, problem: Problem) -> List<Remedy> {
       is_anything_left = not hours_without(license, problem.clause, problem.quarters).is_empty()
       if is_anything_left { [:trim] } else { [] }
     }
+    :canceled_in(area) => [:leave_out(area)]
     :overlapping_lines => [:merge]
     :breaks(:proof_of_age) => [:adopt(town.proof_of_age_code)]
     :breaks(:door_staff) => [:adopt(town.door_staff_code)]

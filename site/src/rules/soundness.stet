@@ -4,6 +4,7 @@ import ./allowed { allows, is_open }
 import ./hours { Period, covers }
 import ./license { Activity, Area, Condition, License, Permission }
 import ./problems
+import ./roll { Id }
 import ./town
 import ./week { Quarter, clock, per_week, time_of, wrap }
 
@@ -20,7 +21,7 @@ spec fn are_apart(periods: [Period]) -> Bool {
 pub spec fn is_opening_sound(license: License) -> Bool {
   are_apart(license.opening) and every now in 0..per_week {
     has_door_staff = any it in license.conditions.items {
-      it.stock_code == town.door_staff_code and it.area is none and it.is_in_force(now)
+      it.is_standard(town.door_staff_code) and it.area is none and it.is_in_force(now)
     }
 
     (if clock(3) <= time_of(now) < clock(6) { not covers(license.opening, now) })
@@ -30,12 +31,22 @@ pub spec fn is_opening_sound(license: License) -> Bool {
 
 pub spec fn is_permission_sound(license: License, permission: Permission) -> Bool {
   (every area in permission.areas { license.areas.has(area) })
+    and has_no_idle_area(license, permission)
     and are_apart(permission.hours)
     and every now in 0..per_week {
       if covers(permission.hours, now) {
         fits_the_license(license, permission, now) and fits_the_bylaws(license, permission, now)
       }
     }
+}
+
+pub spec fn is_used_in(license: License, permission: Permission, area: Id) -> Bool {
+  any now in 0..per_week { covers(permission.hours, now) and allows(license, permission.activity, area, now) }
+}
+
+pub spec fn has_no_idle_area(license: License, permission: Permission) -> Bool {
+  is_used = any area in permission.areas { is_used_in(license, permission, area) }
+  not is_used or every area in permission.areas { not license.areas.has(area) or is_used_in(license, permission, area) }
 }
 
 spec fn fits_the_license(license: License, permission: Permission, now: Quarter) -> Bool {
@@ -57,7 +68,7 @@ spec fn fits_the_bylaws(license: License, permission: Permission, now: Quarter) 
   checks_ages = every area in permission.areas {
     if allows(license, :alcohol, area, now) {
       any it in license.conditions.items {
-        it.stock_code == town.proof_of_age_code and it.governs(area, now)
+        it.is_standard(town.proof_of_age_code) and it.governs(area, now)
       }
     }
   }
