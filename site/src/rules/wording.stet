@@ -32,7 +32,7 @@ pub fn parse(license: License, text: Str, previous: [Piece] = []) -> List<Piece>
     if citing == :several and is_range_word(lead) {
       pieces.push(:range(text[done..end]))
     } else {
-      citing = citing_after(lead, citing)
+      citing = citing_after(lead, citing, ends_phrase(text.bytes[end..]))
       if citing == :nothing and not token.starts_with("[") { continue }
       if not lead.is_empty() { pieces.push(:words(lead)) }
       pieces.push(targets.first_where(it => spell(license, it) == token) else :unmatched(token))
@@ -88,18 +88,21 @@ fn bracket_length(rest: [u8]) -> Int? {
 // Whether a number would be a condition's, as after "condition" or in "conditions 2, 3 and 5".
 type Citing = nothing | one | several
 
-fn citing_after(lead: Str, before: Citing) -> Citing {
+fn citing_after(lead: Str, before: Citing, is_last_word: Bool) -> Citing {
   words = lead.trim().lower_ascii()
   if ends_with_word(words, "conditions") { return :several }
-  if ends_with_word(words, "condition") { return :one }
+  if ends_with_word(words, "condition") or ends_with_word(words, "condition no.") { return :one }
 
   // A list ends after its "and". After one condition, "and 2" may begin "and 2 door supervisors".
   match (before, words[..]) {
     (:several, ",") => :several
     (:several, "and" | "or" | "&" | ", and" | ", or") | (:one, "or") => :one
+    (:one, "and" | "&") if is_last_word => :one
     else => :nothing
   }
 }
+
+fn ends_phrase(rest: [u8]) -> Bool { rest is [] | ['.' | ',' | ';' | ')', ..] }
 
 fn ends_with_word(text: Str, word: Str) -> Bool {
   text.strip_suffix(word) is some(rest) and rest.bytes.last() is not some('a'..='z')

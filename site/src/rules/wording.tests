@@ -21,6 +21,7 @@ fn reordered(text: Str) -> Text {
 test "typed numbers follow their conditions, and other numbers stay as they are" {
   expect reordered("Condition 1: see (condition 3).") == "Condition 3: see (condition 2)."
   expect reordered("conditions 1, 2 and 3") == "conditions 3, 1 and 2"
+  expect reordered("Condition No. 1 and 2.") == "Condition No. 3 and 1."
   expect reordered("condition 1 or 2") == "condition 3 or 1"
   expect reordered("condition 1 and 2 supervisors") == "condition 3 and 2 supervisors"
   expect reordered("under conditions 1 and 2, 3 staff") == "under conditions 3 and 1, 3 staff"
