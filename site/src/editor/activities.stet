@@ -35,7 +35,9 @@ fn permit(activity: Activity) {
   place.go_to(:permission(id))
 }
 
-fn option(id: Id) -> Option { Option { value: "{id}", label: prose.print(desk.license, :area(id)) } }
+fn option(id: Id) -> Option {
+  Option { value: "{id}", label: prose.print(desk.license, :area(id)) }
+}
 
 view AreasField(permission: Permission) {
   var search = ""

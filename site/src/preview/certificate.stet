@@ -141,7 +141,13 @@ view Entry(clause: Clause, children: view()) {
     class={if @role is some(role) { "entry lit role-{role.name}" } else { "entry" }}
     class.flagged={desk.problems.any(it => it.clause == clause)}
   >
-    <button class="plain label" aria-label="Go to {names.full(desk.license, clause)}" on.click={place.go_to(clause)}>{@label}</button>
+    <button
+      class="plain label"
+      aria-label="Go to {names.full(desk.license, clause)}"
+      on.click={place.go_to(clause)}
+    >
+      {@label}
+    </button>
     children()
   </div>
 }

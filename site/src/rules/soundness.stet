@@ -41,12 +41,16 @@ pub spec fn is_permission_sound(license: License, permission: Permission) -> Boo
 }
 
 pub spec fn is_used_in(license: License, permission: Permission, area: Id) -> Bool {
-  any now in 0..per_week { covers(permission.hours, now) and allows(license, permission.activity, area, now) }
+  any now in 0..per_week {
+    covers(permission.hours, now) and allows(license, permission.activity, area, now)
+  }
 }
 
 pub spec fn has_no_idle_area(license: License, permission: Permission) -> Bool {
   is_used = any area in permission.areas { is_used_in(license, permission, area) }
-  not is_used or every area in permission.areas { not license.areas.has(area) or is_used_in(license, permission, area) }
+  not is_used or every area in permission.areas {
+    not license.areas.has(area) or is_used_in(license, permission, area)
+  }
 }
 
 spec fn fits_the_license(license: License, permission: Permission, now: Quarter) -> Bool {
