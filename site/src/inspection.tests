@@ -13,6 +13,7 @@ test "at half past midnight on Saturday there's music indoors, and the terrace i
     "Cellar up to 60", "Sale of alcohol · Live music · Dancing",
     "Terrace shut", "Closed to the public",
   ]
+  expect tab.texts(css(".today, .needle")) == ["Sat", "00:30"]
   expect lit(tab) == ["H", "P1", "P2", "P4", "2", "5", "8"]
   expect tab.texts(css(".citations button.role-restricts"))
     == ["5 Outdoor curfew", "8 Cellar stairs"]

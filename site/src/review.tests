@@ -9,6 +9,7 @@ test "a draft can't be issued, and the review shows what the patch changed" {
   expect tab.is_disabled("Issue")
     and tab.is_visible("It can’t be issued with 2 problems unresolved.")
   expect tab.texts(css("dialog del")).join(" ").contains("Roof Garden")
+  expect tab.texts(css("dialog del")).join(" ").contains("Outdoors, for 25.")
   expect tab.texts(css("dialog ins")).join(" ").contains("02:30")
 }
 

@@ -29,3 +29,13 @@ test "a new activity starts indoors, can change its areas, and can be deleted" {
   tab.click("Delete activity P5")
   expect findings(tab)[5] == "Sale of alcohol"
 }
+
+test "hours that start after midnight say so, and are on that day's night" {
+  tab = open_tab("/")
+  tab.type("From, line 2", "00:30")
+  expect printed_hours(tab, "P2")[1] == "Sat (after midnight) 00:30–02:30"
+  inspect(tab, 4, 24, minute: 30)
+  expect findings(tab)[1] == "Sale of alcohol"
+  inspect(tab, 5, 24, minute: 30)
+  expect findings(tab)[1] == "Sale of alcohol · Live music"
+}

@@ -54,7 +54,8 @@ pub fn Roll.update(edit self, take item: T) {
 }
 
 pub fn Roll.delete(edit self, id: Id) {
-  claim not @has(id)
+  claim not @has(id) and @next_id == old @next_id
+  claim every item in old @items { item.id() != id or @deleted.has(item) }
   claim every item in old @items { item.id() == id or @items.has(item) }
 
   place = @items.find_where(item => item.id() == id) else return
