@@ -5,6 +5,7 @@
   grid-template-columns: repeat(auto-fit, minmax(min(100%, 385px), 1fr));
   gap: 12px;
   max-width: 1320px;
+  min-height: 100%;
   margin-inline: auto;
   color: var(--ink);
   background: none;
@@ -72,7 +73,7 @@ footer p { font-style: italic }
 .stamp {
   position: absolute;
   top: 1.9em;
-  right: 0.9em;
+  right: 1.5em;
   display: grid;
   padding: 0.25em 0.8em;
   border: 4px double;
