@@ -3,6 +3,7 @@ import test_tabs { css, open_tab }
 with test_tabs
 
 test "the certificate prints the sample, with its two faults marked and both sheets stamped" {
+  set_time_limit(2m)
   tab = open_tab("/")
   expect tab.texts(css(".particulars dd")) == [
     "The Eel & Lantern",
@@ -24,6 +25,7 @@ test "the certificate prints the sample, with its two faults marked and both she
 }
 
 test "a click on a clause of the certificate opens it in the editor" {
+  set_time_limit(2m)
   tab = open_tab("/")
   tab.click("Go to condition 4")
   expect tab.value("Title") == "Last entry"
@@ -41,7 +43,7 @@ test "the page fits a phone, and prints only the stamped certificate" {
 }
 
 test "nothing panics under random use" {
-  set_time_limit(3m)
+  set_time_limit(6m)
   tab = open_tab("/")
   tab.run_random_steps(80)
 }

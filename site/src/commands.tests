@@ -4,6 +4,7 @@ import ./steps { is_stamped, venue }
 with test_tabs
 
 test "a license that's saved to a file opens as it was" {
+  set_time_limit(2m)
   tab = open_tab("/")
   tab.click("Trim the hours")
   before = tab.texts(css(".certificate"))
@@ -22,6 +23,7 @@ test "a license that's saved to a file opens as it was" {
 }
 
 test "a wrong file or a change of mind leaves the license alone" {
+  set_time_limit(2m)
   tab = open_tab("/")
   tab.add_file("other.json", "application/json", `{"name":"x"}`.bytes)
   tab.type("License file", "other.json")

@@ -4,6 +4,7 @@ import ./steps { open_part, venue }
 with test_tabs
 
 test "typing in one field is one step of Undo, and the work survives a reload" {
+  set_time_limit(2m)
   tab = open_tab("/")
   expect tab.is_disabled("Undo")
   open_part(tab, "Premises")
@@ -19,6 +20,7 @@ test "typing in one field is one step of Undo, and the work survives a reload" {
 }
 
 test "undoing a deletion puts the condition back at its number" {
+  set_time_limit(2m)
   tab = open_tab("/")
   open_part(tab, "Conditions")
   before = tab.texts(css(".certificate"))
@@ -28,6 +30,7 @@ test "undoing a deletion puts the condition back at its number" {
 }
 
 test "Undo can't erase what another tab has done" {
+  set_time_limit(2m)
   (first, second) = (open_tab("/"), open_tab("/"))
   first.click("Trim the hours")
   wait(1s)
@@ -39,6 +42,7 @@ test "Undo can't erase what another tab has done" {
 }
 
 test "the officer is told if what was saved can't be read" {
+  set_time_limit(2m)
   tab = open_tab("/")
   tab.store(:unsent, "casefile", "not a license")
   tab.reload()

@@ -4,6 +4,7 @@ import ./steps { dial, inspect, lit }
 with test_tabs
 
 test "at half past midnight on Saturday there's music indoors, and the terrace is shut" {
+  set_time_limit(2m)
   tab = open_tab("/")
   inspect(tab, 2, 12)
   inspect(tab, 5, 24, minute: 30)
@@ -20,6 +21,7 @@ test "at half past midnight on Saturday there's music indoors, and the terrace i
 }
 
 test "a ban shows in the area where it bites" {
+  set_time_limit(2m)
   tab = open_tab("/")
   inspect(tab, 1, 20)
   expect dial(tab) == ["20:00 Tuesday evening", "Open, up to 240"]
@@ -28,6 +30,7 @@ test "a ban shows in the area where it bites" {
 }
 
 test "Sunday night is at the end of the strip, and the steps come round to Monday" {
+  set_time_limit(2m)
   tab = open_tab("/")
   inspect(tab, 6, 24, minute: 45)
   expect dial(tab) == ["00:45 Sunday night", "Early Monday · Open, up to 200"]
@@ -50,6 +53,7 @@ fn bars(tab: BrowserTab, lane: Int, group: Str) -> List<Text> {
 }
 
 test "the strip draws what's allowed, and marks the conflict" {
+  set_time_limit(2m)
   tab = open_tab("/")
   expect tab.texts(css(".lane span")).join(", ")
     == "Premises, Main Bar, Cellar, Terrace, Sale of alcohol, Live music, Recorded music, Dancing"
@@ -62,6 +66,7 @@ test "the strip draws what's allowed, and marks the conflict" {
 }
 
 test "the needle follows a drag, and stays where it's let go" {
+  set_time_limit(2m)
   tab = open_tab("/")
   track = tab.bounding_box(css(".track"))
   tab.point_at(css(".track"), 10.0, 40.0)

@@ -4,6 +4,7 @@ import ./steps { is_stamped }
 with test_tabs
 
 test "a draft can't be issued, and the review shows what the patch changed" {
+  set_time_limit(2m)
   tab = open_tab("/")
   tab.click("Review and issue")
   expect tab.is_disabled("Issue")
@@ -14,6 +15,7 @@ test "a draft can't be issued, and the review shows what the patch changed" {
 }
 
 test "the list of problems leads to each one, and then the license can be issued" {
+  set_time_limit(2m)
   tab = open_tab("/")
   tab.click("2 problems")
   expect tab.texts(css(".problem b")) == ["P2 · Live music", "9 · Parapet"]

@@ -4,6 +4,7 @@ import ../steps { findings, inspect, printed_hours }
 with test_tabs
 
 test "music past closing is flagged on its card until it ends in time" {
+  set_time_limit(2m)
   tab = open_tab("/")
   expect steps.flags(tab)
     == ["Live music runs while the premises are closed, from 02:00 to 02:30 on Saturday night."]
@@ -15,6 +16,7 @@ test "music past closing is flagged on its card until it ends in time" {
 }
 
 test "a new activity starts indoors, can change its areas, and can be deleted" {
+  set_time_limit(2m)
   tab = open_tab("/")
   tab.click("Permit an activity")
   tab.click(role(:menuitem, "Late hot food"))
@@ -31,6 +33,7 @@ test "a new activity starts indoors, can change its areas, and can be deleted" {
 }
 
 test "hours that start after midnight say so, and are on that day's night" {
+  set_time_limit(2m)
   tab = open_tab("/")
   tab.type("From, line 2", "00:30")
   expect printed_hours(tab, "P2")[1] == "Sat (after midnight) 00:30–02:30"

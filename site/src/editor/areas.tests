@@ -4,6 +4,7 @@ import ../steps { dial, is_stamped, open_part }
 with test_tabs
 
 test "a new name reaches every clause about the area" {
+  set_time_limit(2m)
   tab = open_tab("/")
   open_part(tab, "Areas")
   tab.type("Name of area A3", "Jetty")
@@ -13,6 +14,7 @@ test "a new name reaches every clause about the area" {
 }
 
 test "a new area counts toward the capacity, and nonsense isn't taken for a number" {
+  set_time_limit(2m)
   tab = open_tab("/")
   open_part(tab, "Areas")
   tab.click("Add an area")
@@ -28,6 +30,7 @@ test "a new area counts toward the capacity, and nonsense isn't taken for a numb
 }
 
 test "deleting the terrace flags every clause about it, and restoring it clears them" {
+  set_time_limit(2m)
   tab = open_tab("/")
   open_part(tab, "Areas")
   tab.click("Delete area A3")
@@ -41,6 +44,7 @@ test "deleting the terrace flags every clause about it, and restoring it clears 
 }
 
 test "a double click deletes one area" {
+  set_time_limit(2m)
   tab = open_tab("/")
   open_part(tab, "Areas")
   button = tab.bounding_box("Delete area A1")

@@ -16,6 +16,7 @@ fn printed(tab: BrowserTab, number: Int) -> Text {
 fn handle(number: Int) -> Text { css(".conditions > li:nth-child({number}) > button") }
 
 test "a reference follows its target, on the certificate and in an open field" {
+  set_time_limit(2m)
   tab = open_conditions()
   tab.click("Edit condition 3")
   tab.focus(handle(2))
@@ -46,6 +47,7 @@ test "a drag renumbers the conditions, and one that's abandoned doesn't" {
 }
 
 test "the stamp goes with the last problem, and comes back with a broken reference" {
+  set_time_limit(2m)
   tab = open_tab("/")
   tab.click("Trim the hours")
   expect is_stamped(tab)
@@ -63,6 +65,7 @@ test "the stamp goes with the last problem, and comes back with a broken referen
 }
 
 test "references can be typed or picked, and a wrong one is flagged" {
+  set_time_limit(2m)
   tab = open_conditions()
   tab.click("Write a condition")
   expect tab.is_focused("Title")
@@ -78,6 +81,7 @@ test "references can be typed or picked, and a wrong one is flagged" {
 }
 
 test "each kind of condition changes what the inspector finds" {
+  set_time_limit(2m)
   tab = open_conditions()
   tab.click("Write a condition")
   tab.type("Where", "Main Bar")

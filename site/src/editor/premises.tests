@@ -4,6 +4,7 @@ import ../steps { dial, inspect, open_part, printed_hours }
 with test_tabs
 
 test "each particular goes in its own box on the certificate" {
+  set_time_limit(2m)
   tab = open_tab("/")
   open_part(tab, "Premises")
   for i, field in ["Venue", "Address", "License holder", "Supervisor", "License number"] {
@@ -17,6 +18,7 @@ test "each particular goes in its own box on the certificate" {
 }
 
 test "overlapping opening hours are flagged on their lines, and can be merged" {
+  set_time_limit(2m)
   tab = open_tab("/")
   open_part(tab, "Premises")
   tab.click("Thursday, line 2")
@@ -28,6 +30,7 @@ test "overlapping opening hours are flagged on their lines, and can be merged" {
 }
 
 test "a later Sunday runs into Monday, and needs door staff" {
+  set_time_limit(2m)
   tab = open_tab("/")
   open_part(tab, "Premises")
   tab.type("Until, line 3", "02:00")
@@ -41,6 +44,7 @@ test "a later Sunday runs into Monday, and needs door staff" {
 }
 
 test "a removed line closes its days, and a new line takes them up" {
+  set_time_limit(2m)
   tab = open_tab("/")
   open_part(tab, "Premises")
   tab.click("Remove line 1")

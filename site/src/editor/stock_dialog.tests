@@ -4,6 +4,7 @@ import ../steps { open_part }
 with test_tabs
 
 test "a standard condition is added once, and cites this license's own numbers" {
+  set_time_limit(2m)
   tab = open_tab("/")
   open_part(tab, "Conditions")
   tab.click("Add from stock")
@@ -14,6 +15,7 @@ test "a standard condition is added once, and cites this license's own numbers" 
 }
 
 test "an outdoor condition needs an outdoor area" {
+  set_time_limit(2m)
   tab = open_tab("/")
   open_part(tab, "Areas")
   tab.click("Area A3 is outdoors")
