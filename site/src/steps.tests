@@ -23,3 +23,9 @@ pub fn printed_hours(tab: BrowserTab, clause: Str) -> List<Text> {
 }
 
 pub fn venue(tab: BrowserTab) -> Text { tab.texts(css(".venue")).join("") }
+
+pub fn printed(tab: BrowserTab, number: Int) -> Text {
+  tab.texts(css("#clause-{number} .condition"))[0]
+}
+
+pub fn handle(number: Int) -> Text { css(".conditions > li:nth-child({number}) > button") }

@@ -1,5 +1,5 @@
 import test_tabs { BrowserTab, css, open_tab, wait }
-import ../steps { findings, flags, is_stamped, open_part }
+import ../steps { findings, flags, handle, is_stamped, open_part, printed }
 
 with test_tabs
 
@@ -8,12 +8,6 @@ fn open_conditions() -> BrowserTab {
   open_part(tab, "Conditions")
   tab
 }
-
-fn printed(tab: BrowserTab, number: Int) -> Text {
-  tab.texts(css("#clause-{number} .condition"))[0]
-}
-
-fn handle(number: Int) -> Text { css(".conditions > li:nth-child({number}) > button") }
 
 test "a reference follows its target, on the certificate and in an open field" {
   set_time_limit(2m)

@@ -1,0 +1,92 @@
+import test_tabs { BrowserTab, css, open_tab }
+import ../steps { flags, handle, is_stamped, open_part, printed }
+
+with test_tabs
+
+// Mends the sample, and types the wording into a new condition 10.
+fn draft(wording: Str) -> BrowserTab {
+  tab = open_tab("/")
+  tab.click("Trim the hours")
+  open_part(tab, "Conditions")
+  tab.click("Edit condition 9")
+  tab.type("Where", "Terrace")
+  tab.click("Write a condition")
+  tab.type("Wording", wording)
+  tab
+}
+
+// Conditions 2, 3 and 4 become 4, 2 and 3.
+fn move_door_staff(tab: BrowserTab) {
+  tab.focus(handle(2))
+  for key in ["space", "down", "down", "space"] { tab.press(key) }
+}
+
+test "a list with remarks follows a move" {
+  set_time_limit(2m)
+  tab = draft("Subject to conditions 2 (Door staff) and 4 (Last entry).")
+  expect not is_stamped(tab)
+  move_door_staff(tab)
+  expect printed(tab, 10) == "Subject to conditions 4 (Door staff) and 3 (Last entry)."
+  expect not is_stamped(tab)
+}
+
+test "a list with remarks is flagged while one of its conditions is deleted" {
+  set_time_limit(2m)
+  tab = draft("Subject to conditions 2 (Door staff) and 4 (Last entry).")
+  tab.click("Delete condition 4")
+  expect tab.texts(css("#edit-9 .flag p"))
+    == ["It refers to the condition “Last entry”, which has been deleted."]
+  expect is_stamped(tab)
+  tab.click("Restore Last entry")
+  expect printed(tab, 9) == "Subject to conditions 2 (Door staff) and 10 (Last entry)."
+  expect not is_stamped(tab)
+}
+
+test "a list with above, and/or and condition number follows a move" {
+  set_time_limit(2m)
+  tab = draft("See conditions 2 above and/or 4 above, and condition number 3.")
+  move_door_staff(tab)
+  expect printed(tab, 10) == "See conditions 4 above and/or 3 above, and condition number 2."
+  expect not is_stamped(tab)
+}
+
+test "a number that isn't linked is flagged until condition is put before it" {
+  set_time_limit(2m)
+  tab = draft("Condition 2 and 3 apply.")
+  expect tab.texts(css("#edit-10 .flag p")) == [
+    "The number “3” follows a reference, but isn’t linked. Put “condition” before it, or spell the number out.",
+  ]
+  expect is_stamped(tab)
+  tab.type("Wording", "Condition 2 and condition 3 apply.")
+  expect flags(tab).is_empty() and not is_stamped(tab)
+  move_door_staff(tab)
+  expect printed(tab, 10) == "Condition 4 and condition 2 apply."
+}
+
+test "a count after a reference is flagged until it's spelled out" {
+  set_time_limit(2m)
+  tab = draft("Under condition 2, 3 staff shall patrol.")
+  expect flags(tab).size == 1 and tab.texts(css("#clause-10 .broken")) == ["3"]
+  tab.type("Wording", "Under condition 2, three staff shall patrol.")
+  expect flags(tab).is_empty() and not is_stamped(tab)
+}
+
+test "a time, and a number elsewhere in the sentence, are left alone" {
+  set_time_limit(2m)
+  tab = draft("Under condition 2, 23:00 is the last patrol, and notes are kept for 3 days.")
+  expect flags(tab).is_empty()
+  move_door_staff(tab)
+  expect printed(tab, 10)
+    == "Under condition 4, 23:00 is the last patrol, and notes are kept for 3 days."
+}
+
+test "a range is flagged after any reference" {
+  set_time_limit(2m)
+  tab = draft("")
+  for typed in ["See conditions 1 and 2 to 4.", "See condition 2 to 4.", "See conditions 2—4."] {
+    tab.type("Wording", typed)
+    expect flags(tab)
+      == ["A range of conditions can’t follow a reordering. List each of them instead."]
+    expect is_stamped(tab) and printed(tab, 10) == typed
+  }
+}
