@@ -1,5 +1,6 @@
 import ./fixtures { bar, tavern, terrace }
 import ./license { Area, Condition }
+import ./problems
 
 fn with_conditions() -> License {
   var license = tavern()
@@ -62,10 +63,88 @@ test "areas are found whatever they're called" (first: Text, second: Text, is_sa
 
 const scraps = [
   "condition ", "conditions ", "1", "3", "0", " and ", ",", " to ", "[", "]", "Bar", "é", ":",
+  "(", ")", " above", "/", "—", "\u{a0}",
 ]
 
 test "reading never changes what was typed" (picks: List<u8>, other: Text) {
   license = with_conditions()
   text = picks.map(pick => "{scraps[pick % scraps.size]}").join("") + other
   expect write(license, parse(license, text)) == text
+}
+
+// The lists below are built from these parts, so that the tests know what each number was meant as.
+const singular_openings = ["condition ", "Condition no. ", "under Condition Number "]
+const plural_openings = ["Conditions ", "(see conditions "]
+const last_links = [" and ", " or ", " & ", " and/or ", ", and ", ", or ", ", AND/OR\n"]
+const other_links = [", ", "/", " / ", " ", ", , ", " and no. ", " or number ", ",\u{a0}"]
+const range_links = [" to ", " Through ", "-", " – ", "—", " -- ", "\u{2011}", "\u{2212}"]
+const endings = ["", ".", " apply for 3 days.", ", 1:30 being the last.", ". 2 staff shall patrol."]
+
+// A "#" is a reference of the remark's own, to the first condition.
+const asides = [
+  "", " above", " Below", " (Doors)", "(a)", " above (Noise)", " (2 doors, 3 to 1)",
+  " (but (in part) see condition #) below", " (in the [Bar])",
+]
+
+data Mention { link: u8, condition: u8, aside: u8 }
+
+fn Mention.number(self) -> Int { Int(@condition) % 3 + 1 }
+
+fn one_of(options: [Str], pick: u8) -> Text { options[pick % options.size] }
+
+// Returns the piece that the byte at this position of the text became part of.
+fn piece_at(license: License, pieces: [Piece], position: Int) -> Piece {
+  pieces.flat_map(piece => List.filled(spell(license, piece).size, piece))[position]
+}
+
+test "every number in a list is linked to its condition, or flagged" (
+  first: Mention,
+  others: List<Mention>,
+  ending: u8,
+) {
+  var text = "", written = List<(Int, Int, Bool)>()
+  for i, mention in [first] + others {
+    link = if i == 0 {
+      one_of(singular_openings[..] + plural_openings, mention.link)
+    } else {
+      one_of(last_links[..] + other_links + range_links, mention.link)
+    }
+
+    text.add(link)
+    written.push((text.size, mention.number(), range_links.has(link)))
+    text.add("{mention.number()}{one_of(asides, mention.aside).replace("#", "1")}")
+  }
+
+  text.add(one_of(endings, ending))
+  license = with_conditions()
+  pieces = parse(license, text)
+  expect write(license, pieces) == text
+  for (position, number, ends_range) in written {
+    piece = piece_at(license, pieces, position)
+    expect piece == :condition(number) or problems.is_broken(license, piece)
+    expect (piece is :range(_)) == ends_range
+  }
+}
+
+test "all of an ordinary list follows a move, and no other number does" (
+  first: Mention,
+  others: List<Mention>,
+  ending: u8,
+) {
+  var before = "", after = ""
+  for i, mention in [first] + others {
+    var link = ", "
+    if i == others.size { link = one_of(last_links, mention.link) }
+    if i == 0 { link = one_of(plural_openings, mention.link) }
+    if others.is_empty() { link = one_of(singular_openings, mention.link) }
+
+    aside = one_of(asides, mention.aside)
+    before.add("{link}{mention.number()}{aside.replace("#", "1")}")
+    after.add("{link}{[3, 1, 2][mention.number() - 1]}{aside.replace("#", "3")}")
+  }
+
+  license = with_conditions()
+  text = before + one_of(endings, ending)
+  expect reordered(text) == after + one_of(endings, ending)
+  expect not parse(license, text).any(piece => problems.is_broken(license, piece))
 }
