@@ -37,6 +37,7 @@ fn explain_reference(license: License, piece: Piece) -> Text {
     :condition(id) =>
       "It refers to the condition “{names.title(license, :condition(id))}”, which has been deleted."
     :range(_) => "A range of conditions can’t follow a reordering. List each of them instead."
+    :unlinked(number) => "The number “{number}” follows a reference, but isn’t linked. Put “condition” before it, or spell the number out."
     :unmatched(text) | :words(text) => "The reference “{text}” matched nothing when it was typed. Type it again, or type @ to choose."
   }
 }

@@ -42,6 +42,7 @@ pub type Piece =
   | condition(Id)
   | unmatched(Text)  // It was written as a reference, but named nothing.
   | range(Text)      // The end of "conditions 2 to 5", whose meaning a reordering would change.
+  | unlinked(Text)   // The 3 of "condition 2, 3", which may or may not be a condition's number.
 
 pub data Condition {
   key id: Id,

@@ -111,7 +111,7 @@ pub fn is_broken(license: License, piece: Piece) -> Bool {
     :words(_) => false
     :area(id) => not license.areas.has(id)
     :condition(id) => not license.conditions.has(id)
-    :unmatched(_) | :range(_) => true
+    :unmatched(_) | :range(_) | :unlinked(_) => true
   }
 }
 

@@ -89,7 +89,7 @@ spec fn fits_the_bylaws(license: License, permission: Permission, now: Quarter) 
 
 pub spec fn is_condition_sound(license: License, condition: Condition) -> Bool {
   has_its_targets = every piece in condition.wording {
-    (piece is not :unmatched(_) | :range(_))
+    (piece is not :unmatched(_) | :range(_) | :unlinked(_))
       and (if piece is :area(id) { license.areas.has(id) })
       and (if piece is :condition(id) { license.conditions.has(id) })
   }

@@ -1,10 +1,19 @@
 // A condition's wording, as the officer types it. "condition 3" and "[Terrace]" are read as
 // references, and are written out again with whatever number or name their target has by then.
+import unicode
 import ./license { License, Piece }
 import ./names
 
 const digits = ascii_set("0123456789")
 const bracket_ends = ascii_set("[]")
+
+const singulars = ["condition", "condition no.", "condition number"]
+const list_words: List<Text> = [",", "and", "or", "&", "/", "no.", "number"]
+const range_words: List<Text> = ["to", "through"] + dashes.char_list().map(dash => "{dash}")
+const joiners = list_words + range_words
+
+// Pasted text may have any of Unicode's hyphens and dashes, or its minus sign.
+const dashes = "-\u{2010}\u{2011}\u{2012}–—\u{2015}\u{2212}"
 
 pub fn write(license: License, pieces: [Piece]) -> Text {
   pieces.map(piece => spell(license, piece)).join("")
@@ -12,7 +21,7 @@ pub fn write(license: License, pieces: [Piece]) -> Text {
 
 pub fn spell(license: License, piece: Piece) -> Text {
   match piece {
-    :words(text) | :unmatched(text) | :range(text) => text
+    :words(text) | :unmatched(text) | :range(text) | :unlinked(text) => text
     :area(id) if license.areas.has(id) => bracketed(names.area(license, id))
     :area(id) => bracketed("deleted area: {names.area(license, id)}")
     :condition(id) if license.conditions.has(id) => names.label(license, :condition(id))
@@ -25,17 +34,30 @@ fn bracketed(name: Str) -> Text { "[{name}]" }
 // `previous` is the wording before this edit. Its references are tried first, so that an edit to
 // one part of the text never points another part somewhere new.
 pub fn parse(license: License, text: Str, previous: [Piece] = []) -> List<Piece> {
-  targets = previous.filter(piece => piece is not :words(_)) + all_targets(license)
-  var pieces = List<Piece>(), citing = Citing.nothing, done = 0
+  targets = previous.filter(piece => piece is not :words(_) | :unlinked(_)) + all_targets(license)
+  lowered = text.lower_ascii()
+
+  // Each joint is kept under the position where it ends, since a remark may have lists of its own.
+  var pieces = List<Piece>(), joints = Map<Int, Joint>(), done = 0
   for (start, end) in candidates(text) {
-    (lead, token) = (text[done..start], text[start..end])
-    if citing == :several and is_range_word(lead) {
+    (lead, token, rest) = (text[done..start], text[start..end], lowered[end..])
+    joint = joints.swap_remove(start) else Joint {}
+    is_number = not token.starts_with("[")
+    is_condition = is_number or look_up(license, targets, token) is :condition(_)
+    var citing = joint.follows
+    if is_condition and joint.is_range() {
       pieces.push(:range(text[done..end]))
     } else {
-      citing = citing_after(lead, citing, ends_phrase(text.bytes[end..]))
-      if citing == :nothing and not token.starts_with("[") { continue }
+      citing = citing_between(lowered[..start], joint, rest)
+      if citing == :nothing and is_number { continue }
       if not lead.is_empty() { pieces.push(:words(lead)) }
-      pieces.push(targets.first_where(it => spell(license, it) == token) else :unmatched(token))
+      is_unlinked = citing == :unclear and is_number
+      pieces.push(if is_unlinked { :unlinked(token) } else { look_up(license, targets, token) })
+    }
+
+    if citing != :nothing {
+      (words, remainder) = joining_words(rest)
+      joints[text.size - remainder.size] = Joint { follows: citing, words }
     }
 
     done = end
@@ -43,6 +65,10 @@ pub fn parse(license: License, text: Str, previous: [Piece] = []) -> List<Piece>
 
   if done < text.size { pieces.push(:words(text[done..])) }
   pieces
+}
+
+fn look_up(license: License, targets: [Piece], token: Str) -> Piece {
+  targets.first_where(it => spell(license, it) == token) else :unmatched(token)
 }
 
 // Adds a reference to the end of some text, with the word "condition" if a number needs that.
@@ -86,26 +112,78 @@ fn bracket_length(rest: [u8]) -> Int? {
 }
 
 // Whether a number would be a condition's, as after "condition" or in "conditions 2, 3 and 5".
-type Citing = nothing | one | several
+// It's unclear where it could as well be a count, as in "condition 2, 3 staff".
+type Citing = nothing | unclear | one | several
 
-fn citing_after(lead: Str, before: Citing, is_last_word: Bool) -> Citing {
-  words = lead.trim().lower_ascii()
-  if ends_with_word(words, "conditions") { return :several }
-  if ends_with_word(words, "condition") or ends_with_word(words, "condition no.") { return :one }
+// What comes after a reference and could join it to the next in a list, leaving out any asides.
+type Joint { follows: Citing = :nothing, words: List<Text> = [] }
+
+fn Joint.is_range(self) -> Bool {
+  not @words.is_empty() and @words.all(it => range_words.has(it))
+}
+
+fn citing_between(before: Str, joint: Joint, rest: Str) -> Citing {
+  lead = unicode.trim(before)
+  if ends_with_word(lead, "conditions") { return :several }
+  if singulars.any(word => ends_with_word(lead, word)) { return :one }
+
+  // An area makes no range, so the list in "conditions 2 to [Terrace]" is still open.
+  if joint.follows == :several and joint.is_range() { return :several }
+  if joint.follows == :nothing or not joint.words.all(it => list_words.has(it)) { return :nothing }
 
   // A list ends after its "and". After one condition, "and 2" may begin "and 2 door supervisors".
-  match (before, words[..]) {
+  words = joint.words.join(" ").replace("and / or", "and")
+  match (joint.follows, words[..]) {
     (:several, ",") => :several
     (:several, "and" | "or" | "&" | ", and" | ", or") | (:one, "or") => :one
-    (:one, "and" | "&") if is_last_word => :one
-    else => :nothing
+    (:one, "and" | "&") if ends_phrase(after_asides(rest)) => :one
+    else => :unclear
   }
 }
+
+// Returns the joining words that some text starts with, and what comes after them.
+fn joining_words(text: Str) -> (List<Text>, Str) {
+  var words = List<Text>(), rest = text
+  loop {
+    rest = after_spaces(after_asides(rest))
+    word = joiners.first_where(it => rest.starts_with(it)) else return (words, rest)
+    words.push(word)
+    rest = rest[word.size..]
+  }
+}
+
+// An aside is "above", "below" or a remark in round brackets.
+fn after_asides(text: Str) -> Str {
+  var rest = text
+  loop {
+    next = after_spaces(rest)
+    after_word = next.strip_prefix("above") else next.strip_prefix("below")
+    rest = after_word else (after_remark(next) else return rest)
+  }
+}
+
+// Remarks may be nested. A round bracket inside square ones is only part of a name.
+fn after_remark(text: Str) -> Str? {
+  if not text.starts_with("(") { return none }
+  var depth = 1, end = 1
+  while depth > 0 {
+    match try text.get(end) {
+      '(' => depth += 1
+      ')' => depth -= 1
+      '[' if bracket_length(text.bytes[end + 1..]) is some(length) => end += length
+      else => {}
+    }
+
+    end += 1
+  }
+
+  text[end..]
+}
+
+fn after_spaces(text: Str) -> Str { unicode.split_prefix_where(text, it => it.is_space()).1 }
 
 fn ends_phrase(rest: [u8]) -> Bool { rest is [] | ['.' | ',' | ';' | ')', ..] }
 
 fn ends_with_word(text: Str, word: Str) -> Bool {
   text.strip_suffix(word) is some(rest) and rest.bytes.last() is not some('a'..='z')
 }
-
-fn is_range_word(lead: Str) -> Bool { lead.trim() is "to" | "through" | "-" | "–" }

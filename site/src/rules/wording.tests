@@ -38,6 +38,69 @@ test "a range, or a reference to nothing, is kept apart from plain words" {
     == [:words("condition "), :unmatched("9"), :unmatched("[Roof]")]
 }
 
+// Returns the text with each link in ‹›, and each broken reference in «».
+fn marked(license: License, pieces: [Piece]) -> Text {
+  pieces
+    .map(piece => match piece {
+      :words(text) => text
+      _ if problems.is_broken(license, piece) => "«{spell(license, piece)}»"
+      else => "‹{spell(license, piece)}›"
+    })
+    .join("")
+}
+
+fn reading(text: Str) -> Text { marked(with_conditions(), parse(with_conditions(), text)) }
+
+test "a number that may carry on a list is flagged, and so is the rest of that list" {
+  expect reading("condition 1 and 2 supervisors") == "condition ‹1› and «2» supervisors"
+  expect reading("conditions 1 and 2, 3 staff") == "conditions ‹1› and ‹2›, «3» staff"
+  expect reading("condition 1, 2 or 3.") == "condition ‹1›, «2» or «3»."
+  expect reading("conditions 1/2") == "conditions ‹1›/«2»"
+  expect reading("condition no. 1 and no. 2.") == "condition no. ‹1› and no. «2»."
+  expect reading("condition 1 and/or 2 above apply") == "condition ‹1› and/or «2» above apply"
+  expect reading("condition 1 and/or 2 above.") == "condition ‹1› and/or ‹2› above."
+}
+
+test "a list goes on after a range, and after a remark with a list of its own" {
+  expect reading("conditions 1 to 2 and 3") == "conditions ‹1›« to 2» and ‹3›"
+  expect reading("conditions 1 (not condition 2, 3), 2")
+    == "conditions ‹1› (not condition ‹2›, «3»), ‹2›"
+}
+
+test "numbers outside a list stay plain" {
+  expect reading("condition (3) and 2, condition below 2")
+    == "condition (3) and 2, condition below 2"
+  expect reading("condition 1 to 2:30, 3 staff") == "condition ‹1› to 2:30, 3 staff"
+  expect reading("(condition 1), 2 staff") == "(condition ‹1›), 2 staff"
+  expect reading("condition 1, order 2 to 3") == "condition ‹1›, order 2 to 3"
+  expect reading("limited, by condition 1, to 2") == "limited, by condition ‹1›, to 2"
+  expect reading("conditions 1 (never closed and 2") == "conditions ‹1› (never closed and 2"
+}
+
+test "an area starts no list or range" {
+  expect reading("In the [Bar], 2 staff") == "In the ‹[Bar]›, 2 staff"
+  expect reading("Limit the [Bar] to 2") == "Limit the ‹[Bar]› to 2"
+  expect reading("Apply condition 1 to [Bar]") == "Apply condition ‹1› to ‹[Bar]›"
+  expect reading("Apply condition 1 to [Bar] or 2 doors")
+    == "Apply condition ‹1› to ‹[Bar]› or 2 doors"
+  expect reading("conditions 1, [Bar] and 2") == "conditions ‹1›, ‹[Bar]› and ‹2›"
+  expect reading("conditions 1 to [Bar] and 2") == "conditions ‹1› to ‹[Bar]› and ‹2›"
+}
+
+test "a deleted condition has its number's place in a list, whatever its title" {
+  var license = with_conditions()
+  license.conditions.update(Condition { id: 3, title: "c) Noise" })
+  license.conditions.delete(3)
+  gone = spell(license, :condition(3))
+  pieces = parse(
+    license,
+    "conditions 1 (see condition {gone}) and 2; condition 1 to {gone}; condition {gone}, 2",
+  )
+  license.conditions.restore(3)
+  expect marked(license, pieces)
+    == "conditions ‹1› (see condition ‹3›) and ‹2›; condition ‹1›« to {gone}»; condition ‹3›, «2»"
+}
+
 test "a reference to a deleted condition survives an edit, and so do those after it" {
   var license = with_conditions()
   pieces = parse(license, "conditions 1 and 3")
