@@ -36,7 +36,7 @@ pub action open_file(file: File) {
   queue if running
 
   text = await Files.read_text(file)
-  opened = json.try_decode<Casefile>(text else "") else {
+  opened = Casefile.open(text else "") else {
     toasts.show("That file isn’t a license saved from this page.", kind: :error)
     return
   }

@@ -11,8 +11,13 @@ var history = History<Casefile>.new(max_steps: 200)
 // The field that the latest change was typed in. More typing there joins the same step of Undo.
 var last_field: Text? = none
 
-live store =
-  storage.slot("casefile", sample.casefile(), area: :unsent, on.outside_change: forget_history())
+live store = storage.slot(
+  "casefile",
+  sample.casefile(),
+  from_text: Casefile.open,
+  area: :unsent,
+  on.outside_change: forget_history(),
+)
 
 pub live casefile = @store.value
 pub live license = @casefile.draft

@@ -53,6 +53,11 @@ pub fn Roll.update(edit self, take item: T) {
   @items[place] = item
 }
 
+pub fn Roll.update_deleted(edit self, take item: T) {
+  place = @deleted.find_where(other => other.id() == item.id()) else return
+  @deleted[place] = item
+}
+
 pub fn Roll.delete(edit self, id: Id) {
   claim not @has(id) and @next_id == old @next_id
   claim every item in old @items { item.id() != id or @deleted.has(item) }

@@ -71,6 +71,40 @@ fn look_up(license: License, targets: [Piece], token: Str) -> Piece {
   targets.first_where(it => spell(license, it) == token) else :unmatched(token)
 }
 
+// Finds any references that a saved wording holds as plain words. Those that it already has are
+// kept as they are, since their spelling may not say which target was meant.
+pub fn reread(license: License, pieces: [Piece]) -> List<Piece> {
+  text = write(license, pieces)
+  fresh = with_positions(license, parse(license, text))
+  var completed = List<Piece>()
+  for (start, end, piece) in with_positions(license, pieces) {
+    if piece is not :words(_) or start == end {
+      completed.push(piece)
+      continue
+    }
+
+    for (from, to, found) in fresh[fresh.partition_point(it => it.1 <= start)..] {
+      if from >= end { break }
+      is_within = start <= from and to <= end
+      completed.push(if is_within { found } else { :words(text[max(start, from)..min(end, to)]) })
+    }
+  }
+
+  completed
+}
+
+// Gives each piece with where it starts and ends in the written text.
+fn with_positions(license: License, pieces: [Piece]) -> List<(Int, Int, Piece)> {
+  var placed = List<(Int, Int, Piece)>(), start = 0
+  for piece in pieces {
+    end = start + spell(license, piece).size
+    placed.push((start, end, piece))
+    start = end
+  }
+
+  placed
+}
+
 // Adds a reference to the end of some text, with the word "condition" if a number needs that.
 pub fn with_reference(license: License, text: Str, target: Piece) -> Text {
   bare = "{text}{spell(license, target)}"

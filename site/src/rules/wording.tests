@@ -135,6 +135,34 @@ test "reading never changes what was typed" (picks: List<u8>, other: Text) {
   expect write(license, parse(license, text)) == text
 }
 
+test "rereading finds whichever references were saved as words" (
+  picks: List<u8>,
+  missed: List<Bool>,
+) {
+  license = with_conditions()
+  pieces = parse(license, picks.map(pick => one_of(scraps, pick)).join(""))
+  var saved = List<Piece>()
+  for i, piece in pieces {
+    if piece is not :words(_) and missed.get(i) == false {
+      saved.push(piece)
+    } else if saved.last() is some(:words(before)) {
+      saved[saved.size - 1] = :words(before + spell(license, piece))
+    } else {
+      saved.push(:words(spell(license, piece)))
+    }
+  }
+
+  expect reread(license, saved) == pieces
+}
+
+test "rereading keeps the text, and every reference that was saved" (saved: List<Piece>) {
+  license = with_conditions()
+  completed = reread(license, saved)
+  expect write(license, completed) == write(license, saved)
+  kept = with_positions(license, completed)
+  expect with_positions(license, saved).all(it => it.2 is :words(_) or kept.has(it))
+}
+
 // The lists below are built from these parts, so that the tests know what each number was meant as.
 const singular_openings = ["condition ", "Condition no. ", "under Condition Number "]
 const plural_openings = ["Conditions ", "(see conditions "]
