@@ -90,3 +90,13 @@ test "a range is flagged after any reference" {
     expect is_stamped(tab) and printed(tab, 10) == typed
   }
 }
+
+test "a condition that's picked in the middle of a sentence is linked" {
+  set_time_limit(2m)
+  tab = draft("Condition 2 above and  apply.")
+  for _ in 0.." apply.".size { tab.press("left") }
+  tab.paste("Wording", "@curf")
+  tab.press("enter")
+  expect printed(tab, 10) == "Condition 2 above and condition 5 apply."
+  expect tab.texts(css(".links")) == ["Linked to: 2. Door staff; 5. Outdoor curfew"]
+}
