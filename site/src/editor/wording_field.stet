@@ -21,7 +21,7 @@ pub view WordingField(pieces: List<Piece>, is_extra: Bool, on.change: List<Piece
 
   fn insert(target: Piece) {
     typed = copy (@mention else return)
-    start = wording.with_reference(desk.license, typed.before, target)
+    start = wording.with_reference(desk.license, typed.before, target, typed.after)
     rewrite(start + typed.after)
     Window.place_caret("wording", start)
   }

@@ -106,9 +106,11 @@ fn with_positions(license: License, pieces: [Piece]) -> List<(Int, Int, Piece)> 
 }
 
 // Adds a reference to the end of some text, with the word "condition" if a number needs that.
-pub fn with_reference(license: License, text: Str, target: Piece) -> Text {
+// Whether it does can depend on what will come `after` it.
+pub fn with_reference(license: License, text: Str, target: Piece, after: Str) -> Text {
   bare = "{text}{spell(license, target)}"
-  if target is not :condition(_) or parse(license, bare).last() == target { return bare }
+  placed = with_positions(license, parse(license, bare + after))
+  if target is not :condition(_) or placed.has((text.size, bare.size, target)) { return bare }
   "{text}condition {spell(license, target)}"
 }
 
@@ -161,7 +163,7 @@ fn citing_between(before: Str, joint: Joint, rest: Str) -> Citing {
   if ends_with_word(lead, "conditions") { return :several }
   if singulars.any(word => ends_with_word(lead, word)) { return :one }
 
-  // An area makes no range, so the list in "conditions 2 to [Terrace]" is still open.
+  // An area ends no range, so the list in "conditions 2 to [Terrace]" is still open.
   if joint.follows == :several and joint.is_range() { return :several }
   if joint.follows == :nothing or not joint.words.all(it => list_words.has(it)) { return :nothing }
 

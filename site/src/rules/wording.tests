@@ -135,34 +135,6 @@ test "reading never changes what was typed" (picks: List<u8>, other: Text) {
   expect write(license, parse(license, text)) == text
 }
 
-test "rereading finds whichever references were saved as words" (
-  picks: List<u8>,
-  missed: List<Bool>,
-) {
-  license = with_conditions()
-  pieces = parse(license, picks.map(pick => one_of(scraps, pick)).join(""))
-  var saved = List<Piece>()
-  for i, piece in pieces {
-    if piece is not :words(_) and missed.get(i) == false {
-      saved.push(piece)
-    } else if saved.last() is some(:words(before)) {
-      saved[saved.size - 1] = :words(before + spell(license, piece))
-    } else {
-      saved.push(:words(spell(license, piece)))
-    }
-  }
-
-  expect reread(license, saved) == pieces
-}
-
-test "rereading keeps the text, and every reference that was saved" (saved: List<Piece>) {
-  license = with_conditions()
-  completed = reread(license, saved)
-  expect write(license, completed) == write(license, saved)
-  kept = with_positions(license, completed)
-  expect with_positions(license, saved).all(it => it.2 is :words(_) or kept.has(it))
-}
-
 // The lists below are built from these parts, so that the tests know what each number was meant as.
 const singular_openings = ["condition ", "Condition no. ", "under Condition Number "]
 const plural_openings = ["Conditions ", "(see conditions "]
@@ -238,4 +210,41 @@ test "all of an ordinary list follows a move, and no other number does" (
   text = before + one_of(endings, ending)
   expect reordered(text) == after + one_of(endings, ending)
   expect not parse(license, text).any(piece => problems.is_broken(license, piece))
+}
+
+test "a picked condition is linked, whatever is around it" (first: Mention, link: u8, ending: u8) {
+  license = with_conditions()
+  opening = one_of(singular_openings[..] + plural_openings, first.link)
+  joint = one_of(asides, first.aside) + one_of(last_links[..] + other_links + range_links, link)
+  after = one_of(endings, ending)
+  start = with_reference(license, "{opening}{first.number()}{joint}", :condition(2), after)
+  expect piece_at(license, parse(license, start + after), start.size - 1) == :condition(2)
+}
+
+test "rereading finds whichever references were saved as words" (
+  picks: List<u8>,
+  missed: List<Bool>,
+) {
+  license = with_conditions()
+  pieces = parse(license, picks.map(pick => one_of(scraps, pick)).join(""))
+  var saved = List<Piece>()
+  for i, piece in pieces {
+    if piece is not :words(_) and missed.get(i) == false {
+      saved.push(piece)
+    } else if saved.last() is some(:words(before)) {
+      saved[saved.size - 1] = :words(before + spell(license, piece))
+    } else {
+      saved.push(:words(spell(license, piece)))
+    }
+  }
+
+  expect reread(license, saved) == pieces
+}
+
+test "rereading keeps the text, and every reference that was saved" (saved: List<Piece>) {
+  license = with_conditions()
+  completed = reread(license, saved)
+  expect write(license, completed) == write(license, saved)
+  kept = with_positions(license, completed)
+  expect with_positions(license, saved).all(it => it.2 is :words(_) or kept.has(it))
 }
