@@ -157,7 +157,13 @@ fn one_of(options: [Str], pick: u8) -> Text { options[pick % options.size] }
 
 // Returns the piece that the byte at this position of the text became part of.
 fn piece_at(license: License, pieces: [Piece], position: Int) -> Piece {
-  pieces.flat_map(piece => List.filled(spell(license, piece).size, piece))[position]
+  var end = 0
+  for piece in pieces {
+    end += spell(license, piece).size
+    if position < end { return piece }
+  }
+
+  panic("this position is past the end of the text")
 }
 
 test "every number in a list is linked to its condition, or flagged" (
