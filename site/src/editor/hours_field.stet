@@ -96,6 +96,10 @@ view Times(first: Time) {
 
 fn remark(period: Period) -> Text? {
   if period.days.is_empty() { return "Choose at least one day." }
+  if period.until <= period.from < dawn {
+    return "Starts after midnight, on the night of each day, and runs through the day after."
+  }
+
   if period.length() == per_day { return "Runs for a full 24 hours." }
   if period.from < dawn { return "Starts after midnight, on the night of each day." }
   if 0 < period.until < period.from { return "Ends the next morning." }

@@ -56,3 +56,20 @@ test "a removed line closes its days, and a new line takes them up" {
     == ["Fri and Sat 11:00–02:00", "Sun 12:00–01:00", "Mon to Thu 13:00–01:00"]
   expect dial(tab)[1] == "Open, up to 240"
 }
+
+test "hours from before 06:00 to past the next midnight say which day they take in" {
+  set_time_limit(2m)
+  tab = open_tab("/")
+  open_part(tab, "Premises")
+  tab.click("Remove line 1")
+  tab.type("From, line 2", "05:00")
+  expect tab.texts(css(".period .aside")) == [
+    "Ends the next morning.",
+    "Starts after midnight, on the night of each day, and runs through the day after.",
+  ]
+  expect printed_hours(tab, "H")[1] == "Sun (after midnight) 05:00–01:00"
+  inspect(tab, 6, 13)
+  expect dial(tab) == ["13:00 Sunday afternoon", "Closed"]
+  inspect(tab, 0, 13)
+  expect dial(tab) == ["13:00 Monday afternoon", "Open, up to 240"]
+}

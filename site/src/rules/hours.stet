@@ -95,6 +95,33 @@ pub proof fn small_hours_belong_to_the_night_before(period: Period, day: Day, ti
   claim period.covers(at(day, time)) == (period.days.has(day.previous) and is_between)
 }
 
+// "Sunday, 05:00 to 01:00" starts in the last hour of Sunday night, so it ends on Tuesday's date.
+pub proof fn small_hours_can_run_past_the_next_midnight(period: Period, day: Day, time: Time) {
+  require period.until <= period.from < dawn
+
+  spec began_today = period.days.has(day.previous) and time >= period.from
+  spec began_yesterday = period.days.has(day.previous.previous) and time < period.until
+  claim period.covers(at(day, time)) == (began_today or began_yesterday)
+}
+
+// This has no `require`, so no kind of period and no quarter can fall between the cases above.
+pub proof fn all_hours_follow_the_calendar(hours: [Period], quarter: Quarter) {
+  spec date = week.calendar_day(quarter)
+  spec time = week.time_of(quarter)
+  claim covers(hours, quarter) == any period in hours {
+    if period.from < period.until {
+      starts_on(period, date) and period.from <= time < period.until
+    } else {
+      (starts_on(period, date) and period.from <= time)
+        or (starts_on(period, date.previous) and time < period.until)
+    }
+  }
+}
+
+spec fn starts_on(period: Period, date: Day) -> Bool {
+  period.days.has(if period.from < week.clock(6) { date.previous } else { date })
+}
+
 // A venue never loses the end of its Sunday night because the week has run out.
 pub proof fn sunday_night_runs_into_monday(period: Period, time: Time) {
   require period.days.has(:sunday) and dawn <= period.from and time < period.until <= period.from

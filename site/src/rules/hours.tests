@@ -17,6 +17,13 @@ test "Sunday's late hours reach into Monday" {
   expect week.licensing_day(at(:monday, clock(1))) == :sunday
 }
 
+test "Sunday's 05:00 to 01:00 starts as Sunday night ends, and runs through Monday" {
+  long = Period { days: [:sunday], from: clock(5), until: clock(1) }
+  covered = week.quarters_where(quarter => long.covers(quarter))
+  expect covered.first() == at(:monday, clock(5)) and covered.size == 20 * 4
+  expect covered.last() == at(:tuesday, clock(0, minute: 45))
+}
+
 test "a period covers what walking the clock from its start does" (period: Period) {
   var walked = List.filled(per_week, false)
   for day in period.days {

@@ -28,6 +28,7 @@ pub Day is Json
 
 pub fn clock(hour: Int, minute: Int = 0) -> Time {
   require 0 <= hour < 24 and minute is 0 | 15 | 30 | 45
+  claim result * 15 == hour * 60 + minute
 
   hour * per_hour + minute / 15
 }
@@ -55,6 +56,16 @@ pub fn licensing_day(quarter: Quarter) -> Day {
   claim during(result, time_of(quarter)) == quarter
 
   calendar_day(wrap(quarter - dawn))
+}
+
+// A quarter of an hour after 23:45 it's midnight on the next date, on Sunday too.
+pub proof fn the_clock_runs_on(quarter: Quarter) {
+  spec next = wrap(quarter + 1)
+  claim if time_of(quarter) == clock(23, minute: 45) {
+    time_of(next) == clock(0) and calendar_day(next).previous == calendar_day(quarter)
+  } else {
+    time_of(next) == time_of(quarter) + 1 and calendar_day(next) == calendar_day(quarter)
+  }
 }
 
 // How far a quarter is through the licensing week, which begins at dawn on Monday.
