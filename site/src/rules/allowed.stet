@@ -2,10 +2,13 @@
 // conditions take away.
 import ./hours
 import ./license { Activity, Area, Condition, Effect, License }
+import ./meaning
 import ./roll { Id }
 import ./week { Quarter }
 
 pub fn is_open(license: License, quarter: Quarter) -> Bool {
+  claim result == meaning.is_open(license, quarter)
+
   is_shut = license.conditions.items.any(
     it => it.effect == :shut and it.area is none and it.is_in_force(quarter)
   )
@@ -17,6 +20,7 @@ fn is_under(license: License, effect: Effect, area: Id, quarter: Quarter) -> Boo
 }
 
 pub fn is_area_open(license: License, area: Id, quarter: Quarter) -> Bool {
+  claim result == meaning.is_area_open(license, area, quarter)
   claim if result { is_open(license, quarter) }
 
   license.areas.has(area)
@@ -39,6 +43,7 @@ pub fn allows(license: License, activity: Activity, area: Id, quarter: Quarter) 
 
   spec is_there = license.areas.has(area) and hours.covers(license.opening, quarter)
   claim result == (is_there and is_granted and not is_stopped)
+  claim result == meaning.allows(license, activity, area, quarter)
 
   license.permissions.items.any(it => it.grants(activity, area, quarter))
     and is_area_open(license, area, quarter)

@@ -3,6 +3,7 @@
 import json { Json }
 import time
 import ./hours { Period }
+import ./meaning
 import ./roll { Id, Identified, Roll }
 import ./week { Quarter }
 
@@ -80,15 +81,21 @@ pub Condition is Identified {
 pub type Clause = opening | area(Id) | permission(Id) | condition(Id)
 
 pub fn Condition.is_in_force(self, quarter: Quarter) -> Bool {
+  claim result == meaning.is_in_force(self, quarter)
+
   if @hours is some(periods) { hours.covers(periods, quarter) } else { true }
 }
 
 pub fn Condition.governs(self, area: Id, quarter: Quarter) -> Bool {
+  claim result == meaning.governs(self, area, quarter)
+
   (@area is none or @area == area) and @is_in_force(quarter)
 }
 
 // A standard condition may be reworded to suit a venue, but doesn't count once it has been emptied.
 pub fn Condition.is_standard(self, code: Str) -> Bool {
+  claim result == meaning.is_standard(self, code)
+
   @stock_code == code and @wording.any(piece => piece is :words(text) and not text.is_blank())
 }
 
@@ -98,6 +105,8 @@ pub fn Condition.mentions(self) -> List<Piece> {
 }
 
 pub fn Permission.grants(self, activity: Activity, area: Id, quarter: Quarter) -> Bool {
+  claim result == meaning.grants(self, activity, area, quarter)
+
   @activity == activity and @areas.has(area) and hours.covers(@hours, quarter)
 }
 

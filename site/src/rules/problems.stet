@@ -130,6 +130,8 @@ fn broken(license: License, clause: Clause, pieces: [Piece]) -> List<Problem> {
 
 // Of two permissions that cover the same ground, the one that was written later is at fault.
 fn is_repeated(license: License, permission: Permission, now: Quarter) -> Bool {
+  claim result == not soundness.is_the_first(license, permission, now)
+
   license.permissions.items.any(other => {
     other.id < permission.id
       and permission.areas.any(area => other.grants(permission.activity, area, now))
@@ -137,6 +139,9 @@ fn is_repeated(license: License, permission: Permission, now: Quarter) -> Bool {
 }
 
 fn is_left_nowhere(license: License, permission: Permission, now: Quarter) -> Bool {
+  claim result
+    == (covers(license.opening, now) and not soundness.has_a_place(license, permission, now))
+
   covers(license.opening, now)
     and permission.areas.any(area => license.areas.has(area))
     and not permission.areas.any(area => allowed.allows(license, permission.activity, area, now))
@@ -172,6 +177,8 @@ fn is_over_capacity(license: License, condition: Condition) -> Bool {
 }
 
 fn lacks_drinking_up(license: License, permission: Permission, now: Quarter) -> Bool {
+  claim result == not soundness.leaves_drinking_up(license, permission, now)
+
   permission.activity == :alcohol
     and allowed.is_open(license, now)
     and not (allowed.is_open(license, week.wrap(now + 1))
@@ -179,6 +186,8 @@ fn lacks_drinking_up(license: License, permission: Permission, now: Quarter) -> 
 }
 
 fn disturbs_street(license: License, permission: Permission, now: Quarter) -> Bool {
+  claim result == not soundness.keeps_quiet(license, permission, now)
+
   permission.activity.is_music and town.is_quiet_hour(now) and license.areas.items.any(area => {
     area.is_outdoors
       and permission.areas.has(area.id)
@@ -187,6 +196,8 @@ fn disturbs_street(license: License, permission: Permission, now: Quarter) -> Bo
 }
 
 fn lacks_proof_of_age(license: License, permission: Permission, now: Quarter) -> Bool {
+  claim result == not soundness.checks_ages(license, permission, now)
+
   permission.activity == :alcohol and permission.areas.any(area => {
     is_checked = license.conditions.items.any(
       it => it.is_standard(town.proof_of_age_code) and it.governs(area, now)

@@ -1,11 +1,13 @@
 // What it means for a license to have no conflict and no broken reference. None of this runs. It's
-// the specification that problems.stet is proved to match, so keep the two apart.
-import ./allowed { allows, is_open }
+// the specification that problems.stet is proved to match, so keep the two apart. It builds on
+// meaning.stet, and names the music and the standard conditions' codes for itself.
 import ./hours { Period, covers }
 import ./license { Activity, Area, Condition, License, Permission }
+import ./meaning {
+  allows, governs, grants, has_area, has_condition, is_in_force, is_open, is_standard,
+}
 import ./problems
 import ./roll { Id }
-import ./town
 import ./week { Quarter, clock, per_week, time_of, wrap }
 
 pub spec fn is_sound(license: License) -> Bool {
@@ -21,7 +23,7 @@ spec fn are_apart(periods: [Period]) -> Bool {
 pub spec fn is_opening_sound(license: License) -> Bool {
   are_apart(license.opening) and every now in 0..per_week {
     has_door_staff = any it in license.conditions.items {
-      it.is_standard(town.door_staff_code) and it.area is none and it.is_in_force(now)
+      is_standard(it, "D1") and it.area is none and is_in_force(it, now)
     }
 
     (if clock(3) <= time_of(now) < clock(6) { not covers(license.opening, now) })
@@ -30,7 +32,7 @@ pub spec fn is_opening_sound(license: License) -> Bool {
 }
 
 pub spec fn is_permission_sound(license: License, permission: Permission) -> Bool {
-  (every area in permission.areas { license.areas.has(area) })
+  (every area in permission.areas { has_area(license, area) })
     and has_no_idle_area(license, permission)
     and are_apart(permission.hours)
     and every now in 0..per_week {
@@ -49,54 +51,72 @@ pub spec fn is_used_in(license: License, permission: Permission, area: Id) -> Bo
 pub spec fn has_no_idle_area(license: License, permission: Permission) -> Bool {
   is_used = any area in permission.areas { is_used_in(license, permission, area) }
   not is_used or every area in permission.areas {
-    not license.areas.has(area) or is_used_in(license, permission, area)
+    not has_area(license, area) or is_used_in(license, permission, area)
   }
 }
 
 spec fn fits_the_license(license: License, permission: Permission, now: Quarter) -> Bool {
-  is_the_first = every other in license.permissions.items {
-    other.id >= permission.id
-      or every area in permission.areas { not other.grants(permission.activity, area, now) }
-  }
+  covers(license.opening, now)
+    and is_the_first(license, permission, now)
+    and has_a_place(license, permission, now)
+}
 
-  has_an_area = any area in permission.areas { license.areas.has(area) }
-  has_a_place = any area in permission.areas { allows(license, permission.activity, area, now) }
-  covers(license.opening, now) and is_the_first and (if has_an_area { has_a_place })
+pub spec fn is_the_first(license: License, permission: Permission, now: Quarter) -> Bool {
+  every other in license.permissions.items {
+    other.id >= permission.id
+      or every area in permission.areas { not grants(other, permission.activity, area, now) }
+  }
+}
+
+pub spec fn has_a_place(license: License, permission: Permission, now: Quarter) -> Bool {
+  has_an_area = any area in permission.areas { has_area(license, area) }
+  if has_an_area {
+    any area in permission.areas { allows(license, permission.activity, area, now) }
+  }
 }
 
 spec fn fits_the_bylaws(license: License, permission: Permission, now: Quarter) -> Bool {
-  stays_open = if is_open(license, now) {
+  leaves_drinking_up(license, permission, now)
+    and checks_ages(license, permission, now)
+    and keeps_quiet(license, permission, now)
+}
+
+pub spec fn leaves_drinking_up(license: License, permission: Permission, now: Quarter) -> Bool {
+  if permission.activity == :alcohol and is_open(license, now) {
     is_open(license, wrap(now + 1)) and is_open(license, wrap(now + 2))
   }
+}
 
-  checks_ages = every area in permission.areas {
+pub spec fn checks_ages(license: License, permission: Permission, now: Quarter) -> Bool {
+  permission.activity != :alcohol or every area in permission.areas {
     if allows(license, :alcohol, area, now) {
-      any it in license.conditions.items {
-        it.is_standard(town.proof_of_age_code) and it.governs(area, now)
-      }
+      any it in license.conditions.items { is_standard(it, "C1") and governs(it, area, now) }
     }
   }
+}
 
+pub spec fn keeps_quiet(license: License, permission: Permission, now: Quarter) -> Bool {
   stays_indoors = every area in license.areas.items {
     if area.is_outdoors and permission.areas.has(area.id) {
       not allows(license, permission.activity, area.id, now)
     }
   }
 
-  (if permission.activity == :alcohol { stays_open and checks_ages })
-    and (if permission.activity.is_music { stays_indoors or clock(9) <= time_of(now) < clock(22) })
+  is_music = permission.activity is :live_music | :recorded_music
+  if is_music { stays_indoors or clock(9) <= time_of(now) < clock(22) }
 }
 
 pub spec fn is_condition_sound(license: License, condition: Condition) -> Bool {
   has_its_targets = every piece in condition.wording {
     (piece is not :unmatched(_) | :range(_) | :unlinked(_))
-      and (if piece is :area(id) { license.areas.has(id) })
-      and (if piece is :condition(id) { license.conditions.has(id) })
+      and (if piece is :area(id) { has_area(license, id) })
+      and (if piece is :condition(id) { has_condition(license, id) })
   }
 
   fits_its_area = if condition.area is some(id) {
-    license.areas.get(id) is some(area)
-      and (if condition.effect is :limit(people) { people <= area.capacity })
+    any area in license.areas.items {
+      area.id == id and (if condition.effect is :limit(people) { people <= area.capacity })
+    }
   }
 
   has_its_targets and fits_its_area and (if condition.hours is some(periods) { are_apart(periods) })

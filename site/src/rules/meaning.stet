@@ -1,0 +1,59 @@
+// What a license allows at a given time, as the specification has it. None of this runs. It reads a
+// license's fields for itself, so that a slip in one of the code's helpers can't change it too. It
+// only borrows `covers`, which hours.stet proves against the calendar.
+import ./hours { covers }
+import ./license { Activity, Condition, Effect, License, Permission }
+import ./roll { Id }
+import ./week { Quarter }
+
+pub spec fn has_area(license: License, id: Id) -> Bool {
+  any area in license.areas.items { area.id == id }
+}
+
+pub spec fn has_condition(license: License, id: Id) -> Bool {
+  any condition in license.conditions.items { condition.id == id }
+}
+
+pub spec fn grants(permission: Permission, activity: Activity, area: Id, now: Quarter) -> Bool {
+  permission.activity == activity and permission.areas.has(area) and covers(permission.hours, now)
+}
+
+pub spec fn is_in_force(condition: Condition, now: Quarter) -> Bool {
+  if condition.hours is some(periods) { covers(periods, now) }
+}
+
+pub spec fn governs(condition: Condition, area: Id, now: Quarter) -> Bool {
+  is_in_force(condition, now) and (if condition.area is some(only) { only == area })
+}
+
+pub spec fn is_standard(condition: Condition, code: Str) -> Bool {
+  is_emptied = every piece in condition.wording {
+    if piece is :words(text) { text.is_blank() }
+  }
+
+  condition.stock_code == code and not is_emptied
+}
+
+pub spec fn is_open(license: License, now: Quarter) -> Bool {
+  covers(license.opening, now) and every it in license.conditions.items {
+    if it.effect == :shut and it.area is none { not is_in_force(it, now) }
+  }
+}
+
+pub spec fn is_under(license: License, effect: Effect, area: Id, now: Quarter) -> Bool {
+  any it in license.conditions.items { it.effect == effect and governs(it, area, now) }
+}
+
+pub spec fn is_area_open(license: License, area: Id, now: Quarter) -> Bool {
+  has_area(license, area) and is_open(license, now) and not is_under(license, :shut, area, now)
+}
+
+pub spec fn is_granted(license: License, activity: Activity, area: Id, now: Quarter) -> Bool {
+  any permission in license.permissions.items { grants(permission, activity, area, now) }
+}
+
+pub spec fn allows(license: License, activity: Activity, area: Id, now: Quarter) -> Bool {
+  is_area_open(license, area, now)
+    and is_granted(license, activity, area, now)
+    and not is_under(license, :ban(activity), area, now)
+}
