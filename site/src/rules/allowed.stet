@@ -57,18 +57,27 @@ pub fn limit_on(condition: Condition, area: Id?, quarter: Quarter) -> Int? {
 }
 
 fn lowest_limit(license: License, area: Id?, quarter: Quarter, room: Int) -> Int {
+  claim meaning.is_the_most(license, area, quarter, room, result)
+
   limits = license.conditions.items.filter_map(it => limit_on(it, area, quarter))
   min(room, limits.min() else room)
 }
 
 pub fn area_capacity(license: License, area: Area, quarter: Quarter) -> Int {
-  claim result <= area.capacity
+  claim meaning.area_holds(license, area, quarter, result)
+  claim 0 <= result <= area.capacity
 
   if not is_area_open(license, area.id, quarter) { return 0 }
   lowest_limit(license, area.id, quarter, area.capacity)
 }
 
 pub fn capacity(license: License, quarter: Quarter) -> Int {
+  spec in_all_areas = license.areas.items.sum(area => area_capacity(license, area, quarter))
+  claim meaning.is_the_most(license, none, quarter, in_all_areas, result)
+
+  // Nobody is let into closed premises.
+  claim if not meaning.is_open(license, quarter) { result == 0 }
+
   room = license.areas.items.sum(area => area_capacity(license, area, quarter))
   lowest_limit(license, none, quarter, room)
 }

@@ -2,7 +2,7 @@
 // license's fields for itself, so that a slip in one of the code's helpers can't change it too. It
 // only borrows `covers`, which hours.stet proves against the calendar.
 import ./hours { covers }
-import ./license { Activity, Condition, Effect, License, Permission }
+import ./license { Activity, Area, Condition, Effect, License, Permission }
 import ./roll { Id }
 import ./week { Quarter }
 
@@ -56,4 +56,36 @@ pub spec fn allows(license: License, activity: Activity, area: Id, now: Quarter)
   is_area_open(license, area, now)
     and is_granted(license, activity, area, now)
     and not is_under(license, :ban(activity), area, now)
+}
+
+// Permitted at this hour in an open area, but banned there.
+pub spec fn is_barred(license: License, activity: Activity, area: Id, now: Quarter) -> Bool {
+  is_area_open(license, area, now)
+    and is_granted(license, activity, area, now)
+    and is_under(license, :ban(activity), area, now)
+}
+
+// `people` is the most that both the room and every limit in force let into a place. A `place` of
+// none is the whole premises.
+pub spec fn is_the_most(
+  license: License,
+  place: Id?,
+  now: Quarter,
+  room: Int,
+  people: Int,
+) -> Bool {
+  keeps_each_limit = every it in license.conditions.items {
+    if it.effect is :limit(most) and it.area == place and is_in_force(it, now) { people <= most }
+  }
+
+  reaches_a_limit = any it in license.conditions.items {
+    it.effect is :limit(most) and it.area == place and is_in_force(it, now) and people == most
+  }
+
+  people <= room and keeps_each_limit and (people == room or reaches_a_limit)
+}
+
+pub spec fn area_holds(license: License, area: Area, now: Quarter, people: Int) -> Bool {
+  if not is_area_open(license, area.id, now) { return people == 0 }
+  is_the_most(license, area.id, now, area.capacity, people)
 }

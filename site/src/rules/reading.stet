@@ -2,6 +2,7 @@
 import ./allowed
 import ./hours
 import ./license { Activity, Area, Clause, Condition, License, Permission }
+import ./meaning
 import ./roll { Id }
 import ./week { Quarter }
 
@@ -37,6 +38,24 @@ pub fn read_off(license: License, quarter: Quarter) -> Reading {
     }
   }
 
+  claim every place, area in license.areas.items {
+    result.areas[place].is_open == meaning.is_area_open(license, area.id, quarter)
+      and meaning.area_holds(license, area, quarter, result.areas[place].capacity)
+      and every activity: Activity {
+        result.areas[place].barred.has(activity)
+          == meaning.is_barred(license, activity, area.id, quarter)
+      }
+  }
+
+  claim result.is_open == meaning.is_open(license, quarter)
+  claim meaning.is_the_most(
+    license,
+    none,
+    quarter,
+    result.areas.sum(it => it.capacity),
+    result.capacity,
+  )
+
   Reading {
     is_open: allowed.is_open(license, quarter),
     capacity: allowed.capacity(license, quarter),
@@ -46,6 +65,10 @@ pub fn read_off(license: License, quarter: Quarter) -> Reading {
 }
 
 fn read_area(license: License, area: Area, quarter: Quarter) -> AreaReading {
+  claim every activity: Activity {
+    result.barred.has(activity) == meaning.is_barred(license, activity, area.id, quarter)
+  }
+
   AreaReading {
     id: area.id,
     is_open: allowed.is_area_open(license, area.id, quarter),
@@ -56,6 +79,8 @@ fn read_area(license: License, area: Area, quarter: Quarter) -> AreaReading {
 }
 
 fn is_barred(license: License, activity: Activity, area: Id, quarter: Quarter) -> Bool {
+  claim result == meaning.is_barred(license, activity, area, quarter)
+
   license.permissions.items.any(it => it.grants(activity, area, quarter))
     and allowed.is_area_open(license, area, quarter)
     and not allowed.allows(license, activity, area, quarter)
