@@ -2,6 +2,7 @@
 import ./allowed
 import ./hours
 import ./license { Activity, Area, Clause, Condition, License, Permission }
+import ./lights
 import ./meaning
 import ./roll { Id }
 import ./week { Quarter }
@@ -56,6 +57,16 @@ pub fn read_off(license: License, quarter: Quarter) -> Reading {
     result.capacity,
   )
 
+  // The certificate is lit by `role_of`, and the list under the strip is `citations`.
+  claim every clause: Clause {
+    every role: Role {
+      (result.role_of(clause) == role)
+        == lights.is_lit(license, clause, role, quarter, result.capacity)
+    }
+  }
+
+  claim every citation in result.citations { result.role_of(citation.clause) == citation.role }
+
   Reading {
     is_open: allowed.is_open(license, quarter),
     capacity: allowed.capacity(license, quarter),
@@ -87,6 +98,11 @@ fn is_barred(license: License, activity: Activity, area: Id, quarter: Quarter) -
 }
 
 fn cite(license: License, quarter: Quarter) -> List<Citation> {
+  spec total = allowed.capacity(license, quarter)
+  claim every it: Citation {
+    result.has(it) == lights.is_lit(license, it.clause, it.role, quarter, total)
+  }
+
   opening_role = if hours.covers(license.opening, quarter) { Role.allows } else { :restricts }
   var citations: List<Citation> = [Citation { clause: :opening, role: opening_role }]
   for permission in license.permissions.items {
@@ -106,6 +122,8 @@ fn cite(license: License, quarter: Quarter) -> List<Citation> {
 }
 
 fn is_in_use(license: License, permission: Permission, quarter: Quarter) -> Bool {
+  claim result == lights.is_in_use(license, permission, quarter)
+
   hours.covers(permission.hours, quarter)
     and permission.areas.any(area => allowed.allows(license, permission.activity, area, quarter))
 }
@@ -113,6 +131,9 @@ fn is_in_use(license: License, permission: Permission, quarter: Quarter) -> Bool
 // A restriction is only cited while it takes something away. A duty that holds at all times is
 // never cited, since it says nothing about this hour in particular.
 fn is_responsible(license: License, condition: Condition, quarter: Quarter) -> Bool {
+  proved require license.conditions.items.has(condition)
+  claim result == lights.bites(license, condition, quarter, allowed.capacity(license, quarter))
+
   if not condition.is_in_force(quarter) { return false }
   if condition.area is some(id) and not license.areas.has(id) { return false }
 
