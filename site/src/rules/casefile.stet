@@ -37,6 +37,9 @@ fn reread(edit license: License) {
 pub fn Casefile.issue(edit self, date: time.Date) -> Bool {
   claim result == soundness.is_sound(old @draft)
   claim if not result { identical(self, old self) }
+  claim if result {
+    identical(self, Casefile { draft: old @draft, last_issue: Issue { license: old @draft, date } })
+  }
 
   if not problems.find(@draft).is_empty() { return false }
   @last_issue = Issue { license: @draft, date }

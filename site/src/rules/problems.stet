@@ -25,6 +25,18 @@ pub data Problem { clause: Clause, fault: Fault, quarters: List<Quarter> = [] }
 pub fn find(license: License) -> List<Problem> {
   claim result.is_empty() == soundness.is_sound(license)
 
+  // A fault is flagged where it's written, and a sound clause is never flagged.
+  claim result.any(it => it.clause == :opening) == not soundness.is_opening_sound(license)
+  claim every permission in license.permissions.items {
+    result.any(it => it.clause == :permission(permission.id))
+      == not soundness.is_permission_sound(license, permission)
+  }
+
+  claim every condition in license.conditions.items {
+    result.any(it => it.clause == :condition(condition.id))
+      == not soundness.is_condition_sound(license, condition)
+  }
+
   in_opening(license)
     + license.permissions.items.flat_map(permission => in_permission(license, permission))
     + license.conditions.items.flat_map(condition => in_condition(license, condition))
@@ -32,6 +44,7 @@ pub fn find(license: License) -> List<Problem> {
 
 fn in_opening(license: License) -> List<Problem> {
   claim result.is_empty() == soundness.is_opening_sound(license)
+  claim every problem in result { problem.clause == :opening }
 
   overlaps(:opening, license.opening)
     + whenever(
@@ -44,6 +57,7 @@ fn in_opening(license: License) -> List<Problem> {
 
 fn in_permission(license: License, permission: Permission) -> List<Problem> {
   claim result.is_empty() == soundness.is_permission_sound(license, permission)
+  claim every problem in result { problem.clause == :permission(permission.id) }
 
   clause = Clause.permission(permission.id)
   broken(license, clause, permission.areas.map(id => Piece.area(id)))
@@ -71,6 +85,7 @@ fn in_permission(license: License, permission: Permission) -> List<Problem> {
 
 fn in_condition(license: License, condition: Condition) -> List<Problem> {
   claim result.is_empty() == soundness.is_condition_sound(license, condition)
+  claim every problem in result { problem.clause == :condition(condition.id) }
 
   clause = Clause.condition(condition.id)
   var found = broken(license, clause, condition.mentions())
@@ -85,6 +100,7 @@ fn in_condition(license: License, condition: Condition) -> List<Problem> {
 // Returns one problem that has all the times at which `is_wrong` holds, if there are any.
 fn whenever(clause: Clause, fault: Fault, is_wrong: pure fn(Quarter) -> Bool) -> List<Problem> {
   claim result.is_empty() == every now in 0..week.per_week { not is_wrong(now) }
+  claim every problem in result { problem.clause == clause }
 
   quarters = week.quarters_where(is_wrong)
   if quarters.is_empty() { [] } else { [Problem { clause, fault, quarters }] }
@@ -118,6 +134,7 @@ pub fn is_broken(license: License, piece: Piece) -> Bool {
 // A reference that a clause makes twice is only reported once.
 fn broken(license: License, clause: Clause, pieces: [Piece]) -> List<Problem> {
   claim result.is_empty() == every piece in pieces { not is_broken(license, piece) }
+  claim every problem in result { problem.clause == clause }
 
   var found = List<Problem>()
   for piece in pieces {
@@ -150,6 +167,7 @@ fn is_left_nowhere(license: License, permission: Permission, now: Quarter) -> Bo
 // A permission that's stopped everywhere is left to `is_left_nowhere`, so that it's flagged once.
 fn canceled_areas(license: License, permission: Permission) -> List<Problem> {
   claim result.is_empty() == soundness.has_no_idle_area(license, permission)
+  claim every problem in result { problem.clause == :permission(permission.id) }
 
   if not permission.areas.any(area => is_ever_used(license, permission, area)) { return [] }
   idle = permission.areas.filter(

@@ -8,7 +8,7 @@ import ./meaning {
 }
 import ./problems
 import ./roll { Id }
-import ./week { Quarter, clock, per_week, time_of, wrap }
+import ./week { Day, Quarter, clock, per_week, time_of, wrap }
 
 pub spec fn is_sound(license: License) -> Bool {
   is_opening_sound(license)
@@ -142,4 +142,25 @@ pub proof fn unstamped_nights_are_quiet(
   require problems.find(license).is_empty() and license.areas.items.has(area)
   require area.is_outdoors and music is :live_music | :recorded_music
   claim if allows(license, music, area.id, now) { clock(9) <= time_of(now) < clock(22) }
+}
+
+// Hours such as "Sunday, 05:00 to 01:00" take in Monday's daytime, which a reader might not expect.
+// An unstamped certificate never opens the premises or permits anything by such a line.
+pub proof fn unstamped_nights_never_take_in_the_next_day(
+  license: License,
+  period: Period,
+  day: Day,
+) {
+  require problems.find(license).is_empty() and period.days.has(day) and period.from < clock(6)
+  require license.opening.has(period)
+    or any it in license.permissions.items { it.hours.has(period) }
+  claim period.from < period.until <= clock(3)
+
+  spec dead_hour = week.during(day, max(period.from, clock(3)))
+  prove time_of(dead_hour) == max(period.from, clock(3))
+  prove period.from < period.until <= clock(3) or period.covers(dead_hour)
+  prove is_sound(license)
+  prove not covers(license.opening, dead_hour)
+  prove every it in license.permissions.items { not covers(it.hours, dead_hour) }
+  prove not period.covers(dead_hour)
 }
