@@ -3,7 +3,7 @@ import storage
 import extra/undo { History }
 import ./rules/casefile { Casefile }
 import ./rules/license { License }
-import ./rules/problems { find }
+import ./rules/problems { assess, find }
 import ./rules/sample
 
 var history = History<Casefile>.new(max_steps: 200)
@@ -21,11 +21,15 @@ live store = storage.slot(
 
 pub live casefile = @store.value
 pub live license = @casefile.draft
-pub live problems = find(@license)
-pub live is_draft = not @problems.is_empty()
+live assessment = assess(@license)
+pub live problems = @assessment.problems
+pub live is_draft = @assessment.is_draft
 pub live is_unreadable = @store.is_unreadable
 pub live can_undo = @history.can_undo()
 pub live can_redo = @history.can_redo()
+
+// After every event, the stamp and the flags are those of the license that's saved.
+tested claim @problems == find(@store.value.draft) and @is_draft == not @problems.is_empty()
 
 pub fn change(make_change: fn(edit License), typed_in: Text? = none) {
   var changed = copy @casefile

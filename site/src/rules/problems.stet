@@ -21,7 +21,17 @@ pub type Fault =
 // `quarters` is when the conflict bites, and is empty for a fault that has nothing to do with time.
 pub data Problem { clause: Clause, fault: Fault, quarters: List<Quarter> = [] }
 
-// The certificate is stamped as a draft whenever this finds anything.
+pub data Assessment { problems: List<Problem>, is_draft: Bool }
+
+// `is_draft` is what stamps the certificate.
+pub fn assess(license: License) -> Assessment {
+  claim result.is_draft == not soundness.is_sound(license)
+  claim result.problems == find(license)
+
+  problems = find(license)
+  Assessment { is_draft: not problems.is_empty(), problems }
+}
+
 pub fn find(license: License) -> List<Problem> {
   claim result.is_empty() == soundness.is_sound(license)
 

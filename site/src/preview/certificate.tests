@@ -1,0 +1,168 @@
+import json
+import random
+import test_tabs { BrowserTab, css, open_tab, wait }
+import ../rules/casefile { Casefile }
+import ../rules/fixtures { bar, daily, impose, permit, tavern, terrace }
+import ../rules/license { Condition, License }
+import ../steps { handle, open_part }
+
+with test_tabs
+
+// It's sound as long as the music ends by 01:00.
+fn saved_with_music_until(hour: Int) -> Text {
+  var draft = tavern()
+  permit(edit draft, :live_music, [bar], daily(19, hour))
+  impose(edit draft, :shut, area: terrace, hours: daily(22, 9))
+  draft.conditions.add(Condition { id: 2, wording: [:words("See condition "), :condition(1)] })
+  json.encode(Casefile { draft })
+}
+
+fn open_sound() -> BrowserTab {
+  tab = open_tab("/")
+  tab.store(:unsent, "casefile", saved_with_music_until(1))
+  tab.reload()
+  tab
+}
+
+// Checks all that shows the verdict against the license in storage, and returns whether it's
+// stamped.
+fn check_stamp(tab: BrowserTab) -> ignorable Bool {
+  saved = json.try_decode<Casefile>(tab.stored(:unsent, "casefile") else "")
+  license = saved?.draft else panic("a license should be saved")
+  found = problems.find(license)
+  is_draft = not found.is_empty()
+  for sheet in 1..=2 {
+    expect tab.texts(css(".leaf:nth-child({sheet}) .stamp b")).join("")
+      == if is_draft { "Draft" } else { "" }
+  }
+
+  verdict = if is_draft { found.size.with_noun("problem", "problems") } else { "No conflicts" }
+  expect tab.texts(css(".verdict")) == [verdict]
+  expect Set.of(tab.texts(css(".entry.flagged .label")))
+    == Set.of(found.map(it => names.label(license, it.clause)))
+  is_draft
+}
+
+// Where an event has a Bool, true makes a fault and false mends it.
+type Event =
+  | set_hours(Bool)
+  | reword(Bool)
+  | open_file(Bool)
+  | save_elsewhere(Bool)
+  | delete_terrace
+  | delete_condition
+  | move
+  | remedy
+  | undo
+  | redo
+  | issue
+  | start_blank
+  | reload
+
+fn click_if_offered(tab: BrowserTab, target: Str) -> ignorable Bool {
+  is_offered = tab.count(target) == 1 and not tab.is_disabled(target)
+  if is_offered { tab.click(target) }
+  is_offered
+}
+
+fn play(tab: BrowserTab, event: Event) {
+  match event {
+    :set_hours(is_late) => if click_if_offered(tab, "Go to activity P1") {
+      tab.type("Until, line 1", if is_late { "01:15" } else { "01:00" })
+    }
+    :reword(is_wrong) => if click_if_offered(tab, "Go to condition 1") {
+      tab.type(css("#wording"), if is_wrong { "[x]" } else { "x" })
+    }
+    :open_file(is_late) => {
+      tab.add_file(
+        "a.json",
+        "application/json",
+        saved_with_music_until(if is_late { 2 } else { 0 }).bytes,
+      )
+      tab.type("License file", "a.json")
+      tab.click("Replace")
+    }
+    :save_elsewhere(is_late) =>
+      tab.store(:unsent, "casefile", saved_with_music_until(if is_late { 2 } else { 0 }))
+    :delete_terrace => {
+      open_part(tab, "Areas")
+      click_if_offered(tab, "Delete area A2")
+    }
+    :delete_condition => {
+      open_part(tab, "Conditions")
+      click_if_offered(tab, "Delete condition 1")
+    }
+    :move => if click_if_offered(tab, "Go to condition 2") {
+      tab.focus(handle(1))
+      for key in ["space", "down", "space"] { tab.press(key) }
+    }
+    :remedy => if tab.texts(css(".entry.flagged .label")).first() is some(label) {
+      tab.click(css("#clause-{label} .label"))
+      click_if_offered(tab, css("#edit-{label} .remedies button:not(.ghost)"))
+    }
+    :undo => _ = click_if_offered(tab, "Undo")
+    :redo => _ = click_if_offered(tab, "Redo")
+    :issue => {
+      tab.click("Review and issue")
+      if not click_if_offered(tab, "Issue") { tab.click("Close") }
+    }
+    :start_blank => for target in ["File", "Start a blank license", "Replace"] { tab.click(target) }
+    :reload => tab.reload()
+  }
+}
+
+test "each kind of event brings the stamp or takes it away" {
+  set_time_limit(3m)
+  story: List<(Event, Bool)> = [
+    (:issue, false), (:set_hours(true), true), (:issue, true), (:undo, false), (:redo, true),
+    (:reload, true), (:delete_terrace, true), (:remedy, true), (:remedy, false),
+    (:delete_condition, true), (:remedy, false), (:move, false), (:reword(true), true),
+    (:reword(false), false), (:open_file(true), true), (:set_hours(false), false),
+    (:save_elsewhere(true), true), (:open_file(false), false), (:undo, true),
+    (:save_elsewhere(false), false), (:delete_terrace, true), (:start_blank, false),
+  ]
+
+  tab = open_sound()
+  for (event, is_stamped) in story {
+    play(tab, event)
+    expect (event, check_stamp(tab)) == (event, is_stamped)
+  }
+}
+
+// These are shuffled and not generated, since opening the page for each of 200 lists takes minutes.
+test "the stamp is right after every event, in shuffled orders" {
+  set_time_limit(6m)
+  var rng = random.new(each(1, 2, 3))
+  var events: List<Event> = [
+    :delete_terrace, :delete_condition, :move, :remedy, :undo, :redo, :issue, :start_blank, :reload,
+  ]
+
+  for it in [true, false] {
+    events.extend([:set_hours(it), :reword(it), :open_file(it), :save_elsewhere(it)])
+  }
+
+  tab = open_sound()
+  for _ in 0..2 {
+    rng.shuffle(edit events)
+    for event in events {
+      play(tab, event)
+      check_stamp(tab)
+    }
+  }
+}
+
+test "two tabs that change the license at once both stamp what was saved" {
+  set_time_limit(3m)
+  first = open_sound()
+  second = open_tab("/")
+  is_late = each(true, false)
+  play(first, :set_hours(is_late))
+  play(second, :reword(not is_late))
+  wait(1s)
+  expect check_stamp(first) and check_stamp(second)
+  play(second, :set_hours(false))
+  play(first, :reword(false))
+  wait(1s)
+  expect not check_stamp(first) and not check_stamp(second)
+  expect first.texts(css(".certificate")) == second.texts(css(".certificate"))
+}
