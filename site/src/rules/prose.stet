@@ -3,9 +3,15 @@
 import ./license { Condition, License, Permission, Piece }
 import ./names
 import ./phrases
+import ./roll { Id }
 import ./wording
 
 pub fn pieces(license: License, condition: Condition) -> List<Piece> {
+  // The wording is printed whole, either before or after the sentence that's built here.
+  spec size = condition.wording.size
+  claim size <= result.size
+    and (result[..size] == condition.wording or result[result.size - size..] == condition.wording)
+
   when = if condition.hours is some(periods) { " {phrases.when(periods)}" } else { "" }
   rule = match condition.effect {
     :duty => return condition.wording + reach_of_duty(license, condition, when)
@@ -32,6 +38,15 @@ fn place(license: License, condition: Condition, article: Str) -> List<Piece> {
 }
 
 pub fn print(license: License, piece: Piece) -> Text {
+  claim every index, it in license.conditions.items {
+    if piece == :condition(it.id) { result == "{index + 1}" }
+  }
+
+  // A reference to a deleted condition is never a number, which another might have by now.
+  claim if piece is :condition(id) and not license.conditions.has(id) {
+    result.starts_with("[deleted: ")
+  }
+
   if piece is :area(id) and license.areas.has(id) { return names.area(license, id) }
   wording.spell(license, piece)
 }
@@ -43,4 +58,22 @@ pub fn text(license: License, condition: Condition) -> Text {
 pub fn summary(license: License, permission: Permission) -> Text {
   places = phrases.listed(permission.areas.map(id => print(license, :area(id))))
   "{if places.is_empty() { "In no area" } else { places }}, {phrases.when(permission.hours)}."
+}
+
+// A reader who looks down the margin for a printed number finds the condition that was meant, and
+// no other.
+pub proof fn a_printed_number_leads_to_its_target(license: License, target: Id, other: Id) {
+  require license.conditions.has(target) and license.conditions.has(other)
+  claim (print(license, :condition(target)) == names.label(license, :condition(other)))
+    == (other == target)
+}
+
+// The number that's printed after a reordering leads to the same condition as the one before it
+// did.
+pub proof fn printed_numbers_follow_a_reordering(before: License, after: License, target: Id) {
+  require is_permutation(after.conditions.items, before.conditions.items)
+  require before.conditions.has(target)
+  claim print(before, :condition(target)).to_int() is some(was)
+    and print(after, :condition(target)).to_int() is some(now)
+    and after.conditions.items[now - 1] == before.conditions.items[was - 1]
 }

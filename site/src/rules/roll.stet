@@ -49,6 +49,11 @@ pub fn Roll.add(edit self, take item: T) {
 
 // Replaces the member that has this one's id, if it's still there.
 pub fn Roll.update(edit self, take item: T) {
+  claim @items.size == old @items.size and @deleted == old @deleted and @next_id == old @next_id
+  claim every index, was in old @items {
+    @items[index] == if was.id() == item.id() { item } else { was }
+  }
+
   place = @items.find_where(other => other.id() == item.id()) else return
   @items[place] = item
 }
@@ -69,6 +74,12 @@ pub fn Roll.delete(edit self, id: Id) {
 
 // Puts a deleted member back, at the end.
 pub fn Roll.restore(edit self, id: Id) {
+  claim if not (old self).has(id) and (old self).get_deleted(id) is some(item) {
+    @items == old @items + [item]
+  } else {
+    identical(self, old self)
+  }
+
   place = @deleted.find_where(item => item.id() == id) else return
   if not @has(id) { @items.push(@deleted.remove(place)) }
 }
