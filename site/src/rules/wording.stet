@@ -16,7 +16,13 @@ const joiners = list_words + range_words
 const dashes = "-\u{2010}\u{2011}\u{2012}–—\u{2015}\u{2212}"
 
 pub fn write(license: License, pieces: [Piece]) -> Text {
+  claim result == written(license, pieces)
+
   pieces.map(piece => spell(license, piece)).join("")
+}
+
+spec fn written(license: License, pieces: [Piece]) -> [u8] {
+  pieces.flat_map(piece => spell(license, piece).bytes)
 }
 
 pub fn spell(license: License, piece: Piece) -> Text {
@@ -34,12 +40,16 @@ fn bracketed(name: Str) -> Text { "[{name}]" }
 // `previous` is the wording before this edit. Its references are tried first, so that an edit to
 // one part of the text never points another part somewhere new.
 pub fn parse(license: License, text: Str, previous: [Piece] = []) -> List<Piece> {
+  claim write(license, result) == text
+
   targets = previous.filter(piece => piece is not :words(_) | :unlinked(_)) + all_targets(license)
   lowered = text.lower_ascii()
 
   // Each joint is kept under the position where it ends, since a remark may have lists of its own.
   var pieces = List<Piece>(), joints = Map<Int, Joint>(), done = 0
   for (start, end) in candidates(text) {
+    invariant 0 <= done <= text.size and written(license, pieces) == text.bytes[..done]
+
     (lead, token, rest) = (text[done..start], text[start..end], lowered[end..])
     joint = joints.swap_remove(start) else Joint {}
     is_number = not token.starts_with("[")
@@ -68,6 +78,8 @@ pub fn parse(license: License, text: Str, previous: [Piece] = []) -> List<Piece>
 }
 
 fn look_up(license: License, targets: [Piece], token: Str) -> Piece {
+  claim spell(license, result) == token
+
   targets.first_where(it => spell(license, it) == token) else :unmatched(token)
 }
 
