@@ -100,3 +100,56 @@ test "a condition that's picked in the middle of a sentence is linked" {
   expect printed(tab, 10) == "Condition 2 above and condition 5 apply."
   expect tab.texts(css(".links")) == ["Linked to: 2. Door staff; 5. Outdoor curfew"]
 }
+
+test "an edit keeps two deleted conditions with one title apart" {
+  set_time_limit(2m)
+  tab = draft("See conditions 4 and 8")
+  tab.click("Edit condition 8")
+  tab.type("Title", "Last entry")
+  for target in ["Delete condition 8", "Delete condition 4", "Edit condition 8"] {
+    tab.click(target)
+  }
+
+  tab.paste("Wording", ".")
+  expect printed(tab, 8) == "See conditions [deleted: Last entry] and [deleted: Last entry]."
+  tab.click(css("#edit-8 .flag:last-child button"))
+  expect printed(tab, 8) == "See conditions [deleted: Last entry] and 9."
+  expect printed(tab, 9).contains("The Cellar shall hold")
+}
+
+test "an edit doesn't link a number that matched nothing, though a link now shows that number" {
+  set_time_limit(2m)
+  tab = draft("See conditions 4 and 11")
+  for target in [
+    "Write a condition", "Delete condition 4", "Restore Last entry", "Edit condition 9",
+  ] {
+    tab.click(target)
+  }
+
+  tab.paste("Wording", ".")
+  expect printed(tab, 9) == "See conditions 11 and 11."
+  expect tab.texts(css(".links")) == ["Linked to: 11. Last entry"] and is_stamped(tab)
+}
+
+test "an edit doesn't unlink a restored condition that has no word condition before it" {
+  set_time_limit(2m)
+  tab = draft("")
+  tab.click("Delete condition 4")
+  tab.paste("Wording", "See clause [deleted: Last entry]")
+  tab.click("Restore Last entry")
+  tab.paste("Wording", ".")
+  tab.click("Delete condition 3")
+  expect printed(tab, 8) == "See clause 9."
+}
+
+test "a picked condition is linked, though its number matched nothing earlier in the wording" {
+  set_time_limit(2m)
+  tab = draft("Not condition 11, but ")
+  tab.click("Write a condition")
+  tab.paste("Title", "Kegs")
+  tab.click("Edit condition 10")
+  tab.paste("Wording", "@kegs")
+  tab.press("enter")
+  expect printed(tab, 10) == "Not condition 11, but condition 11"
+  expect tab.texts(css(".links")) == ["Linked to: 11. Kegs"] and is_stamped(tab)
+}
