@@ -2,6 +2,7 @@
 import text_search
 import widgets/combobox
 import ../desk
+import ../rules/edits
 import ../rules/license { Piece }
 import ../rules/names
 import ../rules/problems
@@ -15,14 +16,14 @@ pub view WordingField(pieces: List<Piece>, is_extra: Bool, on.change: List<Piece
   live list = combobox.choices(@offered, mode: :in_text, on.pick: insert(value))
   live links = pieces.filter(it => it is not :words(_) and not problems.is_broken(desk.license, it))
 
-  fn rewrite(typed: Str) {
-    on.change(wording.parse(desk.license, typed, previous: pieces))
+  fn rewrite(typed: Str, edit_end: Int) {
+    on.change(edits.apply(desk.license, pieces, typed, edit_end))
   }
 
   fn insert(target: Piece) {
     typed = copy (@mention else return)
     start = wording.with_reference(desk.license, typed.before, target, typed.after)
-    rewrite(start + typed.after)
+    rewrite(start + typed.after, start.size)
     Window.place_caret("wording", start)
   }
 
@@ -35,7 +36,7 @@ pub view WordingField(pieces: List<Piece>, is_extra: Bool, on.change: List<Piece
       aria-controls={@list.id}
       aria-activedescendant={@list.active_id}
       on.input={
-        rewrite(value)
+        rewrite(value, event.selection?.1 else value.size)
         @caret = event.selection?.1 else 0
         @list.start_over()
       }

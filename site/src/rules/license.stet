@@ -45,6 +45,9 @@ pub type Piece =
   | range(Text)      // The end of "conditions 2 to 5", whose meaning a reordering would change.
   | unlinked(Text)   // The 3 of "condition 2, 3", which may or may not be a condition's number.
 
+// The other pieces are known by their text alone.
+pub fn Piece.is_reference(self) -> Bool { self is :area(_) | :condition(_) | :unmatched(_) }
+
 pub data Condition {
   key id: Id,
   title: Text = "",

@@ -21,8 +21,14 @@ pub fn write(license: License, pieces: [Piece]) -> Text {
   pieces.map(piece => spell(license, piece)).join("")
 }
 
-spec fn written(license: License, pieces: [Piece]) -> [u8] {
+pub spec fn written(license: License, pieces: [Piece]) -> [u8] {
   pieces.flat_map(piece => spell(license, piece).bytes)
+}
+
+pub spec fn start_of(license: License, pieces: [Piece], index: Int) -> Int {
+  require 0 <= index <= pieces.size
+
+  written(license, pieces[..index]).size
 }
 
 pub fn spell(license: License, piece: Piece) -> Text {
@@ -37,10 +43,22 @@ pub fn spell(license: License, piece: Piece) -> Text {
 
 fn bracketed(name: Str) -> Text { "[{name}]" }
 
-// `previous` is the wording before this edit. Its references are tried first, so that an edit to
-// one part of the text never points another part somewhere new.
-pub fn parse(license: License, text: Str, previous: [Piece] = []) -> List<Piece> {
+// A reference that an edit didn't touch. It's bare if the words before it wouldn't make it one, as
+// when "clause [deleted: Doors]" has been restored to "clause 3".
+pub data Kept { piece: Piece, is_bare: Bool }
+
+// A spelling may fit several targets. Then the one that's `kept` where it starts comes first, and
+// next those in `previous`.
+pub fn parse(
+  license: License,
+  text: Str,
+  previous: [Piece] = [],
+  kept: Map<Int, Kept> = Map(),
+) -> List<Piece> {
   claim write(license, result) == text
+  claim every i, piece in result {
+    agrees(license, piece, kept.get(start_of(license, result, i)))
+  }
 
   targets = previous.filter(piece => piece is not :words(_) | :unlinked(_)) + all_targets(license)
   lowered = text.lower_ascii()
@@ -49,20 +67,32 @@ pub fn parse(license: License, text: Str, previous: [Piece] = []) -> List<Piece>
   var pieces = List<Piece>(), joints = Map<Int, Joint>(), done = 0
   for (start, end) in candidates(text) {
     invariant 0 <= done <= text.size and written(license, pieces) == text.bytes[..done]
+    invariant every i, piece in pieces {
+      agrees(license, piece, kept.get(start_of(license, pieces, i)))
+    }
 
     (lead, token, rest) = (text[done..start], text[start..end], lowered[end..])
     joint = joints.swap_remove(start) else Joint {}
     is_number = not token.starts_with("[")
-    is_condition = is_number or look_up(license, targets, token) is :condition(_)
+    known = if kept.get(start) is some(it) and spell(license, it.piece) == token {
+      some(it)
+    } else {
+      none
+    }
+
+    needs_citing = is_number and known?.is_bare != true
+    is_condition = is_number or look_up(license, known, targets, token) is :condition(_)
     var citing = joint.follows
     if is_condition and joint.is_range() {
       pieces.push(:range(text[done..end]))
     } else {
       citing = citing_between(lowered[..start], joint, rest)
-      if citing == :nothing and is_number { continue }
+      if citing == :nothing and needs_citing { continue }
       if not lead.is_empty() { pieces.push(:words(lead)) }
-      is_unlinked = citing == :unclear and is_number
-      pieces.push(if is_unlinked { :unlinked(token) } else { look_up(license, targets, token) })
+      is_unlinked = citing == :unclear and needs_citing
+      pieces.push(
+        if is_unlinked { :unlinked(token) } else { look_up(license, known, targets, token) }
+      )
     }
 
     if citing != :nothing {
@@ -77,9 +107,19 @@ pub fn parse(license: License, text: Str, previous: [Piece] = []) -> List<Piece>
   pieces
 }
 
-fn look_up(license: License, targets: [Piece], token: Str) -> Piece {
+spec fn agrees(license: License, piece: Piece, kept: Kept?) -> Bool {
+  if kept is some(it)
+      and piece.is_reference()
+      and spell(license, it.piece) == spell(license, piece) {
+    piece == it.piece
+  }
+}
+
+fn look_up(license: License, known: Kept?, targets: [Piece], token: Str) -> Piece {
+  proved require if known is some(it) { spell(license, it.piece) == token }
   claim spell(license, result) == token
 
+  if known is some(it) { return it.piece }
   targets.first_where(it => spell(license, it) == token) else :unmatched(token)
 }
 
@@ -106,7 +146,18 @@ pub fn reread(license: License, pieces: [Piece]) -> List<Piece> {
 }
 
 // Gives each piece with where it starts and ends in the written text.
-fn with_positions(license: License, pieces: [Piece]) -> List<(Int, Int, Piece)> {
+pub fn with_positions(license: License, pieces: [Piece]) -> List<(Int, Int, Piece)> {
+  claim result.size == pieces.size
+  claim every i, it in result {
+    it.0 == start_of(license, pieces, i)
+      and it.1 == it.0 + spell(license, it.2).size
+      and it.2 == pieces[i]
+  }
+
+  claim every later in 0..result.size {
+    every earlier in 0..later { result[earlier].1 <= result[later].0 }
+  }
+
   var placed = List<(Int, Int, Piece)>(), start = 0
   for piece in pieces {
     end = start + spell(license, piece).size
