@@ -23,3 +23,31 @@ test "the small hours are named for the evening before" {
   expect part_of_week(at(:monday, clock(5, minute: 45))) == "Sunday night"
   expect part_of_week(at(:monday, clock(6))) == "Monday morning"
 }
+
+fn day_named(name: Str) -> Int {
+  ["Mon", "Tue", "Wed", "Thu", "Fri", "Sat", "Sun"].find(name.first_bytes(3))
+    else panic("this isn't a day")
+}
+
+test "every choice of days reads back from how it's printed" {
+  is_short = each(true, false)
+  for bits in 1..127 {
+    chosen = Day.all.filter(day => ((bits >> Int(day)) & 1) == 1)
+    var read_back = List<Int>()
+    for part in days(chosen, is_short: is_short).replace(" and ", ", ").split_text(", ") {
+      (first, last) = part.cut_text(" to ")
+      length = (day_named(last else first) - day_named(first)).floor_mod(7)
+      for step in 0..=length { read_back.push((day_named(first) + step) % 7) }
+    }
+
+    expect read_back.sorted() == chosen.map(day => Int(day))
+  }
+}
+
+test "every time is printed as the clock shows it" {
+  for hour in 0..24 {
+    for minute in [0, 15, 30, 45] {
+      expect time(clock(hour, minute: minute)) == "{hour.zero_pad(2)}:{minute.zero_pad(2)}"
+    }
+  }
+}

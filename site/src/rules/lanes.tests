@@ -1,0 +1,34 @@
+import ./fixtures { bar, impose, permit, tavern, terrace }
+import ./hours { Period }
+import ./problems { find }
+import ./reading { read_off }
+
+fn is_drawn(drawn: [Bar], position: Int) -> Bool {
+  drawn.any(it => it.start <= position < it.start + it.length)
+}
+
+test "under the needle, the strip shows what the reading says and marks each conflict" (
+  opening: [Period; 2],
+  permitted: [Period; 2],
+  restricted: [Period; 3],
+) {
+  var license = License { ..tavern(), opening }
+  permit(edit license, :live_music, [bar, terrace], permitted)
+  impose(edit license, :shut, hours: [restricted[0]])
+  impose(edit license, :shut, area: terrace, hours: restricted[1..])
+  impose(edit license, :ban(:live_music), area: bar, hours: [restricted[2]])
+
+  found = find(license)
+  lanes = of(license, found)
+  for position in 0..672 {
+    now = (position + 24) % 672
+    seen = read_off(license, now)
+    has_music = seen.areas.any(area => area.allowed.has(:live_music))
+    expect lanes.map(lane => is_drawn(lane.bars, position))
+      == [seen.is_open, seen.areas[0].is_open, seen.areas[1].is_open, has_music]
+
+    at_fault = found.filter(it => it.quarters.has(now)).map(it => it.clause)
+    expect lanes.map(lane => is_drawn(lane.conflicts, position))
+      == [at_fault.has(:opening), false, at_fault.has(:condition(2)), at_fault.has(:permission(1))]
+  }
+}
