@@ -129,6 +129,13 @@ test "an edit doesn't link a number that matched nothing, though a link now show
   tab.paste("Wording", ".")
   expect printed(tab, 9) == "See conditions 11 and 11."
   expect tab.texts(css(".links")) == ["Linked to: 11. Last entry"] and is_stamped(tab)
+
+  // Only the caret says that it's the link that is deleted here, and not the other 11.
+  for _ in 0.."11.".size { tab.press("left") }
+  for _ in 0.."11 and ".size { tab.press("shift+left") }
+  tab.press("backspace")
+  expect printed(tab, 9) == "See conditions 11."
+  expect tab.texts(css("#clause-9 .broken")) == ["11"] and is_stamped(tab)
 }
 
 test "an edit doesn't unlink a restored condition that has no word condition before it" {
