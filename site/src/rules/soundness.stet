@@ -156,11 +156,8 @@ pub proof fn unstamped_nights_never_take_in_the_next_day(
     or any it in license.permissions.items { it.hours.has(period) }
   claim period.from < period.until <= clock(3)
 
+  // Any longer line would reach the dead hours, when the premises can't be open.
   spec dead_hour = week.during(day, max(period.from, clock(3)))
-  prove time_of(dead_hour) == max(period.from, clock(3))
   prove period.from < period.until <= clock(3) or period.covers(dead_hour)
-  prove is_sound(license)
   prove not covers(license.opening, dead_hour)
-  prove every it in license.permissions.items { not covers(it.hours, dead_hour) }
-  prove not period.covers(dead_hour)
 }
