@@ -11,8 +11,8 @@ pub fn apply(license: License, previous: [Piece], typed: Str, caret: Int) -> Lis
   // A reference that the edit didn't touch is never given another target.
   claim every i, was in previous {
     every j, now in result {
-      if was.is_reference()
-          and now.is_reference()
+      if (was is :area(_) | :condition(_) | :unmatched(_))
+          and (now is :area(_) | :condition(_) | :unmatched(_))
           and spell(license, was) == spell(license, now)
           and is_untouched(
             written(license, previous),
