@@ -35,3 +35,11 @@ test "a deleted condition is reread too, since it can be restored" {
   license.conditions.restore(10)
   expect problems.find(license).map(it => it.fault) == [:broken(:range(" to 4"))]
 }
+
+test "a time or a number of people that's out of range isn't opened" {
+  (until, capacity) = (each(95, 96), each(0, -1))
+  opening = `"opening":[{"days":[],"from":0,"until":#}]`.replace("#", "{until}")
+  areas = `"areas":{"items":[{"id":1,"capacity":#}],"next_id":2}`.replace("#", "{capacity}")
+  opened = Casefile.open(`{"draft":{#}}`.replace("#", "{opening},{areas}"))
+  expect (opened is not none) == (until == 95 and capacity == 0)
+}
