@@ -56,6 +56,7 @@ pub fn parse(
   kept: Map<Int, Kept> = Map(),
 ) -> List<Piece> {
   claim write(license, result) == text
+  claim written(license, result) == text.bytes
   claim every i, piece in result {
     agrees(license, piece, kept.get(start_of(license, result, i)))
   }
