@@ -78,3 +78,12 @@ test "the needle follows a drag, and stays where it's let go" {
   expect dial(tab)[0] == "00:30 Friday night"
   expect (tab.bounding_box(css(".needle")).x - track.x - track.width * 458.0 / 672.0).abs() < 1.0
 }
+
+test "a limit on the whole premises holds in each area too" {
+  set_time_limit(2m)
+  tab = open_tab("/")
+  steps.open_part(tab, "Conditions")
+  for target in ["Add from stock", "Add Late capacity", "Done"] { tab.click(target) }
+  expect dial(tab)[1] == "Early Sunday · Open, up to 60"
+  expect tab.texts(css(".areas h3")) == ["Main Bar up to 60", "Cellar up to 60", "Terrace shut"]
+}
