@@ -57,6 +57,9 @@ pub fn read_off(license: License, quarter: Quarter) -> Reading {
     result.capacity,
   )
 
+  // A crowd that one area is said to hold never breaks a limit on the whole premises.
+  claim every area in result.areas { area.capacity <= result.capacity }
+
   // The certificate is lit by `role_of`, and the list under the strip is `citations`.
   claim every clause: Clause {
     every role: Role {
