@@ -53,7 +53,8 @@ pub fn allows(license: License, activity: Activity, area: Id, quarter: Quarter) 
 // The limit that a condition sets just now on one area, or on the whole premises for none.
 pub fn limit_on(condition: Condition, area: Id?, quarter: Quarter) -> Int? {
   :limit(people) = condition.effect else return none
-  if condition.area == area and condition.is_in_force(quarter) { people } else { none }
+  is_there = condition.area is none or condition.area == area
+  if is_there and condition.is_in_force(quarter) { people } else { none }
 }
 
 fn lowest_limit(license: License, area: Id?, quarter: Quarter, room: Int) -> Int {

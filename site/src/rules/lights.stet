@@ -79,7 +79,7 @@ pub proof fn what_limits_is_lit(license: License, area: Area, people: Int, now: 
     any it in license.conditions.items {
       it.effect is :limit(most)
         and most == people
-        and it.area == area.id
+        and governs(it, area.id, now)
         and found.role_of(:condition(it.id)) == :restricts
     }
   }

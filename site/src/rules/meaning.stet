@@ -65,8 +65,12 @@ pub spec fn is_barred(license: License, activity: Activity, area: Id, now: Quart
     and is_under(license, :ban(activity), area, now)
 }
 
-// `people` is the most that both the room and every limit in force let into a place. A `place` of
-// none is the whole premises.
+// A `place` of none is the whole premises, and a condition on those applies to each area too.
+spec fn applies_to(condition: Condition, place: Id?, now: Quarter) -> Bool {
+  is_in_force(condition, now) and (if condition.area is some(only) { place == only })
+}
+
+// `people` is the most that both the room and every limit in force let into a place.
 pub spec fn is_the_most(
   license: License,
   place: Id?,
@@ -75,11 +79,11 @@ pub spec fn is_the_most(
   people: Int,
 ) -> Bool {
   keeps_each_limit = every it in license.conditions.items {
-    if it.effect is :limit(most) and it.area == place and is_in_force(it, now) { people <= most }
+    if it.effect is :limit(most) and applies_to(it, place, now) { people <= most }
   }
 
   reaches_a_limit = any it in license.conditions.items {
-    it.effect is :limit(most) and it.area == place and is_in_force(it, now) and people == most
+    it.effect is :limit(most) and applies_to(it, place, now) and people == most
   }
 
   people <= room and keeps_each_limit and (people == room or reaches_a_limit)
