@@ -160,3 +160,12 @@ test "a picked condition is linked, though its number matched nothing earlier in
   expect printed(tab, 10) == "Not condition 11, but condition 11"
   expect tab.texts(css(".links")) == ["Linked to: 11. Kegs"] and is_stamped(tab)
 }
+
+test "a move leaves 3am and 4 days a week as they were typed" {
+  set_time_limit(2m)
+  tab = draft("Lock up by the time in condition 2 or 3am. Keep it in good condition 4 days a week.")
+  move_door_staff(tab)
+  expect printed(tab, 10)
+    == "Lock up by the time in condition 4 or 3am. Keep it in good condition 4 days a week."
+  expect not is_stamped(tab)
+}
