@@ -254,3 +254,42 @@ test "rereading keeps the text, and every reference that was saved" (saved: List
   kept = with_positions(license, completed)
   expect with_positions(license, saved).all(it => it.2 is :words(_) or kept.has(it))
 }
+
+// Each of these makes a time of the number before it.
+const times = [
+  ":20", ".00", ".15", ".30", ".45", "am", "PM", " am", "\u{a0}pm", " a.m.", " P.M.", ".10pm",
+  " o'clock", " o’clock", " hours a day", " hours per day", " days a week", " nights per week",
+  " days a year",
+]
+
+test "a time is never a reference, wherever it comes in a list" (
+  first: Mention,
+  second: Mention?,
+  hour: u8,
+  time: u8,
+  ending: u8,
+) {
+  var lead = one_of(singular_openings[..] + plural_openings, first.link)
+  if second is some(it) {
+    link = one_of(last_links[..] + other_links + range_links, it.link)
+    lead.add("{it.number()}{one_of(asides, it.aside).replace("#", "1")}{link}")
+  }
+
+  license = with_conditions()
+  for said in ["{hour % 4 + 1}{one_of(times, time)}", "12 noon", "12 midnight"] {
+    rest = said + one_of(endings, ending)
+    expect reading(lead + rest) == reading(lead) + rest
+  }
+
+  // A saved wording may have a link or a flag on it.
+  for saved in [Piece.condition(2), :unmatched("2"), :unlinked("2"), :range(" to 2")] {
+    pieces: List<Piece> = [:words(lead), saved, :words(one_of(times, time))]
+    expect piece_at(license, reread(license, pieces), lead.size) is :words(_)
+  }
+}
+
+test "words that only begin like a time leave a reference linked" {
+  rest =
+    each(" amends it", ". Amps", ".2", ".150", " hours a steward", " days", " midnight is last")
+  expect reading("condition 2{rest}") == "condition ‹2›{rest}"
+}
