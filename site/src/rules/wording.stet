@@ -15,6 +15,12 @@ const joiners = list_words + range_words
 // Pasted text may have any of Unicode's hyphens and dashes, or its minus sign.
 const dashes = "-\u{2010}\u{2011}\u{2012}–—\u{2015}\u{2212}"
 
+// These make a time of the number before them. Other words, as in "the condition 2 hours", may not.
+const time_words = [
+  "am", "pm", "a.m", "p.m", "o'clock", "o’clock", "hours a day", "hours per day", "days a week",
+  "days per week", "nights a week", "nights per week", "days a year", "days per year",
+]
+
 pub fn write(license: License, pieces: [Piece]) -> Text {
   claim result == written(license, pieces)
 
@@ -66,7 +72,7 @@ pub fn parse(
 
   // Each joint is kept under the position where it ends, since a remark may have lists of its own.
   var pieces = List<Piece>(), joints = Map<Int, Joint>(), done = 0
-  for (start, end) in candidates(text) {
+  for (start, end) in candidates(lowered) {
     invariant 0 <= done <= text.size and written(license, pieces) == text.bytes[..done]
     invariant every i, piece in pieces {
       agrees(license, piece, kept.get(start_of(license, pieces, i)))
@@ -125,13 +131,15 @@ fn look_up(license: License, known: Kept?, targets: [Piece], token: Str) -> Piec
 }
 
 // Finds any references that a saved wording holds as plain words. Those that it already has are
-// kept as they are, since their spelling may not say which target was meant.
+// kept as they are, since their spelling may not say which target was meant, unless one is a time.
 pub fn reread(license: License, pieces: [Piece]) -> List<Piece> {
   text = write(license, pieces)
+  lowered = text.lower_ascii()
   fresh = with_positions(license, parse(license, text))
   var completed = List<Piece>()
   for (start, end, piece) in with_positions(license, pieces) {
-    if piece is not :words(_) or start == end {
+    is_plain = piece is :words(_) or is_time(lowered[..end], lowered[end..])
+    if not is_plain or start == end {
       completed.push(piece)
       continue
     }
@@ -192,7 +200,7 @@ fn candidates(text: Str) -> List<(Int, Int)> {
     var end = start + 1
     if text[start].is_digit() {
       end = text.bytes.skip(start, digits)
-      if not continues_as_time(text.bytes[end..]) { found.push((start, end)) }
+      if not is_time(text[..end], text[end..]) { found.push((start, end)) }
     } else if text[start] == '[' and bracket_length(text.bytes[end..]) is some(length) {
       end += length
       found.push((start, end))
@@ -204,7 +212,23 @@ fn candidates(text: Str) -> List<(Int, Int)> {
   found
 }
 
-fn continues_as_time(rest: [u8]) -> Bool { rest is [':', '0'..='9', ..] }
+// Whether `before` ends with a number that `rest` makes a time of. Both are in lower case.
+fn is_time(before: Str, rest: Str) -> Bool {
+  if before.bytes.last() is not some('0'..='9') { return false }
+  if rest.bytes is [':', '0'..='9', ..] { return true }
+
+  // The town's times are in quarter hours, so 2.30 is one, and 2.1 is a paragraph of condition 2.
+  minutes = if rest.bytes is ['.', '0'..='9', ..] { rest[..rest.bytes.skip(1, digits)] } else { "" }
+  if minutes is ".00" | ".15" | ".30" | ".45" { return true }
+
+  next = after_spaces(rest[minutes.size..])
+  if time_words.any(word => starts_with_word(next, word)) { return true }
+
+  // A move can make a 12 of the link in "under condition 2 midnight is the last entry".
+  ["noon", "midnight"].any(word => starts_with_word(next, word))
+    and before.strip_suffix("12") is some(lead)
+    and opening(lead) == :nothing
+}
 
 fn bracket_length(rest: [u8]) -> Int? {
   last = try rest.find_in(bracket_ends)
@@ -222,10 +246,16 @@ fn Joint.is_range(self) -> Bool {
   not @words.is_empty() and @words.all(it => range_words.has(it))
 }
 
-fn citing_between(before: Str, joint: Joint, rest: Str) -> Citing {
+// The kind of list that's opened by the words at the end of some text.
+fn opening(before: Str) -> Citing {
   lead = unicode.trim(before)
   if ends_with_word(lead, "conditions") { return :several }
-  if singulars.any(word => ends_with_word(lead, word)) { return :one }
+  if singulars.any(word => ends_with_word(lead, word)) { :one } else { :nothing }
+}
+
+fn citing_between(before: Str, joint: Joint, rest: Str) -> Citing {
+  opened = opening(before)
+  if opened != :nothing { return opened }
 
   // An area ends no range, so the list in "conditions 2 to [Terrace]" is still open.
   if joint.follows == :several and joint.is_range() { return :several }
@@ -283,6 +313,10 @@ fn after_remark(text: Str) -> Str? {
 fn after_spaces(text: Str) -> Str { unicode.split_prefix_where(text, it => it.is_space()).1 }
 
 fn ends_phrase(rest: [u8]) -> Bool { rest is [] | ['.' | ',' | ';' | ')', ..] }
+
+fn starts_with_word(text: Str, word: Str) -> Bool {
+  text.strip_prefix(word) is some(rest) and rest.bytes.first() is not some('a'..='z')
+}
 
 fn ends_with_word(text: Str, word: Str) -> Bool {
   text.strip_suffix(word) is some(rest) and rest.bytes.last() is not some('a'..='z')

@@ -247,12 +247,14 @@ test "rereading finds whichever references were saved as words" (
   expect reread(license, saved) == pieces
 }
 
-test "rereading keeps the text, and every reference that was saved" (saved: List<Piece>) {
+test "rereading keeps the text, and every saved reference that isn't a time" (saved: List<Piece>) {
   license = with_conditions()
   completed = reread(license, saved)
   expect write(license, completed) == write(license, saved)
   kept = with_positions(license, completed)
-  expect with_positions(license, saved).all(it => it.2 is :words(_) or kept.has(it))
+  text = write(license, saved).lower_ascii()
+  expect with_positions(license, saved)
+    .all(it => it.2 is :words(_) or kept.has(it) or is_time(text[..it.1], text[it.1..]))
 }
 
 // Each of these makes a time of the number before it.
@@ -276,7 +278,8 @@ test "a time is never a reference, wherever it comes in a list" (
   }
 
   license = with_conditions()
-  for said in ["{hour % 4 + 1}{one_of(times, time)}", "12 noon", "12 midnight"] {
+  twelves: List<Text> = if second is none { [] } else { ["12 noon", "12 midnight"] }
+  for said in twelves + ["{hour % 4 + 1}{one_of(times, time)}"] {
     rest = said + one_of(endings, ending)
     expect reading(lead + rest) == reading(lead) + rest
   }
@@ -292,4 +295,11 @@ test "words that only begin like a time leave a reference linked" {
   rest =
     each(" amends it", ". Amps", ".2", ".150", " hours a steward", " days", " midnight is last")
   expect reading("condition 2{rest}") == "condition ‹2›{rest}"
+}
+
+test "a link stays one, whatever number a move gives it" {
+  var license = tavern()
+  for id in 1..=12 { license.conditions.add(Condition { id }) }
+  pieces: List<Piece> = [:words("By condition "), :condition(each(1..=12)), :words(" noon is last")]
+  expect parse(license, write(license, pieces)) == pieces and reread(license, pieces) == pieces
 }
