@@ -169,3 +169,11 @@ test "a move leaves 3am and 4 days a week as they were typed" {
     == "Lock up by the time in condition 4 or 3am. Keep it in good condition 4 days a week."
   expect not is_stamped(tab)
 }
+
+test "conditions nos. 2 and 4, and condition no 3, follow a move" {
+  set_time_limit(2m)
+  tab = draft("See conditions nos. 2 and 4, but not condition no 3.")
+  move_door_staff(tab)
+  expect printed(tab, 10) == "See conditions nos. 4 and 3, but not condition no 2."
+  expect not is_stamped(tab)
+}
