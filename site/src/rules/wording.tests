@@ -303,3 +303,19 @@ test "a link stays one, whatever number a move gives it" {
   pieces: List<Piece> = [:words("By condition "), :condition(each(1..=12)), :words(" noon is last")]
   expect parse(license, write(license, pieces)) == pieces and reread(license, pieces) == pieces
 }
+
+const nouns = ["condition", "Conditions", "condition(s)"]
+const signs = ["no.", "No", "nos.", "Nos", "number", "numbers", "numbered", "#"]
+const gaps = [" ", "  ", "\u{a0}", "\n"]
+
+test "a list is read however its opening is put together" (noun: u8, gap: u8, link: u8) {
+  for sign in signs {
+    lead = "{one_of(nouns, noun)}{one_of(gaps, gap)}{sign}"
+    is_plural = not lead.starts_with("condition{one_of(gaps, gap)}") or sign.has('s')
+    joint = one_of(last_links, link)
+    expect reading("{lead}1") == "{lead}‹1›"
+    expect reading("{lead} 1, 2") == "{lead} ‹1›, {if is_plural { "‹2›" } else { "«2»" }}"
+    expect reading("{lead} 1{joint}{sign} 2") == "{lead} ‹1›{joint}{sign} «2»"
+    expect reading("door {sign} 1, pre{lead} 2") == "door {sign} 1, pre{lead} 2"
+  }
+}
