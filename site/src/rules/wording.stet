@@ -7,8 +7,9 @@ import ./names
 const digits = ascii_set("0123456789")
 const bracket_ends = ascii_set("[]")
 
-const singulars = ["condition", "condition no.", "condition number"]
-const list_words: List<Text> = [",", "and", "or", "&", "/", "no.", "number"]
+// The first that fits is taken, so each comes before those that it begins with.
+const number_signs: List<Text> = ["nos.", "nos", "no.", "no", "numbers", "numbered", "number", "#"]
+const list_words: List<Text> = number_signs + [",", "and", "or", "&", "/"]
 const range_words: List<Text> = ["to", "through"] + dashes.char_list().map(dash => "{dash}")
 const joiners = list_words + range_words
 
@@ -248,9 +249,12 @@ fn Joint.is_range(self) -> Bool {
 
 // The kind of list that's opened by the words at the end of some text.
 fn opening(before: Str) -> Citing {
-  lead = unicode.trim(before)
-  if ends_with_word(lead, "conditions") { return :several }
-  if singulars.any(word => ends_with_word(lead, word)) { :one } else { :nothing }
+  phrase = unicode.trim(before)
+  sign = number_signs.first_where(it => phrase.ends_with(it)) else ""
+  lead = unicode.trim(phrase[..phrase.size - sign.size])
+  if ends_with_word(lead, "conditions") or ends_with_word(lead, "condition(s)") { return :several }
+  if not ends_with_word(lead, "condition") { return :nothing }
+  if sign is "nos." | "nos" | "numbers" { :several } else { :one }
 }
 
 fn citing_between(before: Str, joint: Joint, rest: Str) -> Citing {
