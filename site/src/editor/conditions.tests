@@ -97,3 +97,14 @@ test "each kind of condition changes what the inspector finds" {
   expect printed(tab, 10)
     == "The Main Bar shall be closed to the public from 22:00 to 06:00 on Monday to Friday."
 }
+
+test "a title that cites a condition is flagged until the citation is taken out" {
+  set_time_limit(2m)
+  tab = open_conditions()
+  tab.click("Edit condition 6")
+  tab.type("Title", "Exception to condition 5")
+  expect tab.texts(css("#edit-6 .flag p"))
+    == ["A number in a title can’t follow a reordering. Cite the condition in the wording instead."]
+  tab.type("Title", "Furniture after 10pm")
+  expect tab.count(css("#edit-6 .flag")) == 0
+}
