@@ -1,6 +1,7 @@
 import ./fixtures { bar, tavern, terrace }
 import ./license { Area, Condition }
 import ./problems
+import ./prose
 
 fn with_conditions() -> License {
   var license = tavern()
@@ -318,4 +319,21 @@ test "a list is read however its opening is put together" (noun: u8, gap: u8, li
     expect reading("{lead} 1{joint}{sign} 2") == "{lead} ‹1›{joint}{sign} «2»"
     expect reading("door {sign} 1, pre{lead} 2") == "door {sign} 1, pre{lead} 2"
   }
+}
+
+test "wherever a condition cites another, a move changes the number or it's flagged" (
+  cited: Mention,
+  ending: u8,
+  is_in_title: Bool,
+) {
+  var license = with_conditions()
+  lead = one_of(singular_openings[..] + plural_openings, cited.link)
+  typed = "{lead}{cited.number()}{one_of(endings, ending)}"
+  (title, text) = if is_in_title { (typed, "") } else { ("Door 2", typed) }
+  license.conditions.add(Condition { id: 4, title, wording: parse(license, text) })
+  license.conditions.move(1, 2)
+
+  printed = names.title(license, :condition(4)) + prose.text(license, license.conditions.items[3])
+  has_followed = printed.contains("{lead}{[3, 1, 2][cited.number() - 1]}")
+  expect problems.find(license).any(it => it.clause == :condition(4)) == not has_followed
 }
