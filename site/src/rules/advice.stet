@@ -18,6 +18,8 @@ pub fn explain(license: License, problem: Problem) -> Text {
       "{subject} has nowhere to take place {when}, because of {culprits(license, problem)}."
     :canceled_in(area) => "{subject} is permitted in “{names.area(license, area)}”, but the conditions never allow it there."
     :limit_over_capacity => "This limit is more than the area’s own capacity."
+    :cited_in_title =>
+      "A number in a title can’t follow a reordering. Cite the condition in the wording instead."
     :breaks(bylaw) => "{breach(bylaw)} {when}, against Bylaw {bylaw.number}."
     :broken(piece) => explain_reference(license, piece)
   }

@@ -7,6 +7,7 @@ import ./roll { Id }
 import ./soundness
 import ./town { Bylaw }
 import ./week { Quarter }
+import ./wording
 
 pub type Fault =
   | outside_opening
@@ -15,6 +16,7 @@ pub type Fault =
   | left_nowhere     // Conditions stop an activity in every area that it's permitted in.
   | canceled_in(Id)  // Conditions stop an activity in this area for all of its hours.
   | limit_over_capacity
+  | cited_in_title
   | breaks(Bylaw)
   | broken(Piece)
 
@@ -102,6 +104,10 @@ fn in_condition(license: License, condition: Condition) -> List<Problem> {
   if condition.hours is some(periods) { found.append(overlaps(clause, periods)) }
   if is_over_capacity(license, condition) {
     found.push(Problem { clause, fault: :limit_over_capacity })
+  }
+
+  if wording.cites_by_number(condition.title) {
+    found.push(Problem { clause, fault: :cited_in_title })
   }
 
   found

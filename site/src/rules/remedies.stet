@@ -38,7 +38,8 @@ pub fn offered(license: License, problem: Problem) -> List<Remedy> {
     ]
 
     // These need a decision. Trimming would also take hours from areas that aren't at fault.
-    :permitted_twice | :breaks(:outdoor_music) | :limit_over_capacity | :broken(_) => []
+    :permitted_twice | :breaks(:outdoor_music) | :limit_over_capacity => []
+    :cited_in_title | :broken(_) => []
   }
 }
 

@@ -9,6 +9,7 @@ import ./meaning {
 import ./problems
 import ./roll { Id }
 import ./week { Day, Quarter, clock, per_week, time_of, wrap }
+import ./wording
 
 pub spec fn is_sound(license: License) -> Bool {
   is_opening_sound(license)
@@ -119,7 +120,10 @@ pub spec fn is_condition_sound(license: License, condition: Condition) -> Bool {
     }
   }
 
-  has_its_targets and fits_its_area and (if condition.hours is some(periods) { are_apart(periods) })
+  has_its_targets
+    and not wording.cites_by_number(condition.title)
+    and fits_its_area
+    and (if condition.hours is some(periods) { are_apart(periods) })
 }
 
 // A licensee who follows an unstamped certificate is never caught out by its own closing time.

@@ -187,6 +187,13 @@ pub fn with_reference(license: License, text: Str, target: Piece, after: Str) ->
   "{text}condition {spell(license, target)}"
 }
 
+// Whether some text, such as a title, cites a condition by its number.
+pub fn cites_by_number(text: Str) -> Bool {
+  lowered = text.lower_ascii()
+  candidates(lowered)
+    .any(((start, _)) => lowered[start].is_digit() and opening(lowered[..start]) != :nothing)
+}
+
 // The latest deletion comes first, in case an earlier one had the same name.
 fn all_targets(license: License) -> List<Piece> {
   conditions = license.conditions.items + license.conditions.deleted.reversed()
