@@ -48,3 +48,18 @@ test "the officer is told if what was saved can't be read" {
   tab.reload()
   expect tab.has_text(css("[role=alert].warning"), "couldn’t be read")
 }
+
+test "a tab that slept through another's change doesn't save over it" {
+  set_time_limit(2m)
+  tab = open_tab("/")
+  tab.click("Trim the hours")
+  newer = (tab.stored(:unsent, "casefile") else "").replace("The Eel & Lantern", "The Ship")
+  tab.store(:unsent, "casefile", newer, is_heard: false)
+  tab.type("Until, line 2", "01:00")
+  expect venue(tab) == "The Ship" and tab.has_text(css("body"), "changed in another tab")
+
+  // Now that it has caught up, the same change is taken.
+  tab.type("Until, line 2", "01:00")
+  tab.reload()
+  expect venue(tab) == "The Ship" and steps.printed_hours(tab, "P2")[1] == "Sat 19:00–01:00"
+}
