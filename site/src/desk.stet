@@ -1,6 +1,7 @@
 // The license that's being drafted. Every change is saved in the browser, and can be undone.
 import storage
 import extra/undo { History }
+import widgets/toasts
 import ./rules/casefile { Casefile }
 import ./rules/license { License }
 import ./rules/problems { assess, find }
@@ -37,23 +38,38 @@ pub fn change(make_change: fn(edit License), typed_in: Text? = none) {
   put(changed, typed_in: typed_in)
 }
 
-pub fn put(changed: Casefile, typed_in: Text? = none) {
-  if changed == @casefile { return }
+// Returns false if the change wasn't taken.
+pub fn put(changed: Casefile, typed_in: Text? = none) -> ignorable Bool {
+  if catch_up() { return false }
+  if changed == @casefile { return true }
   if typed_in is none or typed_in != @last_field { @history.record(@casefile) }
   @last_field = typed_in
   @store.set(changed)
+  true
 }
 
 pub fn undo() {
+  if catch_up() { return }
   var restored = copy @casefile
   if @history.undo(edit restored) { @store.set(restored) }
   @last_field = none
 }
 
 pub fn redo() {
+  if catch_up() { return }
   var restored = copy @casefile
   if @history.redo(edit restored) { @store.set(restored) }
   @last_field = none
+}
+
+// A tab that was asleep may have missed another's change, and mustn't save over it. Returns whether
+// there was one.
+fn catch_up() -> Bool {
+  shown = copy @casefile
+  @store.read_again()
+  if @casefile == shown { return false }
+  toasts.show("The license was changed in another tab. Check it, and make your change again.")
+  true
 }
 
 // After another tab's change, Undo here would erase that tab's work.

@@ -63,3 +63,17 @@ test "a tab that slept through another's change doesn't save over it" {
   tab.reload()
   expect venue(tab) == "The Ship" and steps.printed_hours(tab, "P2")[1] == "Sat 19:00–01:00"
 }
+
+test "while the browser's storage is full, changes add up and can be saved to a file" {
+  set_time_limit(2m)
+  tab = open_tab("/")
+  if each(true, false) { tab.click("Trim the hours") }
+  tab.set_storage_full(true)
+  open_part(tab, "Premises")
+  tab.type("Venue", "The Ship")
+  tab.type("Address", "1 Quay")
+  tab.press("ctrl+s")
+  saved = tab.downloads()[0].text()
+  expect saved.contains("The Ship") and saved.contains("1 Quay")
+  expect not tab.has_text(css("body"), "changed in another tab")
+}

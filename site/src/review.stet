@@ -16,8 +16,10 @@ pub view Review(on.close) {
   fn issue() {
     var changed = copy desk.casefile
     if not changed.issue(locale.local_date(Clock.now()) else return) { return }
-    desk.put(changed)
-    toasts.show("Issued. The certificate is dated, and ready to print and sign.", kind: :success)
+    if desk.put(changed) {
+      toasts.show("Issued. The certificate is dated, and ready to print and sign.", kind: :success)
+    }
+
     on.close()
   }
 

@@ -170,7 +170,7 @@ test "two tabs that change the license at once both stamp what was saved" {
 test "no event saves over a license that the tab hasn't shown" {
   set_time_limit(6m)
   events: List<Event> = [
-    :set_hours(true), :reword(true), :open_file(true), :delete_terrace, :delete_condition, :move,
+    :set_hours(true), :reword(false), :open_file(true), :delete_terrace, :delete_condition, :move,
     :remedy, :undo, :redo, :issue, :start_blank,
   ]
 
@@ -183,7 +183,7 @@ test "no event saves over a license that the tab hasn't shown" {
     newer = saved_with_music_until(23)
     tab.store(:unsent, "casefile", newer, is_heard: false)
     play(tab, event)
-    expect (event, tab.stored(:unsent, "casefile") == newer) == (event, true)
+    expect tab.stored(:unsent, "casefile") == newer
     expect steps.printed_hours(tab, "P1") == ["every day 19:00–23:00"]
     expect tab.is_disabled("Undo") and tab.is_disabled("Redo")
     tab.reload()
