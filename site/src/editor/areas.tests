@@ -54,3 +54,12 @@ test "a double click deletes one area" {
   expect tab.bounding_box("Delete area A1").overlaps(button)
   expect tab.texts(css(".areas h3")) == ["Cellar up to 60", "Terrace shut"]
 }
+
+test "a capacity that has just been typed is in the file that Ctrl+S saves" {
+  set_time_limit(2m)
+  tab = open_tab("/")
+  open_part(tab, "Areas")
+  tab.type("Capacity of area A1", "95")
+  tab.press("ctrl+s")
+  expect tab.downloads()[0].text().contains(`"capacity":95`)
+}
