@@ -77,3 +77,23 @@ test "while the browser's storage is full, changes add up and can be saved to a 
   expect saved.contains("The Ship") and saved.contains("1 Quay")
   expect not tab.has_text(css("body"), "changed in another tab")
 }
+
+test "whatever is typed in any field is printed and saved before the field is left" {
+  set_time_limit(4m)
+  fields = [
+    ("opening hours", "Venue"), ("opening hours", "Address"), ("opening hours", "License holder"),
+    ("opening hours", "Supervisor"), ("opening hours", "License number"),
+    ("opening hours", "Hearing date"), ("area A1", "Name of area A1"), ("condition 8", "Title"),
+    ("condition 8", "Further wording"), ("condition 8", "Most people"),
+    ("area A1", "Capacity of area A1"),
+  ]
+
+  tab = open_tab("/")
+  for i, (clause, field) in fields {
+    number = "{2040 + i}"
+    tab.click("Go to {clause}")
+    tab.type(field, if field == "Hearing date" { "{number}-01-02" } else { number })
+    expect tab.texts(css(".certificate"))[0].replace(",", "").contains(number)
+    expect (tab.stored(:unsent, "casefile") else "").contains(number)
+  }
+}
