@@ -2,4 +2,4 @@
 .details { justify-content: space-between; padding-inline: 34px }
 label { font-weight: 400 }
 .name { flex: 1; min-width: 0; font: 700 16px var(--serif) }
-[inputmode] { width: 4.5em; text-align: right }
+label :global([inputmode]) { width: 4.5em; text-align: right }

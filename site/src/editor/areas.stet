@@ -4,6 +4,7 @@ import ../desk
 import ../rules/license { Area }
 import ../rules/names
 import ./card { Delete, Tag }
+import ./headcount_field { HeadcountField }
 import ./place
 
 pub view Areas() {
@@ -42,11 +43,10 @@ view AreaCard(area: Area) {
     <div class="fields details">
       <label>
         "Holds"
-        <input
-          inputmode="numeric"
-          aria-label="Capacity of area {@label}"
-          value={area.capacity}
-          on.change={update(Area { ..area, capacity: value })}
+        <HeadcountField
+          label="Capacity of area {@label}"
+          people={area.capacity}
+          on.input={update(Area { ..area, capacity: value }, typed_in: "capacity {area.id}")}
         />
         "people"
       </label>

@@ -63,3 +63,19 @@ test "a capacity that has just been typed is in the file that Ctrl+S saves" {
   tab.press("ctrl+s")
   expect tab.downloads()[0].text().contains(`"capacity":95`)
 }
+
+test "a mistyped capacity leaves the old one, and a typed one is one step of Undo" {
+  set_time_limit(2m)
+  tab = open_tab("/")
+  open_part(tab, "Areas")
+  for typed in ["9O", "100000", ""] {
+    tab.type("Capacity of area A1", typed)
+    tab.focus("Name of area A1")
+    expect tab.texts(css("#clause-A1 .line")) == ["Indoors 120 people"]
+  }
+
+  tab.type("Capacity of area A1", "1,250")
+  expect steps.findings(tab)[0] == "Main Bar up to 1250"
+  tab.click("Undo")
+  expect tab.value("Capacity of area A1") == "120"
+}

@@ -5,6 +5,7 @@ import ../rules/license { Activity, Condition, Effect }
 import ../rules/names
 import ../rules/prose
 import ../rules/week { Day, clock }
+import ./headcount_field { HeadcountField }
 import ./hours_field { HoursField }
 import ./wording_field { WordingField }
 
@@ -49,10 +50,7 @@ pub view ConditionForm(condition: Condition) {
       </select>
     </label>
     <PlaceField condition={condition}/>
-    <EffectDetail
-      effect={condition.effect}
-      on.change={update(Condition { ..condition, effect: value })}
-    />
+    <EffectDetail condition={condition}/>
   </div>
   <label>
     <input
@@ -89,18 +87,22 @@ view PlaceField(condition: Condition) {
   </label>
 }
 
-view EffectDetail(effect: Effect, on.change: Effect) {
-  match effect {
+view EffectDetail(condition: Condition) {
+  match condition.effect {
     :duty | :shut => {}
     :ban(activity) => <label>
       "Banned activity"
-      <select value={activity} on.change={on.change(:ban(value))}>
+      <select value={activity} on.change={update(Condition { ..condition, effect: :ban(value) })}>
         for choice in Activity.all { <option value={choice.name}>{choice.label}</option> }
       </select>
     </label>
     :limit(people) => <label>
       "Most people"
-      <input inputmode="numeric" value={people} on.change={on.change(:limit(value))}/>
+      <HeadcountField
+        label="Most people"
+        people={people}
+        on.input={update(Condition { ..condition, effect: :limit(value) }, typed_in: "limit {condition.id}")}
+      />
     </label>
   }
 }
