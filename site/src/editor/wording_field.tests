@@ -177,3 +177,28 @@ test "conditions nos. 2 and 4, and condition no 3, follow a move" {
   expect printed(tab, 10) == "See conditions nos. 4 and 3, but not condition no 2."
   expect not is_stamped(tab)
 }
+
+test "a digit that matched nothing is linked once it's typed over with itself" {
+  set_time_limit(2m)
+  tab = open_tab("/")
+  open_part(tab, "Conditions")
+  for target in ["Delete condition 9", "Edit condition 3"] { tab.click(target) }
+  tab.type("Wording", "condition 9")
+  for target in ["Write a condition", "Edit condition 3"] { tab.click(target) }
+  tab.paste("Wording", ".")
+  for key in ["left", "shift+left", "9"] { tab.press(key) }
+  expect tab.value("Wording") == "condition 9." and flags(tab).is_empty()
+}
+
+test "a picked area is the one that's linked, though another is spelled the same" {
+  set_time_limit(2m)
+  tab = open_tab("/")
+  open_part(tab, "Areas")
+  for i, name in ["Bar (A2)", "Bar", "Bar"] { tab.type("Name of area A{i + 1}", name) }
+  tab.click("Go to condition 1")
+  tab.type("Wording", "In @A2")
+  for key in ["down", "enter"] { tab.press(key) }
+  open_part(tab, "Areas")
+  tab.type("Name of area A2", "Snug")
+  expect printed(tab, 1) == "Proof of age. In Snug"
+}
