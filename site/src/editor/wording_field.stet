@@ -16,14 +16,10 @@ pub view WordingField(pieces: List<Piece>, is_extra: Bool, on.change: List<Piece
   live list = combobox.choices(@offered, mode: :in_text, on.pick: insert(value))
   live links = pieces.filter(it => it is not :words(_) and not problems.is_broken(desk.license, it))
 
-  fn rewrite(typed: Str, edit_end: Int) {
-    on.change(edits.apply(desk.license, pieces, typed, edit_end))
-  }
-
   fn insert(target: Piece) {
     typed = copy (@mention else return)
     start = wording.with_reference(desk.license, typed.before, target, typed.after)
-    rewrite(start + typed.after, start.size)
+    on.change(edits.pick(desk.license, pieces, start, target, typed.after))
     Window.place_caret("wording", start)
   }
 
@@ -36,7 +32,7 @@ pub view WordingField(pieces: List<Piece>, is_extra: Bool, on.change: List<Piece
       aria-controls={@list.id}
       aria-activedescendant={@list.active_id}
       on.input={
-        rewrite(value, event.selection?.1 else value.size)
+        on.change(edits.enter(desk.license, pieces, value, event.selection?.1 else value.size))
         @caret = event.selection?.1 else 0
         @list.start_over()
       }

@@ -3,8 +3,24 @@
 import ./license { License, Piece }
 import ./wording { Kept, spell, start_of, with_positions, written }
 
+// Reads what has been typed or pasted in the field.
+pub fn enter(license: License, previous: [Piece], typed: Str, caret: Int) -> List<Piece> {
+  apply(license, previous, typed, caret)
+}
+
+// Reads an edit that has put the spelling of a picked target at the end of `start`.
+pub fn pick(
+  license: License,
+  previous: [Piece],
+  start: Str,
+  _target: Piece,
+  after: Str,
+) -> List<Piece> {
+  apply(license, previous, start + after, start.size)
+}
+
 // Reads `typed`, which is what an edit has made of `previous`, and has left the caret at `caret`.
-pub fn apply(license: License, previous: [Piece], typed: Str, caret: Int) -> List<Piece> {
+fn apply(license: License, previous: [Piece], typed: Str, caret: Int) -> List<Piece> {
   require 0 <= caret <= typed.size
   claim written(license, result) == typed.bytes
 

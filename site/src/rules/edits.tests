@@ -82,3 +82,41 @@ test "pasting over a whole wording keeps the targets that their spelling tells a
   typed = "See conditions [deleted: Café] and 2."
   expect targets(apply(license, previous, typed, typed.size)) == targets(previous)
 }
+
+test "a picked reference has the target that was picked, and the others keep theirs" (
+  ahead: Sentences,
+  behind: Sentences,
+) {
+  // Areas 1 and 2 are both spelled "[Bar (A2)]".
+  var license = with_look_alikes()
+  license.areas.update(Area { id: 1, name: "Bar (A2)" })
+  license.areas.update(Area { id: 2, name: "Bar" })
+  license.areas.add(Area { id: 5, name: "Bar" })
+
+  previous = worded(ahead) + [:words("@. ")] + worded(behind)
+  (before, after) = wording.write(license, previous).cut('@')
+  for target in [Piece.condition(1), :condition(2), :area(1), :area(2)] {
+    start = wording.with_reference(license, before, target, after else "")
+    expect targets(pick(license, previous, start, target, after else ""))
+      == ahead.map(it => it.target()) + [target] + behind.map(it => it.target())
+  }
+}
+
+test "a reference that's typed over with itself finds a target if it had none" (
+  ahead: Sentences,
+  chosen: Sentence,
+  behind: Sentences,
+) {
+  license = with_look_alikes()
+  start = worded(ahead) + [:words("See condition "), chosen.target()]
+  previous = start + [:words(". ")] + worded(behind)
+  (text, caret) = (wording.write(license, previous), wording.write(license, start).size)
+  found: Piece = match chosen.target() {
+    :unmatched("2") => :condition(2)
+    :unmatched(_) => :area(1)
+    else => chosen.target()
+  }
+
+  expect targets(enter(license, previous, text, caret))
+    == ahead.map(it => it.target()) + [found] + behind.map(it => it.target())
+}
