@@ -101,7 +101,10 @@ view EffectDetail(condition: Condition) {
       <HeadcountField
         label="Most people"
         people={people}
-        on.input={update(Condition { ..condition, effect: :limit(value) }, typed_in: "limit {condition.id}")}
+        on.input={update(
+          Condition { ..condition, effect: :limit(value) },
+          typed_in: "limit {condition.id}",
+        )}
       />
     </label>
   }

@@ -19,7 +19,7 @@ pub view WordingField(pieces: List<Piece>, is_extra: Bool, on.change: List<Piece
   fn insert(target: Piece) {
     typed = copy (@mention else return)
     start = wording.with_reference(desk.license, typed.before, target, typed.after)
-    on.change(edits.pick(desk.license, pieces, start, target, typed.after))
+    on.change(edits.apply(desk.license, pieces, start + typed.after, start.size, picked: [target]))
     Window.place_caret("wording", start)
   }
 

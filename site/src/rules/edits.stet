@@ -5,22 +5,31 @@ import ./wording { Kept, spell, start_of, with_positions, written }
 
 // Reads what has been typed or pasted in the field.
 pub fn enter(license: License, previous: [Piece], typed: Str, caret: Int) -> List<Piece> {
-  apply(license, previous, typed, caret)
-}
+  require 0 <= caret <= typed.size
+  claim written(license, result) == typed.bytes
+  claim if typed.bytes != written(license, previous) {
+    result == apply(license, previous, typed, caret)
+  }
 
-// Reads an edit that has put the spelling of a picked target at the end of `start`.
-pub fn pick(
-  license: License,
-  previous: [Piece],
-  start: Str,
-  _target: Piece,
-  after: Str,
-) -> List<Piece> {
-  apply(license, previous, start + after, start.size)
+  if typed != wording.write(license, previous) { return apply(license, previous, typed, caret) }
+
+  // What's before the caret was typed over with itself. If it matched nothing, it's read afresh.
+  forgotten = with_positions(license, previous).map(((_, end, piece)) => {
+    if end == caret and piece is :unmatched(text) { Piece.words(text) } else { piece }
+  })
+
+  apply(license, forgotten, typed, caret)
 }
 
 // Reads `typed`, which is what an edit has made of `previous`, and has left the caret at `caret`.
-fn apply(license: License, previous: [Piece], typed: Str, caret: Int) -> List<Piece> {
+// A new reference that's spelled like one that was `picked` is that one.
+pub fn apply(
+  license: License,
+  previous: [Piece],
+  typed: Str,
+  caret: Int,
+  picked: [Piece] = [],
+) -> List<Piece> {
   require 0 <= caret <= typed.size
   claim written(license, result) == typed.bytes
 
@@ -49,7 +58,7 @@ fn apply(license: License, previous: [Piece], typed: Str, caret: Int) -> List<Pi
   likely = previous.filter(
     piece => piece is not :unmatched(_) or not kept.any((_, it) => it.piece == piece)
   )
-  wording.parse(license, typed, previous: likely, kept: kept)
+  wording.parse(license, typed, previous: picked + likely, kept: kept)
 }
 
 // Whether the `size` bytes that were at `from` are now at `to`, and the edit was clear of them.

@@ -97,7 +97,7 @@ test "a picked reference has the target that was picked, and the others keep the
   (before, after) = wording.write(license, previous).cut('@')
   for target in [Piece.condition(1), :condition(2), :area(1), :area(2)] {
     start = wording.with_reference(license, before, target, after else "")
-    expect targets(pick(license, previous, start, target, after else ""))
+    expect targets(apply(license, previous, start + (after else ""), start.size, picked: [target]))
       == ahead.map(it => it.target()) + [target] + behind.map(it => it.target())
   }
 }
