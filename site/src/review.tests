@@ -36,3 +36,18 @@ test "the list of problems leads to each one, and then the license can be issued
   tab.type("Until, line 2", "01:00")
   expect tab.count(css(".dated")) == 0 and not is_stamped(tab)
 }
+
+test "an issued license has its date again once a new condition is deleted" {
+  set_time_limit(2m)
+  tab = open_tab("/")
+  for target in [
+    "Trim the hours", "Go to condition 9", "Delete condition 9", "Review and issue", "Issue",
+    "Write a condition",
+  ] {
+    tab.click(target)
+  }
+
+  expect tab.count(css(".dated")) == 0
+  tab.click("Delete condition 9")
+  expect tab.count(css(".dated")) == 1
+}
