@@ -1,3 +1,5 @@
+import ./edits
+import ./license { Area, Permission }
 import ./sample
 
 // The sample as it was issued, with a tenth condition whose ending was saved as plain words.
@@ -42,4 +44,58 @@ test "a time or a number of people that's out of range isn't opened" {
   areas = `"areas":{"items":[{"id":1,"capacity":#}],"next_id":2}`.replace("#", "{capacity}")
   opened = Casefile.open(`{"draft":{#}}`.replace("#", "{opening},{areas}"))
   expect (opened is not none) == (until == 95 and capacity == 0)
+}
+
+type Part = area | permission | condition
+type Change = add(Part) | venue | opening | capacity | hours | move | reword(u8)
+
+// Makes a change, or takes it back as the officer would by hand.
+fn make(edit license: License, change: Change, is_back: Bool) {
+  issued = sample.issued()
+  match change {
+    :add(part) if is_back => license.delete(match part {
+      :area => :area(license.areas.next_id - 1)
+      :permission => :permission(license.permissions.next_id - 1)
+      :condition => :condition(license.conditions.next_id - 1)
+    })
+    :add(:area) => license.areas.add(Area { id: license.areas.next_id })
+    :add(:permission) => license.permissions.add(Permission {
+      ..issued.permissions.items[0],
+      id: license.permissions.next_id,
+    })
+    :add(:condition) => license.conditions.add(Condition { id: license.conditions.next_id })
+    :venue => license.particulars.venue = if is_back { issued.particulars.venue } else { "" }
+    :opening => license.opening = if is_back { issued.opening } else { [] }
+    :capacity => license.areas.update(Area {
+      ..issued.areas.items[0],
+      capacity: if is_back { 120 } else { 1 },
+    })
+    :hours =>
+      license.set_hours(:permission(1), if is_back { issued.hours_of(:permission(1)) } else { [] })
+    :move => license.conditions.move(1, if is_back { 0 } else { 1 })
+    :reword(pick) => {
+      it = copy license.conditions.items[pick % 9]
+      typed = wording.write(issued, issued.conditions.items[pick % 9].wording)
+        + if is_back { "" } else { "x" }
+      license.conditions.update(Condition {
+        ..it,
+        wording: edits.enter(license, it.wording, typed, typed.size),
+      })
+    }
+  }
+}
+
+test "the date goes with any change, and comes back when it's put back by hand" (
+  changes: [Change; 4],
+) {
+  var file = issued_with(" applies.")
+  date = file.issue_date() else panic("it has been issued")
+  for change in changes {
+    make(edit file.draft, change, false)
+    expect file.issue_date() is none
+    make(edit file.draft, change, true)
+    expect file.issue_date() == date
+  }
+
+  expect reopened(file).issue_date() == date
 }
