@@ -1,7 +1,7 @@
 // All that's kept about one venue, in the browser or in a file.
 import json { Json }
 import time
-import ./license { Condition, License }
+import ./license { Condition, License, Piece }
 import ./problems
 import ./soundness
 import ./wording
@@ -46,7 +46,33 @@ pub fn Casefile.issue(edit self, date: time.Date) -> Bool {
   true
 }
 
-// The date on which the draft was issued. It's none once the draft has been changed.
+// The date on which the draft was issued. It's none while the draft's terms differ from the
+// issue's.
 pub fn Casefile.issue_date(self) -> time.Date? {
-  if @last_issue is some(issue) and issue.license == @draft { issue.date } else { none }
+  issue = try @last_issue
+  if have_same_terms(issue.license, @draft) { issue.date } else { none }
+}
+
+// Deleted clauses are no part of a license's terms.
+fn have_same_terms(issued: License, draft: License) -> Bool {
+  issued.particulars == draft.particulars
+    and issued.opening == draft.opening
+    and issued.areas.items == draft.areas.items
+    and issued.permissions.items == draft.permissions.items
+    and issued.conditions.items.map(with_words_joined)
+      == draft.conditions.items.map(with_words_joined)
+}
+
+// The same words may be held in different pieces, by whether they were adopted, reread or typed.
+fn with_words_joined(condition: Condition) -> Condition {
+  var joined: List<Piece> = [:words("")]
+  for piece in condition.wording {
+    if piece is :words(text) and edit joined.last() is some(:words(so_far)) {
+      so_far.add(text)
+    } else {
+      joined.extend([piece, :words("")])
+    }
+  }
+
+  Condition { ..condition, wording: joined }
 }
