@@ -41,7 +41,7 @@ pub fn Roll.number(self, id: Id) -> Int? {
 
 pub fn Roll.add(edit self, take item: T) {
   require item.id() == @next_id
-  claim @items == old @items + [item]
+  claim @items == old @items + [item] and @deleted == old @deleted
 
   @items.push(item)
   @next_id += 1
@@ -66,7 +66,8 @@ pub fn Roll.update_deleted(edit self, take item: T) {
 pub fn Roll.delete(edit self, id: Id) {
   claim not @has(id) and @next_id == old @next_id
   claim every item in old @items { item.id() != id or @deleted.has(item) }
-  claim every item in old @items { item.id() == id or @items.has(item) }
+  claim @items == (old @items).filter(item => item.id() != id)
+  claim every item in old @deleted { @deleted.has(item) }
 
   place = @items.find_where(item => item.id() == id) else return
   @deleted.push(@items.remove(place))
@@ -88,9 +89,13 @@ pub fn Roll.restore(edit self, id: Id) {
 pub fn Roll.move(edit self, id: Id, place: Size) {
   claim is_permutation(@items, old @items)
   claim if (old self).has(id) { @items[min(place, @items.size - 1)].id() == id }
+  claim @items.filter(item => item.id() != id) == (old @items).filter(item => item.id() != id)
+  claim @deleted == old @deleted
 
   from = @items.find_where(item => item.id() == id) else return
   moved = @items.remove(from)
+  prove @items == (old @items).filter(item => item.id() != id)
+  prove @items == @items.filter(item => item.id() != id)
   @items.insert(min(place, @items.size), moved)
 }
 
