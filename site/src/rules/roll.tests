@@ -46,3 +46,9 @@ test "a saved roll whose ids clash isn't read" {
   expect json.try_decode<Roll<Area>>(`{"items":[{"id":1},{"id":1}],"next_id":3}`) is none
   expect json.try_decode<Roll<Area>>(`{"items":[{"id":1},{"id":2}],"next_id":2}`) is none
 }
+
+test "nor is one in which a deleted member has another's id" {
+  saved = `{"items":[{"id":1}],"deleted":[{"id":2},{"id":#}],"next_id":4}`
+  id = each(1, 2, 3)
+  expect (json.try_decode<Roll<Area>>(saved.replace("#", "{id}")) is none) == (id < 3)
+}
