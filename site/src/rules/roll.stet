@@ -17,6 +17,15 @@ pub type Roll<T: Identified + Copy + Equal + Owned> {
   claim every later in 0..@items.size {
     every earlier in 0..later { @items[earlier].id() != @items[later].id() }
   }
+  // Nor does a deleted one share its id, so restoring it brings back what was referred to.
+  // allow(slow-guard): As above.
+  claim every later in 0..@deleted.size {
+    every earlier in 0..later { @deleted[earlier].id() != @deleted[later].id() }
+  }
+  // allow(slow-guard): As above.
+  claim every gone in @deleted {
+    every item in @items { item.id() != gone.id() }
+  }
   // A new member never gets a used id, so it can't inherit the references to a deleted one.
   claim every item in @items { item.id() < @next_id }
   claim every item in @deleted { item.id() < @next_id }
