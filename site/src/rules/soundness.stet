@@ -160,8 +160,9 @@ pub proof fn unstamped_nights_never_take_in_the_next_day(
     or any it in license.permissions.items { it.hours.has(period) }
   claim period.from < period.until <= clock(3)
 
-  // Any longer line would reach the dead hours, when the premises can't be open.
   spec dead_hour = week.during(day, max(period.from, clock(3)))
+
+  // Any longer line would reach the dead hours, when the premises can't be open.
   prove period.from < period.until <= clock(3) or period.covers(dead_hour)
   prove not covers(license.opening, dead_hour)
 }
