@@ -1,5 +1,13 @@
 // Steps and questions that the page tests share.
-import test_tabs { BrowserTab, css }
+import test_tabs { BrowserTab, css, open_tab }
+
+// Opens the sample and mends its two problems, which leaves the editor on the conditions.
+pub fn open_mended() -> BrowserTab {
+  tab = open_tab("/")
+  for target in ["Trim the hours", "Go to condition 9"] { tab.click(target) }
+  tab.type("Where", "Terrace")
+  tab
+}
 
 // Moves the needle. Monday is day 0, and an hour past 24 is in that day's night.
 pub fn inspect(tab: BrowserTab, day: Int, hour: Int, minute: Int = 0) {

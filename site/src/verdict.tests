@@ -1,0 +1,69 @@
+import test_tabs { BrowserTab, css }
+import ./rules/week { Day }
+import ./steps { flags, is_stamped, open_mended, printed }
+
+with test_tabs
+
+// Expects one problem on each of these clauses and no others, and the stamp if there are any.
+fn expect_flagged(tab: BrowserTab, labels: [Text]) {
+  count = labels.size.with_noun("problem", "problems")
+  expect tab.texts(css(".verdict")) == [if labels.is_empty() { "No conflicts" } else { count }]
+  expect tab.texts(css(".entry.flagged .label")) == labels
+  expect is_stamped(tab) == not labels.is_empty()
+}
+
+fn set_times(tab: BrowserTab, from: Str, until: Str, line: Int = 1) {
+  tab.type("From, line {line}", from)
+  tab.type("Until, line {line}", until)
+}
+
+fn toggle_days(tab: BrowserTab, days: [Day], line: Int = 1) {
+  for day in days { tab.click("{day.label}, line {line}") }
+}
+
+fn close_on_sunday(tab: BrowserTab, area: Str, from: Str, until: Str) {
+  tab.click("Write a condition")
+  tab.type("Where", area)
+  tab.type("What it does", "Closes a place")
+  tab.click("Only at set hours")
+  toggle_days(tab, Day.all[..6])
+  set_times(tab, from, until)
+}
+
+test "a Sunday closure that would fall on Monday's lunch is flagged" {
+  set_time_limit(3m)
+  tab = open_mended()
+  close_on_sunday(tab, "Terrace", "00:00", "15:00")
+  for (from, until) in [
+    ("00:00", "15:00"), ("00:00", "12:00"), ("00:00", "00:00"), ("05:00", "01:00"),
+  ] {
+    set_times(tab, from, until)
+    expect_flagged(tab, ["10"])
+    expect flags(tab) == [
+      "The time from {from} to {until} on Sunday night runs into the next day. A day’s own hours start at 06:00.",
+    ]
+  }
+
+  for (from, until) in [("00:00", "11:45"), ("06:00", "15:00"), ("06:00", "06:00")] {
+    set_times(tab, from, until)
+    expect_flagged(tab, [])
+  }
+
+  set_times(tab, "00:00", "15:00")
+  toggle_days(tab, Day.all[..6])
+  expect_flagged(tab, [])
+}
+
+test "merging Sunday's night with Monday's morning names both days" {
+  set_time_limit(3m)
+  tab = open_mended()
+  close_on_sunday(tab, "Terrace", "00:00", "09:00")
+  tab.click("Add a line of hours")
+  toggle_days(tab, Day.all[1..6], line: 2)
+  set_times(tab, "08:00", "15:00", line: 2)
+  expect flags(tab) == ["Two lines of these hours overlap, from 08:00 to 09:00 on Monday."]
+  tab.click("Merge the lines")
+  expect_flagged(tab, [])
+  expect printed(tab, 10)
+    == "The Terrace shall be closed to the public from 00:00 to 06:00 on Sunday night, and from 06:00 to 15:00 on Monday."
+}
