@@ -8,7 +8,7 @@ import ./meaning {
 }
 import ./problems
 import ./roll { Id }
-import ./week { Day, Quarter, clock, per_week, time_of, wrap }
+import ./week { Day, Quarter, Time, clock, per_week, time_of, wrap }
 import ./wording
 
 pub spec fn is_sound(license: License) -> Bool {
@@ -123,7 +123,17 @@ pub spec fn is_condition_sound(license: License, condition: Condition) -> Bool {
   has_its_targets
     and not wording.cites_by_number(condition.title)
     and fits_its_area
-    and (if condition.hours is some(periods) { are_apart(periods) })
+    and (if condition.hours is some(periods) { are_set_hours_sound(periods) })
+}
+
+spec fn are_set_hours_sound(periods: [Period]) -> Bool {
+  are_apart(periods) and every period in periods { keeps_to_its_days(period) }
+}
+
+// A line that starts in the small hours ends before noon, unless it treats all days alike.
+spec fn keeps_to_its_days(period: Period) -> Bool {
+  picks_days = (any day: Day { period.days.has(day) }) and any day: Day { not period.days.has(day) }
+  if picks_days and period.from < clock(6) { period.from < period.until < clock(12) }
 }
 
 // A licensee who follows an unstamped certificate is never caught out by its own closing time.
@@ -165,4 +175,19 @@ pub proof fn unstamped_nights_never_take_in_the_next_day(
   // Any longer line would reach the dead hours, when the premises can't be open.
   prove period.from < period.until <= clock(3) or period.covers(dead_hour)
   prove not covers(license.opening, dead_hour)
+}
+
+// On an unstamped certificate, a condition's line that starts in the small hours never takes the
+// lunch, afternoon or evening of a day that it doesn't name.
+pub proof fn unstamped_conditions_fall_on_the_days_they_name(
+  license: License,
+  condition: Condition,
+  period: Period,
+  date: Day,
+  time: Time,
+) {
+  require problems.find(license).is_empty() and license.conditions.items.has(condition)
+  require condition.hours is some(periods) and periods.has(period)
+  require period.from < clock(6) and time >= clock(11, minute: 45)
+  claim if period.covers(week.at(date, time)) { period.days.has(date) }
 }
