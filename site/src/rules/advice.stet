@@ -13,6 +13,10 @@ pub fn explain(license: License, problem: Problem) -> Text {
   match problem.fault {
     :outside_opening => "{subject} runs while the premises are closed, {when}."
     :overlapping_lines => "Two lines of these hours overlap, {when}."
+    :runs_into_next_day => {
+      lines = license.hours_of(problem.clause).filter(period => period.runs_into_next_day())
+      "The time {phrases.when(lines)} runs into the next day. A day’s own hours start at 06:00."
+    }
     :permitted_twice => "{subject} is already permitted by {culprits(license, problem)}, {when}."
     :left_nowhere =>
       "{subject} has nowhere to take place {when}, because of {culprits(license, problem)}."

@@ -15,6 +15,14 @@ pub fn Period.covers(self, quarter: Quarter) -> Bool {
   @days.any(day => week.wrap(quarter - week.during(day, @from)) < @length())
 }
 
+// "Sunday, 00:00 to 15:00" reads as Sunday's daytime, but takes Monday's. On every day or none,
+// that makes no difference.
+pub fn Period.runs_into_next_day(self) -> Bool {
+  @from < dawn
+    and @from + @length() >= week.clock(12)
+    and 1 <= Day.all.count(day => @days.has(day)) <= 6
+}
+
 pub fn Period.toggle(edit self, day: Day) {
   claim every other: Day {
     @days.has(other) == ((old @days).has(other) != (other == day))
@@ -43,6 +51,18 @@ pub fn from_quarters(quarters: [Quarter]) -> List<Period> {
   }
 
   periods
+}
+
+// Writes a set of quarters as a clause's lines. One that would run into the next day is cut at
+// dawn, so that each part names its own days.
+pub fn lines_for(quarters: [Quarter]) -> List<Period> {
+  from_quarters(quarters).flat_map(cut_at_dawn)
+}
+
+fn cut_at_dawn(period: Period) -> List<Period> {
+  if not period.runs_into_next_day() { return [period] }
+  next_days = Day.all.filter(day => period.days.has(day.previous))
+  [Period { ..period, until: dawn }, Period { days: next_days, from: dawn, until: period.until }]
 }
 
 data Stretch { start: Quarter, length: Int }

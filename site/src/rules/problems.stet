@@ -12,6 +12,7 @@ import ./wording
 pub type Fault =
   | outside_opening
   | overlapping_lines
+  | runs_into_next_day
   | permitted_twice
   | left_nowhere     // Conditions stop an activity in every area that it's permitted in.
   | canceled_in(Id)  // Conditions stop an activity in this area for all of its hours.
@@ -101,7 +102,10 @@ fn in_condition(license: License, condition: Condition) -> List<Problem> {
 
   clause = Clause.condition(condition.id)
   var found = broken(license, clause, condition.mentions())
-  if condition.hours is some(periods) { found.append(overlaps(clause, periods)) }
+  if condition.hours is some(periods) {
+    found.append(overlaps(clause, periods) + overruns(clause, periods))
+  }
+
   if is_over_capacity(license, condition) {
     found.push(Problem { clause, fault: :limit_over_capacity })
   }
@@ -136,6 +140,13 @@ fn while_permitted(
 
 fn overlaps(clause: Clause, periods: [Period]) -> List<Problem> {
   whenever(clause, :overlapping_lines, now => periods.count(period => period.covers(now)) > 1)
+}
+
+fn overruns(clause: Clause, periods: [Period]) -> List<Problem> {
+  lines = periods.filter(period => period.runs_into_next_day())
+  if lines.is_empty() { return [] }
+  quarters = week.quarters_where(now => covers(lines, now))
+  [Problem { clause, fault: :runs_into_next_day, quarters }]
 }
 
 pub fn is_broken(license: License, piece: Piece) -> Bool {

@@ -39,7 +39,7 @@ pub fn offered(license: License, problem: Problem) -> List<Remedy> {
 
     // These need a decision. Trimming would also take hours from areas that aren't at fault.
     :permitted_twice | :breaks(:outdoor_music) | :limit_over_capacity => []
-    :cited_in_title | :broken(_) => []
+    :runs_into_next_day | :cited_in_title | :broken(_) => []
   }
 }
 
@@ -67,7 +67,7 @@ pub fn apply(edit license: License, problem: Problem, remedy: Remedy) {
 
       // The standard hours for door staff may not be the ones that are missing.
       if code == town.door_staff_code {
-        license.set_hours(:condition(id), hours.from_quarters(problem.quarters))
+        license.set_hours(:condition(id), hours.lines_for(problem.quarters))
       }
     }
   }
@@ -76,9 +76,7 @@ pub fn apply(edit license: License, problem: Problem, remedy: Remedy) {
 fn hours_without(license: License, clause: Clause, unwanted: [Quarter]) -> List<Period> {
   periods = license.hours_of(clause)
   dropped = Set.of(unwanted)
-  hours.from_quarters(
-    week.quarters_where(now => hours.covers(periods, now) and not dropped.has(now))
-  )
+  hours.lines_for(week.quarters_where(now => hours.covers(periods, now) and not dropped.has(now)))
 }
 
 fn leave_out(edit license: License, clause: Clause, area: Id) {
