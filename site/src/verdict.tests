@@ -1,6 +1,6 @@
 import test_tabs { BrowserTab, css }
 import ./rules/week { Day }
-import ./steps { flags, is_stamped, open_mended, printed }
+import ./steps { flags, is_stamped, open_mended, open_part, printed, printed_hours }
 
 with test_tabs
 
@@ -66,4 +66,44 @@ test "merging Sunday's night with Monday's morning names both days" {
   expect_flagged(tab, [])
   expect printed(tab, 10)
     == "The Terrace shall be closed to the public from 00:00 to 06:00 on Sunday night, and from 06:00 to 15:00 on Monday."
+}
+
+test "shutting the last area before closing time is flagged, and trimming leaves time to drink up" {
+  set_time_limit(3m)
+  tab = open_mended()
+  close_on_sunday(tab, "Main Bar", "00:30", "03:00")
+  expect_flagged(tab, [])
+  close_on_sunday(tab, "Cellar", "00:30", "03:00")
+  expect_flagged(tab, ["H"])
+  open_part(tab, "Premises")
+  expect flags(tab) == [
+    "These hours say open, but nowhere is open from 00:30 to 01:00 on Sunday night, because of conditions 5, 10 and 11.",
+  ]
+
+  tab.click("Trim the hours")
+  expect printed_hours(tab, "H")[2] == "Sun 12:00–00:30"
+  expect_flagged(tab, ["P1"])
+  open_part(tab, "Activities")
+  expect flags(tab)[0].ends_with("against Bylaw 2.")
+  tab.click("Trim the hours")
+  expect printed_hours(tab, "P1")[2] == "Sun 12:00–00:00"
+  expect_flagged(tab, [])
+}
+
+test "closing the whole premises is flagged only within the opening hours" {
+  set_time_limit(3m)
+  tab = open_mended()
+  tab.click("Go to activity P1")
+  tab.type("Until, line 3", "23:00")
+  open_part(tab, "Conditions")
+  close_on_sunday(tab, "Whole premises", "23:30", "06:00")
+  expect_flagged(tab, ["H"])
+  open_part(tab, "Premises")
+  expect flags(tab) == [
+    "These hours say open, but nowhere is open from 23:30 to 01:00 on Sunday, because of condition 10.",
+  ]
+
+  tab.click("Go to condition 10")
+  tab.type("From, line 1", "01:00")
+  expect_flagged(tab, [])
 }
