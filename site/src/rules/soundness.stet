@@ -4,7 +4,7 @@
 import ./hours { Period, covers }
 import ./license { Activity, Area, Condition, License, Permission }
 import ./meaning {
-  allows, governs, grants, has_area, has_condition, is_in_force, is_open, is_standard,
+  allows, governs, grants, has_area, has_condition, is_area_open, is_in_force, is_open, is_standard,
 }
 import ./problems
 import ./roll { Id }
@@ -29,7 +29,13 @@ pub spec fn is_opening_sound(license: License) -> Bool {
 
     (if clock(3) <= time_of(now) < clock(6) { not covers(license.opening, now) })
       and (if clock(1) <= time_of(now) < clock(6) and is_open(license, now) { has_door_staff })
+      and (if covers(license.opening, now) { admits_the_public(license, now) })
   }
+}
+
+pub spec fn admits_the_public(license: License, now: Quarter) -> Bool {
+  has_an_open_area = any area in license.areas.items { is_area_open(license, area.id, now) }
+  is_open(license, now) and (license.areas.items.is_empty() or has_an_open_area)
 }
 
 pub spec fn is_permission_sound(license: License, permission: Permission) -> Bool {
@@ -144,6 +150,26 @@ pub proof fn unstamped_hours_end_by_closing(
 ) {
   require problems.find(license).is_empty() and license.permissions.items.has(permission)
   claim if covers(permission.hours, now) { covers(license.opening, now) }
+}
+
+// Whoever comes at a time that Part 1 of an unstamped certificate gives finds somewhere to go in.
+pub proof fn unstamped_opening_hours_are_true(license: License, now: Quarter) {
+  require problems.find(license).is_empty() and covers(license.opening, now)
+  claim is_open(license, now)
+  claim license.areas.items.is_empty()
+    or any area in license.areas.items { is_area_open(license, area.id, now) }
+}
+
+// Whoever is sold a drink under an unstamped certificate has somewhere to finish it.
+pub proof fn unstamped_drinkers_have_half_an_hour(
+  license: License,
+  bar: Id,
+  now: Quarter,
+  wait: Int,
+) {
+  require problems.find(license).is_empty() and allows(license, :alcohol, bar, now)
+  require 0 <= wait <= 2
+  claim any area in license.areas.items { is_area_open(license, area.id, wrap(now + wait)) }
 }
 
 // An unstamped certificate never lets music outdoors keep the neighbors awake.
