@@ -4,6 +4,7 @@ import ./license { Clause, License, Permission, Piece }
 import ./names
 import ./phrases
 import ./problems { Problem }
+import ./roll { Id }
 import ./town { Bylaw }
 import ./week { Quarter }
 
@@ -11,6 +12,7 @@ pub fn explain(license: License, problem: Problem) -> Text {
   subject = names.title(license, problem.clause)
   when = phrases.when(hours.from_quarters(problem.quarters))
   match problem.fault {
+    :nowhere_open => "These hours say open, but nowhere is open {when}, because of {closures(license, problem.quarters)}."
     :outside_opening => "{subject} runs while the premises are closed, {when}."
     :overlapping_lines => "Two lines of these hours overlap, {when}."
     :runs_into_next_day => {
@@ -79,4 +81,23 @@ fn obstacles(license: License, permission: Permission, quarters: [Quarter]) -> L
   })
 
   stopping.map(condition => Clause.condition(condition.id))
+}
+
+// Names the conditions that leave nowhere open, as in "conditions 5, 10 and 11".
+fn closures(license: License, quarters: [Quarter]) -> Text {
+  ids = Set.of(quarters.flat_map(now => closures_at(license, now)))
+  closing = license.conditions.items.filter(it => ids.has(it.id))
+  numbers = phrases.listed(closing.map(it => names.label(license, :condition(it.id))))
+  if closing.size == 1 { "condition {numbers}" } else { "conditions {numbers}" }
+}
+
+// The closures of single areas are only to blame if between them they shut every one.
+fn closures_at(license: License, now: Quarter) -> List<Id> {
+  in_force = license.conditions.items.filter(it => it.effect == :shut and it.is_in_force(now))
+  is_each_shut = license.areas.items.all(area => in_force.any(it => it.area == area.id))
+  to_blame = in_force.filter(it => {
+    if it.area is some(id) { is_each_shut and license.areas.has(id) } else { true }
+  })
+
+  to_blame.map(it => it.id)
 }

@@ -10,6 +10,7 @@ import ./week { Quarter }
 import ./wording
 
 pub type Fault =
+  | nowhere_open  // Conditions shut the premises, or every area, within the opening hours.
   | outside_opening
   | overlapping_lines
   | runs_into_next_day
@@ -66,6 +67,7 @@ fn in_opening(license: License) -> List<Problem> {
       now => town.is_dead_hour(now) and covers(license.opening, now),
     )
     + whenever(:opening, :breaks(:door_staff), now => lacks_door_staff(license, now))
+    + whenever(:opening, :nowhere_open, now => is_nowhere_open(license, now))
 }
 
 fn in_permission(license: License, permission: Permission) -> List<Problem> {
@@ -170,6 +172,14 @@ fn broken(license: License, clause: Clause, pieces: [Piece]) -> List<Problem> {
   }
 
   found
+}
+
+fn is_nowhere_open(license: License, now: Quarter) -> Bool {
+  claim result == (covers(license.opening, now) and not soundness.admits_the_public(license, now))
+
+  if not covers(license.opening, now) { return false }
+  if license.areas.items.is_empty() { return not allowed.is_open(license, now) }
+  not license.areas.items.any(area => allowed.is_area_open(license, area.id, now))
 }
 
 // Of two permissions that cover the same ground, the one that was written later is at fault.

@@ -84,3 +84,10 @@ test "a standard condition that's been emptied doesn't satisfy a bylaw" {
   license.conditions.update(Condition { ..license.conditions.items[0], wording: [:words(" ")] })
   expect find(license).map(it => it.fault) == [:breaks(:proof_of_age)]
 }
+
+test "premises with no areas are only at odds with a closure of the whole" {
+  var license = License { opening: daily(12, 1) }
+  expect found(license).is_empty()
+  impose(edit license, :shut, hours: weekly([:monday], 15, 17))
+  expect found(license) == [(:opening, :nowhere_open, "from 15:00 to 17:00 on Monday")]
+}

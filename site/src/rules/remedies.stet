@@ -18,7 +18,11 @@ pub type Remedy =
 
 pub fn offered(license: License, problem: Problem) -> List<Remedy> {
   match problem.fault {
-    :outside_opening | :left_nowhere | :breaks(:dead_hours) | :breaks(:drinking_up) => {
+    :nowhere_open
+        | :outside_opening
+        | :left_nowhere
+        | :breaks(:dead_hours)
+        | :breaks(:drinking_up) => {
       is_anything_left = not hours_without(license, problem.clause, problem.quarters).is_empty()
       if is_anything_left { [:trim] } else { [] }
     }

@@ -9,6 +9,13 @@ test "trimming keeps all the hours that weren't at fault" {
   expect license.hours_of(:permission(1)) == weekly([:friday], 19, 23) + weekly([:sunday], 12, 1)
 }
 
+test "opening hours that are shut throughout aren't offered a trim" {
+  var license = tavern()
+  impose(edit license, :shut)
+  expect problems.find(license).map(it => (it.fault, offered(license, it).size))
+    == [(:nowhere_open, 0)]
+}
+
 fn takes_an_unnamed_noon(line: Period) -> Bool {
   taken = Day.all.filter(date => line.covers(week.at(date, clock(11, minute: 45))))
   line.from < clock(6) and taken.any(date => not line.days.has(date))
