@@ -107,3 +107,46 @@ test "closing the whole premises is flagged only within the opening hours" {
   tab.type("From, line 1", "01:00")
   expect_flagged(tab, [])
 }
+
+test "a clause with no place or no time is flagged, but not a spare line or an area for nobody" {
+  set_time_limit(3m)
+  tab = open_mended()
+  tab.click("Go to activity P4")
+  tab.click("Remove: Cellar")
+  expect_flagged(tab, ["P4"])
+  expect flags(tab) == ["Dancing is permitted in no area. Choose one, or delete the activity."]
+  tab.click("Undo")
+
+  no_time = "These hours cover no time. They need a line with at least one day."
+  tab.click("Remove line 1")
+  expect_flagged(tab, ["P4"])
+  expect flags(tab) == [no_time]
+  tab.click("Undo")
+
+  tab.click("Go to condition 5")
+  toggle_days(tab, Day.all)
+  expect_flagged(tab, ["5"])
+  expect flags(tab) == [no_time]
+  toggle_days(tab, Day.all)
+
+  tab.click("Add a line of hours")
+  expect tab.is_visible("Choose at least one day.")
+  expect_flagged(tab, [])
+  open_part(tab, "Areas")
+  tab.type("Capacity of area A3", "0")
+  expect_flagged(tab, [])
+}
+
+test "a limit on the premises is flagged once their areas hold fewer" {
+  set_time_limit(3m)
+  tab = open_mended()
+  tab.click("Write a condition")
+  tab.type("What it does", "Limits numbers")
+  tab.type("Most people", "240")
+  expect_flagged(tab, [])
+  open_part(tab, "Areas")
+  tab.type("Capacity of area A1", "119")
+  expect_flagged(tab, ["10"])
+  open_part(tab, "Conditions")
+  expect flags(tab) == ["This limit is more than the total of the areas’ capacities, which is 239."]
+}
