@@ -21,6 +21,10 @@ spec fn are_apart(periods: [Period]) -> Bool {
   every now in 0..per_week { periods.count(period => period.covers(now)) <= 1 }
 }
 
+pub spec fn cover_some_time(periods: [Period]) -> Bool {
+  any now in 0..per_week { covers(periods, now) }
+}
+
 pub spec fn is_opening_sound(license: License) -> Bool {
   are_apart(license.opening) and every now in 0..per_week {
     has_door_staff = any it in license.conditions.items {
@@ -39,8 +43,10 @@ pub spec fn admits_the_public(license: License, now: Quarter) -> Bool {
 }
 
 pub spec fn is_permission_sound(license: License, permission: Permission) -> Bool {
-  (every area in permission.areas { has_area(license, area) })
+  not permission.areas.is_empty()
+    and (every area in permission.areas { has_area(license, area) })
     and has_no_idle_area(license, permission)
+    and cover_some_time(permission.hours)
     and are_apart(permission.hours)
     and every now in 0..per_week {
       if covers(permission.hours, now) {
@@ -120,20 +126,24 @@ pub spec fn is_condition_sound(license: License, condition: Condition) -> Bool {
       and (if piece is :condition(id) { has_condition(license, id) })
   }
 
-  fits_its_area = if condition.area is some(id) {
+  fits_its_place = if condition.area is some(id) {
     any area in license.areas.items {
       area.id == id and (if condition.effect is :limit(people) { people <= area.capacity })
     }
+  } else if condition.effect is :limit(people) {
+    people <= license.areas.items.sum(area => area.capacity)
   }
 
   has_its_targets
     and not wording.cites_by_number(condition.title)
-    and fits_its_area
+    and fits_its_place
     and (if condition.hours is some(periods) { are_set_hours_sound(periods) })
 }
 
 spec fn are_set_hours_sound(periods: [Period]) -> Bool {
-  are_apart(periods) and every period in periods { keeps_to_its_days(period) }
+  cover_some_time(periods)
+    and are_apart(periods)
+    and every period in periods { keeps_to_its_days(period) }
 }
 
 // A line that starts in the small hours ends before noon, unless it treats all days alike.
@@ -158,6 +168,12 @@ pub proof fn unstamped_opening_hours_are_true(license: License, now: Quarter) {
   claim is_open(license, now)
   claim license.areas.items.is_empty()
     or any area in license.areas.items { is_area_open(license, area.id, now) }
+}
+
+// Each activity on an unstamped certificate can really take place, somewhere and at some time.
+pub proof fn unstamped_permissions_can_be_used(license: License, permission: Permission) {
+  require problems.find(license).is_empty() and license.permissions.items.has(permission)
+  claim any area in permission.areas { is_used_in(license, permission, area) }
 }
 
 // Whoever is sold a drink under an unstamped certificate has somewhere to finish it.
