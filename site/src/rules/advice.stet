@@ -13,6 +13,8 @@ pub fn explain(license: License, problem: Problem) -> Text {
   when = phrases.when(hours.from_quarters(problem.quarters))
   match problem.fault {
     :nowhere_open => "These hours say open, but nowhere is open {when}, because of {closures(license, problem.quarters)}."
+    :no_area => "{subject} is permitted in no area. Choose one, or delete the activity."
+    :no_time => "These hours cover no time. They need a line with at least one day."
     :outside_opening => "{subject} runs while the premises are closed, {when}."
     :overlapping_lines => "Two lines of these hours overlap, {when}."
     :runs_into_next_day => {
@@ -24,6 +26,7 @@ pub fn explain(license: License, problem: Problem) -> Text {
       "{subject} has nowhere to take place {when}, because of {culprits(license, problem)}."
     :canceled_in(area) => "{subject} is permitted in “{names.area(license, area)}”, but the conditions never allow it there."
     :limit_over_capacity => "This limit is more than the area’s own capacity."
+    :limit_over_total => "This limit is more than the total of the areas’ capacities, which is {license.total_capacity()}."
     :cited_in_title =>
       "A number in a title can’t follow a reordering. Cite the condition in the wording instead."
     :breaks(bylaw) => "{breach(bylaw)} {when}, against Bylaw {bylaw.number}."

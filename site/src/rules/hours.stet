@@ -1,5 +1,6 @@
 // Weekly hours, as a license writes them.
 import json { Json }
+import ./soundness
 import ./week { Day, Quarter, Time, at, dawn, per_day }
 
 // One line of hours, such as "Friday and Saturday, 18:00 to 01:00". It begins during each of its
@@ -18,6 +19,8 @@ pub fn Period.covers(self, quarter: Quarter) -> Bool {
 // "Sunday, 00:00 to 15:00" reads as Sunday's daytime, but takes Monday's. On every day or none,
 // that makes no difference.
 pub fn Period.runs_into_next_day(self) -> Bool {
+  claim result == not soundness.keeps_to_its_days(self)
+
   @from < dawn
     and @from + @length() >= week.clock(12)
     and 1 <= Day.all.count(day => @days.has(day)) <= 6
@@ -33,6 +36,16 @@ pub fn Period.toggle(edit self, day: Day) {
 
 pub fn covers(hours: [Period], quarter: Quarter) -> Bool {
   hours.any(period => period.covers(quarter))
+}
+
+pub fn cover_no_time(hours: [Period]) -> Bool {
+  claim result == every now in 0..week.per_week { not covers(hours, now) }
+
+  line = hours.first_where(period => not period.days.is_empty()) else return true
+
+  // A line with a day covers at least its own start.
+  prove covers(hours, week.during(line.days[0], line.from))
+  false
 }
 
 // Writes a set of quarters as periods, which cover just those and never overlap. Days that have the

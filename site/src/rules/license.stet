@@ -113,6 +113,8 @@ pub fn Permission.grants(self, activity: Activity, area: Id, quarter: Quarter) -
   @activity == activity and @areas.has(area) and hours.covers(@hours, quarter)
 }
 
+pub fn License.total_capacity(self) -> Int { @areas.items.sum(area => area.capacity) }
+
 pub fn License.hours_of(self, clause: Clause) -> List<Period> {
   match clause {
     :opening => @opening

@@ -11,6 +11,8 @@ import ./wording
 
 pub type Fault =
   | nowhere_open  // Conditions shut the premises, or every area, within the opening hours.
+  | no_area
+  | no_time
   | outside_opening
   | overlapping_lines
   | runs_into_next_day
@@ -18,6 +20,7 @@ pub type Fault =
   | left_nowhere     // Conditions stop an activity in every area that it's permitted in.
   | canceled_in(Id)  // Conditions stop an activity in this area for all of its hours.
   | limit_over_capacity
+  | limit_over_total
   | cited_in_title
   | breaks(Bylaw)
   | broken(Piece)
@@ -76,6 +79,8 @@ fn in_permission(license: License, permission: Permission) -> List<Problem> {
 
   clause = Clause.permission(permission.id)
   broken(license, clause, permission.areas.map(id => Piece.area(id)))
+    + only_if(clause, :no_area, permission.areas.is_empty())
+    + only_if(clause, :no_time, hours.cover_no_time(permission.hours))
     + canceled_areas(license, permission)
     + overlaps(clause, permission.hours)
     + while_permitted(permission, :outside_opening, now => not covers(license.opening, now))
@@ -103,20 +108,24 @@ fn in_condition(license: License, condition: Condition) -> List<Problem> {
   claim every problem in result { problem.clause == :condition(condition.id) }
 
   clause = Clause.condition(condition.id)
-  var found = broken(license, clause, condition.mentions())
-  if condition.hours is some(periods) {
-    found.append(overlaps(clause, periods) + overruns(clause, periods))
-  }
+  broken(license, clause, condition.mentions())
+    + (if condition.hours is some(periods) { in_set_hours(clause, periods) } else { [] })
+    + only_if(clause, :limit_over_capacity, is_over_capacity(license, condition))
+    + only_if(clause, :limit_over_total, is_over_total(license, condition))
+    + only_if(clause, :cited_in_title, wording.cites_by_number(condition.title))
+}
 
-  if is_over_capacity(license, condition) {
-    found.push(Problem { clause, fault: :limit_over_capacity })
-  }
+fn in_set_hours(clause: Clause, periods: [Period]) -> List<Problem> {
+  claim result.is_empty() == soundness.are_set_hours_sound(periods)
+  claim every problem in result { problem.clause == clause }
 
-  if wording.cites_by_number(condition.title) {
-    found.push(Problem { clause, fault: :cited_in_title })
-  }
+  only_if(clause, :no_time, hours.cover_no_time(periods))
+    + overlaps(clause, periods)
+    + overruns(clause, periods)
+}
 
-  found
+fn only_if(clause: Clause, fault: Fault, is_wrong: Bool) -> List<Problem> {
+  if is_wrong { [Problem { clause, fault }] } else { [] }
 }
 
 // Returns one problem that has all the times at which `is_wrong` holds, if there are any.
@@ -229,6 +238,12 @@ fn is_over_capacity(license: License, condition: Condition) -> Bool {
   :limit(people) = condition.effect else return false
   id = condition.area else return false
   license.areas.get(id) is some(area) and people > area.capacity
+}
+
+fn is_over_total(license: License, condition: Condition) -> Bool {
+  condition.area is none
+    and condition.effect is :limit(people)
+    and people > license.total_capacity()
 }
 
 fn lacks_drinking_up(license: License, permission: Permission, now: Quarter) -> Bool {

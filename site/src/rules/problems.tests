@@ -43,6 +43,17 @@ test "a limit can't be more than its area holds" {
   expect found(license) == [(:condition(2), :limit_over_capacity, "at no time")]
 }
 
+test "a limit on the premises goes stale when an area is deleted" {
+  var license = tavern()
+  impose(edit license, :limit(110))
+  impose(edit license, :limit(80))
+  expect found(license).is_empty()
+  license.areas.delete(terrace)
+  expect found(license) == [(:condition(1), :limit_over_total, "at no time")]
+  license.areas.delete(bar)
+  expect find(license).map(it => it.clause) == [:condition(1), :condition(2)]
+}
+
 test "everything about a deleted area is flagged once, until it's restored" {
   var license = tavern()
   permit(edit license, :films, [terrace], daily(19, 22))

@@ -21,7 +21,7 @@ spec fn are_apart(periods: [Period]) -> Bool {
   every now in 0..per_week { periods.count(period => period.covers(now)) <= 1 }
 }
 
-pub spec fn cover_some_time(periods: [Period]) -> Bool {
+spec fn cover_some_time(periods: [Period]) -> Bool {
   any now in 0..per_week { covers(periods, now) }
 }
 
@@ -140,14 +140,14 @@ pub spec fn is_condition_sound(license: License, condition: Condition) -> Bool {
     and (if condition.hours is some(periods) { are_set_hours_sound(periods) })
 }
 
-spec fn are_set_hours_sound(periods: [Period]) -> Bool {
+pub spec fn are_set_hours_sound(periods: [Period]) -> Bool {
   cover_some_time(periods)
     and are_apart(periods)
     and every period in periods { keeps_to_its_days(period) }
 }
 
 // A line that starts in the small hours ends before noon, unless it treats all days alike.
-spec fn keeps_to_its_days(period: Period) -> Bool {
+pub spec fn keeps_to_its_days(period: Period) -> Bool {
   picks_days = (any day: Day { period.days.has(day) }) and any day: Day { not period.days.has(day) }
   if picks_days and period.from < clock(6) { period.from < period.until < clock(12) }
 }
