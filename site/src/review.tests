@@ -1,5 +1,5 @@
 import test_tabs { css, open_tab }
-import ./steps { is_stamped }
+import ./steps { is_stamped, open_mended, open_part }
 
 with test_tabs
 
@@ -50,4 +50,36 @@ test "an issued license has its date again once a new condition is deleted" {
   expect tab.count(css(".dated")) == 0
   tab.click("Delete condition 9")
   expect tab.count(css(".dated")) == 1
+}
+
+test "blank particulars bring no stamp, but are named and stop the issue" {
+  set_time_limit(2m)
+  tab = open_mended()
+  open_part(tab, "Premises")
+  tab.type("License number", "")
+  tab.type("Address", " ")
+  expect not is_stamped(tab)
+  tab.click("Review and issue")
+  expect tab.is_disabled("Issue")
+  expect tab.texts(css("dialog .alert"))
+    == ["It can’t be issued without an address and a license number."]
+
+  tab.click("Close")
+  tab.type("License number", "TOL/1")
+  tab.type("Address", "1 Quay")
+  tab.type("Supervisor", "")
+  for target in ["Review and issue", "Issue"] { tab.click(target) }
+  expect tab.count(css(".dated")) == 1
+}
+
+test "a wholly blank license can't be issued" {
+  set_time_limit(2m)
+  tab = open_tab("/")
+  for target in ["File", "Start a blank license", "Replace"] { tab.click(target) }
+  expect not is_stamped(tab)
+  tab.click("Review and issue")
+  expect tab.is_disabled("Issue")
+  expect tab.texts(css("dialog .alert")) == [
+    "It can’t be issued without a venue, an address, a license holder, a license number and a permitted activity.",
+  ]
 }
