@@ -35,7 +35,7 @@ fn reread(edit license: License) {
 
 // Records the draft as the license in force, unless it has a problem.
 pub fn Casefile.issue(edit self, date: time.Date) -> Bool {
-  claim result == soundness.is_sound(old @draft)
+  claim result == (soundness.is_sound(old @draft) and soundness.is_complete(old @draft))
   claim if not result { identical(self, old self) }
   claim if result {
     identical(self, Casefile { draft: old @draft, last_issue: Issue { license: old @draft, date } })

@@ -17,6 +17,13 @@ pub spec fn is_sound(license: License) -> Bool {
     and (every condition in license.conditions.items { is_condition_sound(license, condition) })
 }
 
+// A license that lacks any of this may be sound, but can't be issued.
+pub spec fn is_complete(license: License) -> Bool {
+  given = license.particulars
+  (every text in [given.venue, given.address, given.holder, given.number] { not text.is_blank() })
+    and not license.permissions.items.is_empty()
+}
+
 spec fn are_apart(periods: [Period]) -> Bool {
   every now in 0..per_week { periods.count(period => period.covers(now)) <= 1 }
 }
