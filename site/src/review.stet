@@ -5,6 +5,7 @@ import extra/prose_diff { Paragraph, Span }
 import widgets/dialog
 import widgets/toasts
 import ./desk
+import ./rules/casefile
 import ./rules/license { Clause, License }
 import ./rules/names
 import ./rules/phrases
@@ -12,6 +13,8 @@ import ./rules/prose
 
 pub view Review(on.close) {
   live is_current = desk.casefile.issue_date() is not none
+  live missing = casefile.missing(desk.license)
+  live can_issue = not desk.is_draft and @missing.is_empty() and not @is_current
 
   fn issue() {
     var changed = copy desk.casefile
@@ -28,15 +31,16 @@ pub view Review(on.close) {
       <h2>"Review the changes"</h2>
       <div class="row">
         <button class="ghost" on.click={on.close()}>"Close"</button>
-        <button class="primary" disabled={desk.is_draft or @is_current} on.click={issue()}>
-          "Issue"
-        </button>
+        <button class="primary" disabled={not @can_issue} on.click={issue()}>"Issue"</button>
       </div>
     </header>
     if desk.is_draft {
       <p class="alert danger">
         "It can’t be issued with {desk.problems.size.with_noun("problem", "problems")} unresolved."
       </p>
+    }
+    if not @missing.is_empty() {
+      <p class="alert danger">"It can’t be issued without {phrases.listed(@missing)}."</p>
     }
     match desk.casefile.last_issue {
       none => <p>"This license hasn’t been issued before."</p>

@@ -4,13 +4,14 @@ import test_tabs { BrowserTab, css, open_tab, wait }
 import ../rules/casefile { Casefile }
 import ../rules/fixtures { bar, daily, impose, permit, tavern, terrace }
 import ../rules/license { Condition, License }
+import ../rules/sample
 import ../steps { handle, open_part }
 
 with test_tabs
 
 // It's sound as long as the music ends by 01:00.
 fn saved_with_music_until(hour: Int) -> Text {
-  var draft = tavern()
+  var draft = License { ..tavern(), particulars: sample.issued().particulars }
   permit(edit draft, :live_music, [bar], daily(19, hour))
   impose(edit draft, :shut, area: terrace, hours: daily(22, 9))
   draft.conditions.add(Condition { id: 2, wording: [:words("See condition "), :condition(1)] })

@@ -33,7 +33,21 @@ fn reread(edit license: License) {
   }
 }
 
-// Records the draft as the license in force, unless it has a problem.
+// Names what a license still needs before it can be issued. None of it is a conflict.
+pub fn missing(license: License) -> List<Text> {
+  claim result.is_empty() == soundness.is_complete(license)
+
+  given = license.particulars
+  var found = List<Text>()
+  if given.venue.is_blank() { found.push("a venue") }
+  if given.address.is_blank() { found.push("an address") }
+  if given.holder.is_blank() { found.push("a license holder") }
+  if given.number.is_blank() { found.push("a license number") }
+  if license.permissions.items.is_empty() { found.push("a permitted activity") }
+  found
+}
+
+// Records the draft as the license in force, unless it has a problem or something is missing.
 pub fn Casefile.issue(edit self, date: time.Date) -> Bool {
   claim result == (soundness.is_sound(old @draft) and soundness.is_complete(old @draft))
   claim if not result { identical(self, old self) }
@@ -41,7 +55,7 @@ pub fn Casefile.issue(edit self, date: time.Date) -> Bool {
     identical(self, Casefile { draft: old @draft, last_issue: Issue { license: old @draft, date } })
   }
 
-  if not problems.find(@draft).is_empty() { return false }
+  if not problems.find(@draft).is_empty() or not missing(@draft).is_empty() { return false }
   @last_issue = Issue { license: @draft, date }
   true
 }

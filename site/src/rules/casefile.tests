@@ -46,6 +46,38 @@ test "a time or a number of people that's out of range isn't opened" {
   expect (opened is not none) == (until == 95 and capacity == 0)
 }
 
+test "just what's missing is named, and stops the issue without being a problem" (
+  is_gone: [Bool; 7],
+) {
+  blank = each("", " ", "\t\u{a0}")
+  var draft = sample.issued()
+  if is_gone[0] { draft.particulars.venue = blank }
+  if is_gone[1] { draft.particulars.address = blank }
+  if is_gone[2] { draft.particulars.holder = blank }
+  if is_gone[3] { draft.particulars.number = blank }
+  if is_gone[4] {
+    for id in 1..=4 { draft.permissions.delete(id) }
+  }
+
+  if is_gone[5] { draft.particulars.supervisor = blank }
+  if is_gone[6] { draft.particulars.hearing = none }
+
+  var expected = List<Text>()
+  for i, name in [
+    "a venue",
+    "an address",
+    "a license holder",
+    "a license number",
+    "a permitted activity",
+  ] {
+    if is_gone[i] { expected.push(name) }
+  }
+
+  expect missing(draft) == expected and problems.find(draft).is_empty()
+  var file = Casefile { draft }
+  expect file.issue(time.date(Clock.now())) == expected.is_empty()
+}
+
 type Part = area | permission | condition
 type Change = add(Part) | venue | opening | capacity | hours | move | reword(u8)
 
