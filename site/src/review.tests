@@ -1,4 +1,8 @@
+import json
 import test_tabs { css, open_tab }
+import time
+import ./rules/casefile { Casefile, Issue }
+import ./rules/sample
 import ./steps { is_stamped, open_mended, open_part }
 
 with test_tabs
@@ -82,4 +86,22 @@ test "a wholly blank license can't be issued" {
   expect tab.texts(css("dialog .alert")) == [
     "It can’t be issued without a venue, an address, a license holder, a license number and a permitted activity.",
   ]
+}
+
+test "an issued license that's stamped on opening has no date, except in the review" {
+  set_time_limit(2m)
+  var draft = sample.issued()
+  draft.set_hours(:condition(5), [])
+  date = time.Date.parse("2026-06-01") else panic("this is a date")
+  saved = json.encode(Casefile { draft, last_issue: Issue { license: draft, date } })
+
+  tab = open_tab("/")
+  tab.add_file("saved.json", "application/json", saved.bytes)
+  tab.type("License file", "saved.json")
+  tab.click("Replace")
+  expect steps.printed(tab, 5).ends_with("at no time.")
+  expect is_stamped(tab) and tab.count(css(".dated")) == 0
+  tab.click("Review and issue")
+  expect tab.is_visible("Nothing has changed since it was issued on Jun 1, 2026.")
+  expect tab.is_disabled("Issue")
 }
