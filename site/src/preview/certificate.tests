@@ -1,7 +1,8 @@
 import json
 import random
 import test_tabs { BrowserTab, css, open_tab, wait }
-import ../rules/casefile { Casefile }
+import time
+import ../rules/casefile { Casefile, Issue }
 import ../rules/fixtures { bar, daily, impose, permit, tavern, terrace }
 import ../rules/license { Condition, License }
 import ../rules/sample
@@ -10,12 +11,19 @@ import ../steps { handle, open_part }
 with test_tabs
 
 // It's sound as long as the music ends by 01:00.
-fn saved_with_music_until(hour: Int) -> Text {
+fn with_music_until(hour: Int) -> License {
   var draft = License { ..tavern(), particulars: sample.issued().particulars }
   permit(edit draft, :live_music, [bar], daily(19, hour))
   impose(edit draft, :shut, area: terrace, hours: daily(22, 9))
   draft.conditions.add(Condition { id: 2, wording: [:words("See condition "), :condition(1)] })
-  json.encode(Casefile { draft })
+  draft
+}
+
+// It was last issued with music until 02:00, as if by a version of the page that allowed that.
+fn saved_with_music_until(hour: Int) -> Text {
+  date = time.Date.parse("2026-06-01") else panic("this is a date")
+  last_issue = Issue { license: with_music_until(2), date }
+  json.encode(Casefile { draft: with_music_until(hour), last_issue })
 }
 
 fn open_sound() -> BrowserTab {
@@ -37,6 +45,7 @@ fn check_stamp(tab: BrowserTab) -> ignorable Bool {
       == if is_draft { "Draft" } else { "" }
   }
 
+  expect not is_draft or tab.count(css(".dated")) == 0
   verdict = if is_draft { found.size.with_noun("problem", "problems") } else { "No conflicts" }
   expect tab.texts(css(".verdict")) == [verdict]
   expect Set.of(tab.texts(css(".entry.flagged .label")))

@@ -63,6 +63,9 @@ pub fn Casefile.issue(edit self, date: time.Date) -> Bool {
 // The date on which the draft was issued. It's none while the draft's terms differ from the
 // issue's.
 pub fn Casefile.issue_date(self) -> time.Date? {
+  // No certificate has both a date and the stamp.
+  claim result is none or not problems.assess(@draft).is_draft
+
   issue = try @last_issue
   if have_same_terms(issue.license, @draft) { issue.date } else { none }
 }
