@@ -12,7 +12,7 @@ import ./rules/phrases
 import ./rules/prose
 
 pub view Review(on.close) {
-  live is_current = desk.casefile.issue_date() is not none
+  live is_current = desk.casefile.is_as_issued()
   live missing = casefile.missing(desk.license)
   live can_issue = not desk.is_draft and @missing.is_empty() and not @is_current
 

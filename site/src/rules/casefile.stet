@@ -61,13 +61,17 @@ pub fn Casefile.issue(edit self, date: time.Date) -> Bool {
 }
 
 // The date on which the draft was issued. It's none while the draft's terms differ from the
-// issue's.
+// issue's, or it has a problem, as it may if an earlier version of the page issued it.
 pub fn Casefile.issue_date(self) -> time.Date? {
   // No certificate has both a date and the stamp.
   claim result is none or not problems.assess(@draft).is_draft
+  claim if @is_as_issued() and soundness.is_sound(@draft) { result == @last_issue?.date }
 
-  issue = try @last_issue
-  if have_same_terms(issue.license, @draft) { issue.date } else { none }
+  if @is_as_issued() and problems.find(@draft).is_empty() { @last_issue?.date } else { none }
+}
+
+pub fn Casefile.is_as_issued(self) -> Bool {
+  @last_issue is some(issue) and have_same_terms(issue.license, @draft)
 }
 
 // Deleted clauses are no part of a license's terms.

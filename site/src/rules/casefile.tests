@@ -22,9 +22,10 @@ test "a license with nothing more to find opens as it was" {
   expect reopened(sample.casefile()) == sample.casefile()
 }
 
-test "an issued license keeps its date when more of its references are found" {
+test "an issued license keeps its date when more of its references are found, unless one is flagged" {
   (linked, flagged) = (reopened(issued_with(" above or 3.")), reopened(issued_with(", 3 apply.")))
-  expect linked.issue_date() is not none and flagged.issue_date() is not none
+  expect linked.issue_date() is not none and flagged.issue_date() is none
+  expect linked.is_as_issued() and flagged.is_as_issued()
   expect linked.draft.conditions.items[9].wording.has(:condition(3))
   expect problems.find(linked.draft).is_empty()
   expect problems.find(flagged.draft).map(it => it.fault) == [:broken(:unlinked("3"))]
