@@ -6,7 +6,7 @@ import ../rules/casefile { Casefile, Issue }
 import ../rules/fixtures { bar, daily, impose, permit, tavern, terrace }
 import ../rules/license { Condition, License }
 import ../rules/sample
-import ../steps { handle, open_part }
+import ../steps { handle, open_mended, open_part, printed }
 
 with test_tabs
 
@@ -197,5 +197,35 @@ test "no event saves over a license that the tab hasn't shown" {
     expect steps.printed_hours(tab, "P1") == ["every day 19:00–23:00"]
     expect tab.is_disabled("Undo") and tab.is_disabled("Redo")
     tab.reload()
+  }
+}
+
+test "a duty gets a full stop before its place, and the field keeps what was typed" {
+  set_time_limit(2m)
+  tab = open_mended()
+  tab.click("Write a condition")
+  tab.type("Where", "Terrace")
+  for typed in ["No glass shall be taken outside", "No glass shall be taken outside."] {
+    tab.type("Wording", typed)
+    expect printed(tab, 10) == "No glass shall be taken outside. This applies to the Terrace."
+    expect tab.value("Wording") == typed
+  }
+}
+
+test "a duty's (a) and (b) each start a line, on the screen and in print" {
+  set_time_limit(3m)
+  tab = open_mended()
+  tab.click("Write a condition")
+  typed = "A log shall record:\n(a) each refusal under condition 1;\n(b) each ejection."
+  tab.type("Wording", typed)
+  expect tab.value("Wording") == typed and not steps.is_stamped(tab)
+  for is_printing in [false, true] {
+    tab.set_printing(is_printing)
+
+    // The reference is on the middle line, so the words on each side of it take up two.
+    [before, reference, after] = tab.bounding_boxes(css("#clause-10 .condition span"))
+      else panic("the wording has three pieces")
+    expect [before, after].map(it => (it.height / reference.height).round()) == [2.0, 2.0]
+    expect before.y < reference.y and after.x == before.x
   }
 }
