@@ -53,7 +53,7 @@ h3 {
 .entry > * + * { border-left: 1px solid var(--rule) }
 .entry > .label { display: flex; align-items: start; justify-content: center; height: auto; padding-inline: 0; border-radius: 0; font: inherit; font-weight: 700 }
 .entry > .label:hover { text-decoration: underline }
-.entry > .condition { grid-column: span 2; padding-bottom: 0.45em }
+.entry > .condition { grid-column: span 2; padding-bottom: 0.45em; white-space: pre-line }
 .line { display: flex; justify-content: space-between; gap: 0.6em }
 .line > :last-child { flex: none }
 .places, .nil { font-style: italic }

@@ -1,5 +1,6 @@
 // The clauses in words. The sentence that gives a condition's place and hours is built
 // from the same fields that the reading uses, so the two can't drift apart.
+import unicode
 import ./license { Condition, License, Permission, Piece }
 import ./names
 import ./phrases
@@ -10,17 +11,67 @@ pub fn pieces(license: License, condition: Condition) -> List<Piece> {
   // The wording is printed whole, either before or after the sentence that's built here.
   spec size = condition.wording.size
   claim size <= result.size
-    and (result[..size] == condition.wording or result[result.size - size..] == condition.wording)
+    and (result[..size] == condition.wording
+      or result[result.size - size..] == condition.wording
+      or (size < result.size
+        and any at in 0..size { gains_a_stop(condition.wording, at, result[..size + 1]) }))
 
   when = if condition.hours is some(periods) { " {phrases.when(periods)}" } else { "" }
   rule = match condition.effect {
-    :duty => return condition.wording + reach_of_duty(license, condition, when)
+    :duty => {
+      reach = reach_of_duty(license, condition, when)
+      if reach.is_empty() { return condition.wording }
+      return with_full_stop(license, condition.wording) + reach
+    }
     :shut => "be closed to the public"
     :ban(activity) => "not be used for {activity.noun}"
     :limit(people) => "hold no more than {people.with_noun("person", "people")}"
   }
 
   place(license, condition, "The") + [Piece.words(" shall {rule}{when}. ")] + condition.wording
+}
+
+// Ends a wording's last sentence if it needs that, ahead of any white space. A reference goes by
+// how it's printed, so "[Quay St.]" doesn't get a second full stop.
+fn with_full_stop(license: License, typed: [Piece]) -> List<Piece> {
+  claim result == typed or any at in 0..typed.size { gains_a_stop(typed, at, result) }
+
+  last = typed.find_last_where(piece => not print(license, piece).is_blank()) else return typed
+  printed = print(license, typed[last])
+  end = unicode.split_suffix_where(printed, it => "{it}".is_blank()).0.size
+  if not needs_full_stop(printed[..end]) { return typed }
+
+  ending = if typed[last] is :words(_) {
+    [Piece.words(printed[..end]), Piece.words(".{printed[end..]}")]
+  } else {
+    [typed[last], Piece.words(".")]
+  }
+
+  typed[..last] + ending + typed[last + 1..]
+}
+
+// All that's changed is that the piece at `at` has a full stop in it or after it.
+spec fn gains_a_stop(typed: [Piece], at: Int, stopped: [Piece]) -> Bool {
+  require 0 <= at < typed.size
+
+  if stopped.size != typed.size + 1 { return false }
+  is_stopped = if typed[at] is :words(whole) {
+    stopped[at] is :words(before)
+      and stopped[at + 1] is :words(after)
+      and after.starts_with(".")
+      and before.bytes + after.bytes[1..] == whole.bytes
+  } else {
+    stopped[at] == typed[at] and stopped[at + 1] == :words(".")
+  }
+
+  is_stopped and stopped[..at] == typed[..at] and stopped[at + 2..] == typed[at + 1..]
+}
+
+fn needs_full_stop(sentence: Str) -> Bool {
+  // An accent may be a character of its own, after its letter.
+  var bare = unicode.split_suffix_where(sentence, it => unicode.mark_category(it) is not none).0
+  last = bare.next_back() else return false
+  unicode.is_letter(last) or unicode.is_digit(last) or unicode.category(last) == :close_punctuation
 }
 
 fn reach_of_duty(license: License, condition: Condition, when: Str) -> List<Piece> {
