@@ -32,6 +32,7 @@ header :global(.crest) { flex: none; width: 3.2em }
 .town { font-size: 0.85em; letter-spacing: 0.1em; text-transform: uppercase }
 h2 { font: 700 1.8em / 1.1 var(--serif) }
 .serial span { display: inline-block; min-width: 4em; border-bottom: 1px solid; font-weight: 700 }
+.running-head { display: flex; flex-wrap: wrap; justify-content: space-between; gap: 0 1.5em; padding-bottom: 0.25em; border-bottom: 1px solid var(--rule) }
 
 .particulars { display: grid; grid-template-columns: 5fr 4fr 3fr; gap: 0; border: solid var(--ink); border-width: 1px 0 0 1px }
 .particulars > div { padding: 0.2em 0.5em; border: solid var(--ink); border-width: 0 1px 1px 0 }

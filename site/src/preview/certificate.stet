@@ -30,6 +30,10 @@ pub view Certificate() {
       <Permissions/>
     </Sheet>
     <Sheet>
+      <p class="running-head">
+        <span>"Premises License No. " <b>{desk.license.particulars.number}</b></span>
+        <b>{desk.license.particulars.venue}</b>
+      </p>
       <Conditions/>
       <footer>
         <p>

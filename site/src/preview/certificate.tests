@@ -229,3 +229,12 @@ test "a duty's (a) and (b) each start a line, on the screen and in print" {
     expect before.y < reference.y and after.x == before.x
   }
 }
+
+test "the second sheet is headed with the license number and the venue, in print too" {
+  set_time_limit(2m)
+  tab = open_tab("/")
+  open_part(tab, "Premises")
+  tab.type("Venue", "The Ship")
+  tab.set_printing(each(false, true))
+  expect tab.texts(css(".leaf:nth-child(2) > :first-child b")) == ["TOL/0417", "The Ship"]
+}
