@@ -1,4 +1,8 @@
+import json
 import test_tabs { BrowserTab, css, open_tab }
+import ./rules/casefile { Casefile }
+import ./rules/license { Area }
+import ./rules/sample
 import ./steps { dial, inspect, lit }
 
 with test_tabs
@@ -86,4 +90,24 @@ test "a limit on the whole premises holds in each area too" {
   for target in ["Add from stock", "Add Late capacity", "Done"] { tab.click(target) }
   expect dial(tab)[1] == "Early Sunday · Open, up to 60"
   expect tab.texts(css(".areas h3")) == ["Main Bar up to 60", "Cellar up to 60", "Terrace shut"]
+}
+
+test "ten areas with long names each have their whole name beside their lane" {
+  set_time_limit(3m)
+  var draft = sample.issued()
+  for room in 1..=10 {
+    draft.areas.add(Area { id: draft.areas.next_id, name: "Upper Function Room {room}" })
+  }
+
+  tab = open_tab("/")
+  tab.store(:unsent, "casefile", json.encode(Casefile { draft }))
+  tab.reload()
+  for width in [1280, 390] {
+    tab.resize(width, 800)
+    label = css(".lane span", text: "Upper Function Room 10")
+    (name, track) = (tab.bounding_box(label), tab.bounding_box(css(".track")))
+    expect not tab.overflows_horizontally(label) and name.x + name.width <= track.x + 0.5
+    expect tab.bounding_boxes(css(".lane svg"))
+      .all(it => it.x == track.x and it.width == track.width)
+  }
 }

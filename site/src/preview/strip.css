@@ -1,18 +1,19 @@
-.strip { --labels: 6.6rem; position: relative; isolation: isolate; font-size: 11px; line-height: 13px; user-select: none }
+/* The labels take the room that they need, and wrap if that's too much, so none is cut short. */
+.strip { display: grid; grid-template-columns: fit-content(30%) minmax(0, 1fr); position: relative; isolation: isolate; font-size: 11px; line-height: 13px; user-select: none }
 
-.days { display: grid; grid-template-columns: repeat(7, 1fr); margin-left: var(--labels); color: var(--muted-foreground) }
+.days { display: grid; grid-column: 2; grid-template-columns: repeat(7, minmax(0, 1fr)); color: var(--muted-foreground) }
 .days span { padding: 2px 5px; font-weight: 600; letter-spacing: 0.06em; text-transform: uppercase }
 .days .today { color: var(--foreground); text-decoration: underline 2px; text-underline-offset: 2px }
 
-.lane { display: grid; grid-template-columns: var(--labels) minmax(0, 1fr) }
-.lane span { overflow: hidden; padding-right: 4px; text-overflow: ellipsis; white-space: nowrap }
+.lane { display: grid; grid-column: 1 / -1; grid-template-columns: subgrid }
+.lane span { padding-inline: 6px 10px; text-indent: -6px; overflow-wrap: anywhere }
 .lane svg { width: 100%; height: 13px; overflow: visible }
 .kind-premises { fill: var(--foreground); font-weight: 700 }
 .kind-area { fill: light-dark(#7f8c93, #84939b) }
 .kind-activity { fill: light-dark(#3a8c62, #58b585) }
 .conflict rect { fill: var(--fault); stroke: var(--fault); stroke-width: 3px; vector-effect: non-scaling-stroke }
 
-.track { position: absolute; inset: 0 0 0 var(--labels) }
+.track { position: absolute; inset: 0; grid-column: 2 }
 
 /* Each day runs from 06:00, and darkens at 18:00 and again at midnight. */
 .track::before {
@@ -41,9 +42,8 @@ input::-moz-range-thumb { width: 1px; border: 0 }
 }
 input:focus-visible + .needle span { outline: 2px solid var(--ring); outline-offset: 2px }
 
-.hint { margin: 0; color: var(--muted-foreground); font-style: italic; line-height: 18px }
+.hint { grid-column: 1; margin: 0; color: var(--muted-foreground); font-style: italic; line-height: 18px }
 
 @media (width < 700px) {
-  .strip { --labels: 5.6rem }
   .days span { padding-inline: 2px; letter-spacing: 0 }
 }
