@@ -29,6 +29,7 @@
 .slip:has(.flag) { border-color: var(--fault) }
 .slip h2 { margin: 0; font: 700 17px var(--serif) }
 .aside { margin: 0; color: var(--muted-foreground); font-size: 12.5px; line-height: 1.4 }
+.tag { flex: none; min-width: 26px; border: 1px solid var(--border); border-radius: 4px; background: var(--muted); font: 700 13px / 20px var(--serif); text-align: center }
 .adder { border: 1px dashed var(--input); background: var(--card) }
 .pair { display: grid; grid-template-columns: repeat(2, minmax(0, 1fr)); gap: 10px }
 

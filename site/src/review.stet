@@ -75,6 +75,12 @@ fn paragraphs(license: License) -> List<Paragraph> {
     written.push(paragraph(license, :condition(it.id), prose.text(license, it)))
   }
 
+  for it in license.occasions_in_order() {
+    title = Span { text: "{names.occasion(license, it.id)}. ", marks: [:bold] }
+    dates = Span { text: "{phrases.dates(it.first, it.last)}, every year." }
+    written.push(Paragraph { label: names.occasion_label(license, it.id), spans: [title, dates] })
+  }
+
   written
 }
 

@@ -37,3 +37,23 @@ pub fn printed(tab: BrowserTab, number: Int) -> Text {
 }
 
 pub fn handle(number: Int) -> Text { css(".conditions > li:nth-child({number}) > button") }
+
+// Sets the "First" or "Last" date of an occasion to one such as "31 December".
+pub fn set_date(tab: BrowserTab, label: Str, end: Str, date: Str) {
+  (day, month) = date.cut(' ')
+  tab.type("{end} day of {label}", day)
+  tab.type("{end} month of {label}", month else "")
+}
+
+pub fn add_occasion(tab: BrowserTab, name: Str, first: Str, last: Str) {
+  open_part(tab, "Occasions")
+  tab.click("Add an occasion")
+  label = "O{tab.count(css(".extent"))}"
+  tab.type("Name of occasion {label}", name)
+  set_date(tab, label, "First", first)
+  set_date(tab, label, "Last", last)
+}
+
+pub fn issue(tab: BrowserTab) {
+  for target in ["Review and issue", "Issue"] { tab.click(target) }
+}

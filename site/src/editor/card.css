@@ -4,4 +4,3 @@
 .opener:hover { background: none }
 .opener b { font: 700 16px var(--serif) }
 .opener .aside { grid-column: 2 / -1 }
-.tag { flex: none; min-width: 26px; border: 1px solid var(--border); border-radius: 4px; background: var(--muted); font: 700 13px / 20px var(--serif); text-align: center }

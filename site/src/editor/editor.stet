@@ -4,6 +4,7 @@ import ../desk
 import ./activities { Activities }
 import ./areas { Areas }
 import ./conditions { Conditions }
+import ./occasion_cards { Occasions }
 import ./place { Section }
 import ./premises { Premises }
 
@@ -30,6 +31,7 @@ pub view Editor() {
         :areas => <Areas/>
         :activities => <Activities/>
         :conditions => <Conditions/>
+        :occasions => <Occasions/>
       }
     </tabs.Panel>
   </section>

@@ -8,6 +8,7 @@ pub table Section | label: Str {
   areas           | "Areas"
   activities      | "Activities"
   conditions      | "Conditions"
+  occasions       | "Occasions"
 }
 
 pub fn section_of(clause: Clause) -> Section {

@@ -79,6 +79,7 @@ fn have_same_terms(issued: License, draft: License) -> Bool {
   issued.particulars == draft.particulars
     and issued.opening == draft.opening
     and issued.areas.items == draft.areas.items
+    and issued.occasions_in_order() == draft.occasions_in_order()
     and issued.permissions.items == draft.permissions.items
     and issued.conditions.items.map(with_words_joined)
       == draft.conditions.items.map(with_words_joined)

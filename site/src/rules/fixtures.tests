@@ -1,6 +1,7 @@
 // A small, sound license for the rules' tests to spoil.
 import ./hours { Period }
 import ./license { Activity, Area, Condition, Effect, License, Permission }
+import ./occasions { Occasion, Yearday }
 import ./roll { Id }
 import ./week { Day, clock }
 
@@ -32,4 +33,14 @@ pub fn impose(
   hours: List<Period>? = none,
 ) {
   license.conditions.add(Condition { id: license.conditions.next_id, effect, area, hours })
+}
+
+// Each date is a day and a month.
+pub fn occasion(first: (Int, Int), last: (Int, Int), name: Str = "", id: Id = 1) -> Occasion {
+  Occasion {
+    id,
+    name,
+    first: Yearday { day: first.0, month: first.1 },
+    last: Yearday { day: last.0, month: last.1 },
+  }
 }

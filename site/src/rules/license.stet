@@ -4,6 +4,7 @@ import json { Json }
 import time
 import ./hours { Period }
 import ./meaning
+import ./occasions { Occasion }
 import ./roll { Id, Identified, Roll }
 import ./week { Quarter }
 
@@ -64,6 +65,7 @@ pub data License {
   areas: Roll<Area> = Roll(),
   permissions: Roll<Permission> = Roll(),
   conditions: Roll<Condition> = Roll(),
+  occasions: Roll<Occasion> = Roll(),
 }
 
 pub License is Json
@@ -114,6 +116,9 @@ pub fn Permission.grants(self, activity: Activity, area: Id, quarter: Quarter) -
 }
 
 pub fn License.total_capacity(self) -> Int { @areas.items.sum(area => area.capacity) }
+
+// They're in the order that they were added, which deleting and restoring one doesn't change.
+pub fn License.occasions_in_order(self) -> List<Occasion> { @occasions.items.sorted_by(it => it.id) }
 
 pub fn License.hours_of(self, clause: Clause) -> List<Period> {
   match clause {

@@ -1,5 +1,6 @@
 // What the clauses are called. Every label is worked out from the present order.
 import ./license { Area, Clause, Condition, License }
+import ./occasions { Occasion }
 import ./roll { Id }
 
 // Gives "H" for the opening hours, "A2" for an area, "P1" for a permission or "7" for a condition.
@@ -43,6 +44,21 @@ pub fn area(license: License, id: Id) -> Text {
 }
 
 fn given_name(found: Area) -> Text { tidy(found.name, "Unnamed area") }
+
+// Gives "O2" for the second occasion that was added.
+pub fn occasion_label(license: License, id: Id) -> Text {
+  "O{license.occasions.items.count(it => it.id <= id)}"
+}
+
+// A deleted occasion keeps its name. Those that share one are told apart by their labels.
+pub fn occasion(license: License, id: Id) -> Text {
+  all = license.occasions
+  name = occasion_name(all.get(id) else (all.get_deleted(id) else return "Unknown occasion"))
+  is_shared = all.has(id) and all.items.count(it => occasion_name(it) == name) > 1
+  if is_shared { "{name} ({occasion_label(license, id)})" } else { name }
+}
+
+fn occasion_name(found: Occasion) -> Text { tidy(found.name, "Unnamed occasion") }
 
 fn condition(license: License, id: Id) -> Text {
   found = license.conditions.get(id) else (license.conditions.get_deleted(id) else return "Unknown")

@@ -1,5 +1,7 @@
 // How days, times and lists are put into English.
+import time as calendar
 import ./hours { Period }
+import ./occasions { Yearday }
 import ./week { Day, Quarter, Time, dawn, per_hour }
 
 pub fn time(value: Time) -> Text {
@@ -78,4 +80,13 @@ pub fn part_of_week(quarter: Quarter) -> Text {
   }
 
   "{week.licensing_day(quarter).label} {part}"
+}
+
+pub fn month(number: calendar.Month) -> Text { calendar.month_names[number - 1] }
+
+pub fn yearday(date: Yearday) -> Text { "{date.day} {month(date.month)}" }
+
+// Gives "31 December" or "1 October to 31 March".
+pub fn dates(first: Yearday, last: Yearday) -> Text {
+  if first == last { yearday(first) } else { "{yearday(first)} to {yearday(last)}" }
 }
