@@ -78,6 +78,7 @@ pub fn Casefile.is_as_issued(self) -> Bool {
 fn have_same_terms(issued: License, draft: License) -> Bool {
   issued.particulars == draft.particulars
     and issued.opening == draft.opening
+    and issued.occasional_opening == draft.occasional_opening
     and issued.areas.items == draft.areas.items
     and issued.occasions_in_order() == draft.occasions_in_order()
     and issued.permissions.items == draft.permissions.items

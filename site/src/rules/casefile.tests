@@ -1,5 +1,6 @@
 import ./edits
-import ./license { Area, Permission }
+import ./license { Area, Clause, Permission }
+import ./occasions { Occasion }
 import ./sample
 
 // The sample as it was issued, with a tenth condition whose ending was saved as plain words.
@@ -79,17 +80,29 @@ test "just what's missing is named, and stops the issue without being a problem"
   expect file.issue(time.date(Clock.now())) == expected.is_empty()
 }
 
-type Part = area | permission | condition
-type Change = add(Part) | venue | opening | capacity | hours | move | reword(u8)
+type Part = area | permission | condition | occasion
+type Change = add(Part) | venue | opening | capacity | hours | move | reword(u8) | give(Timed)
+type Timed = opening | permission | condition
 
 // Makes a change, or takes it back as the officer would by hand.
 fn make(edit license: License, change: Change, is_back: Bool) {
   issued = sample.issued()
   match change {
+    :add(:occasion) if is_back => license.occasions.delete(license.occasions.next_id - 1)
+    :add(:occasion) => license.occasions.add(Occasion { id: license.occasions.next_id })
+    :give(timed) => {
+      clause: Clause = match timed {
+        :opening => :opening
+        :permission => :permission(1)
+        :condition => :condition(4)
+      }
+
+      license.set_occasion_hours(clause, 1, if is_back { none } else { issued.hours_of(clause) })
+    }
     :add(part) if is_back => license.delete(match part {
       :area => :area(license.areas.next_id - 1)
       :permission => :permission(license.permissions.next_id - 1)
-      :condition => :condition(license.conditions.next_id - 1)
+      else => :condition(license.conditions.next_id - 1)
     })
     :add(:area) => license.areas.add(Area { id: license.areas.next_id })
     :add(:permission) => license.permissions.add(Permission {
@@ -122,6 +135,8 @@ test "the date goes with any change, and comes back when it's put back by hand" 
   changes: [Change; 4],
 ) {
   var file = issued_with(" applies.")
+  file.draft.occasions.add(Occasion { id: 1 })
+  expect file.issue(time.date(Clock.now()))
   date = file.issue_date() else panic("it has been issued")
   for change in changes {
     make(edit file.draft, change, false)

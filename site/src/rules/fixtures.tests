@@ -1,6 +1,7 @@
 // A small, sound license for the rules' tests to spoil.
+import time
 import ./hours { Period }
-import ./license { Activity, Area, Condition, Effect, License, Permission }
+import ./license { Activity, Area, Clause, Condition, Effect, License, Permission }
 import ./occasions { Occasion, Yearday }
 import ./roll { Id }
 import ./week { Day, clock }
@@ -43,4 +44,12 @@ pub fn occasion(first: (Int, Int), last: (Int, Int), name: Str = "", id: Id = 1)
     first: Yearday { day: first.0, month: first.1 },
     last: Yearday { day: last.0, month: last.1 },
   }
+}
+
+pub fn date(text: Str) -> time.Date { time.Date.parse(text) else panic("this should be a date") }
+
+// Gives a clause hours for an occasion, which is added if it's new.
+pub fn give(edit license: License, clause: Clause, occasion: Occasion, lines: [Period]) {
+  if not license.occasions.has(occasion.id) { license.occasions.add(occasion) }
+  license.set_hours(clause, lines, occasion: occasion.id)
 }

@@ -16,6 +16,26 @@ pub fn Period.covers(self, quarter: Quarter) -> Bool {
   @days.any(day => week.wrap(quarter - week.during(day, @from)) < @length())
 }
 
+// A line's start and end count from the dawn of its own licensing day, so it may end in the next.
+pub fn Period.start(self) -> Time { (@from - dawn).floor_mod(per_day) }
+
+pub fn Period.end(self) -> Int { @start() + @length() }
+
+pub fn Period.covers_from_today(self, quarter: Quarter) -> Bool {
+  @start() <= week.since_dawn(quarter) < @end() and @days.has(week.licensing_day(quarter))
+}
+
+pub fn Period.covers_from_yesterday(self, quarter: Quarter) -> Bool {
+  week.since_dawn(quarter) + per_day < @end() and @days.has(week.licensing_day(quarter).previous)
+}
+
+// Whatever a line covers, it began in that licensing day or else in the one before.
+pub proof fn a_line_began_today_or_yesterday(period: Period, quarter: Quarter) {
+  spec (today, yesterday) =
+    (period.covers_from_today(quarter), period.covers_from_yesterday(quarter))
+  claim period.covers(quarter) == (today or yesterday) and not (today and yesterday)
+}
+
 // "Sunday, 00:00 to 15:00" reads as Sunday's daytime, but takes Monday's. On every day or none,
 // that makes no difference.
 pub fn Period.runs_into_next_day(self) -> Bool {

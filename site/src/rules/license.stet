@@ -6,6 +6,7 @@ import ./hours { Period }
 import ./meaning
 import ./occasions { Occasion }
 import ./roll { Id, Identified, Roll }
+import ./schedule { OccasionHours, Schedule }
 import ./week { Quarter }
 
 pub table Activity | label: Str        | noun: Str             | is_music: Bool {
@@ -32,7 +33,13 @@ pub data Particulars {
 pub data Area { key id: Id, name: Text = "", is_outdoors: Bool = false, capacity: Headcount = 50 }
 
 // Leave to carry on one activity in some areas.
-pub data Permission { key id: Id, activity: Activity, areas: List<Id>, hours: List<Period> }
+pub data Permission {
+  key id: Id,
+  activity: Activity,
+  areas: List<Id>,
+  hours: List<Period>,
+  occasional: List<OccasionHours> = [],
+}
 
 // What a condition does while it's in force. A duty is only what its wording says.
 pub type Effect = duty | shut | ban(Activity) | limit(Headcount)
@@ -53,8 +60,9 @@ pub data Condition {
   key id: Id,
   title: Text = "",
   effect: Effect = :duty,
-  area: Id? = none,             // None is the whole premises.
-  hours: List<Period>? = none,  // None is at all times.
+  area: Id? = none,                      // None is the whole premises.
+  hours: List<Period>? = none,           // None is at all times.
+  occasional: List<OccasionHours> = [],  // These only count beside set hours.
   wording: List<Piece> = [],
   stock_code: Text? = none,  // The standard condition that it began as.
 }
@@ -62,6 +70,7 @@ pub data Condition {
 pub data License {
   particulars: Particulars = Particulars {},
   opening: List<Period> = [],
+  occasional_opening: List<OccasionHours> = [],
   areas: Roll<Area> = Roll(),
   permissions: Roll<Permission> = Roll(),
   conditions: Roll<Condition> = Roll(),
@@ -118,18 +127,43 @@ pub fn Permission.grants(self, activity: Activity, area: Id, quarter: Quarter) -
 pub fn License.total_capacity(self) -> Int { @areas.items.sum(area => area.capacity) }
 
 // They're in the order that they were added, which deleting and restoring one doesn't change.
-pub fn License.occasions_in_order(self) -> List<Occasion> { @occasions.items.sorted_by(it => it.id) }
+pub fn License.occasions_in_order(self) -> List<Occasion> {
+  @occasions.items.sorted_by(it => it.id)
+}
 
-pub fn License.hours_of(self, clause: Clause) -> List<Period> {
+pub fn License.opening_schedule(self) -> Schedule {
+  Schedule { usual: @opening, occasional: @occasional_opening }
+}
+
+pub fn Permission.schedule(self) -> Schedule { Schedule { usual: @hours, occasional: @occasional } }
+
+// It's none for a condition that holds at all times.
+pub fn Condition.schedule(self) -> Schedule? {
+  if @hours is some(usual) { Schedule { usual, occasional: @occasional } } else { none }
+}
+
+pub fn License.schedule_of(self, clause: Clause) -> Schedule {
+  empty = Schedule { usual: [], occasional: [] }
   match clause {
-    :opening => @opening
-    :area(_) => []
-    :permission(id) => @permissions.get(id)?.hours else []
-    :condition(id) => @conditions.get(id)?.hours else []
+    :opening => @opening_schedule()
+    :area(_) => empty
+    :permission(id) => if @permissions.get(id) is some(it) { it.schedule() } else { empty }
+    :condition(id) => if @conditions.get(id) is some(it) { it.schedule() else empty } else { empty }
   }
 }
 
-pub fn License.set_hours(edit self, clause: Clause, take periods: List<Period>) {
+pub fn License.hours_of(self, clause: Clause, occasion: Id? = none) -> List<Period> {
+  @schedule_of(clause).lines_of(occasion)
+}
+
+// Sets a clause's usual hours, or its hours for an occasion.
+pub fn License.set_hours(
+  edit self,
+  clause: Clause,
+  take periods: List<Period>,
+  occasion: Id? = none,
+) {
+  if occasion is some(id) { return @set_occasion_hours(clause, id, periods) }
   match clause {
     :opening => @opening = periods
     :area(_) => {}
@@ -137,6 +171,23 @@ pub fn License.set_hours(edit self, clause: Clause, take periods: List<Period>) 
       @permissions.update(Permission { ..(@permissions.get(id) else return), hours: periods })
     :condition(id) =>
       @conditions.update(Condition { ..(@conditions.get(id) else return), hours: periods })
+  }
+}
+
+// With none for `given`, the clause goes back to its usual hours on that occasion.
+pub fn License.set_occasion_hours(edit self, clause: Clause, occasion: Id, given: List<Period>?) {
+  var occasional = @schedule_of(clause).occasional.filter(it => it.occasion != occasion)
+  if given is some(lines) { occasional.push(OccasionHours { occasion, lines }) }
+
+  // The same hours are the same terms, in whichever order they were given.
+  occasional.sort_by(it => it.occasion)
+  match clause {
+    :opening => @occasional_opening = occasional
+    :area(_) => {}
+    :permission(id) =>
+      @permissions.update(Permission { ..(@permissions.get(id) else return), occasional })
+    :condition(id) =>
+      @conditions.update(Condition { ..(@conditions.get(id) else return), occasional })
   }
 }
 

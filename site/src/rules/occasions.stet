@@ -49,6 +49,9 @@ pub fn Occasion.includes(self, date: DateNumber) -> Bool {
   (date - @first.number()).floor_mod(per_year) < @length()
 }
 
+// The occasion of lower rank prevails: the shorter, and then the one that was added first.
+pub fn Occasion.rank(self) -> (Int, Id) { (@length(), @id) }
+
 // This goes by days and months, so it shares no counting with the code.
 pub proof fn an_occasion_has_just_its_own_dates(occasion: Occasion, date: Yearday) {
   spec has_begun = is_in_order(occasion.first, date)

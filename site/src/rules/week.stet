@@ -71,6 +71,9 @@ pub proof fn the_clock_runs_on(quarter: Quarter) {
 // How far a quarter is through the licensing week, which begins at dawn on Monday.
 pub fn since_start(quarter: Quarter) -> Quarter { wrap(quarter - dawn) }
 
+// How far a quarter is through its licensing day.
+pub fn since_dawn(quarter: Quarter) -> Time { since_start(quarter) % per_day }
+
 // Returns every quarter of the week at which something holds.
 pub fn quarters_where(holds: pure fn(Quarter) -> Bool) -> List<Quarter> {
   claim every quarter in 0..per_week { result.has(quarter) == holds(quarter) }

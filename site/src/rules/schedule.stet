@@ -1,0 +1,65 @@
+// A clause's hours through the year: its usual lines, and those that replace them on occasions.
+import ./calendar { Instant }
+import ./hours { Period }
+import ./occasions { Occasion }
+import ./roll { Id }
+import ./week
+
+pub data OccasionHours { occasion: Id, lines: List<Period> }
+
+// A set of hours is known by its occasion, which is none for the usual set.
+pub data Schedule { usual: [Period], occasional: [OccasionHours] }
+
+pub fn Schedule.has(self, occasion: Id) -> Bool { @occasional.any(it => it.occasion == occasion) }
+
+pub fn Schedule.lines_of(self, occasion: Id?) -> [Period] {
+  if @occasional.first_where(it => it.occasion == occasion) is some(it) { it.lines } else { @usual }
+}
+
+// Says whose hours these are on a date that falls in these occasions.
+pub fn Schedule.prevailing(self, occasions: [Occasion]) -> Id? {
+  claim (result is none) == every it in occasions { not @has(it.id) }
+  claim result is none or any winner in occasions {
+    result == winner.id and @has(winner.id) and every other in occasions {
+      if @has(other.id) {
+        winner.length() < other.length()
+          or (winner.length() == other.length() and winner.id <= other.id)
+      }
+    }
+  }
+
+  occasions.filter(it => @has(it.id)).min_by(it => it.rank())?.id
+}
+
+pub fn Schedule.lines_on(self, occasions: [Occasion]) -> [Period] {
+  @lines_of(@prevailing(occasions))
+}
+
+// A line belongs to the licensing day on which it starts, and runs to its end.
+pub fn Schedule.covers(self, now: Instant) -> Bool {
+  @lines_on(now.setting.today).any(it => it.covers_from_today(now.quarter))
+    or @lines_on(now.setting.yesterday).any(it => it.covers_from_yesterday(now.quarter))
+}
+
+// Where one set of lines holds both today and yesterday, they read as any weekly hours do.
+pub proof fn one_set_reads_as_weekly_hours(schedule: Schedule, now: Instant) {
+  require schedule.prevailing(now.setting.yesterday) == schedule.prevailing(now.setting.today)
+  claim schedule.covers(now) == hours.covers(schedule.lines_on(now.setting.today), now.quarter)
+}
+
+// An occasion does nothing to a clause that it gives no hours, or away from its own dates.
+pub proof fn other_clauses_and_dates_are_as_usual(schedule: Schedule, now: Instant) {
+  require every it in now.setting.today { not schedule.has(it.id) }
+  require every it in now.setting.yesterday { not schedule.has(it.id) }
+  claim schedule.covers(now) == hours.covers(schedule.usual, now.quarter)
+}
+
+// Whatever occasions come before or after a date, a line of that date runs whole. It's measured
+// from its start on the clock, and may end in the next licensing day.
+pub proof fn a_line_runs_to_its_end(schedule: Schedule, began: Instant, line: Period, wait: Int) {
+  require schedule.lines_on(began.setting.today).has(line)
+  require line.days.has(week.licensing_day(began.quarter))
+    and week.time_of(began.quarter) == line.from
+  require 0 <= wait < line.length()
+  claim schedule.covers(began.later(wait))
+}
