@@ -1,0 +1,130 @@
+// Sets of quarter hours, with a bit for each. Every kind of date has to be checked after every
+// edit, so the checks work on a whole week at once.
+import ./hours { Period }
+import ./week { Day, Quarter, per_week }
+
+// Each word holds six hours, counted from dawn on Monday.
+const per_word = 24
+const words_per_day = 4
+const word_count = 28
+
+type Word = u32 where it < 1 << per_word
+type Place = Int where 0 <= it < per_word
+
+pub type Quarters { words: [Word; word_count] }
+
+pub const empty = Quarters { words: [0; word_count] }
+pub const whole = Quarters { words: [(1 << per_word) - 1; word_count] }
+
+fn has_bit(word: Word, place: Place) -> Bool { ((word >> place) & 1) == 1 }
+
+pub fn Quarters.has(self, quarter: Quarter) -> Bool {
+  position = week.since_start(quarter)
+  has_bit(@words[position / per_word], position % per_word)
+}
+
+pub fn Quarters.is_empty(self) -> Bool {
+  claim result == every quarter in 0..per_week { not @has(quarter) }
+
+  @words.all(word => word == 0)
+}
+
+pub fn Quarters.list(self) -> List<Quarter> { week.quarters_where(quarter => @has(quarter)) }
+
+pub fn Quarters.plus(self, other: Quarters) -> Quarters {
+  claim every it in 0..per_week { result.has(it) == (@has(it) or other.has(it)) }
+
+  var words = @words
+  for i in 0..word_count { words[i] = @words[i] | other.words[i] }
+  Quarters { words }
+}
+
+pub fn Quarters.within(self, other: Quarters) -> Quarters {
+  claim every it in 0..per_week { result.has(it) == (@has(it) and other.has(it)) }
+
+  var words = @words
+  for i in 0..word_count { words[i] = @words[i] & other.words[i] }
+  Quarters { words }
+}
+
+pub fn Quarters.without(self, other: Quarters) -> Quarters {
+  claim every it in 0..per_week { result.has(it) == (@has(it) and not other.has(it)) }
+
+  var words = @words
+  for i in 0..word_count { words[i] = @words[i] & ~other.words[i] }
+  Quarters { words }
+}
+
+pub fn Quarters.meets(self, other: Quarters) -> Bool { not @within(other).is_empty() }
+
+pub fn Quarters.includes(self, other: Quarters) -> Bool { other.without(self).is_empty() }
+
+// The quarters of each of these licensing days from `start` up to `end`, which count from its dawn.
+pub fn on_days(is_chosen: pure fn(Day) -> Bool, start: Int, end: Int) -> Quarters {
+  require 0 <= start <= per_week and -per_week <= end <= per_week
+  claim every it in 0..per_week {
+    result.has(it) == (is_chosen(week.licensing_day(it)) and start <= week.since_dawn(it) < end)
+  }
+
+  var words: [Word; word_count] = [0; word_count]
+  for day in Day.all {
+    if not is_chosen(day) { continue }
+    for part in 0..words_per_day {
+      words[day.number * words_per_day + part] =
+        bits_below(end - part * per_word) & ~bits_below(start - part * per_word)
+    }
+  }
+
+  Quarters { words }
+}
+
+fn bits_below(limit: Int) -> Word {
+  claim every place in 0..24 { has_bit(result, place) == (place < limit) }
+
+  (u32(1) << limit.clamp(0, per_word)) - 1
+}
+
+pub fn from_today(line: Period) -> Quarters {
+  claim every it in 0..per_week { result.has(it) == line.covers_from_today(it) }
+
+  on_days(day => line.days.has(day), line.start(), line.end())
+}
+
+pub fn from_yesterday(line: Period) -> Quarters {
+  claim every it in 0..per_week { result.has(it) == line.covers_from_yesterday(it) }
+
+  on_days(day => line.days.has(day.previous), 0, line.end() - week.per_day)
+}
+
+pub fn of_line(line: Period) -> Quarters {
+  claim every it in 0..per_week { result.has(it) == line.covers(it) }
+
+  from_today(line).plus(from_yesterday(line))
+}
+
+// The quarters that any of the items has.
+pub fn of_any<T>(items: [T], quarters_of: pure fn(T) -> Quarters) -> Quarters {
+  claim every it in 0..per_week {
+    result.has(it) == any item in items { quarters_of(item).has(it) }
+  }
+
+  var found = empty
+  for item in items { found = found.plus(quarters_of(item)) }
+  found
+}
+
+// The quarters that more than one of the items has.
+pub fn of_several<T>(items: [T], quarters_of: pure fn(T) -> Quarters) -> Quarters {
+  claim every it in 0..per_week {
+    result.has(it) == (items.count(item => quarters_of(item).has(it)) > 1)
+  }
+
+  var once = empty, twice = empty
+  for item in items {
+    own = quarters_of(item)
+    twice = twice.plus(once.within(own))
+    once = once.plus(own)
+  }
+
+  twice
+}
