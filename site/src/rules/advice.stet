@@ -1,4 +1,5 @@
 // Says what a problem is, in the officer's terms.
+import ./calendar { Instant }
 import ./hours
 import ./license { Clause, License, Permission, Piece }
 import ./names
@@ -17,6 +18,9 @@ pub fn explain(license: License, problem: Problem) -> Text {
     :no_time => "These hours cover no time. They need a line with at least one day."
     :outside_opening => "{subject} runs while the premises are closed, {when}."
     :overlapping_lines => "Two lines of these hours overlap, {when}."
+    :clash(one, other) => "“{names.occasion(license, one)}” and “{names.occasion(license, other)}” both give hours for the same date."
+    :lost_occasion(id) =>
+      "It has hours for the occasion “{names.occasion(license, id)}”, which has been deleted."
     :runs_into_next_day => {
       lines = license.hours_of(problem.clause).filter(period => period.runs_into_next_day())
       "The time {phrases.when(lines)} runs into the next day. A day’s own hours start at 06:00."
@@ -70,7 +74,9 @@ fn earlier_grants(license: License, permission: Permission, quarters: [Quarter])
   earlier = license.permissions.items.filter(other => {
     other.id < permission.id
       and permission.areas.any(
-        area => quarters.any(now => other.grants(permission.activity, area, now))
+        area => quarters.any(now => other.grants(permission.activity, area, Instant {
+          quarter: now,
+        }))
       )
   })
 
@@ -80,7 +86,9 @@ fn earlier_grants(license: License, permission: Permission, quarters: [Quarter])
 fn obstacles(license: License, permission: Permission, quarters: [Quarter]) -> List<Clause> {
   stopping = license.conditions.items.filter(condition => {
     (condition.effect == :shut or condition.effect == :ban(permission.activity))
-      and permission.areas.any(area => quarters.any(now => condition.governs(area, now)))
+      and permission.areas.any(area => quarters.any(now => condition.governs(area, Instant {
+        quarter: now,
+      })))
   })
 
   stopping.map(condition => Clause.condition(condition.id))
@@ -96,7 +104,9 @@ fn closures(license: License, quarters: [Quarter]) -> Text {
 
 // The closures of single areas are only to blame if between them they shut every one.
 fn closures_at(license: License, now: Quarter) -> List<Id> {
-  in_force = license.conditions.items.filter(it => it.effect == :shut and it.is_in_force(now))
+  in_force = license.conditions.items.filter(
+    it => it.effect == :shut and it.is_in_force(Instant { quarter: now })
+  )
   is_each_shut = license.areas.items.all(area => in_force.any(it => it.area == area.id))
   to_blame = in_force.filter(it => {
     if it.area is some(id) { is_each_shut and license.areas.has(id) } else { true }

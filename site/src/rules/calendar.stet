@@ -12,19 +12,20 @@ pub data Setting {
   tomorrow: List<Occasion> = [],
 }
 
+// The next day's, as far as it's known. That's enough to say which lines hold then.
+pub fn Setting.next(self) -> Setting { Setting { yesterday: @today, today: @tomorrow } }
+
 // A quarter hour on some date, or in the usual week.
 pub data Instant { quarter: Quarter, setting: Setting = Setting {} }
 
-// It's no use for looking past the next dawn again, since it doesn't know the day after tomorrow.
 pub fn Instant.later(self, wait: Int) -> Instant {
   require 0 <= wait < week.per_day
 
-  quarter = week.wrap(@quarter + wait)
-  if week.since_dawn(@quarter) + wait < week.per_day {
-    return Instant { quarter, setting: @setting }
+  is_same_day = week.since_dawn(@quarter) + wait < week.per_day
+  Instant {
+    quarter: week.wrap(@quarter + wait),
+    setting: if is_same_day { @setting } else { @setting.next() },
   }
-
-  Instant { quarter, setting: Setting { yesterday: @setting.today, today: @setting.tomorrow } }
 }
 
 pub fn day_before(date: DateNumber, is_leap_year: Bool) -> DateNumber {

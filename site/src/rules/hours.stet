@@ -36,14 +36,16 @@ pub proof fn a_line_began_today_or_yesterday(period: Period, quarter: Quarter) {
   claim period.covers(quarter) == (today or yesterday) and not (today and yesterday)
 }
 
-// "Sunday, 00:00 to 15:00" reads as Sunday's daytime, but takes Monday's. On every day or none,
-// that makes no difference.
-pub fn Period.runs_into_next_day(self) -> Bool {
-  claim result == not soundness.keeps_to_its_days(self)
+// "Sunday, 00:00 to 15:00" reads as Sunday's daytime, but takes Monday's. On every day that makes
+// no difference, unless it's for an occasion, which has a first day and a last.
+pub fn Period.runs_into_next_day(self, is_occasional: Bool = false) -> Bool {
+  claim result == not soundness.keeps_to_its_days(self, is_occasional)
 
+  days = Day.all.count(day => @days.has(day))
   @from < dawn
     and @from + @length() >= week.clock(12)
-    and 1 <= Day.all.count(day => @days.has(day)) <= 6
+    and days >= 1
+    and (days <= 6 or is_occasional)
 }
 
 pub fn Period.toggle(edit self, day: Day) {
@@ -56,16 +58,6 @@ pub fn Period.toggle(edit self, day: Day) {
 
 pub fn covers(hours: [Period], quarter: Quarter) -> Bool {
   hours.any(period => period.covers(quarter))
-}
-
-pub fn cover_no_time(hours: [Period]) -> Bool {
-  claim result == every now in 0..week.per_week { not covers(hours, now) }
-
-  line = hours.first_where(period => not period.days.is_empty()) else return true
-
-  // A line with a day covers at least its own start.
-  prove covers(hours, week.during(line.days[0], line.from))
-  false
 }
 
 // Writes a set of quarters as periods, which cover just those and never overlap. Days that have the

@@ -1,11 +1,12 @@
 // The rows of the week's strip. Positions count from dawn on Monday, so each night stays in one
 // piece.
 import ./allowed
+import ./calendar { Instant }
 import ./license { Activity, Clause, License }
 import ./names
 import ./problems { Problem }
 import ./roll { Id }
-import ./week { Quarter }
+import ./week
 
 pub data Bar { key start: Int, length: Int }
 
@@ -57,13 +58,13 @@ fn conditions_on(license: License, area: Id?) -> List<Clause> {
 
 fn conflicts(problems: [Problem], clauses: [Clause]) -> List<Bar> {
   quarters = Set.of(problems.filter(it => clauses.has(it.clause)).flat_map(it => it.quarters))
-  bars(now => quarters.has(now))
+  bars(now => quarters.has(now.quarter))
 }
 
-fn bars(holds: fn(Quarter) -> Bool) -> List<Bar> {
+fn bars(holds: fn(Instant) -> Bool) -> List<Bar> {
   var found = List<Bar>()
   for position in 0..week.per_week {
-    if not holds(week.wrap(position + week.dawn)) { continue }
+    if not holds(Instant { quarter: week.wrap(position + week.dawn) }) { continue }
     if edit found.last() is some(last) and last.start + last.length == position {
       last.length += 1
     } else {

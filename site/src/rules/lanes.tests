@@ -22,7 +22,7 @@ test "under the needle, the strip shows what the reading says and marks each con
   lanes = of(license, found)
   for position in 0..672 {
     now = (position + 24) % 672
-    seen = read_off(license, now)
+    seen = read_off(license, Instant { quarter: now })
     has_music = seen.areas.any(area => area.allowed.has(:live_music))
     expect lanes.map(lane => is_drawn(lane.bars, position))
       == [seen.is_open, seen.areas[0].is_open, seen.areas[1].is_open, has_music]

@@ -2,12 +2,12 @@
 // be able to write a mistake before she's told of it.
 import json { Json }
 import time
+import ./calendar { Instant }
 import ./hours { Period }
 import ./meaning
 import ./occasions { Occasion }
 import ./roll { Id, Identified, Roll }
 import ./schedule { OccasionHours, Schedule }
-import ./week { Quarter }
 
 pub table Activity | label: Str        | noun: Str             | is_music: Bool {
   alcohol          | "Sale of alcohol" | "the sale of alcohol" | false
@@ -94,16 +94,18 @@ pub Condition is Identified {
 // A part of the license that can be cited, lit up or flagged.
 pub type Clause = opening | area(Id) | permission(Id) | condition(Id)
 
-pub fn Condition.is_in_force(self, quarter: Quarter) -> Bool {
-  claim result == meaning.is_in_force(self, quarter)
+pub fn Condition.is_in_force(self, now: Instant) -> Bool {
+  claim result == meaning.is_in_force(self, now)
 
-  if @hours is some(periods) { hours.covers(periods, quarter) } else { true }
+  if @schedule() is some(schedule) { schedule.covers(now) } else { true }
 }
 
-pub fn Condition.governs(self, area: Id, quarter: Quarter) -> Bool {
-  claim result == meaning.governs(self, area, quarter)
+pub fn Condition.reaches(self, area: Id) -> Bool { @area is none or @area == area }
 
-  (@area is none or @area == area) and @is_in_force(quarter)
+pub fn Condition.governs(self, area: Id, now: Instant) -> Bool {
+  claim result == meaning.governs(self, area, now)
+
+  @reaches(area) and @is_in_force(now)
 }
 
 // A standard condition may be reworded to suit a venue, but doesn't count once it has been emptied.
@@ -118,10 +120,10 @@ pub fn Condition.mentions(self) -> List<Piece> {
   if @area is some(id) { @wording + [Piece.area(id)] } else { @wording }
 }
 
-pub fn Permission.grants(self, activity: Activity, area: Id, quarter: Quarter) -> Bool {
-  claim result == meaning.grants(self, activity, area, quarter)
+pub fn Permission.grants(self, activity: Activity, area: Id, now: Instant) -> Bool {
+  claim result == meaning.grants(self, activity, area, now)
 
-  @activity == activity and @areas.has(area) and hours.covers(@hours, quarter)
+  @activity == activity and @areas.has(area) and @schedule().covers(now)
 }
 
 pub fn License.total_capacity(self) -> Int { @areas.items.sum(area => area.capacity) }

@@ -1,10 +1,10 @@
 // What a license allows at a given time, as the specification has it. None of this runs. It reads a
 // license's fields for itself, so that a slip in one of the code's helpers can't change it too. It
-// only borrows `covers`, which hours.stet proves against the calendar.
-import ./hours { covers }
+// only borrows `Schedule.covers`, which schedule.stet and hours.stet prove against the calendar.
+import ./calendar { Instant }
 import ./license { Activity, Area, Condition, Effect, License, Permission }
 import ./roll { Id }
-import ./week { Quarter }
+import ./schedule { Schedule }
 
 pub spec fn has_area(license: License, id: Id) -> Bool {
   any area in license.areas.items { area.id == id }
@@ -14,15 +14,27 @@ pub spec fn has_condition(license: License, id: Id) -> Bool {
   any condition in license.conditions.items { condition.id == id }
 }
 
-pub spec fn grants(permission: Permission, activity: Activity, area: Id, now: Quarter) -> Bool {
-  permission.activity == activity and permission.areas.has(area) and covers(permission.hours, now)
+pub spec fn is_in_opening_hours(license: License, now: Instant) -> Bool {
+  Schedule { usual: license.opening, occasional: license.occasional_opening }.covers(now)
 }
 
-pub spec fn is_in_force(condition: Condition, now: Quarter) -> Bool {
-  if condition.hours is some(periods) { covers(periods, now) }
+pub spec fn is_in_permitted_hours(permission: Permission, now: Instant) -> Bool {
+  Schedule { usual: permission.hours, occasional: permission.occasional }.covers(now)
 }
 
-pub spec fn governs(condition: Condition, area: Id, now: Quarter) -> Bool {
+pub spec fn grants(permission: Permission, activity: Activity, area: Id, now: Instant) -> Bool {
+  permission.activity == activity
+    and permission.areas.has(area)
+    and is_in_permitted_hours(permission, now)
+}
+
+pub spec fn is_in_force(condition: Condition, now: Instant) -> Bool {
+  if condition.hours is some(usual) {
+    Schedule { usual, occasional: condition.occasional }.covers(now)
+  }
+}
+
+pub spec fn governs(condition: Condition, area: Id, now: Instant) -> Bool {
   is_in_force(condition, now) and (if condition.area is some(only) { only == area })
 }
 
@@ -34,39 +46,39 @@ pub spec fn is_standard(condition: Condition, code: Str) -> Bool {
   condition.stock_code == code and not is_emptied
 }
 
-pub spec fn is_open(license: License, now: Quarter) -> Bool {
-  covers(license.opening, now) and every it in license.conditions.items {
+pub spec fn is_open(license: License, now: Instant) -> Bool {
+  is_in_opening_hours(license, now) and every it in license.conditions.items {
     if it.effect == :shut and it.area is none { not is_in_force(it, now) }
   }
 }
 
-pub spec fn is_under(license: License, effect: Effect, area: Id, now: Quarter) -> Bool {
+pub spec fn is_under(license: License, effect: Effect, area: Id, now: Instant) -> Bool {
   any it in license.conditions.items { it.effect == effect and governs(it, area, now) }
 }
 
-pub spec fn is_area_open(license: License, area: Id, now: Quarter) -> Bool {
+pub spec fn is_area_open(license: License, area: Id, now: Instant) -> Bool {
   has_area(license, area) and is_open(license, now) and not is_under(license, :shut, area, now)
 }
 
-pub spec fn is_granted(license: License, activity: Activity, area: Id, now: Quarter) -> Bool {
+pub spec fn is_granted(license: License, activity: Activity, area: Id, now: Instant) -> Bool {
   any permission in license.permissions.items { grants(permission, activity, area, now) }
 }
 
-pub spec fn allows(license: License, activity: Activity, area: Id, now: Quarter) -> Bool {
+pub spec fn allows(license: License, activity: Activity, area: Id, now: Instant) -> Bool {
   is_area_open(license, area, now)
     and is_granted(license, activity, area, now)
     and not is_under(license, :ban(activity), area, now)
 }
 
 // Permitted at this hour in an open area, but banned there.
-pub spec fn is_barred(license: License, activity: Activity, area: Id, now: Quarter) -> Bool {
+pub spec fn is_barred(license: License, activity: Activity, area: Id, now: Instant) -> Bool {
   is_area_open(license, area, now)
     and is_granted(license, activity, area, now)
     and is_under(license, :ban(activity), area, now)
 }
 
 // A `place` of none is the whole premises, and a condition on those applies to each area too.
-spec fn applies_to(condition: Condition, place: Id?, now: Quarter) -> Bool {
+spec fn applies_to(condition: Condition, place: Id?, now: Instant) -> Bool {
   is_in_force(condition, now) and (if condition.area is some(only) { place == only })
 }
 
@@ -74,7 +86,7 @@ spec fn applies_to(condition: Condition, place: Id?, now: Quarter) -> Bool {
 pub spec fn is_the_most(
   license: License,
   place: Id?,
-  now: Quarter,
+  now: Instant,
   room: Int,
   people: Int,
 ) -> Bool {
@@ -89,7 +101,7 @@ pub spec fn is_the_most(
   people <= room and keeps_each_limit and (people == room or reaches_a_limit)
 }
 
-pub spec fn area_holds(license: License, area: Area, now: Quarter, people: Int) -> Bool {
+pub spec fn area_holds(license: License, area: Area, now: Instant, people: Int) -> Bool {
   if not is_area_open(license, area.id, now) { return people == 0 }
   is_the_most(license, area.id, now, area.capacity, people)
 }

@@ -1,6 +1,7 @@
 // Seasons and special dates, which come round every year.
 import time
 import ./roll { Id, Identified }
+import ./soundness
 
 // Dates are counted as in a leap year, so that each has the same number every year.
 pub const per_year = 366
@@ -51,6 +52,21 @@ pub fn Occasion.includes(self, date: DateNumber) -> Bool {
 
 // The occasion of lower rank prevails: the shorter, and then the one that was added first.
 pub fn Occasion.rank(self) -> (Int, Id) { (@length(), @id) }
+
+// Two occasions that give a clause hours may only share dates if one is an exception to the other.
+pub fn Occasion.clashes_with(self, other: Occasion) -> Bool {
+  claim result == not soundness.can_share_a_clause(self, other)
+
+  are_meeting = @includes(other.first.number()) or other.includes(@first.number())
+  are_meeting and not @is_exception_to(other) and not other.is_exception_to(self)
+}
+
+fn Occasion.is_exception_to(self, outer: Occasion) -> Bool {
+  claim result == soundness.is_nested_in(self, outer)
+
+  delay = (@first.number() - outer.first.number()).floor_mod(per_year)
+  @length() < outer.length() and (outer.length() == per_year or delay + @length() <= outer.length())
+}
 
 // This goes by days and months, so it shares no counting with the code.
 pub proof fn an_occasion_has_just_its_own_dates(occasion: Occasion, date: Yearday) {

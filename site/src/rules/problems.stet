@@ -1,9 +1,12 @@
 // Finds the conflicts and broken references in a license, each with the clause that it's written
 // in.
-import ./allowed
-import ./hours { Period, covers }
+import ./calendar { Scene, Setting }
+import ./conflicts
+import ./hours { covers }
 import ./license { Clause, Condition, License, Permission, Piece }
+import ./quarters { Quarters }
 import ./roll { Id }
+import ./schedule { Schedule }
 import ./soundness
 import ./town { Bylaw }
 import ./week { Quarter }
@@ -15,6 +18,8 @@ pub type Fault =
   | no_time
   | outside_opening
   | overlapping_lines
+  // Both occasions give hours for some date, and neither is an exception to the other.
+  | clash(Id, Id)
   | runs_into_next_day
   | permitted_twice
   | left_nowhere     // Conditions stop an activity in every area that it's permitted in.
@@ -24,6 +29,7 @@ pub type Fault =
   | cited_in_title
   | breaks(Bylaw)
   | broken(Piece)
+  | lost_occasion(Id)
 
 // `quarters` is when the conflict bites, and is empty for a fault that has nothing to do with time.
 pub data Problem { clause: Clause, fault: Fault, quarters: List<Quarter> = [] }
@@ -54,110 +60,229 @@ pub fn find(license: License) -> List<Problem> {
       == not soundness.is_condition_sound(license, condition)
   }
 
-  in_opening(license)
-    + license.permissions.items.flat_map(permission => in_permission(license, permission))
-    + license.conditions.items.flat_map(condition => in_condition(license, condition))
+  year = calendar.scenes(license.occasions.items)
+  in_opening(license, year)
+    + license.permissions.items.flat_map(permission => in_permission(license, year, permission))
+    + license.conditions.items.flat_map(condition => in_condition(license, year, condition))
 }
 
-fn in_opening(license: License) -> List<Problem> {
-  claim result.is_empty() == soundness.is_opening_sound(license)
+// The functions below look at the scenes that they're given, which may be just some of the year's.
+spec fn is_whole(license: License, year: [Scene]) -> Bool {
+  every setting: Setting {
+    year.any(it => it.setting == setting) == soundness.occurs(license, setting)
+  }
+}
+
+fn in_opening(license: License, year: [Scene]) -> List<Problem> {
+  claim if is_whole(license, year) { result.is_empty() == soundness.is_opening_sound(license) }
   claim every problem in result { problem.clause == :opening }
 
-  overlaps(:opening, license.opening)
+  in_schedule(license, year, :opening, license.opening_schedule())
     + whenever(
+      license,
+      year,
       :opening,
       :breaks(:dead_hours),
-      now => town.is_dead_hour(now) and covers(license.opening, now),
+      it => conflicts.dead_hours(license, it),
     )
-    + whenever(:opening, :breaks(:door_staff), now => lacks_door_staff(license, now))
-    + whenever(:opening, :nowhere_open, now => is_nowhere_open(license, now))
+    + whenever(
+      license,
+      year,
+      :opening,
+      :breaks(:door_staff),
+      it => conflicts.without_door_staff(license, it),
+    )
+    + whenever(license, year, :opening, :nowhere_open, it => conflicts.nowhere_open(license, it))
 }
 
-fn in_permission(license: License, permission: Permission) -> List<Problem> {
-  claim result.is_empty() == soundness.is_permission_sound(license, permission)
+fn in_permission(license: License, year: [Scene], permission: Permission) -> List<Problem> {
+  proved require license.permissions.items.has(permission)
+  claim if is_whole(license, year) {
+    result.is_empty() == soundness.is_permission_sound(license, permission)
+  }
+
   claim every problem in result { problem.clause == :permission(permission.id) }
 
   clause = Clause.permission(permission.id)
   broken(license, clause, permission.areas.map(id => Piece.area(id)))
     + only_if(clause, :no_area, permission.areas.is_empty())
-    + only_if(clause, :no_time, hours.cover_no_time(permission.hours))
-    + canceled_areas(license, permission)
-    + overlaps(clause, permission.hours)
-    + while_permitted(permission, :outside_opening, now => not covers(license.opening, now))
-    + while_permitted(permission, :permitted_twice, now => is_repeated(license, permission, now))
-    + while_permitted(permission, :left_nowhere, now => is_left_nowhere(license, permission, now))
-    + while_permitted(
-      permission,
+    + only_if(clause, :no_time, covers_no_time(license, year, permission.schedule()))
+    + canceled_areas(license, year, permission)
+    + in_schedule(license, year, clause, permission.schedule())
+    + while_permitted(license, year, permission)
+}
+
+fn while_permitted(license: License, year: [Scene], permission: Permission) -> List<Problem> {
+  proved require license.permissions.items.has(permission)
+  claim result.is_empty() == every scene in year {
+    soundness.is_permission_sound_on(license, permission, scene.setting)
+  }
+
+  claim every problem in result { problem.clause == :permission(permission.id) }
+
+  clause = Clause.permission(permission.id)
+  whenever(
+    license,
+    year,
+    clause,
+    :outside_opening,
+    it => conflicts.outside_opening(license, permission, it),
+  )
+    + whenever(
+      license,
+      year,
+      clause,
+      :permitted_twice,
+      it => conflicts.repeated(license, permission, it),
+    )
+    + whenever(
+      license,
+      year,
+      clause,
+      :left_nowhere,
+      it => conflicts.left_nowhere(license, permission, it),
+    )
+    + whenever(
+      license,
+      year,
+      clause,
       :breaks(:drinking_up),
-      now => lacks_drinking_up(license, permission, now),
+      it => conflicts.without_drinking_up(license, permission, it),
     )
-    + while_permitted(
-      permission,
+    + whenever(
+      license,
+      year,
+      clause,
       :breaks(:outdoor_music),
-      now => disturbs_street(license, permission, now),
+      it => conflicts.disturbing_street(license, permission, it),
     )
-    + while_permitted(
-      permission,
+    + whenever(
+      license,
+      year,
+      clause,
       :breaks(:proof_of_age),
-      now => lacks_proof_of_age(license, permission, now),
+      it => conflicts.without_proof_of_age(license, permission, it),
     )
 }
 
-fn in_condition(license: License, condition: Condition) -> List<Problem> {
-  claim result.is_empty() == soundness.is_condition_sound(license, condition)
+fn in_condition(license: License, year: [Scene], condition: Condition) -> List<Problem> {
+  claim if is_whole(license, year) {
+    result.is_empty() == soundness.is_condition_sound(license, condition)
+  }
+
   claim every problem in result { problem.clause == :condition(condition.id) }
 
   clause = Clause.condition(condition.id)
   broken(license, clause, condition.mentions())
-    + (if condition.hours is some(periods) { in_set_hours(clause, periods) } else { [] })
+    + (if condition.schedule() is some(schedule) {
+      in_set_hours(license, year, clause, schedule)
+    } else {
+      []
+    })
     + only_if(clause, :limit_over_capacity, is_over_capacity(license, condition))
     + only_if(clause, :limit_over_total, is_over_total(license, condition))
     + only_if(clause, :cited_in_title, wording.cites_by_number(condition.title))
 }
 
-fn in_set_hours(clause: Clause, periods: [Period]) -> List<Problem> {
-  claim result.is_empty() == soundness.are_set_hours_sound(periods)
+fn in_set_hours(
+  license: License,
+  year: [Scene],
+  clause: Clause,
+  schedule: Schedule,
+) -> List<Problem> {
+  claim if is_whole(license, year) {
+    result.is_empty() == soundness.are_set_hours_sound(license, schedule)
+  }
+
   claim every problem in result { problem.clause == clause }
 
-  only_if(clause, :no_time, hours.cover_no_time(periods))
-    + overlaps(clause, periods)
-    + overruns(clause, periods)
+  only_if(clause, :no_time, covers_no_time(license, year, schedule))
+    + in_schedule(license, year, clause, schedule)
+    + overruns(license, clause, schedule)
+}
+
+fn in_schedule(
+  license: License,
+  year: [Scene],
+  clause: Clause,
+  schedule: Schedule,
+) -> List<Problem> {
+  claim if is_whole(license, year) {
+    result.is_empty() == soundness.is_schedule_sound(license, schedule)
+  }
+
+  claim every problem in result { problem.clause == clause }
+
+  lost_occasions(license, clause, schedule)
+    + clashes(license, clause, schedule)
+    + whenever(license, year, clause, :overlapping_lines, it => schedule.overlaps(it))
 }
 
 fn only_if(clause: Clause, fault: Fault, is_wrong: Bool) -> List<Problem> {
   if is_wrong { [Problem { clause, fault }] } else { [] }
 }
 
-// Returns one problem that has all the times at which `is_wrong` holds, if there are any.
-fn whenever(clause: Clause, fault: Fault, is_wrong: pure fn(Quarter) -> Bool) -> List<Problem> {
-  claim result.is_empty() == every now in 0..week.per_week { not is_wrong(now) }
+// Returns one problem that has all the times at which a fault bites, if there are any.
+fn whenever(
+  license: License,
+  year: [Scene],
+  clause: Clause,
+  fault: Fault,
+  times_on: pure fn(Setting) -> Quarters,
+) -> List<Problem> {
+  claim result.is_empty() == every scene in year { times_on(scene.setting).is_empty() }
   claim every problem in result { problem.clause == clause }
 
-  quarters = week.quarters_where(is_wrong)
-  if quarters.is_empty() { [] } else { [Problem { clause, fault, quarters }] }
+  times = quarters.of_any(year, scene => times_on(scene.setting))
+  if times.is_empty() { [] } else { [Problem { clause, fault, quarters: times.list() }] }
 }
 
-fn while_permitted(
-  permission: Permission,
-  fault: Fault,
-  is_wrong: pure fn(Quarter) -> Bool,
-) -> List<Problem> {
-  whenever(
-    :permission(permission.id),
-    fault,
-    now => covers(permission.hours, now) and is_wrong(now),
+fn covers_no_time(license: License, year: [Scene], schedule: Schedule) -> Bool {
+  claim if is_whole(license, year) { result == not soundness.covers_some_time(license, schedule) }
+
+  year.all(scene => schedule.quarters(scene.setting).is_empty())
+}
+
+fn lost_occasions(license: License, clause: Clause, schedule: Schedule) -> List<Problem> {
+  claim result.is_empty() == soundness.has_its_occasions(license, schedule)
+  claim every problem in result { problem.clause == clause }
+
+  var found = List<Problem>()
+  for given in schedule.occasional {
+    problem = Problem { clause, fault: :lost_occasion(given.occasion) }
+    if not license.occasions.has(given.occasion) and not found.has(problem) { found.push(problem) }
+  }
+
+  found
+}
+
+fn clashes(license: License, clause: Clause, schedule: Schedule) -> List<Problem> {
+  claim result.is_empty() == soundness.has_no_clash(license, schedule)
+  claim every problem in result { problem.clause == clause }
+
+  giving = license.occasions.items.filter(it => schedule.has(it.id))
+  giving.flat_map(one => {
+    others = giving.filter(other => one.id < other.id and one.clashes_with(other))
+    others.map(other => Problem { clause, fault: :clash(one.id, other.id) })
+  })
+}
+
+fn overruns(license: License, clause: Clause, schedule: Schedule) -> List<Problem> {
+  claim result.is_empty() == soundness.has_no_overrun(license, schedule)
+  claim every problem in result { problem.clause == clause }
+
+  giving = license.occasions.items.filter(it => schedule.has(it.id))
+  lines = schedule.usual.filter(period => period.runs_into_next_day()) + giving.flat_map(
+    it => schedule.lines_of(it.id).filter(period => period.runs_into_next_day(is_occasional: true))
   )
-}
-
-fn overlaps(clause: Clause, periods: [Period]) -> List<Problem> {
-  whenever(clause, :overlapping_lines, now => periods.count(period => period.covers(now)) > 1)
-}
-
-fn overruns(clause: Clause, periods: [Period]) -> List<Problem> {
-  lines = periods.filter(period => period.runs_into_next_day())
   if lines.is_empty() { return [] }
-  quarters = week.quarters_where(now => covers(lines, now))
-  [Problem { clause, fault: :runs_into_next_day, quarters }]
+  [
+    Problem {
+      clause,
+      fault: :runs_into_next_day,
+      quarters: week.quarters_where(now => covers(lines, now)),
+    },
+  ]
 }
 
 pub fn is_broken(license: License, piece: Piece) -> Bool {
@@ -183,55 +308,27 @@ fn broken(license: License, clause: Clause, pieces: [Piece]) -> List<Problem> {
   found
 }
 
-fn is_nowhere_open(license: License, now: Quarter) -> Bool {
-  claim result == (covers(license.opening, now) and not soundness.admits_the_public(license, now))
+// A permission that's stopped everywhere is left to `left_nowhere`, so that it's flagged once.
+fn canceled_areas(license: License, year: [Scene], permission: Permission) -> List<Problem> {
+  proved require license.permissions.items.has(permission)
+  claim if is_whole(license, year) {
+    result.is_empty() == soundness.has_no_idle_area(license, permission)
+  }
 
-  if not covers(license.opening, now) { return false }
-  if license.areas.items.is_empty() { return not allowed.is_open(license, now) }
-  not license.areas.items.any(area => allowed.is_area_open(license, area.id, now))
-}
-
-// Of two permissions that cover the same ground, the one that was written later is at fault.
-fn is_repeated(license: License, permission: Permission, now: Quarter) -> Bool {
-  claim result == not soundness.is_the_first(license, permission, now)
-
-  license.permissions.items.any(other => {
-    other.id < permission.id
-      and permission.areas.any(area => other.grants(permission.activity, area, now))
-  })
-}
-
-fn is_left_nowhere(license: License, permission: Permission, now: Quarter) -> Bool {
-  claim result
-    == (covers(license.opening, now) and not soundness.has_a_place(license, permission, now))
-
-  covers(license.opening, now)
-    and permission.areas.any(area => license.areas.has(area))
-    and not permission.areas.any(area => allowed.allows(license, permission.activity, area, now))
-}
-
-// A permission that's stopped everywhere is left to `is_left_nowhere`, so that it's flagged once.
-fn canceled_areas(license: License, permission: Permission) -> List<Problem> {
-  claim result.is_empty() == soundness.has_no_idle_area(license, permission)
   claim every problem in result { problem.clause == :permission(permission.id) }
 
-  if not permission.areas.any(area => is_ever_used(license, permission, area)) { return [] }
+  if not permission.areas.any(area => is_ever_used(license, year, permission, area)) { return [] }
   idle = permission.areas.filter(
-    area => license.areas.has(area) and not is_ever_used(license, permission, area)
+    area => license.areas.has(area) and not is_ever_used(license, year, permission, area)
   )
   idle.map(area => Problem { clause: :permission(permission.id), fault: :canceled_in(area) })
 }
 
-fn is_ever_used(license: License, permission: Permission, area: Id) -> Bool {
-  claim result == soundness.is_used_in(license, permission, area)
+fn is_ever_used(license: License, year: [Scene], permission: Permission, area: Id) -> Bool {
+  proved require license.permissions.items.has(permission) and permission.areas.has(area)
+  claim if is_whole(license, year) { result == soundness.is_used_in(license, permission, area) }
 
-  for now in 0..week.per_week {
-    if covers(permission.hours, now) and allowed.allows(license, permission.activity, area, now) {
-      return true
-    }
-  }
-
-  false
+  year.any(scene => conflicts.is_used_in(license, permission, area, scene.setting))
 }
 
 fn is_over_capacity(license: License, condition: Condition) -> Bool {
@@ -244,42 +341,4 @@ fn is_over_total(license: License, condition: Condition) -> Bool {
   condition.area is none
     and condition.effect is :limit(people)
     and people > license.total_capacity()
-}
-
-fn lacks_drinking_up(license: License, permission: Permission, now: Quarter) -> Bool {
-  claim result == not soundness.leaves_drinking_up(license, permission, now)
-
-  permission.activity == :alcohol
-    and allowed.is_open(license, now)
-    and not (allowed.is_open(license, week.wrap(now + 1))
-      and allowed.is_open(license, week.wrap(now + 2)))
-}
-
-fn disturbs_street(license: License, permission: Permission, now: Quarter) -> Bool {
-  claim result == not soundness.keeps_quiet(license, permission, now)
-
-  permission.activity.is_music and town.is_quiet_hour(now) and license.areas.items.any(area => {
-    area.is_outdoors
-      and permission.areas.has(area.id)
-      and allowed.allows(license, permission.activity, area.id, now)
-  })
-}
-
-fn lacks_proof_of_age(license: License, permission: Permission, now: Quarter) -> Bool {
-  claim result == not soundness.checks_ages(license, permission, now)
-
-  permission.activity == :alcohol and permission.areas.any(area => {
-    is_checked = license.conditions.items.any(
-      it => it.is_standard(town.proof_of_age_code) and it.governs(area, now)
-    )
-    not is_checked and allowed.allows(license, :alcohol, area, now)
-  })
-}
-
-fn lacks_door_staff(license: License, now: Quarter) -> Bool {
-  town.needs_door_staff(now)
-    and allowed.is_open(license, now)
-    and not license.conditions.items.any(it => {
-      it.is_standard(town.door_staff_code) and it.area is none and it.is_in_force(now)
-    })
 }

@@ -1,4 +1,4 @@
-import ./fixtures { bar, daily, impose, permit, tavern, terrace, weekly }
+import ./fixtures { bar, daily, give, impose, occasion, permit, tavern, terrace, weekly }
 import ./phrases
 import ./stock
 
@@ -101,4 +101,62 @@ test "premises with no areas are only at odds with a closure of the whole" {
   expect found(license).is_empty()
   impose(edit license, :shut, hours: weekly([:monday], 15, 17))
   expect found(license) == [(:opening, :nowhere_open, "from 15:00 to 17:00 on Monday")]
+}
+
+fn faults(license: License) -> List<(Clause, Fault)> {
+  find(license).map(it => (it.clause, it.fault))
+}
+
+test "two occasions may share a clause's dates only if one is shorter and within the other" {
+  winter = ((1, 10), (31, 3))
+  for (outer, inner, is_clash) in [
+    (winter, ((31, 12), (1, 1)), false),
+    (winter, ((1, 10), (30, 3)), false),
+    (winter, ((1, 4), (30, 9)), false),
+    (winter, winter, true),
+    (winter, ((31, 3), (1, 4)), true),
+    (winter, ((30, 3), (2, 10)), true),
+    (((1, 1), (31, 12)), ((31, 12), (1, 1)), false),
+    (((1, 1), (31, 12)), ((1, 3), (29, 2)), true),
+    (((1, 2), (29, 2)), ((29, 2), (5, 3)), true),
+  ] {
+    var license = tavern()
+    give(edit license, :opening, occasion(outer.0, outer.1, id: 1), daily(12, 22))
+    give(edit license, :opening, occasion(inner.0, inner.1, id: 2), daily(12, 23))
+    expect faults(license) == if is_clash { [(:opening, :clash(1, 2))] } else { [] }
+  }
+}
+
+test "an activity may be for summer alone, or have an area that only summer opens" {
+  summer = occasion((1, 6), (31, 8))
+  var license = tavern()
+  permit(edit license, :films, [bar], [])
+  permit(edit license, :dancing, [bar, terrace], daily(19, 22))
+  impose(edit license, :shut, area: terrace, hours: daily(6, 6))
+  give(edit license, :permission(1), summer, daily(19, 22))
+  give(edit license, :condition(1), summer, [])
+  expect faults(license).is_empty()
+  license.occasions.delete(1)
+  expect faults(license) == [
+    (:permission(1), :no_time),
+    (:permission(1), :lost_occasion(1)),
+    (:permission(2), :canceled_in(terrace)),
+    (:condition(1), :lost_occasion(1)),
+  ]
+}
+
+test "lines only overlap within one set, and on a date when both are running" {
+  var license = tavern()
+  impose(edit license, :duty, hours: daily(22, 9))
+  last = each(1, 2)
+  give(edit license, :condition(1), occasion((1, 5), (last, 5)), daily(8, 12) + daily(22, 9))
+  expect faults(license) == if last == 1 { [] } else { [(:condition(1), :overlapping_lines)] }
+}
+
+test "an occasion's early line can't last until noon, even on all seven days" {
+  var license = tavern()
+  impose(edit license, :duty, hours: daily(0, 12))
+  until = each(11, 12)
+  give(edit license, :condition(1), occasion((1, 5), (9, 5)), daily(0, until))
+  expect faults(license) == if until == 11 { [] } else { [(:condition(1), :runs_into_next_day)] }
 }

@@ -55,6 +55,44 @@ pub fn Quarters.without(self, other: Quarters) -> Quarters {
   Quarters { words }
 }
 
+// The quarters that are followed by one of these after `wait`. From the next dawn on, it looks in
+// `tomorrow`.
+pub fn Quarters.ahead(self, wait: Int, tomorrow: Quarters) -> Quarters {
+  require 1 <= wait <= 2
+  claim every it in 0..per_week {
+    later = week.wrap(it + wait)
+    result.has(it)
+      == if week.since_dawn(it) + wait < week.per_day { @has(later) } else { tomorrow.has(later) }
+  }
+
+  var words = @words
+  for i in 0..word_count {
+    next = if (i + 1) % words_per_day == 0 {
+      tomorrow.words[(i + 1) % word_count]
+    } else {
+      @words[i + 1]
+    }
+
+    words[i] = shifted(@words[i], next, wait)
+  }
+
+  Quarters { words }
+}
+
+fn shifted(word: Word, next: Word, wait: Int) -> Word {
+  require 1 <= wait <= 2
+  claim every place in 0..24 {
+    has_bit(result, place)
+      == if place + wait < per_word {
+        has_bit(word, place + wait)
+      } else {
+        has_bit(next, place + wait - per_word)
+      }
+  }
+
+  (word >> wait) | ((next & bits_below(wait)) << (per_word - wait))
+}
+
 pub fn Quarters.meets(self, other: Quarters) -> Bool { not @within(other).is_empty() }
 
 pub fn Quarters.includes(self, other: Quarters) -> Bool { other.without(self).is_empty() }

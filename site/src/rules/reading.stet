@@ -1,6 +1,6 @@
 // What an inspector would find allowed at one time, and the clauses that are responsible.
 import ./allowed
-import ./hours
+import ./calendar { Instant }
 import ./license { Activity, Area, Clause, Condition, License, Permission }
 import ./lights
 import ./meaning
@@ -30,29 +30,28 @@ pub fn Reading.role_of(self, clause: Clause) -> Role? {
   @citations.first_where(citation => citation.clause == clause)?.role
 }
 
-pub fn read_off(license: License, quarter: Quarter) -> Reading {
+pub fn read_off(license: License, now: Instant) -> Reading {
   claim result.areas.size == license.areas.items.size
   claim every place, area in license.areas.items {
     result.areas[place].id == area.id and every activity: Activity {
-      result.areas[place].allowed.has(activity)
-        == allowed.allows(license, activity, area.id, quarter)
+      result.areas[place].allowed.has(activity) == allowed.allows(license, activity, area.id, now)
     }
   }
 
   claim every place, area in license.areas.items {
-    result.areas[place].is_open == meaning.is_area_open(license, area.id, quarter)
-      and meaning.area_holds(license, area, quarter, result.areas[place].capacity)
+    result.areas[place].is_open == meaning.is_area_open(license, area.id, now)
+      and meaning.area_holds(license, area, now, result.areas[place].capacity)
       and every activity: Activity {
         result.areas[place].barred.has(activity)
-          == meaning.is_barred(license, activity, area.id, quarter)
+          == meaning.is_barred(license, activity, area.id, now)
       }
   }
 
-  claim result.is_open == meaning.is_open(license, quarter)
+  claim result.is_open == meaning.is_open(license, now)
   claim meaning.is_the_most(
     license,
     none,
-    quarter,
+    now,
     result.areas.sum(it => it.capacity),
     result.capacity,
   )
@@ -63,59 +62,58 @@ pub fn read_off(license: License, quarter: Quarter) -> Reading {
   // The certificate is lit by `role_of`, and the list under the strip is `citations`.
   claim every clause: Clause {
     every role: Role {
-      (result.role_of(clause) == role)
-        == lights.is_lit(license, clause, role, quarter, result.capacity)
+      (result.role_of(clause) == role) == lights.is_lit(license, clause, role, now, result.capacity)
     }
   }
 
   claim every citation in result.citations { result.role_of(citation.clause) == citation.role }
 
   Reading {
-    is_open: allowed.is_open(license, quarter),
-    capacity: allowed.capacity(license, quarter),
-    areas: license.areas.items.map(area => read_area(license, area, quarter)),
-    citations: cite(license, quarter),
+    is_open: allowed.is_open(license, now),
+    capacity: allowed.capacity(license, now),
+    areas: license.areas.items.map(area => read_area(license, area, now)),
+    citations: cite(license, now),
   }
 }
 
-fn read_area(license: License, area: Area, quarter: Quarter) -> AreaReading {
+fn read_area(license: License, area: Area, now: Instant) -> AreaReading {
   claim every activity: Activity {
-    result.barred.has(activity) == meaning.is_barred(license, activity, area.id, quarter)
+    result.barred.has(activity) == meaning.is_barred(license, activity, area.id, now)
   }
 
   AreaReading {
     id: area.id,
-    is_open: allowed.is_area_open(license, area.id, quarter),
-    capacity: allowed.area_capacity(license, area, quarter),
-    allowed: Activity.all.filter(activity => allowed.allows(license, activity, area.id, quarter)),
-    barred: Activity.all.filter(activity => is_barred(license, activity, area.id, quarter)),
+    is_open: allowed.is_area_open(license, area.id, now),
+    capacity: allowed.area_capacity(license, area, now),
+    allowed: Activity.all.filter(activity => allowed.allows(license, activity, area.id, now)),
+    barred: Activity.all.filter(activity => is_barred(license, activity, area.id, now)),
   }
 }
 
-fn is_barred(license: License, activity: Activity, area: Id, quarter: Quarter) -> Bool {
-  claim result == meaning.is_barred(license, activity, area, quarter)
+fn is_barred(license: License, activity: Activity, area: Id, now: Instant) -> Bool {
+  claim result == meaning.is_barred(license, activity, area, now)
 
-  license.permissions.items.any(it => it.grants(activity, area, quarter))
-    and allowed.is_area_open(license, area, quarter)
-    and not allowed.allows(license, activity, area, quarter)
+  license.permissions.items.any(it => it.grants(activity, area, now))
+    and allowed.is_area_open(license, area, now)
+    and not allowed.allows(license, activity, area, now)
 }
 
-fn cite(license: License, quarter: Quarter) -> List<Citation> {
-  spec total = allowed.capacity(license, quarter)
+fn cite(license: License, now: Instant) -> List<Citation> {
+  spec total = allowed.capacity(license, now)
   claim every it: Citation {
-    result.has(it) == lights.is_lit(license, it.clause, it.role, quarter, total)
+    result.has(it) == lights.is_lit(license, it.clause, it.role, now, total)
   }
 
-  opening_role = if hours.covers(license.opening, quarter) { Role.allows } else { :restricts }
+  opening_role = if license.opening_schedule().covers(now) { Role.allows } else { :restricts }
   var citations: List<Citation> = [Citation { clause: :opening, role: opening_role }]
   for permission in license.permissions.items {
-    if is_in_use(license, permission, quarter) {
+    if is_in_use(license, permission, now) {
       citations.push(Citation { clause: :permission(permission.id), role: :allows })
     }
   }
 
   for condition in license.conditions.items {
-    if is_responsible(license, condition, quarter) {
+    if is_responsible(license, condition, now) {
       role = if condition.effect == :duty { Role.requires } else { :restricts }
       citations.push(Citation { clause: :condition(condition.id), role })
     }
@@ -124,37 +122,37 @@ fn cite(license: License, quarter: Quarter) -> List<Citation> {
   citations
 }
 
-fn is_in_use(license: License, permission: Permission, quarter: Quarter) -> Bool {
-  claim result == lights.is_in_use(license, permission, quarter)
+fn is_in_use(license: License, permission: Permission, now: Instant) -> Bool {
+  claim result == lights.is_in_use(license, permission, now)
 
-  hours.covers(permission.hours, quarter)
-    and permission.areas.any(area => allowed.allows(license, permission.activity, area, quarter))
+  permission.schedule().covers(now)
+    and permission.areas.any(area => allowed.allows(license, permission.activity, area, now))
 }
 
 // A restriction is only cited while it takes something away. A duty that holds at all times is
 // never cited, since it says nothing about this hour in particular.
-fn is_responsible(license: License, condition: Condition, quarter: Quarter) -> Bool {
+fn is_responsible(license: License, condition: Condition, now: Instant) -> Bool {
   proved require license.conditions.items.has(condition)
-  claim result == lights.bites(license, condition, quarter, allowed.capacity(license, quarter))
+  claim result == lights.bites(license, condition, now, allowed.capacity(license, now))
 
-  if not condition.is_in_force(quarter) { return false }
+  if not condition.is_in_force(now) { return false }
   if condition.area is some(id) and not license.areas.has(id) { return false }
 
   match condition.effect {
     :duty => condition.hours is not none
-    :shut => hours.covers(license.opening, quarter)
+    :shut => license.opening_schedule().covers(now)
     :ban(activity) => license.areas.items.any(area => {
-      condition.governs(area.id, quarter) and is_barred(license, activity, area.id, quarter)
+      condition.governs(area.id, now) and is_barred(license, activity, area.id, now)
     })
-    :limit(people) => capacity_if_open(license, condition.area, quarter) == people
+    :limit(people) => capacity_if_open(license, condition.area, now) == people
   }
 }
 
-fn capacity_if_open(license: License, place: Id?, quarter: Quarter) -> Int? {
-  if not allowed.is_open(license, quarter) { return none }
-  id = place else return allowed.capacity(license, quarter)
-  if not allowed.is_area_open(license, id, quarter) { return none }
-  allowed.area_capacity(license, try license.areas.get(id), quarter)
+fn capacity_if_open(license: License, place: Id?, now: Instant) -> Int? {
+  if not allowed.is_open(license, now) { return none }
+  id = place else return allowed.capacity(license, now)
+  if not allowed.is_area_open(license, id, now) { return none }
+  allowed.area_capacity(license, try license.areas.get(id), now)
 }
 
 // Returns the nearest time at which the reading changes, looking forward for a `direction` of 1 and
@@ -162,7 +160,10 @@ fn capacity_if_open(license: License, place: Id?, quarter: Quarter) -> Int? {
 pub fn next_change(license: License, from: Quarter, direction: Int) -> Quarter? {
   for distance in 1..=week.per_week {
     quarter = week.wrap(from + direction * distance)
-    if read_off(license, quarter) != read_off(license, week.wrap(quarter - 1)) { return quarter }
+    if read_off(license, Instant { quarter })
+        != read_off(license, Instant { quarter: week.wrap(quarter - 1) }) {
+      return quarter
+    }
   }
 
   none

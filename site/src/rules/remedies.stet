@@ -43,7 +43,7 @@ pub fn offered(license: License, problem: Problem) -> List<Remedy> {
 
     // These need a decision. Trimming would also take hours from areas that aren't at fault.
     :permitted_twice | :breaks(:outdoor_music) | :limit_over_capacity => []
-    :limit_over_total | :no_area | :no_time => []
+    :limit_over_total | :no_area | :no_time | :clash(_, _) | :lost_occasion(_) => []
     :runs_into_next_day | :cited_in_title | :broken(_) => []
   }
 }

@@ -1,8 +1,10 @@
 // A clause's hours through the year: its usual lines, and those that replace them on occasions.
-import ./calendar { Instant }
+import ./calendar { Instant, Setting }
 import ./hours { Period }
 import ./occasions { Occasion }
+import ./quarters { Quarters }
 import ./roll { Id }
+import ./soundness
 import ./week
 
 pub data OccasionHours { occasion: Id, lines: List<Period> }
@@ -39,6 +41,31 @@ pub fn Schedule.lines_on(self, occasions: [Occasion]) -> [Period] {
 pub fn Schedule.covers(self, now: Instant) -> Bool {
   @lines_on(now.setting.today).any(it => it.covers_from_today(now.quarter))
     or @lines_on(now.setting.yesterday).any(it => it.covers_from_yesterday(now.quarter))
+}
+
+// What it covers on a date with this setting, for each day of the week that the date might be.
+pub fn Schedule.quarters(self, setting: Setting) -> Quarters {
+  claim every quarter in 0..week.per_week {
+    result.has(quarter) == @covers(Instant { quarter, setting })
+  }
+
+  quarters.of_any(@lines_on(setting.today), quarters.from_today)
+    .plus(quarters.of_any(@lines_on(setting.yesterday), quarters.from_yesterday))
+}
+
+// Lines only overlap within one set, so yesterday's count only if they're from the same one.
+pub fn Schedule.overlaps(self, setting: Setting) -> Quarters {
+  claim every quarter in 0..week.per_week {
+    result.has(quarter) == not soundness.are_apart(self, Instant { quarter, setting })
+  }
+
+  lines = @lines_on(setting.today)
+  if lines.size < 2 { return quarters.empty }
+  if @prevailing(setting.yesterday) == @prevailing(setting.today) {
+    quarters.of_several(lines, quarters.of_line)
+  } else {
+    quarters.of_several(lines, quarters.from_today)
+  }
 }
 
 // Where one set of lines holds both today and yesterday, they read as any weekly hours do.

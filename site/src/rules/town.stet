@@ -1,5 +1,6 @@
 // The Borough of Tollmouth and its bylaws, all of which are invented.
-import ./week { Quarter, clock, time_of }
+import ./hours { Period }
+import ./week { Day, clock }
 
 pub const name = "Borough of Tollmouth"
 
@@ -15,8 +16,10 @@ pub table Bylaw | number: Int | title: Str         | text: Str {
 pub const proof_of_age_code = "C1"
 pub const door_staff_code = "D1"
 
-pub fn is_dead_hour(quarter: Quarter) -> Bool { clock(3) <= time_of(quarter) < clock(6) }
+pub const dead_hours = nightly(3, 6)
+pub const quiet_hours = nightly(22, 9)
+pub const door_staff_hours = nightly(1, 6)
 
-pub fn is_quiet_hour(quarter: Quarter) -> Bool { not (clock(9) <= time_of(quarter) < clock(22)) }
-
-pub fn needs_door_staff(quarter: Quarter) -> Bool { clock(1) <= time_of(quarter) < clock(6) }
+fn nightly(from: Int, until: Int) -> Period {
+  Period { days: Day.all, from: clock(from), until: clock(until) }
+}
