@@ -8,7 +8,8 @@ const per_word = 24
 const words_per_day = 4
 const word_count = 28
 
-type Word = u32 where it < 1 << per_word
+// In a browser, an array of these is much quicker to make than one of u32s.
+type Word = Int where 0 <= it < 1 << per_word
 type Place = Int where 0 <= it < per_word
 
 pub type Quarters { words: [Word; word_count] }
@@ -119,7 +120,7 @@ pub fn on_days(is_chosen: pure fn(Day) -> Bool, start: Int, end: Int) -> Quarter
 fn bits_below(limit: Int) -> Word {
   claim every place in 0..24 { has_bit(result, place) == (place < limit) }
 
-  (u32(1) << limit.clamp(0, per_word)) - 1
+  (1 << limit.clamp(0, per_word)) - 1
 }
 
 pub fn from_today(line: Period) -> Quarters {

@@ -49,8 +49,10 @@ pub fn Schedule.quarters(self, setting: Setting) -> Quarters {
     result.has(quarter) == @covers(Instant { quarter, setting })
   }
 
-  quarters.of_any(@lines_on(setting.today), quarters.from_today)
-    .plus(quarters.of_any(@lines_on(setting.yesterday), quarters.from_yesterday))
+  own = quarters.of_any(@lines_on(setting.today), quarters.from_today)
+  still_running = @lines_on(setting.yesterday).filter(it => it.end() > week.per_day)
+  if still_running.is_empty() { return own }
+  own.plus(quarters.of_any(still_running, quarters.from_yesterday))
 }
 
 // Lines only overlap within one set, so yesterday's count only if they're from the same one.
