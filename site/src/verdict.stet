@@ -13,7 +13,7 @@ pub view Verdict() {
         view label() {
           <Icon name={icons.triangle_alert}/> {desk.problems.size.with_noun("problem", "problems")}
         }
-        for problem in desk.problems key (problem.clause, problem.fault) {
+        for problem in desk.problems key (problem.clause, problem.fault, problem.cause) {
           <menus.MenuItem on.click={place.go_to(problem.clause)}>
             <span class="problem">
               <b>

@@ -9,14 +9,23 @@ import ../rules/remedies
 import ../rules/week { Quarter }
 
 pub view Flags(clause: Clause) {
-  for problem in desk.problems.filter(it => it.clause == clause) key problem.fault {
+  for problem in desk.problems.filter(it => it.clause == clause)
+      key (problem.fault, problem.cause) {
     <Flag problem={problem}/>
   }
 }
 
 view Flag(problem: Problem) {
   <div class="flag">
-    <Icon name={if problem.fault is :broken(_) { icons.unlink } else { icons.triangle_alert }}/>
+    <Icon
+      name={
+        if problem.fault is :broken(_) | :lost_occasion(_) {
+          icons.unlink
+        } else {
+          icons.triangle_alert
+        }
+      }
+    />
     <p>{advice.explain(desk.license, problem)}</p>
     <div class="remedies">
       for remedy in remedies.offered(desk.license, problem) key remedy {

@@ -1,29 +1,36 @@
 // Says what a problem is, in the officer's terms.
-import ./calendar { Instant }
+import ./blame { Spell }
+import ./calendar { Setting }
+import ./conflicts { hours_in_force }
 import ./hours
 import ./license { Clause, License, Permission, Piece }
 import ./names
+import ./occasions { Yearday }
 import ./phrases
 import ./problems { Problem }
+import ./quarters
 import ./roll { Id }
 import ./town { Bylaw }
-import ./week { Quarter }
+import ./week
 
 pub fn explain(license: License, problem: Problem) -> Text {
   subject = names.title(license, problem.clause)
-  when = phrases.when(hours.from_quarters(problem.quarters))
+  when = times(license, problem)
   match problem.fault {
-    :nowhere_open => "These hours say open, but nowhere is open {when}, because of {closures(license, problem.quarters)}."
+    :nowhere_open => "These hours say open, but nowhere is open {when}, because of {closures(license, problem.spells)}."
     :no_area => "{subject} is permitted in no area. Choose one, or delete the activity."
     :no_time => "These hours cover no time. They need a line with at least one day."
     :outside_opening => "{subject} runs while the premises are closed, {when}."
     :overlapping_lines => "Two lines of these hours overlap, {when}."
-    :clash(one, other) => "“{names.occasion(license, one)}” and “{names.occasion(license, other)}” both give hours for the same date."
+    :clash(one, other) => "“{names.occasion(license, one)}” and “{names.occasion(license, other)}” both give it hours {phrases.on_dates(problem.dates else [])}. One has to be shorter, and lie wholly within the other."
     :lost_occasion(id) =>
       "It has hours for the occasion “{names.occasion(license, id)}”, which has been deleted."
     :runs_into_next_day => {
-      lines = license.hours_of(problem.clause).filter(period => period.runs_into_next_day())
-      "The time {phrases.when(lines)} runs into the next day. A day’s own hours start at 06:00."
+      set = problem.cause.today.first()?.id
+      lines = license.hours_of(problem.clause, occasion: set)
+        .filter(period => period.runs_into_next_day(is_occasional: set is not none))
+      whose = if set is some(id) { ", in the hours for {names.occasion(license, id)}," } else { "" }
+      "The time {phrases.when(lines)}{whose} runs into the next day. A day’s own hours start at 06:00."
     }
     :permitted_twice => "{subject} is already permitted by {culprits(license, problem)}, {when}."
     :left_nowhere =>
@@ -36,6 +43,34 @@ pub fn explain(license: License, problem: Problem) -> Text {
     :breaks(bylaw) => "{breach(bylaw)} {when}, against Bylaw {bylaw.number}."
     :broken(piece) => explain_reference(license, piece)
   }
+}
+
+// Gives a problem's times and weekdays, and its dates if it doesn't come on all of them.
+fn times(license: License, problem: Problem) -> Text {
+  weekly = phrases.when(hours.from_quarters(problem.quarters))
+  dates = problem.dates else return weekly
+  cause = occasions_named(license, problem.cause)
+  if dates is [only] {
+    bitten = Set.of(problem.quarters)
+    lines = hours.lines_by_day(
+      (day, position) => position < week.per_day and bitten.has(week.after_dawn(day, position))
+    )
+    return phrases.when_date_is(lines, "{phrases.yearday(Yearday.numbered(only))}{cause}")
+  }
+
+  if problem.is_usual() and occasions.per_year / 2 < dates.size < occasions.per_year {
+    return "{weekly}, except {phrases.on_dates(occasions.dates_where(date => not dates.has(date)))}"
+  }
+
+  "{weekly}, {phrases.on_dates(dates)}{cause}"
+}
+
+// Gives " (Fair and the day after Winter)", or nothing for the usual week.
+fn occasions_named(license: License, cause: Setting) -> Text {
+  parts = cause.today.map(it => names.occasion(license, it.id))
+    + cause.yesterday.map(it => "the day after {names.occasion(license, it.id)}")
+    + cause.tomorrow.map(it => "the day before {names.occasion(license, it.id)}")
+  if parts.is_empty() { "" } else { " ({phrases.listed(parts)})" }
 }
 
 table breach(bylaw: Bylaw) -> Str {
@@ -62,54 +97,56 @@ fn culprits(license: License, problem: Problem) -> Text {
   :permission(id) = problem.clause else return ""
   permission = license.permissions.get(id) else return ""
   clauses = if problem.fault == :permitted_twice {
-    earlier_grants(license, permission, problem.quarters)
+    earlier_grants(license, permission, problem.spells)
   } else {
-    obstacles(license, permission, problem.quarters)
+    obstacles(license, permission, problem.spells)
   }
 
   phrases.listed(clauses.map(clause => names.full(license, clause)))
 }
 
-fn earlier_grants(license: License, permission: Permission, quarters: [Quarter]) -> List<Clause> {
-  earlier = license.permissions.items.filter(other => {
-    other.id < permission.id
-      and permission.areas.any(
-        area => quarters.any(now => other.grants(permission.activity, area, Instant {
-          quarter: now,
-        }))
-      )
-  })
+fn earlier_grants(license: License, permission: Permission, spells: [Spell]) -> List<Clause> {
+  earlier = conflicts.rivals(license, permission)
+    .filter(other => spells.any(it => other.schedule().quarters(it.scene.setting).meets(it.times)))
 
   earlier.map(other => Clause.permission(other.id))
 }
 
-fn obstacles(license: License, permission: Permission, quarters: [Quarter]) -> List<Clause> {
+fn obstacles(license: License, permission: Permission, spells: [Spell]) -> List<Clause> {
   stopping = license.conditions.items.filter(condition => {
     (condition.effect == :shut or condition.effect == :ban(permission.activity))
-      and permission.areas.any(area => quarters.any(now => condition.governs(area, Instant {
-        quarter: now,
-      })))
+      and permission.areas.any(area => condition.reaches(area))
+      and spells.any(it => hours_in_force(condition, it.scene.setting).meets(it.times))
   })
 
   stopping.map(condition => Clause.condition(condition.id))
 }
 
 // Names the conditions that leave nowhere open, as in "conditions 5, 10 and 11".
-fn closures(license: License, quarters: [Quarter]) -> Text {
-  ids = Set.of(quarters.flat_map(now => closures_at(license, now)))
+fn closures(license: License, spells: [Spell]) -> Text {
+  ids = Set.of(spells.flat_map(spell => closures_in(license, spell)))
   closing = license.conditions.items.filter(it => ids.has(it.id))
   numbers = phrases.listed(closing.map(it => names.label(license, :condition(it.id))))
   if closing.size == 1 { "condition {numbers}" } else { "conditions {numbers}" }
 }
 
 // The closures of single areas are only to blame if between them they shut every one.
-fn closures_at(license: License, now: Quarter) -> List<Id> {
-  in_force = license.conditions.items.filter(
-    it => it.effect == :shut and it.is_in_force(Instant { quarter: now })
-  )
-  is_each_shut = license.areas.items.all(area => in_force.any(it => it.area == area.id))
-  to_blame = in_force.filter(it => {
-    if it.area is some(id) { is_each_shut and license.areas.has(id) } else { true }
+fn closures_in(license: License, spell: Spell) -> List<Id> {
+  setting = spell.scene.setting
+  shutting = license.conditions.items.filter(it => it.effect == :shut)
+  var each_shut = spell.times
+  for area in license.areas.items {
+    own = shutting.filter(it => it.area == area.id)
+    each_shut = each_shut.within(quarters.of_any(own, it => hours_in_force(it, setting)))
+  }
+
+  to_blame = shutting.filter(it => {
+    in_force = hours_in_force(it, setting)
+    if it.area is some(id) {
+      license.areas.has(id) and in_force.meets(each_shut)
+    } else {
+      in_force.meets(spell.times)
+    }
   })
 
   to_blame.map(it => it.id)

@@ -1,4 +1,4 @@
-import ./fixtures { bar, daily, impose, permit, tavern, terrace, weekly }
+import ./fixtures { bar, daily, give, impose, occasion, permit, tavern, terrace, weekly }
 
 test "a conflict is explained with its times and the other clause" {
   var license = tavern()
@@ -28,4 +28,70 @@ test "only the closures that leave nowhere open are named, by their present numb
 
   license.areas.delete(terrace)
   expect explain(license, problems.find(license)[0]).ends_with("because of conditions 3 and 4.")
+}
+
+fn explained(license: License) -> List<Text> {
+  problems.find(license).map(it => explain(license, it))
+}
+
+const winter = occasion((1, 10), (31, 3), name: "Winter", id: 1)
+const fair = occasion((31, 12), (31, 12), name: "Fair", id: 2)
+
+test "a season's problem is flagged once, and not again for a date within it" {
+  var license = tavern()
+  permit(edit license, :films, [terrace], weekly([:friday], 19, 22))
+  impose(edit license, :shut, area: terrace, hours: daily(22, 9))
+  give(edit license, :condition(1), winter, daily(20, 9))
+  give(edit license, :opening, fair, daily(11, 1))
+  expect explained(license) == [
+    "Film screening has nowhere to take place from 20:00 to 22:00 on Friday, from 1 October to 31 March (Winter), because of condition 1.",
+  ]
+}
+
+test "a usual week's problem is flagged once, with any dates that are spared" {
+  var license = tavern()
+  permit(edit license, :dancing, [bar], weekly([:friday], 10, 23))
+  give(edit license, :opening, winter, daily(12, 0))
+  usual = "Dancing runs while the premises are closed, from 10:00 to 12:00 on Friday"
+  expect explained(license) == ["{usual}."]
+  give(edit license, :opening, fair, daily(10, 0))
+  expect explained(license) == ["{usual}, except on 31 December."]
+  give(edit license, :opening, fair, daily(10, 22))
+  expect explained(license) == [
+    "{usual}, except on 31 December.",
+    "Dancing runs while the premises are closed, from 22:00 to 23:00 when 31 December (Fair) is a Friday.",
+  ]
+}
+
+test "a missing Proof of age is one problem, but each set's own overlap is another" {
+  var license = tavern()
+  permit(edit license, :alcohol, [bar], daily(19, 23) + daily(22, 23))
+  give(edit license, :permission(1), winter, daily(12, 23) + daily(22, 23))
+  expect explained(license) == [
+    "Two lines of these hours overlap, from 22:00 to 23:00 every day, from 1 April to 30 September.",
+    "Two lines of these hours overlap, from 22:00 to 23:00 every day, from 1 October to 31 March (Winter).",
+    "Alcohol is sold without the standard Proof of age condition from 19:00 to 23:00 every day, against Bylaw 4.",
+  ]
+}
+
+test "a line that runs out of an occasion is blamed for the day after" {
+  var license = tavern()
+  permit(edit license, :films, [terrace], daily(12, 15))
+  impose(edit license, :shut, area: terrace, hours: daily(22, 9))
+  license.occasions.add(winter)
+  give(edit license, :condition(1), fair, daily(22, 13))
+  expect explained(license) == [
+    "Film screening has nowhere to take place from 12:00 to 13:00 when 1 January (the day after Fair) is any day of the week, because of condition 1.",
+  ]
+}
+
+test "an occasion's early line and a clash name their occasions" {
+  var license = tavern()
+  impose(edit license, :duty, hours: daily(22, 9))
+  give(edit license, :condition(1), winter, daily(0, 12))
+  give(edit license, :condition(1), occasion((30, 3), (1, 10), name: "Summer", id: 2), [])
+  expect explained(license) == [
+    "“Winter” and “Summer” both give it hours from 30 March to 31 March and on 1 October. One has to be shorter, and lie wholly within the other.",
+    "The time from 00:00 to 12:00 every night, in the hours for Winter, runs into the next day. A day’s own hours start at 06:00.",
+  ]
 }

@@ -68,14 +68,18 @@ pub fn repeated(license: License, permission: Permission, setting: Setting) -> Q
         and not soundness.is_the_first(license, permission, now))
   }
 
-  earlier = license.permissions.items.filter(other => {
+  earlier = rivals(license, permission)
+  if earlier.is_empty() { return empty }
+  permitted(permission, setting).within(of_any(earlier, other => permitted(other, setting)))
+}
+
+// The earlier permissions for the same activity in any of the same areas.
+pub fn rivals(license: License, permission: Permission) -> List<Permission> {
+  license.permissions.items.filter(other => {
     other.id < permission.id
       and other.activity == permission.activity
       and permission.areas.any(area => other.areas.has(area))
   })
-
-  if earlier.is_empty() { return empty }
-  permitted(permission, setting).within(of_any(earlier, other => permitted(other, setting)))
 }
 
 pub fn left_nowhere(license: License, permission: Permission, setting: Setting) -> Quarters {
@@ -224,7 +228,7 @@ fn in_force(
   of_any(license.conditions.items.filter(is_of_kind), it => hours_in_force(it, setting))
 }
 
-fn hours_in_force(condition: Condition, setting: Setting) -> Quarters {
+pub fn hours_in_force(condition: Condition, setting: Setting) -> Quarters {
   claim every quarter in 0..per_week {
     result.has(quarter) == meaning.is_in_force(condition, Instant { quarter, setting })
   }

@@ -13,17 +13,22 @@ fn falls_in(occasion: Occasion, day: time.Date) -> Bool {
   if first <= last { first <= it and it <= last } else { first <= it or it <= last }
 }
 
-// For each quarter from the first day's dawn, the set of each line that's running.
-fn running(license: License, clause: Clause, days: [time.Date]) -> List<List<Id?>> {
+// Whose lines a clause has on each day.
+fn sets_on(license: License, clause: Clause, days: [time.Date]) -> List<Id?> {
   leap_year = date("2028-01-01").through(date("2028-12-31"))
   given = license.schedule_of(clause).occasional.map(it => it.occasion)
   ranked = license.occasions.items
     .filter(it => given.has(it.id))
     .sorted_by(it => (leap_year.count(day => falls_in(it, day)), it.id))
 
+  days.map(day => ranked.first_where(it => falls_in(it, day))?.id)
+}
+
+// For each quarter from the first day's dawn, the set of each line that's running.
+fn running(license: License, clause: Clause, days: [time.Date], sets: [Id?]) -> List<List<Id?>> {
   var found = List.filled((days.size + 1) * 96, List<Id?>())
   for i, day in days {
-    set = ranked.first_where(it => falls_in(it, day))?.id
+    set = sets[i]
     for line in license.hours_of(clause, occasion: set) {
       if not line.days.has(Day.all[day.weekday() - 1]) { continue }
       var now = i * 96
@@ -46,7 +51,8 @@ fn modeled(license: License, days: [time.Date]) -> List<List<(Clause, Fault)>> {
     :condition(3), :condition(4),
   ]
 
-  sets = clauses.map(it => running(license, it, days))
+  days_sets = clauses.map(it => sets_on(license, it, days))
+  sets = List.filled_by(clauses.size, i => running(license, clauses[i], days, days_sets[i]))
   List.filled_by((days.size - 2) * 96, step => {
     now = step + 96
     hour = (now + 24) % 96 / 4
@@ -81,24 +87,42 @@ fn modeled(license: License, days: [time.Date]) -> List<List<(Clause, Fault)>> {
 
     var faults = rules.filter(it => it.2).map(it => (it.0, it.1))
     for i, clause in clauses {
-      if Set.of(sets[i][now]).size < sets[i][now].size { faults.push((clause, :overlapping_lines)) }
+      // Two of yesterday's lines were already overlapping yesterday, so that's not flagged again.
+      if sets[i][now].count(it => it == days_sets[i][now / 96]) > 1 {
+        faults.push((clause, :overlapping_lines))
+      }
     }
 
     faults
   })
 }
 
-test "the conflicts are those that walking the calendar finds" (seed: u32) {
+test "at each time of each date, the problems are those that walking the calendar finds" (
+  seed: u32,
+) {
   set_time_limit(5m)
   license = fixtures.drawn(seed)
-  var expected = Set<(Clause, Fault)>()
+  found = problems.find(license).filter(it => it.fault != :runs_into_next_day)
+  var seen = Set<(Clause, Fault)>()
   for days in fixtures.runs_of_dates() {
-    for faults in modeled(license, days) {
-      for fault in faults { expected.add(fault) }
+    expected = modeled(license, days)
+    for i, day in days[1..days.size - 1] {
+      setting = calendar.setting_on(license.occasions.items, day)
+      spells = found.flat_map(problem => {
+        problem.spells
+          .filter(it => it.scene.setting == setting)
+          .map(it => ((problem.clause, problem.fault), it.times))
+      })
+
+      for position in 0..96 {
+        quarter = (day.weekday() * 96 - 72 + position) % 672
+        biting = spells.filter(it => it.1.has(quarter)).map(it => it.0)
+        faults = expected[i * 96 + position]
+        expect biting.size == faults.size and faults.all(it => biting.has(it))
+        for fault in faults { seen.add(fault) }
+      }
     }
   }
 
-  timed = problems.find(license)
-    .filter(it => not it.quarters.is_empty() and it.fault != :runs_into_next_day)
-  expect Set.of(timed.map(it => (it.clause, it.fault))) == expected
+  expect found.all(it => it.quarters.is_empty() or seen.has((it.clause, it.fault)))
 }

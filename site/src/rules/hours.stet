@@ -21,8 +21,12 @@ pub fn Period.start(self) -> Time { (@from - dawn).floor_mod(per_day) }
 
 pub fn Period.end(self) -> Int { @start() + @length() }
 
+pub fn Period.reaches(self, day: Day, position: Int) -> Bool {
+  @start() <= position < @end() and @days.has(day)
+}
+
 pub fn Period.covers_from_today(self, quarter: Quarter) -> Bool {
-  @start() <= week.since_dawn(quarter) < @end() and @days.has(week.licensing_day(quarter))
+  @reaches(week.licensing_day(quarter), week.since_dawn(quarter))
 }
 
 pub fn Period.covers_from_yesterday(self, quarter: Quarter) -> Bool {
@@ -66,13 +70,7 @@ pub fn from_quarters(quarters: [Quarter]) -> List<Period> {
   var periods = List<Period>()
   for stretch in stretches(quarters) {
     day = week.licensing_day(stretch.start)
-    from = week.time_of(stretch.start)
-    until = week.time_of(stretch.end())
-    if edit periods.first_where(it => it.from == from and it.until == until) is some(period) {
-      period.days.push(day)
-    } else {
-      periods.push(Period { days: [day], from, until })
-    }
+    add_day(edit periods, day, week.time_of(stretch.start), week.time_of(stretch.end()))
   }
 
   periods
@@ -88,6 +86,40 @@ fn cut_at_dawn(period: Period) -> List<Period> {
   if not period.runs_into_next_day() { return [period] }
   next_days = Day.all.filter(day => period.days.has(day.previous))
   [Period { ..period, until: dawn }, Period { days: next_days, from: dawn, until: period.until }]
+}
+
+// Writes lines that each start on the day that they're for, which matters where the next day may
+// have other hours. Positions count from that day's dawn, and a stretch that would start in the
+// next day is left out.
+pub fn lines_by_day(holds: fn(Day, Int) -> Bool) -> List<Period> {
+  var lines = List<Period>()
+  for day in Day.all {
+    var start = 0
+    while start < per_day {
+      var end = start
+      while end < 2 * per_day - 1 and holds(day, end) { end += 1 }
+      if end == start {
+        start += 1
+        continue
+      }
+
+      // A line lasts a day at most, and the one that takes over has to start today too.
+      if end - start > per_day { end -= per_day }
+      add_day(edit lines, day, (start + dawn) % per_day, (end + dawn) % per_day)
+      start = end
+    }
+  }
+
+  lines
+}
+
+// Days that have the same times share a line.
+fn add_day(edit lines: List<Period>, day: Day, from: Time, until: Time) {
+  if edit lines.first_where(it => it.from == from and it.until == until) is some(line) {
+    line.days.push(day)
+  } else {
+    lines.push(Period { days: [day], from, until })
+  }
 }
 
 data Stretch { start: Quarter, length: Int }

@@ -52,3 +52,13 @@ test "a period that runs over the end of the week is written back whole" {
   expect from_quarters(week.quarters_where(_ => true))
     == [Period { days: Day.all, from: clock(6), until: clock(6) }]
 }
+
+test "lines that are written day by day give each day just what it had, once" (lines: [Period; 3]) {
+  rewritten = lines_by_day((day, position) => lines.any(it => it.reaches(day, position)))
+  for quarter in 0..per_week {
+    expect rewritten.count(it => it.covers_from_today(quarter))
+      == min(1, lines.count(it => it.covers_from_today(quarter)))
+    expect rewritten.count(it => it.covers_from_yesterday(quarter))
+      == min(1, lines.count(it => it.covers_from_yesterday(quarter)))
+  }
+}

@@ -50,6 +50,17 @@ pub fn Occasion.includes(self, date: DateNumber) -> Bool {
   (date - @first.number()).floor_mod(per_year) < @length()
 }
 
+pub fn Occasion.dates(self) -> List<DateNumber> { dates_where(date => @includes(date)) }
+
+pub fn dates_where(holds: fn(DateNumber) -> Bool) -> List<DateNumber> {
+  var found = List<DateNumber>()
+  for date in 0..per_year {
+    if holds(date) { found.push(date) }
+  }
+
+  found
+}
+
 // The occasion of lower rank prevails: the shorter, and then the one that was added first.
 pub fn Occasion.rank(self) -> (Int, Id) { (@length(), @id) }
 

@@ -1,7 +1,7 @@
 // How days, times and lists are put into English.
 import time as calendar
 import ./hours { Period }
-import ./occasions { Yearday }
+import ./occasions { DateNumber, Yearday, per_year }
 import ./week { Day, Quarter, Time, dawn, per_hour }
 
 pub fn time(value: Time) -> Text {
@@ -9,9 +9,9 @@ pub fn time(value: Time) -> Text {
 }
 
 // Gives "a", "a and b" or "a, b and c".
-pub fn listed(items: [Text]) -> Text {
+pub fn listed(items: [Text], joiner: Str = "and") -> Text {
   last = items.last() else return ""
-  if items.size == 1 { last } else { "{items[..items.size - 1].join(", ")} and {last}" }
+  if items.size == 1 { last } else { "{items[..items.size - 1].join(", ")} {joiner} {last}" }
 }
 
 // Splits days into runs of neighbors. A run can pass from Sunday to Monday.
@@ -32,7 +32,7 @@ fn runs(chosen: [Day]) -> List<List<Day>> {
 }
 
 // Gives "Friday and Saturday", "Sunday to Thursday" or "every day".
-pub fn days(chosen: [Day], is_short: Bool = false) -> Text {
+pub fn days(chosen: [Day], is_short: Bool = false, joiner: Str = "and") -> Text {
   if chosen.is_empty() { return "no days" }
   if Day.all.all(day => chosen.has(day)) { return "every day" }
 
@@ -46,7 +46,7 @@ pub fn days(chosen: [Day], is_short: Bool = false) -> Text {
     }
   }
 
-  listed(parts)
+  listed(parts, joiner: joiner)
 }
 
 pub fn span(period: Period) -> Text { "{time(period.from)}–{time(period.until)}" }
@@ -89,4 +89,38 @@ pub fn yearday(date: Yearday) -> Text { "{date.day} {month(date.month)}" }
 // Gives "31 December" or "1 October to 31 March".
 pub fn dates(first: Yearday, last: Yearday) -> Text {
   if first == last { yearday(first) } else { "{yearday(first)} to {yearday(last)}" }
+}
+
+// Gives "on 1 May and from 1 October to 31 March". A run can pass over the year's end.
+pub fn on_dates(chosen: [DateNumber]) -> Text {
+  if chosen.size == per_year { return "all year" }
+  members = Set.of(chosen)
+  var parts = List<Text>()
+  for first in chosen {
+    if members.has((first - 1).floor_mod(per_year)) { continue }
+    var last = first
+    while members.has((last + 1) % per_year) { last = (last + 1) % per_year }
+    run = dates(Yearday.numbered(first), Yearday.numbered(last))
+    parts.push(if first == last { "on {run}" } else { "from {run}" })
+  }
+
+  listed(parts)
+}
+
+// Gives "from 22:00 to 02:00 when 1 May is a Friday or Saturday".
+pub fn when_date_is(periods: [Period], date: Str) -> Text {
+  var parts = List<Text>()
+  for period in periods {
+    night = if period.from < dawn { " at night" } else { "" }
+    subject = if parts.is_empty() { "{date} is" } else { "it’s" }
+    weekdays = if Day.all.all(day => period.days.has(day)) {
+      "any day of the week"
+    } else {
+      "a {days(period.days, joiner: "or")}"
+    }
+
+    parts.push("from {time(period.from)} to {time(period.until)}{night} when {subject} {weekdays}")
+  }
+
+  parts.join(", and ")
 }

@@ -1,10 +1,11 @@
 // Finds the conflicts and broken references in a license, each with the clause that it's written
 // in.
+import ./blame { Spell, whenever }
 import ./calendar { Scene, Setting }
 import ./conflicts
-import ./hours { covers }
 import ./license { Clause, Condition, License, Permission, Piece }
-import ./quarters { Quarters }
+import ./occasions { DateNumber, Occasion }
+import ./quarters
 import ./roll { Id }
 import ./schedule { Schedule }
 import ./soundness
@@ -31,8 +32,17 @@ pub type Fault =
   | broken(Piece)
   | lost_occasion(Id)
 
-// `quarters` is when the conflict bites, and is empty for a fault that has nothing to do with time.
-pub data Problem { clause: Clause, fault: Fault, quarters: List<Quarter> = [] }
+pub data Problem {
+  clause: Clause,
+  fault: Fault,
+  quarters: List<Quarter> = [],  // When it bites, or empty if it has nothing to do with time.
+  dates: List<DateNumber>? = none,  // None is every date.
+  cause: Setting = Setting {},  // The occasions that bring it about, on its dates or beside them.
+  spells: List<Spell> = [],  // Just when it bites on each of its dates.
+}
+
+// Whether it's a problem of the usual week, though some dates may be spared.
+pub fn Problem.is_usual(self) -> Bool { @cause == Setting {} }
 
 pub data Assessment { problems: List<Problem>, is_draft: Bool }
 
@@ -198,7 +208,7 @@ fn in_set_hours(
 
   only_if(clause, :no_time, covers_no_time(license, year, schedule))
     + in_schedule(license, year, clause, schedule)
-    + overruns(license, clause, schedule)
+    + overruns(license, year, clause, schedule)
 }
 
 fn in_schedule(
@@ -214,27 +224,12 @@ fn in_schedule(
   claim every problem in result { problem.clause == clause }
 
   lost_occasions(license, clause, schedule)
-    + clashes(license, clause, schedule)
+    + clashes(license, year, clause, schedule)
     + whenever(license, year, clause, :overlapping_lines, it => schedule.overlaps(it))
 }
 
 fn only_if(clause: Clause, fault: Fault, is_wrong: Bool) -> List<Problem> {
   if is_wrong { [Problem { clause, fault }] } else { [] }
-}
-
-// Returns one problem that has all the times at which a fault bites, if there are any.
-fn whenever(
-  license: License,
-  year: [Scene],
-  clause: Clause,
-  fault: Fault,
-  times_on: pure fn(Setting) -> Quarters,
-) -> List<Problem> {
-  claim result.is_empty() == every scene in year { times_on(scene.setting).is_empty() }
-  claim every problem in result { problem.clause == clause }
-
-  times = quarters.of_any(year, scene => times_on(scene.setting))
-  if times.is_empty() { [] } else { [Problem { clause, fault, quarters: times.list() }] }
 }
 
 fn covers_no_time(license: License, year: [Scene], schedule: Schedule) -> Bool {
@@ -256,33 +251,68 @@ fn lost_occasions(license: License, clause: Clause, schedule: Schedule) -> List<
   found
 }
 
-fn clashes(license: License, clause: Clause, schedule: Schedule) -> List<Problem> {
+fn clashes(license: License, year: [Scene], clause: Clause, schedule: Schedule) -> List<Problem> {
   claim result.is_empty() == soundness.has_no_clash(license, schedule)
   claim every problem in result { problem.clause == clause }
 
   giving = license.occasions.items.filter(it => schedule.has(it.id))
   giving.flat_map(one => {
     others = giving.filter(other => one.id < other.id and one.clashes_with(other))
-    others.map(other => Problem { clause, fault: :clash(one.id, other.id) })
+    others.map(other => clash(year, clause, one, other))
   })
 }
 
-fn overruns(license: License, clause: Clause, schedule: Schedule) -> List<Problem> {
+// It has dates, but no times.
+fn clash(year: [Scene], clause: Clause, one: Occasion, other: Occasion) -> Problem {
+  claim result.clause == clause
+
+  shared = year.filter(it => it.setting.today.has(one) and it.setting.today.has(other))
+  spells = shared.map(scene => Spell { scene, times: quarters.empty })
+  cause = Setting { today: [one, other] }
+  Problem { clause, fault: :clash(one.id, other.id), dates: blame.dates_of(spells), cause, spells }
+}
+
+fn overruns(license: License, year: [Scene], clause: Clause, schedule: Schedule) -> List<Problem> {
   claim result.is_empty() == soundness.has_no_overrun(license, schedule)
   claim every problem in result { problem.clause == clause }
 
   giving = license.occasions.items.filter(it => schedule.has(it.id))
-  lines = schedule.usual.filter(period => period.runs_into_next_day()) + giving.flat_map(
-    it => schedule.lines_of(it.id).filter(period => period.runs_into_next_day(is_occasional: true))
-  )
+  overruns_in_set(year, clause, schedule, none)
+    + giving.flat_map(it => overruns_in_set(year, clause, schedule, it))
+}
+
+fn overruns_in_set(
+  year: [Scene],
+  clause: Clause,
+  schedule: Schedule,
+  occasion: Occasion?,
+) -> List<Problem> {
+  claim result.is_empty() == every line in schedule.lines_of(occasion?.id) {
+    soundness.keeps_to_its_days(line, occasion is not none)
+  }
+
+  claim every problem in result { problem.clause == clause }
+
+  set = occasion?.id
+  lines = schedule.lines_of(set).filter(it => it.runs_into_next_day(is_occasional: set is not none))
   if lines.is_empty() { return [] }
-  [
-    Problem {
-      clause,
-      fault: :runs_into_next_day,
-      quarters: week.quarters_where(now => covers(lines, now)),
-    },
-  ]
+
+  (heads, tails) =
+    (quarters.of_any(lines, quarters.from_today), quarters.of_any(lines, quarters.from_yesterday))
+  spells = blame.spells(year, setting => {
+    begun = if schedule.prevailing(setting.today) == set { heads } else { quarters.empty }
+    if schedule.prevailing(setting.yesterday) == set { begun.plus(tails) } else { begun }
+  })
+
+  problem = Problem {
+    clause,
+    fault: :runs_into_next_day,
+    quarters: heads.plus(tails).list(),
+    spells,
+  }
+
+  own = occasion else return [problem]
+  [Problem { ..problem, dates: own.dates(), cause: Setting { today: [own] } }]
 }
 
 pub fn is_broken(license: License, piece: Piece) -> Bool {

@@ -1,6 +1,7 @@
 import ./fixtures { bar, daily, give, impose, occasion, permit, tavern, terrace, weekly }
 import ./phrases
 import ./stock
+import ./hours
 
 // Each problem, with its times in words.
 fn found(license: License) -> List<(Clause, Fault, Text)> {

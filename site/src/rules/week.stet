@@ -74,6 +74,9 @@ pub fn since_start(quarter: Quarter) -> Quarter { wrap(quarter - dawn) }
 // How far a quarter is through its licensing day.
 pub fn since_dawn(quarter: Quarter) -> Time { since_start(quarter) % per_day }
 
+// The quarter that comes this long after a day's dawn.
+pub fn after_dawn(day: Day, position: Int) -> Quarter { wrap(at(day, dawn) + position) }
+
 // Returns every quarter of the week at which something holds.
 pub fn quarters_where(holds: pure fn(Quarter) -> Bool) -> List<Quarter> {
   claim every quarter in 0..per_week { result.has(quarter) == holds(quarter) }
