@@ -1,5 +1,5 @@
 // Steps and questions that the page tests share.
-import test_tabs { BrowserTab, css, open_tab }
+import test_tabs { BrowserTab, css, open_tab, role }
 
 // Opens the sample and mends its two problems, which leaves the editor on the conditions.
 pub fn open_mended() -> BrowserTab {
@@ -56,4 +56,24 @@ pub fn add_occasion(tab: BrowserTab, name: Str, first: Str, last: Str) {
 
 pub fn issue(tab: BrowserTab) {
   for target in ["Review and issue", "Issue"] { tab.click(target) }
+}
+
+pub fn set_line(tab: BrowserTab, line: Str, from: Str, until: Str) {
+  tab.type("From, {line}", from)
+  tab.type("Until, {line}", until)
+}
+
+// Gives a clause one line on all seven days, from hours such as "11:00-03:00", or none from "".
+pub fn give(tab: BrowserTab, clause: Str, occasion: Str, hours: Str) {
+  tab.click("Go to {clause}")
+  tab.click("Add hours for an occasion")
+  tab.click(role(:menuitem, occasion))
+  (from, some(until)) = hours.cut('-') else return tab.click("Remove line 1 for {occasion}")
+  set_line(tab, "line 1 for {occasion}", from, until)
+}
+
+pub fn flagged(tab: BrowserTab) -> List<Text> { tab.texts(css(".entry.flagged .label")) }
+
+pub fn is_sound(tab: BrowserTab) -> Bool {
+  tab.texts(css(".verdict")) == ["No conflicts"] and not is_stamped(tab)
 }

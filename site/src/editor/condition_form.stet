@@ -57,7 +57,11 @@ pub view ConditionForm(condition: Condition) {
       type="checkbox"
       role="switch"
       checked={condition.hours is not none}
-      on.change={update(Condition { ..condition, hours: if checked { overnight } else { none } })}
+      on.change={update(Condition {
+        ..condition,
+        hours: if checked { overnight } else { none },
+        occasional: [],
+      })}
     />
     "Only at set hours"
   </label>

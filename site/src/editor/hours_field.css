@@ -12,3 +12,8 @@
 .times button { width: 24px; min-width: 0 }
 select { width: 4.2em; height: 28px; min-height: 0; padding: 0; background-image: none; text-align: center; font-variant-numeric: tabular-nums }
 .at-fault select { border-color: var(--fault); background-color: var(--fault-wash) }
+
+.occasion { display: grid; gap: 4px; padding-top: 6px; border-top: 1px solid var(--border) }
+.heading { display: flex; align-items: center; justify-content: space-between; gap: 6px; margin-right: -2px }
+.heading p { min-width: 0; margin: 0; overflow-wrap: anywhere }
+.heading b { font: 700 15px var(--serif) }

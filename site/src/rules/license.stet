@@ -154,6 +154,12 @@ pub fn License.schedule_of(self, clause: Clause) -> Schedule {
   }
 }
 
+// The occasions that give a clause hours, apart from any that are deleted.
+pub fn License.occasions_of(self, clause: Clause) -> List<Occasion> {
+  schedule = @schedule_of(clause)
+  @occasions_in_order().filter(it => schedule.has(it.id))
+}
+
 pub fn License.hours_of(self, clause: Clause, occasion: Id? = none) -> List<Period> {
   @schedule_of(clause).lines_of(occasion)
 }

@@ -5,7 +5,7 @@ import ./calendar { Scene, Setting }
 import ./conflicts
 import ./license { Clause, Condition, License, Permission, Piece }
 import ./occasions { DateNumber, Occasion }
-import ./quarters
+import ./quarters { Quarters }
 import ./roll { Id }
 import ./schedule { Schedule }
 import ./soundness
@@ -43,6 +43,17 @@ pub data Problem {
 
 // Whether it's a problem of the usual week, though some dates may be spared.
 pub fn Problem.is_usual(self) -> Bool { @cause == Setting {} }
+
+// When a clause is at fault on the dates for which it has one set of hours.
+pub fn times_at_fault(license: License, found: [Problem], clause: Clause, set: Id?) -> Quarters {
+  schedule = license.schedule_of(clause)
+  quarters.of_any(found.filter(it => it.clause == clause), problem => {
+    quarters.of_any(
+      problem.spells.filter(it => schedule.prevailing(it.scene.setting.today) == set),
+      it => it.times,
+    )
+  })
+}
 
 pub data Assessment { problems: List<Problem>, is_draft: Bool }
 
