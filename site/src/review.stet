@@ -61,7 +61,7 @@ fn paragraphs(license: License) -> List<Paragraph> {
   about = "No. {given.number}: {given.venue}, {given.address}. Held by {given.holder}, and supervised by {given.supervisor}.{heard}"
 
   var written: List<Paragraph> = [Paragraph { spans: [Span { text: about }] }]
-  written.push(paragraph(license, :opening, "Open {phrases.when(license.opening)}."))
+  written.push(paragraph(license, :opening, "Open {prose.usually(license.opening_schedule())}."))
   for area in license.areas.items {
     kind = if area.is_outdoors { "Outdoors" } else { "Indoors" }
     written.push(paragraph(license, :area(area.id), "{kind}, for {area.capacity}."))
@@ -86,5 +86,8 @@ fn paragraphs(license: License) -> List<Paragraph> {
 
 fn paragraph(license: License, clause: Clause, text: Str) -> Paragraph {
   title = Span { text: "{names.title(license, clause)}. ", marks: [:bold] }
-  Paragraph { label: names.label(license, clause), spans: [title, Span { text }] }
+  Paragraph {
+    label: names.label(license, clause),
+    spans: [title, Span { text: text + prose.on_occasions(license, clause) }],
+  }
 }

@@ -27,7 +27,7 @@ pub fn open_part(tab: BrowserTab, part: Str) { tab.click(css("[role=tab] > span"
 pub fn flags(tab: BrowserTab) -> List<Text> { tab.texts(css(".flag p")) }
 
 pub fn printed_hours(tab: BrowserTab, clause: Str) -> List<Text> {
-  tab.texts(css("#clause-{clause} .line"))
+  tab.texts(css("#clause-{clause} > div > .line"))
 }
 
 pub fn venue(tab: BrowserTab) -> Text { tab.texts(css(".venue")).join("") }

@@ -3,6 +3,7 @@ import icons { Icon }
 import ../desk
 import ../rules/license { Clause }
 import ../rules/names
+import ../rules/prose
 import ./flags { Flags }
 import ./place
 
@@ -21,7 +22,9 @@ pub view Card(clause: Clause, summary: Str, children: view()) {
         <Tag clause={clause}/>
         <b>{names.title(desk.license, clause)}</b>
         <Icon name={if @is_open { icons.chevron_up } else { icons.chevron_down }}/>
-        if not @is_open { <span class="aside">{summary}</span> }
+        if not @is_open {
+          <span class="aside">"{summary}{prose.on_occasions(desk.license, clause)}"</span>
+        }
       </button>
       <Delete clause={clause}/>
     </div>

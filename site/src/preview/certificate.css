@@ -55,6 +55,10 @@ h3 {
 .entry > .label { display: flex; align-items: start; justify-content: center; height: auto; padding-inline: 0; border-radius: 0; font: inherit; font-weight: 700 }
 .entry > .label:hover { text-decoration: underline }
 .entry > .condition { grid-column: span 2; padding-bottom: 0.45em; white-space: pre-line }
+.entry > .occasional { display: grid; grid-column: 2 / -1; grid-template-columns: subgrid; padding: 0; border-top: 1px dotted var(--rule) }
+.occasional > * { padding: 0.22em 0.5em }
+.occasional > * + * { border-left: 1px solid var(--rule) }
+.occasional p i { display: block; font-size: 0.9em }
 .line { display: flex; justify-content: space-between; gap: 0.6em }
 .line > :last-child { flex: none }
 .places, .nil { font-style: italic }

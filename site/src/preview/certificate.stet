@@ -9,6 +9,7 @@ import ../rules/names
 import ../rules/phrases
 import ../rules/problems
 import ../rules/prose
+import ../rules/schedule { OccasionHours, Schedule }
 import ../rules/town
 import ../rules/week
 import ./crest { Crest }
@@ -38,6 +39,9 @@ pub view Certificate() {
       <footer>
         <p>
           "Hours that run past midnight belong to the day on which they began. "
+          if not desk.license.occasions.items.is_empty() {
+            "Hours for an occasion replace those that would begin on its dates, every year. "
+          }
           "Every permission is subject to these conditions."
         </p>
         <div class="signatures">
@@ -82,7 +86,7 @@ view Opening() {
   <h3>"Part 1 · Opening hours"</h3>
   <Entry clause={:opening}>
     <b>"Open to the public"</b>
-    <Hours periods={desk.license.opening}/>
+    <UsualHours schedule={desk.license.opening_schedule()}/>
   </Entry>
 }
 
@@ -117,7 +121,7 @@ view Permissions() {
           }
         </p>
       </div>
-      <Hours periods={permission.hours}/>
+      <UsualHours schedule={permission.schedule()}/>
     </Entry>
   }
 }
@@ -153,14 +157,44 @@ view Entry(clause: Clause, children: view()) {
       {@label}
     </button>
     children()
+    for i, given in desk.license.schedule_of(clause).occasional key i {
+      <Occasional clause={clause} given={given}/>
+    }
   </div>
 }
 
-view Hours(periods: [Period]) {
+view Occasional(clause: Clause, given: OccasionHours) {
+  live name = names.occasion(desk.license, given.occasion)
+
+  <div class="occasional">
+    <p>
+      if desk.license.occasions.get(given.occasion) is some(occasion) {
+        <b>"{@name}, "</b>
+        "{phrases.dates(occasion.first, occasion.last)}. "
+        <i>{prose.precedence(desk.license, clause, occasion)}</i>
+      } else {
+        <span class="broken">"[deleted: {@name}]"</span>
+      }
+    </p>
+    <Hours
+      periods={given.lines}
+      if_none={if clause is :condition(_) { "No hours: it doesn’t apply" } else { "No hours" }}
+    />
+  </div>
+}
+
+view UsualHours(schedule: Schedule) {
+  <Hours
+    periods={schedule.usual}
+    if_none={if schedule.occasional.is_empty() { "No hours" } else { "No usual hours" }}
+  />
+}
+
+view Hours(periods: [Period], if_none: Str) {
   live used = periods.filter(period => not period.days.is_empty())
 
   <div>
-    if @used.is_empty() { <i>"No hours"</i> }
+    if @used.is_empty() { <i>{if_none}</i> }
     for i, period in @used key i {
       <div class="line">
         <span>

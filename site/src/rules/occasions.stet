@@ -64,12 +64,17 @@ pub fn dates_where(holds: fn(DateNumber) -> Bool) -> List<DateNumber> {
 // The occasion of lower rank prevails: the shorter, and then the one that was added first.
 pub fn Occasion.rank(self) -> (Int, Id) { (@length(), @id) }
 
+pub fn Occasion.meets(self, other: Occasion) -> Bool {
+  claim result == any date in 0..per_year { @includes(date) and other.includes(date) }
+
+  @includes(other.first.number()) or other.includes(@first.number())
+}
+
 // Two occasions that give a clause hours may only share dates if one is an exception to the other.
 pub fn Occasion.clashes_with(self, other: Occasion) -> Bool {
   claim result == not soundness.can_share_a_clause(self, other)
 
-  are_meeting = @includes(other.first.number()) or other.includes(@first.number())
-  are_meeting and not @is_exception_to(other) and not other.is_exception_to(self)
+  @meets(other) and not @is_exception_to(other) and not other.is_exception_to(self)
 }
 
 fn Occasion.is_exception_to(self, outer: Occasion) -> Bool {

@@ -1,10 +1,12 @@
 // The clauses in words. The sentence that gives a condition's place and hours is built
 // from the same fields that the reading uses, so the two can't drift apart.
 import unicode
-import ./license { Condition, License, Permission, Piece }
+import ./license { Clause, Condition, License, Permission, Piece }
 import ./names
+import ./occasions { Occasion }
 import ./phrases
 import ./roll { Id }
+import ./schedule { Schedule }
 import ./wording
 
 pub fn pieces(license: License, condition: Condition) -> List<Piece> {
@@ -16,7 +18,7 @@ pub fn pieces(license: License, condition: Condition) -> List<Piece> {
       or (size < result.size
         and any at in 0..size { gains_a_stop(condition.wording, at, result[..size + 1]) }))
 
-  when = if condition.hours is some(periods) { " {phrases.when(periods)}" } else { "" }
+  when = if condition.schedule() is some(schedule) { " {usually(schedule)}" } else { "" }
   rule = match condition.effect {
     :duty => {
       reach = reach_of_duty(license, condition, when)
@@ -108,7 +110,37 @@ pub fn text(license: License, condition: Condition) -> Text {
 
 pub fn summary(license: License, permission: Permission) -> Text {
   places = phrases.listed(permission.areas.map(id => print(license, :area(id))))
-  "{if places.is_empty() { "In no area" } else { places }}, {phrases.when(permission.hours)}."
+  "{if places.is_empty() { "In no area" } else { places }}, {usually(permission.schedule())}."
+}
+
+// A clause's usual hours, to go in a sentence.
+pub fn usually(schedule: Schedule) -> Text {
+  has_days = schedule.usual.any(it => not it.days.is_empty())
+  if has_days or schedule.occasional.is_empty() {
+    phrases.when(schedule.usual)
+  } else {
+    "only on the occasions that follow"
+  }
+}
+
+// Says which of a clause's other hours give way to an occasion's.
+pub fn precedence(license: License, clause: Clause, occasion: Occasion) -> Text {
+  beaten =
+    license.occasions_of(clause).filter(it => occasion.meets(it) and occasion.rank() < it.rank())
+  others = phrases.listed(beaten.map(it => names.occasion(license, it.id)))
+  "Prevails over the usual hours{if beaten.is_empty() { "" } else { ", and those for {others}" }}."
+}
+
+// A sentence for each occasion that gives a clause hours, to follow those about the usual ones.
+pub fn on_occasions(license: License, clause: Clause) -> Text {
+  sentences = license.schedule_of(clause).occasional.map(given => {
+    name = names.occasion(license, given.occasion)
+    when = phrases.when(given.lines)
+    found = license.occasions.get(given.occasion) else return " [deleted: {name}]: {when}."
+    " {name}, {phrases.dates(found.first, found.last)}: {when}."
+  })
+
+  sentences.join("")
 }
 
 // A reader who looks down the margin for a printed number finds the condition that was meant, and
