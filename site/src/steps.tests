@@ -1,5 +1,6 @@
 // Steps and questions that the page tests share.
 import test_tabs { BrowserTab, css, open_tab, role }
+import time
 
 // Opens the sample and mends its two problems, which leaves the editor on the conditions.
 pub fn open_mended() -> BrowserTab {
@@ -76,4 +77,12 @@ pub fn flagged(tab: BrowserTab) -> List<Text> { tab.texts(css(".entry.flagged .l
 
 pub fn is_sound(tab: BrowserTab) -> Bool {
   tab.texts(css(".verdict")) == ["No conflicts"] and not is_stamped(tab)
+}
+
+// Moves the needle to a time on a licensing day, such as "2028-12-31".
+pub fn inspect_date(tab: BrowserTab, date: Str, hour: Int, minute: Int = 0) {
+  tab.type("Date", date)
+  tab.press("enter")
+  day = time.Date.parse(date) else panic("this should be a date")
+  inspect(tab, day.weekday() - 1, if hour < 6 { hour + 24 } else { hour }, minute: minute)
 }

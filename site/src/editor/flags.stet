@@ -6,7 +6,6 @@ import ../rules/advice
 import ../rules/license { Clause }
 import ../rules/problems { Problem }
 import ../rules/remedies
-import ../rules/week { Quarter }
 
 pub view Flags(clause: Clause) {
   for problem in desk.problems.filter(it => it.clause == clause)
@@ -36,14 +35,14 @@ view Flag(problem: Problem) {
           {remedies.label(desk.license, remedy)}
         </button>
       }
-      if problem.quarters.min_by(week.since_start) is some(first) {
-        <button class="small ghost" on.click={show_on_strip(first)}>"Show on the strip"</button>
+      if not problem.spells.is_empty() {
+        <button class="small ghost" on.click={show_on_strip(problem)}>"Show on the strip"</button>
       }
     </div>
   </div>
 }
 
-fn show_on_strip(quarter: Quarter) {
-  inspection.go_to(quarter)
+fn show_on_strip(problem: Problem) {
+  inspection.go_to_problem(problem)
   Window.scroll_into_view("strip")
 }

@@ -8,7 +8,7 @@ import ../rules/reading { AreaReading, Citation, Role }
 import ../rules/week
 
 pub view Findings() {
-  <div class="findings">
+  <div class="findings" class.on-date={inspection.date is not none}>
     <Dial/>
     <div class="report">
       <ul class="areas" aria-label="What each area allows">
@@ -28,12 +28,20 @@ pub view Findings() {
 }
 
 view Dial() {
-  live time = week.time_of(inspection.now)
+  live time = week.time_of(inspection.now.quarter)
 
   <div class="dial">
-    <h2><b>"{phrases.time(@time)} "</b> {phrases.part_of_week(inspection.now)}</h2>
+    <h2><b>"{phrases.time(@time)} "</b> {phrases.part_of_week(inspection.now.quarter)}</h2>
+    if inspection.date is some(date) {
+      <p class="date">
+        {phrases.full_date(date)}
+        for occasion in inspection.now.setting.today {
+          " · " <b>{names.occasion(desk.license, occasion.id)}</b>
+        }
+      </p>
+    }
     <p>
-      if @time < week.dawn { "Early {week.calendar_day(inspection.now).label} · " }
+      if @time < week.dawn { "Early {week.calendar_day(inspection.now.quarter).label} · " }
       if inspection.findings.is_open {
         "Open, up to {inspection.findings.capacity}"
       } else {
@@ -44,8 +52,8 @@ view Dial() {
       <Step label="Previous change" on.press={inspection.go_to_change(-1)}>
         <Icon name={icons.chevron_first}/>
       </Step>
-      <Step label="15 minutes earlier" on.press={inspection.go_to(inspection.now - 1)}>"−15"</Step>
-      <Step label="15 minutes later" on.press={inspection.go_to(inspection.now + 1)}>"+15"</Step>
+      <Step label="15 minutes earlier" on.press={inspection.step(-1)}>"−15"</Step>
+      <Step label="15 minutes later" on.press={inspection.step(1)}>"+15"</Step>
       <Step label="Next change" on.press={inspection.go_to_change(1)}>
         <Icon name={icons.chevron_last}/>
       </Step>

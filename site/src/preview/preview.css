@@ -9,4 +9,5 @@
 
   /* If this grew with what it says, the strip would move under the pointer during a drag. */
   .inspection :global(.findings) { height: 6.7rem; overflow: auto }
+  .inspection :global(.findings.on-date) { height: 8.4rem }
 }

@@ -1,8 +1,14 @@
+.when, .when label { display: flex; align-items: center; gap: 2px 10px; font-size: 12px }
+.when { flex-wrap: wrap; margin-bottom: 4px }
+.when input { width: auto; height: 24px; min-height: 0; padding: 0 6px }
+.when .link { font-size: inherit }
+
 /* The labels take the room that they need, and wrap if that's too much, so none is cut short. */
 .strip { display: grid; grid-template-columns: fit-content(30%) minmax(0, 1fr); position: relative; isolation: isolate; font-size: 11px; line-height: 13px; user-select: none }
 
 .days { display: grid; grid-column: 2; grid-template-columns: repeat(7, minmax(0, 1fr)); color: var(--muted-foreground) }
 .days span { padding: 2px 5px; font-weight: 600; letter-spacing: 0.06em; text-transform: uppercase }
+.days small { color: inherit; font-size: inherit; font-weight: 400; letter-spacing: 0; text-transform: none; white-space: nowrap }
 .days .today { color: var(--foreground); text-decoration: underline 2px; text-underline-offset: 2px }
 
 .lane { display: grid; grid-column: 1 / -1; grid-template-columns: subgrid }
@@ -25,7 +31,7 @@
   background: linear-gradient(to right, transparent 50%, #5a6ca014 0 75%, #5a6ca036 0) 0 / calc(100% / 7);
 }
 
-input { position: absolute; inset: 0; width: calc(100% * 671 / 672); height: 100%; margin: 0; padding: 0; border: 0; appearance: none; opacity: 0; cursor: ew-resize; touch-action: pan-y }
+.track input { position: absolute; inset: 0; width: calc(100% * 671 / 672); height: 100%; margin: 0; padding: 0; border: 0; appearance: none; opacity: 0; cursor: ew-resize; touch-action: pan-y }
 input::-webkit-slider-thumb { width: 1px; height: 8rem; border: 0; appearance: none }
 input::-moz-range-thumb { width: 1px; border: 0 }
 

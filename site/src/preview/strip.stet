@@ -2,18 +2,42 @@
 import ../desk
 import ../inspection
 import ../rules/lanes { Bar, Lane }
+import ../rules/needle
 import ../rules/phrases
 import ../rules/week { Day, per_week }
 
 pub view Strip() {
-  live rows = lanes.of(desk.license, desk.problems)
-  live position: Int = week.since_start(inspection.now)
-  live clock = phrases.time(week.time_of(inspection.now))
+  <div id="strip">
+    <div class="when">
+      <label>
+        "Date"
+        <input type="date" value={inspection.date} on.change={inspection.go_to_date(value)}/>
+      </label>
+      if inspection.date is none {
+        <span class="muted">"This is the usual week. Choose a date to see its own."</span>
+      } else {
+        <button class="link" on.click={inspection.go_to_date(none)}>"Show the usual week"</button>
+      }
+    </div>
+    <Week/>
+  </div>
+}
 
-  <div id="strip" class="strip">
+view Week() {
+  live rows = lanes.of(desk.license, desk.problems, monday: inspection.monday)
+  live position: Int = week.since_start(inspection.now.quarter)
+  live clock = phrases.time(week.time_of(inspection.now.quarter))
+  live dated = if inspection.date is some(date) { ", {phrases.full_date(date)}" } else { "" }
+
+  <div class="strip">
     <div class="days" aria-hidden="true">
       for day in Day.all {
-        <span class.today={day == week.licensing_day(inspection.now)}>{day.short}</span>
+        <span class.today={day == week.licensing_day(inspection.now.quarter)}>
+          {day.short}
+          if needle.date_in(inspection.monday, day) is some(date) {
+            " " <small>"{date.day} {phrases.month(date.month).first_bytes(3)}"</small>
+          }
+        </span>
       }
     </div>
     for i, lane in @rows key i { <Row lane={lane}/> }
@@ -23,11 +47,11 @@ pub view Strip() {
       <input
         type="range"
         aria-label="Time of the week"
-        aria-valuetext="{phrases.part_of_week(inspection.now)}, {@clock}"
+        aria-valuetext="{phrases.part_of_week(inspection.now.quarter)}, {@clock}{@dated}"
         min="0"
         max={per_week - 1}
         value={@position}
-        on.input={inspection.go_to(value + week.dawn)}
+        on.input={inspection.drag_to(value)}
       />
       <div class="needle" style.left="{F64(@position) * 100.0 / F64(per_week)}%">
         <span>{@clock}</span>

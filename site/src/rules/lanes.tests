@@ -36,3 +36,32 @@ test "under the needle, the strip shows what the reading says and marks each con
     ]
   }
 }
+
+test "on a date, the strip shows that date's reading and conflicts" (seed: u32, wait: u8) {
+  set_time_limit(2m)
+  license = fixtures.drawn(seed)
+  found = find(license)
+  runs = fixtures.runs_of_dates()
+  monday = runs[wait % runs.size][6].monday()
+  lanes = of(license, found, monday: monday)
+  for position in 0..672 {
+    day = monday.plus_days(position / 96) else panic("this is a date")
+    now = Instant {
+      quarter: (position + 24) % 672,
+      setting: calendar.setting_on(license.occasions.items, day),
+    }
+
+    seen = read_off(license, now)
+    activities =
+      [Activity.alcohol, :live_music].map(it => seen.areas.any(area => area.allowed.has(it)))
+    expect lanes.map(lane => is_drawn(lane.bars, position))
+      == [seen.is_open] + seen.areas.map(it => it.is_open) + activities
+
+    biting = found.filter(
+      problem => problem.spells.any(
+        it => it.scene.setting == now.setting and it.times.has(now.quarter)
+      )
+    )
+    expect lanes.any(lane => is_drawn(lane.conflicts, position)) == not biting.is_empty()
+  }
+}

@@ -86,6 +86,11 @@ pub fn month(number: calendar.Month) -> Text { calendar.month_names[number - 1] 
 
 pub fn yearday(date: Yearday) -> Text { "{date.day} {month(date.month)}" }
 
+// Gives "Sunday 31 December 2028".
+pub fn full_date(date: calendar.Date) -> Text {
+  "{Day.all[date.weekday() - 1].label} {date.day} {month(date.month)} {date.year}"
+}
+
 // Gives "31 December" or "1 October to 31 March".
 pub fn dates(first: Yearday, last: Yearday) -> Text {
   if first == last { yearday(first) } else { "{yearday(first)} to {yearday(last)}" }

@@ -99,7 +99,7 @@ pub fn Quarters.meets(self, other: Quarters) -> Bool { not @within(other).is_emp
 pub fn Quarters.includes(self, other: Quarters) -> Bool { other.without(self).is_empty() }
 
 // The quarters of each of these licensing days from `start` up to `end`, which count from its dawn.
-pub fn on_days(is_chosen: pure fn(Day) -> Bool, start: Int, end: Int) -> Quarters {
+fn on_days(is_chosen: pure fn(Day) -> Bool, start: Int, end: Int) -> Quarters {
   require 0 <= start <= per_week and -per_week <= end <= per_week
   claim every it in 0..per_week {
     result.has(it) == (is_chosen(week.licensing_day(it)) and start <= week.since_dawn(it) < end)
@@ -122,6 +122,8 @@ fn bits_below(limit: Int) -> Word {
 
   (1 << limit.clamp(0, per_word)) - 1
 }
+
+pub fn of_day(day: Day) -> Quarters { on_days(it => it == day, 0, week.per_day) }
 
 pub fn from_today(line: Period) -> Quarters {
   claim every it in 0..per_week { result.has(it) == line.covers_from_today(it) }

@@ -5,7 +5,6 @@ import ./license { Activity, Area, Clause, Condition, License, Permission }
 import ./lights
 import ./meaning
 import ./roll { Id }
-import ./week { Quarter }
 
 pub data AreaReading {
   key id: Id,
@@ -153,18 +152,4 @@ fn capacity_if_open(license: License, place: Id?, now: Instant) -> Int? {
   id = place else return allowed.capacity(license, now)
   if not allowed.is_area_open(license, id, now) { return none }
   allowed.area_capacity(license, try license.areas.get(id), now)
-}
-
-// Returns the nearest time at which the reading changes, looking forward for a `direction` of 1 and
-// back for -1. It's none if the whole week reads the same.
-pub fn next_change(license: License, from: Quarter, direction: Int) -> Quarter? {
-  for distance in 1..=week.per_week {
-    quarter = week.wrap(from + direction * distance)
-    if read_off(license, Instant { quarter })
-        != read_off(license, Instant { quarter: week.wrap(quarter - 1) }) {
-      return quarter
-    }
-  }
-
-  none
 }

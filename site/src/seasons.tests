@@ -1,0 +1,182 @@
+// The owner's cases for seasons and special dates. The simulated clock starts on 1 March 2027.
+import test_tabs { BrowserTab, css, open_tab, role }
+import ./steps {
+  add_occasion, dial, findings, flagged, flags, give, inspect_date, is_sound, lit, open_mended,
+  open_part, set_date, set_line,
+}
+
+with test_tabs
+
+const eve = "New Year’s Eve"
+
+fn grant_new_years_eve(tab: BrowserTab) {
+  add_occasion(tab, eve, "31 December", "31 December")
+  give(tab, "activity P1", eve, "11:00-02:30")
+  give(tab, "opening hours", eve, "11:00-03:00")
+}
+
+fn is_terrace_open(tab: BrowserTab, date: Str, hour: Int) -> Bool {
+  inspect_date(tab, date, hour)
+  findings(tab)[4] != "Terrace shut"
+}
+
+fn bars(tab: BrowserTab) -> List<Text> {
+  var drawn = List<Text>()
+  for lane in 2..=9 {
+    for i in 1..=tab.count(css(".lane:nth-child({lane}) .open rect")) {
+      bar = css(".lane:nth-child({lane}) .open rect:nth-child({i})")
+      drawn.push("{tab.attribute(bar, "x") else "?"}+{tab.attribute(bar, "width") else "?"}")
+    }
+  }
+
+  drawn
+}
+
+test "case 1: a late New Year's Eve needs door staff when it's a Sunday to Thursday" {
+  set_time_limit(3m)
+  tab = open_mended()
+  grant_new_years_eve(tab)
+  expect flagged(tab) == ["H"] and tab.count(css(".conflict rect")) == 0
+  expect flags(tab) == [
+    "The premises are open without the standard Door staff condition from 01:00 to 03:00 at night when 31 December (New Year’s Eve) is a Sunday to Thursday, against Bylaw 5.",
+  ]
+
+  tab.click("Show on the strip")
+  expect dial(tab)[..2] == ["01:00 Sunday night", "Sunday 31 December 2028 · New Year’s Eve"]
+  expect tab.value("Date") == "2028-12-31" and tab.attribute(css(".conflict rect"), "x") == "652"
+  give(tab, "condition 2", eve, "21:00-03:00")
+  expect is_sound(tab)
+}
+
+test "case 2: the strip reads New Year's Eve by its licensing day" {
+  set_time_limit(3m)
+  tab = open_mended()
+  usual = (tab.texts(css(".inspection")), bars(tab))
+  grant_new_years_eve(tab)
+  give(tab, "condition 2", eve, "21:00-03:00")
+  saved = tab.stored(:unsent, "casefile")
+
+  inspect_date(tab, "2028-12-31", 2, minute: 15)
+  expect dial(tab)[2] == "Early Monday · Open, up to 200" and lit(tab) == ["H", "P1", "2", "5"]
+  expect findings(tab) == [
+    "Main Bar up to 120",
+    "Sale of alcohol",
+    "Cellar up to 80",
+    "Sale of alcohol",
+    "Terrace shut",
+    "Closed to the public",
+  ]
+  expect tab.attribute(css(".kind-premises .open rect:last-child"), "width") == "64"
+
+  inspect_date(tab, "2027-12-31", 1)
+  expect findings(tab)[2] == "Cellar up to 60" and lit(tab).has("8")
+  expect tab.texts(css(".days span")).join(", ")
+    == "Mon 27 Dec, Tue 28 Dec, Wed 29 Dec, Thu 30 Dec, Fri 31 Dec, Sat 1 Jan, Sun 2 Jan"
+
+  inspect_date(tab, "2029-12-30", 2, minute: 15)
+  expect dial(tab) == ["02:15 Sunday night", "Sunday 30 December 2029", "Early Monday · Closed"]
+  inspect_date(tab, "2029-12-30", 5, minute: 45)
+  tab.click("15 minutes later")
+  expect dial(tab)[..2] == ["06:00 Monday morning", "Monday 31 December 2029 · New Year’s Eve"]
+  expect tab.texts(css(".today")) == ["Mon 31 Dec"] and tab.value("Date") == "2029-12-31"
+  tab.click("15 minutes earlier")
+  expect tab.value("Date") == "2029-12-30"
+
+  tab.type("Date", "")
+  tab.press("enter")
+  steps.inspect(tab, 5, 24, minute: 30)
+  expect (tab.texts(css(".inspection")), bars(tab)) == usual
+  expect tab.stored(:unsent, "casefile") == saved
+}
+
+test "case 4: the Terrace is shut for the winter, but for a fair that lies within it" {
+  set_time_limit(3m)
+  tab = open_mended()
+  add_occasion(tab, "Winter", "1 October", "31 March")
+  give(tab, "condition 5", "Winter", "06:00-06:00")
+  expect is_sound(tab)
+  for date in ["2027-09-30", "2028-04-01"] { expect is_terrace_open(tab, date, 13) }
+  for date in ["2027-10-01", "2028-02-29", "2028-03-31"] {
+    expect not is_terrace_open(tab, date, 13)
+  }
+
+  add_occasion(tab, "Fair", "31 December", "31 December")
+  give(tab, "condition 5", "Fair", "22:00-09:00")
+  expect is_sound(tab) and is_terrace_open(tab, "2027-12-31", 13)
+  expect dial(tab)[1] == "Friday 31 December 2027 · Winter · Fair"
+  expect not is_terrace_open(tab, "2028-01-01", 13)
+
+  open_part(tab, "Occasions")
+  set_date(tab, "O2", "First", "31 March")
+  set_date(tab, "O2", "Last", "1 April")
+  open_part(tab, "Conditions")
+  expect flagged(tab) == ["5"] and is_terrace_open(tab, "2028-03-31", 13)
+  expect flags(tab) == [
+    "“Winter” and “Fair” both give it hours on 31 March. One has to be shorter, and lie wholly within the other.",
+  ]
+  tab.click("Show on the strip")
+  expect tab.value("Date") == "2027-03-31"
+}
+
+test "case 5: the curfew of the day before still runs on the Regatta's morning" {
+  set_time_limit(3m)
+  tab = open_mended()
+  open_part(tab, "Premises")
+  for line in 1..=3 { tab.type("From, line {line}", "08:00") }
+  add_occasion(tab, "Regatta", "10 July", "10 July")
+  give(tab, "condition 5", "Regatta", "")
+  open_part(tab, "Activities")
+  tab.click("Permit an activity")
+  tab.click(role(:menuitem, "Film screening"))
+  tab.type("Areas where it’s permitted", "ter")
+  tab.click(role(:option, "Terrace"))
+  for area in ["Main Bar", "Cellar"] { tab.click("Remove: {area}") }
+  for line in reverse 1..=3 { tab.click("Remove line {line}") }
+  give(tab, "activity P5", "Regatta", "08:00-12:00")
+  expect flagged(tab) == ["P5"]
+  expect flags(tab) == [
+    "Film screening has nowhere to take place from 08:00 to 09:00 when 10 July (Regatta) is any day of the week, because of condition 5.",
+  ]
+
+  set_line(tab, "line 1 for Regatta", "09:00", "12:00")
+  expect is_sound(tab) and tab.texts(css("#clause-P5 > div > i")) == ["No usual hours"]
+  expect is_terrace_open(tab, "2027-07-10", 23) and is_terrace_open(tab, "2027-07-11", 8)
+  expect not is_terrace_open(tab, "2027-07-10", 8) and not is_terrace_open(tab, "2027-07-12", 8)
+}
+
+test "case 6: two seasons that miss 29 February leave it without door staff" {
+  set_time_limit(3m)
+  tab = open_mended()
+  add_occasion(tab, "Summer", "1 March", "31 October")
+  add_occasion(tab, "Winter", "1 November", "28 February")
+  for season in ["Summer", "Winter"] { give(tab, "condition 2", season, "21:00-03:00") }
+  tab.click("Remove line 1")
+  open_part(tab, "Premises")
+  expect flagged(tab) == ["H"]
+  expect flags(tab) == [
+    "The premises are open without the standard Door staff condition from 01:00 to 02:00 at night when 29 February is a Friday or Saturday, against Bylaw 5.",
+  ]
+
+  tab.click("Show on the strip")
+  expect dial(tab)[..2] == ["01:00 Friday night", "Friday 29 February 2036"]
+  open_part(tab, "Occasions")
+  set_date(tab, "O2", "Last", "29 February")
+  expect is_sound(tab)
+}
+
+// The page saved this before it had occasions.
+const issued_earlier: [u8] = embed "issued_earlier.json"
+
+test "case 8: a file from before there were occasions keeps its date, and is the same on any date" {
+  set_time_limit(3m)
+  tab = open_tab("/")
+  tab.add_file("earlier.json", "application/json", issued_earlier)
+  tab.type("License file", "earlier.json")
+  tab.click("Replace")
+  expect is_sound(tab) and tab.texts(css(".dated")) == ["Jan 8, 2027"]
+  usual = (findings(tab), lit(tab), bars(tab))
+  for saturday in ["2027-12-25", "2033-12-31", "2048-02-29"] {
+    inspect_date(tab, saturday, 0, minute: 30)
+    expect (findings(tab), lit(tab), bars(tab)) == usual
+  }
+}
