@@ -44,8 +44,16 @@ test "case 1: a late New Year's Eve needs door staff when it's a Sunday to Thurs
   tab.click("Show on the strip")
   expect dial(tab)[..2] == ["01:00 Sunday night", "Sunday 31 December 2028 · New Year’s Eve"]
   expect tab.value("Date") == "2028-12-31" and tab.attribute(css(".conflict rect"), "x") == "652"
-  give(tab, "condition 2", eve, "21:00-03:00")
-  expect is_sound(tab)
+  if each("by hand", "by the remedy") == "by hand" {
+    give(tab, "condition 2", eve, "21:00-03:00")
+  } else {
+    tab.click("Add Door staff")
+    expect tab.texts(css("#clause-2 .occasional .line"))
+      == ["Sun to Thu (after midnight) 01:00–03:00", "Fri and Sat 21:00–03:00"]
+  }
+
+  expect is_sound(tab) and tab.count(css("#clause-10")) == 0
+  expect steps.printed(tab, 2).ends_with("This applies from 21:00 to 03:00 on Friday and Saturday.")
 }
 
 test "case 2: the strip reads New Year's Eve by its licensing day" {
@@ -87,6 +95,36 @@ test "case 2: the strip reads New Year's Eve by its licensing day" {
   steps.inspect(tab, 5, 24, minute: 30)
   expect (tab.texts(css(".inspection")), bars(tab)) == usual
   expect tab.stored(:unsent, "casefile") == saved
+}
+
+test "case 3: closing for Christmas Day flags each activity, and trimming changes only that day" {
+  set_time_limit(3m)
+  tab = open_mended()
+  labels: List<Text> = ["P1", "P2", "P3", "P4"]
+  usual = labels.map(it => steps.printed_hours(tab, it))
+  add_occasion(tab, "Christmas Day", "25 December", "25 December")
+  give(tab, "opening hours", "Christmas Day", "")
+  open_part(tab, "Activities")
+  expect flagged(tab) == labels
+  expect flags(tab) == [
+    "Sale of alcohol runs while the premises are closed, from 11:00 to 23:00 when 25 December (Christmas Day) is a Monday to Thursday, and from 11:00 to 01:30 when it’s a Friday or Saturday, and from 12:00 to 00:30 when it’s a Sunday.",
+    "Live music runs while the premises are closed, from 19:00 to 00:00 when 25 December (Christmas Day) is a Friday, and from 19:00 to 02:00 when it’s a Saturday.",
+    "Recorded music runs while the premises are closed, from 12:00 to 23:00 when 25 December (Christmas Day) is any day of the week.",
+    "Dancing runs while the premises are closed, from 21:00 to 01:30 when 25 December (Christmas Day) is a Friday or Saturday.",
+  ]
+
+  for label in labels {
+    tab.click(css("#edit-{label} button", text: "Trim the hours"))
+  }
+
+  expect is_sound(tab) and labels.map(it => steps.printed_hours(tab, it)) == usual
+  expect tab.texts(css(".occasional > div")) == List.filled(5, "No hours")
+  for (date, hour, is_open) in [
+    ("2027-12-24", 1, true), ("2027-12-25", 13, false), ("2027-12-26", 13, true),
+  ] {
+    inspect_date(tab, date, hour)
+    expect dial(tab)[2].contains("Open") == is_open
+  }
 }
 
 test "case 4: the Terrace is shut for the winter, but for a fair that lies within it" {
@@ -162,6 +200,39 @@ test "case 6: two seasons that miss 29 February leave it without door staff" {
   open_part(tab, "Occasions")
   set_date(tab, "O2", "Last", "29 February")
   expect is_sound(tab)
+}
+
+test "case 7: an occasion is issued, renamed, deleted and restored" {
+  set_time_limit(3m)
+  tab = open_mended()
+  grant_new_years_eve(tab)
+  give(tab, "condition 2", eve, "21:00-03:00")
+  steps.issue(tab)
+  tab.reload()
+  expect tab.count(css(".dated")) == 1
+  expect tab.texts(css("#clause-H .occasional > *"))
+    == ["New Year’s Eve, 31 December. Prevails over the usual hours.", "every day 11:00–03:00"]
+  expect tab.texts(css(".running-head b")) == ["TOL/0417", "The Eel & Lantern"]
+
+  open_part(tab, "Occasions")
+  tab.type("Name of occasion O1", "Hogmanay")
+  expect tab.texts(css(".occasional b")) == List.filled(3, "Hogmanay,")
+    and tab.count(css(".dated")) == 0
+  tab.click("Review and issue")
+  expect tab.texts(css("dialog ins")).count(it => it.contains("Hogmanay")) == 4
+  tab.click("Close")
+
+  tab.click("Delete occasion O1")
+  expect flagged(tab) == ["H", "P1", "2"] and steps.is_stamped(tab)
+  inspect_date(tab, "2028-12-31", 2, minute: 15)
+  expect dial(tab)[1..] == ["Sunday 31 December 2028", "Early Monday · Closed"]
+  open_part(tab, "Premises")
+  expect flags(tab) == ["It has hours for the occasion “Hogmanay”, which has been deleted."]
+  tab.click("Leave out the hours for Hogmanay")
+  expect flagged(tab) == ["P1", "2"] and tab.count(css("#clause-H .occasional")) == 0
+  tab.click("Undo")
+  tab.click("Restore Hogmanay")
+  expect is_sound(tab) and dial(tab)[2] == "Early Monday · Open, up to 200"
 }
 
 // The page saved this before it had occasions.

@@ -2,3 +2,4 @@
 p { margin: 0 }
 .remedies { display: flex; flex-wrap: wrap; grid-column: 2; gap: 6px }
 .remedies:not(:has(button)) { display: none }
+small { grid-column: 2 }

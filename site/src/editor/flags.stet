@@ -4,6 +4,7 @@ import ../desk
 import ../inspection
 import ../rules/advice
 import ../rules/license { Clause }
+import ../rules/names
 import ../rules/problems { Problem }
 import ../rules/remedies
 
@@ -15,6 +16,8 @@ pub view Flags(clause: Clause) {
 }
 
 view Flag(problem: Problem) {
+  live offered = remedies.offered(desk.license, problem)
+
   <div class="flag">
     <Icon
       name={
@@ -27,7 +30,7 @@ view Flag(problem: Problem) {
     />
     <p>{advice.explain(desk.license, problem)}</p>
     <div class="remedies">
-      for remedy in remedies.offered(desk.license, problem) key remedy {
+      for remedy in @offered key remedy {
         <button
           class="small"
           on.click={desk.change(it => remedies.apply(edit it, problem, remedy))}
@@ -39,6 +42,11 @@ view Flag(problem: Problem) {
         <button class="small ghost" on.click={show_on_strip(problem)}>"Show on the strip"</button>
       }
     </div>
+    if not @offered.is_empty() and remedies.occasion_to_change(problem) is some(occasion) {
+      <small>
+        "This remedy changes hours for {names.occasion(desk.license, occasion.id)} alone."
+      </small>
+    }
   </div>
 }
 

@@ -77,7 +77,7 @@ pub fn Occasion.clashes_with(self, other: Occasion) -> Bool {
   @meets(other) and not @is_exception_to(other) and not other.is_exception_to(self)
 }
 
-fn Occasion.is_exception_to(self, outer: Occasion) -> Bool {
+pub fn Occasion.is_exception_to(self, outer: Occasion) -> Bool {
   claim result == soundness.is_nested_in(self, outer)
 
   delay = (@first.number() - outer.first.number()).floor_mod(per_year)

@@ -87,6 +87,16 @@ pub fn find(license: License) -> List<Problem> {
     + license.conditions.items.flat_map(condition => in_condition(license, year, condition))
 }
 
+// A clause's problems in just these scenes.
+pub fn in_clause(license: License, scenes: [Scene], clause: Clause) -> List<Problem> {
+  match clause {
+    :opening => in_opening(license, scenes)
+    :area(_) => []
+    :permission(id) => in_permission(license, scenes, license.permissions.get(id) else return [])
+    :condition(id) => in_condition(license, scenes, license.conditions.get(id) else return [])
+  }
+}
+
 // The functions below look at the scenes that they're given, which may be just some of the year's.
 spec fn is_whole(license: License, year: [Scene]) -> Bool {
   every setting: Setting {

@@ -2,6 +2,7 @@
 import ./hours { Period }
 import ./license { Clause, License, Permission }
 import ./names
+import ./occasions { Occasion }
 import ./problems { Problem }
 import ./roll { Id }
 import ./stock
@@ -15,8 +16,26 @@ pub type Remedy =
   | restore_condition(Id)
   | leave_out(Id)
   | adopt(Text)
+  | extend(Id)  // Gives a standard condition the hours that it lacks for an occasion.
+  | restore_occasion(Id)
+  | leave_out_hours(Id)
 
 pub fn offered(license: License, problem: Problem) -> List<Remedy> {
+  if problem.is_usual() { return candidates(license, problem) }
+  if candidates(license, problem).first_where(it => clears(license, problem, it)) is some(it) {
+    [it]
+  } else {
+    []
+  }
+}
+
+// The occasion whose hours a remedy changes, if any causes the problem. Of several it's the
+// shortest, so that as few dates change as possible.
+pub fn occasion_to_change(problem: Problem) -> Occasion? {
+  (problem.cause.today + problem.cause.yesterday + problem.cause.tomorrow).min_by(it => it.rank())
+}
+
+fn candidates(license: License, problem: Problem) -> List<Remedy> {
   match problem.fault {
     :nowhere_open
         | :outside_opening
@@ -24,12 +43,12 @@ pub fn offered(license: License, problem: Problem) -> List<Remedy> {
         | :breaks(:dead_hours)
         | :breaks(:drinking_up) => {
       is_anything_left = not hours_without(license, problem.clause, problem.quarters).is_empty()
-      if is_anything_left { [:trim] } else { [] }
+      if is_anything_left or not problem.is_usual() { [:trim] } else { [] }
     }
     :canceled_in(area) => [:leave_out(area)]
     :overlapping_lines => [:merge]
-    :breaks(:proof_of_age) => [:adopt(town.proof_of_age_code)]
-    :breaks(:door_staff) => [:adopt(town.door_staff_code)]
+    :breaks(:proof_of_age) => ways_to_add(license, problem, town.proof_of_age_code)
+    :breaks(:door_staff) => ways_to_add(license, problem, town.door_staff_code)
     :broken(:area(id)) if license.areas.get_deleted(id) is not none => {
       if problem.clause is :permission(_) {
         [:restore_area(id), :leave_out(id)]
@@ -40,12 +59,39 @@ pub fn offered(license: License, problem: Problem) -> List<Remedy> {
     :broken(:condition(id)) if license.conditions.get_deleted(id) is not none => [
       :restore_condition(id),
     ]
+    :lost_occasion(id) if license.occasions.get_deleted(id) is none => [:leave_out_hours(id)]
+    :lost_occasion(id) => [:restore_occasion(id), :leave_out_hours(id)]
 
     // These need a decision. Trimming would also take hours from areas that aren't at fault.
     :permitted_twice | :breaks(:outdoor_music) | :limit_over_capacity => []
-    :limit_over_total | :no_area | :no_time | :clash(_, _) | :lost_occasion(_) => []
+    :limit_over_total | :no_area | :no_time | :clash(_, _) => []
     :runs_into_next_day | :cited_in_title | :broken(_) => []
   }
+}
+
+// For an occasion it's best to extend a condition that's there, since others may refer to it.
+fn ways_to_add(license: License, problem: Problem, code: Str) -> List<Remedy> {
+  if problem.is_usual() { return [:adopt(code)] }
+  present = license.conditions.items.filter(
+    it => it.is_standard(code) and it.area is none and it.hours is not none
+  )
+  present.map(it => Remedy.extend(it.id)) + [Remedy.adopt(code)]
+}
+
+// The problem has to go from all of its dates, and the new hours mustn't be at fault in themselves.
+fn clears(license: License, problem: Problem, remedy: Remedy) -> Bool {
+  var mended = copy license
+  apply(edit mended, problem, remedy)
+  changed = if remedy is :extend(id) { Clause.condition(id) } else { problem.clause }
+  left = problems.in_clause(mended, problem.spells.map(it => it.scene), problem.clause)
+  not left.any(it => it.fault == problem.fault)
+    and misfits(mended, changed) <= misfits(license, changed)
+}
+
+// Counts the faults that don't take any scene to find.
+fn misfits(license: License, clause: Clause) -> Int {
+  problems.in_clause(license, [], clause)
+    .count(it => it.fault is :clash(_, _) | :runs_into_next_day)
 }
 
 pub fn label(license: License, remedy: Remedy) -> Text {
@@ -56,26 +102,79 @@ pub fn label(license: License, remedy: Remedy) -> Text {
     :restore_condition(id) => "Restore {names.title(license, :condition(id))}"
     :leave_out(id) => "Leave out {names.area(license, id)}"
     :adopt(code) => "Add {stock.get(code).title}"
+    :extend(id) => "Add {names.title(license, :condition(id))}"
+    :restore_occasion(id) => "Restore {names.occasion(license, id)}"
+    :leave_out_hours(id) => "Leave out the hours for {names.occasion(license, id)}"
   }
 }
 
 pub fn apply(edit license: License, problem: Problem, remedy: Remedy) {
   clause = problem.clause
   match remedy {
-    :trim => license.set_hours(clause, hours_without(license, clause, problem.quarters))
-    :merge => license.set_hours(clause, hours_without(license, clause, []))
+    :trim | :merge => {
+      unwanted = if remedy == :trim { problem.quarters } else { [] }
+      if occasion_to_change(problem) is some(occasion) {
+        take_from_occasion(edit license, problem, occasion, unwanted)
+      } else {
+        license.set_hours(clause, hours_without(license, clause, unwanted))
+      }
+    }
     :restore_area(id) => license.areas.restore(id)
     :restore_condition(id) => license.conditions.restore(id)
     :leave_out(area) => leave_out(edit license, clause, area)
     :adopt(code) => {
       id = stock.adopt(edit license, code)
 
-      // The standard hours for door staff may not be the ones that are missing.
-      if code == town.door_staff_code {
+      if not problem.is_usual() {
+        license.set_hours(:condition(id), [])
+        add_to_occasion(edit license, problem, :condition(id))
+      } else if code == town.door_staff_code {
+        // The standard hours for door staff may not be the ones that are missing.
         license.set_hours(:condition(id), hours.lines_for(problem.quarters))
       }
     }
+    :extend(id) => add_to_occasion(edit license, problem, :condition(id))
+    :restore_occasion(id) => license.occasions.restore(id)
+    :leave_out_hours(id) => license.set_occasion_hours(clause, id, none)
   }
+}
+
+// The lines that a clause has on an occasion, whether they're its own, a season's or the usual
+// ones.
+fn lines_during(license: License, clause: Clause, occasion: Occasion) -> List<Period> {
+  around = license.occasions.items.filter(it => it == occasion or occasion.is_exception_to(it))
+  license.schedule_of(clause).lines_on(around)
+}
+
+fn take_from_occasion(
+  edit license: License,
+  problem: Problem,
+  occasion: Occasion,
+  unwanted: [Quarter],
+) {
+  lines = lines_during(license, problem.clause, occasion)
+  dropped = Set.of(unwanted)
+
+  // A problem on the day after can only be in what runs past dawn.
+  first = if problem.cause.today.has(occasion) { 0 } else { week.per_day }
+  kept = hours.lines_by_day((day, position) => {
+    lines.any(it => it.reaches(day, position))
+      and not (position >= first and dropped.has(week.after_dawn(day, position)))
+  })
+
+  license.set_hours(problem.clause, kept, occasion: occasion.id)
+}
+
+fn add_to_occasion(edit license: License, problem: Problem, clause: Clause) {
+  occasion = occasion_to_change(problem) else return
+  lines = lines_during(license, clause, occasion)
+  lacking = Set.of(problem.quarters)
+  extended = hours.lines_by_day((day, position) => {
+    lines.any(it => it.reaches(day, position))
+      or (position < week.per_day and lacking.has(week.after_dawn(day, position)))
+  })
+
+  license.set_hours(clause, extended, occasion: occasion.id)
 }
 
 fn hours_without(license: License, clause: Clause, unwanted: [Quarter]) -> List<Period> {

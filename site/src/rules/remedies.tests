@@ -1,4 +1,5 @@
-import ./fixtures { bar, impose, permit, tavern, terrace, weekly }
+import ./calendar
+import ./fixtures { bar, daily, give, impose, occasion, permit, tavern, terrace, weekly }
 import ./license { Activity, Condition, Effect }
 import ./week { Day, clock }
 
@@ -60,4 +61,75 @@ test "merged lines cover the same times, on the days that they name" (lines: [Pe
   }
 
   expect not merged.any(takes_an_unnamed_noon)
+}
+
+test "a remedy for an occasion clears its problem, and changes no line of any other date" (
+  seed: u32,
+) {
+  set_time_limit(3m)
+  license = fixtures.drawn(seed)
+  year = calendar.scenes(license.occasions.items)
+  for problem in problems.find(license) {
+    changed = occasion_to_change(problem) else continue
+    for remedy in offered(license, problem) {
+      var mended = copy license
+      apply(edit mended, problem, remedy)
+      left = problems.find(mended)
+        .filter(it => it.clause == problem.clause and it.fault == problem.fault)
+      expect not left
+        .flat_map(it => it.spells)
+        .any(spell => problem.spells.any(it => it.scene == spell.scene))
+
+      clauses = [Clause.opening]
+        + mended.permissions.items.map(it => Clause.permission(it.id))
+        + mended.conditions.items.map(it => Clause.condition(it.id))
+      for clause in clauses {
+        (before, after) = (license.schedule_of(clause), mended.schedule_of(clause))
+        for scene in year {
+          today = scene.setting.today
+          if not today.has(changed) { expect after.lines_on(today) == before.lines_on(today) }
+
+          // Merging keeps the same times, trimming adds none, and adding takes none away.
+          (had, has) = (before.quarters(scene.setting), after.quarters(scene.setting))
+          expect remedy is :adopt(_) | :extend(_) or had.includes(has)
+          expect remedy == :trim or has.includes(had)
+        }
+      }
+    }
+  }
+}
+
+test "a trim for a date within a season starts from the season's hours" {
+  var license = tavern()
+  permit(edit license, :films, [bar], [])
+  give(edit license, :permission(1), occasion((1, 6), (31, 8), id: 1), daily(14, 23))
+  give(edit license, :opening, occasion((10, 7), (10, 7), id: 2), daily(12, 20))
+  apply(edit license, problems.find(license)[0], :trim)
+  expect license.hours_of(:permission(1), occasion: 1) == daily(14, 23)
+  expect license.hours_of(:permission(1), occasion: 2) == daily(14, 20)
+  expect problems.find(license).is_empty()
+}
+
+test "no trim is offered that would miss the day after, or clash with a season" {
+  var license = tavern()
+  permit(edit license, :films, [terrace], daily(12, 15))
+  impose(edit license, :shut, area: terrace, hours: daily(22, 9))
+  give(edit license, :permission(1), occasion((1, 6), (31, 8), id: 1), daily(12, 16))
+  if each(true, false) {
+    give(edit license, :condition(1), occasion((10, 7), (10, 7), id: 2), daily(22, 13))
+  } else {
+    give(edit license, :condition(1), occasion((31, 8), (1, 9), id: 2), daily(14, 9))
+  }
+
+  found = problems.find(license)
+  expect not found.is_empty() and found.all(it => offered(license, it).is_empty())
+}
+
+test "a license with no Door staff gets them for the occasion alone" {
+  var license = tavern()
+  give(edit license, :opening, occasion((31, 12), (31, 12)), daily(12, 3))
+  problem = problems.find(license)[0]
+  apply(edit license, problem, offered(license, problem)[0])
+  expect license.hours_of(:condition(1)).is_empty() and problems.find(license).is_empty()
+  expect license.hours_of(:condition(1), occasion: 1) == daily(1, 3)
 }
