@@ -6,7 +6,8 @@ h2, h3, p, ul { margin: 0 }
 h2 { font: 16px / 1.1 var(--serif); white-space: nowrap }
 h2 b { font-size: 28px; font-variant-numeric: lining-nums tabular-nums }
 .dial p { color: var(--muted-foreground); font-size: 12.5px }
-.dial .date { color: var(--foreground); line-height: 1.25; overflow-wrap: anywhere }
+/* There's room for the occasions on any date, so that the steps stay under the pointer. */
+.dial .date { min-height: 2.5em; color: var(--foreground); line-height: 1.25; overflow-wrap: anywhere }
 .steps { display: flex; gap: 4px; margin-top: 3px }
 
 .report { display: grid; flex: 1 1 18rem; align-content: start; gap: 6px; overflow-wrap: anywhere }
