@@ -5,7 +5,6 @@ import ./occasions { DateNumber, Occasion }
 import ./problems { Fault, Problem }
 import ./quarters { Quarters }
 import ./roll { Id }
-import ./schedule { Schedule }
 import ./town
 
 // The times at which a fault bites on the dates of one scene.
@@ -28,36 +27,30 @@ pub fn dates_of(found: [Spell]) -> List<DateNumber> {
   occasions.dates_where(date => dates.has(date))
 }
 
+// A look at one clause, through the year's scenes.
+pub data Survey { license: read License, year: [Scene], clause: Clause }
+
 // Returns the problems that a fault makes, if it ever bites.
-pub fn whenever(
-  license: License,
-  year: [Scene],
-  clause: Clause,
+pub fn Survey.whenever(
+  self,
   fault: Fault,
   times_on: pure fn(Setting) -> Quarters,
 ) -> List<Problem> {
-  claim result.is_empty() == every scene in year { times_on(scene.setting).is_empty() }
-  claim every problem in result { problem.clause == clause }
+  claim result.is_empty() == every scene in @year { times_on(scene.setting).is_empty() }
+  claim every problem in result { problem.clause == @clause }
 
-  found = spells(year, times_on)
+  found = spells(@year, times_on)
   if found.is_empty() { return [] }
 
   // Occasions may replace the usual hours on every date, and then the usual week is never at fault.
-  schedule = license.schedule_of(clause)
   weekly = times_on(Setting {})
-  as_usual = found.filter(
-    it => schedule.prevailing(it.scene.setting.today) is none and weekly.includes(it.times)
-  )
+  as_usual = found.filter(it => @own_set(it) is none and weekly.includes(it.times))
   usual = quarters.of_any(as_usual, it => it.times)
-
   causes = found.map(spell => {
-    is_repeat = may_be_usual(schedule, fault, spell)
-      and not usual.is_empty()
-      and (usual.includes(spell.times) or lacks_its_condition(license, fault))
-    if is_repeat {
+    if @is_repeat(fault, usual, spell) {
       Setting {}
     } else {
-      cause_of(spell, schedule.prevailing(spell.scene.setting.today), times_on)
+      cause_of(spell, @own_set(spell), times_on)
     }
   })
 
@@ -72,14 +65,20 @@ pub fn whenever(
     problems.push(
       if cause == Setting {} {
         // A date isn't spared just because an occasion makes it worse.
-        felt = found.filter(
-          it => own.has(it) or (it.times.meets(usual) and may_be_usual(schedule, fault, it))
-        )
-        dates = if felt.size == year.size { none } else { some(dates_of(felt)) }
-        Problem { clause, fault, quarters: usual.list(), spells: own, dates }
+        felt =
+          found.filter(it => own.has(it) or (it.times.meets(usual) and @may_be_usual(fault, it)))
+        dates = if felt.size == @year.size { none } else { some(dates_of(felt)) }
+        Problem { clause: @clause, fault, quarters: usual.list(), dates, spells: own }
       } else {
-        times = quarters.of_any(own, it => it.times)
-        Problem { clause, fault, quarters: times.list(), cause, dates: dates_of(own), spells: own }
+        times = quarters.of_any(own, it => it.times).list()
+        Problem {
+          clause: @clause,
+          fault,
+          quarters: times,
+          dates: dates_of(own),
+          cause,
+          spells: own,
+        }
       }
     )
   }
@@ -87,16 +86,24 @@ pub fn whenever(
   problems.sorted_by(it => not it.is_usual())
 }
 
-// An occasion's lines overlap, or reach the dead hours, whatever the usual ones do.
-fn may_be_usual(schedule: Schedule, fault: Fault, spell: Spell) -> Bool {
-  fault is not :overlapping_lines | :breaks(:dead_hours)
-    or schedule.prevailing(spell.scene.setting.today) is none
+// The occasion whose lines the clause has during a spell, or none for its usual ones.
+fn Survey.own_set(self, spell: Spell) -> Id? {
+  @license.schedule_of(@clause).prevailing(spell.scene.setting.today)
 }
 
-// Having no Proof of age at all is one problem, however many sets of hours need it.
-fn lacks_its_condition(license: License, fault: Fault) -> Bool {
+// An occasion's lines overlap, or reach the dead hours, whatever the usual ones do.
+fn Survey.may_be_usual(self, fault: Fault, spell: Spell) -> Bool {
+  fault is not :overlapping_lines | :breaks(:dead_hours) or @own_set(spell) is none
+}
+
+// Whether a spell is just the usual week's problem again.
+fn Survey.is_repeat(self, fault: Fault, usual: Quarters, spell: Spell) -> Bool {
+  if usual.is_empty() or not @may_be_usual(fault, spell) { return false }
+  if usual.includes(spell.times) { return true }
+
+  // Having no Proof of age at all is one problem, however many sets of hours need it.
   fault == :breaks(:proof_of_age)
-    and not license.conditions.items.any(it => it.is_standard(town.proof_of_age_code))
+    and not @license.conditions.items.any(it => it.is_standard(town.proof_of_age_code))
 }
 
 // Leaves out each occasion without which the fault would bite all the same. It keeps the one whose

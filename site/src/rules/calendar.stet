@@ -53,6 +53,7 @@ pub spec fn is_setting_of(
 
 // Some date of some year has this setting. In time, that date falls on every day of the week.
 pub spec fn occurs(setting: Setting, occasions: [Occasion]) -> Bool {
+  opaque
   any date in 0..per_year {
     is_setting_of(setting, occasions, date, true) or is_setting_of(setting, occasions, date, false)
   }
@@ -78,14 +79,33 @@ pub fn setting_on(occasions: [Occasion], date: time.Date) -> Setting {
 // The dates that have one setting, in leap years or in others.
 pub data Scene { setting: Setting, dates: List<DateNumber> }
 
+// These are the scenes of every date, and of nothing else.
+pub spec fn are_all(year: [Scene], occasions: [Occasion]) -> Bool {
+  (every scene in year { occurs(scene.setting, occasions) }) and every setting: Setting {
+    if occurs(setting, occasions) { has_scene(year, setting) }
+  }
+}
+
+spec fn has_scene(year: [Scene], setting: Setting) -> Bool {
+  any scene in year { scene.setting == setting }
+}
+
 // Sorts all the dates of all years into the few settings that there are.
 pub fn scenes(occasions: [Occasion]) -> List<Scene> {
-  claim every setting: Setting {
-    result.any(it => it.setting == setting) == occurs(setting, occasions)
-  }
+  claim are_all(result, occasions)
 
   var found = List<Scene>()
   for date in 0..per_year {
+    invariant every scene in found { occurs(scene.setting, occasions) }
+    invariant every setting: Setting {
+      every done in 0..date {
+        if is_setting_of(setting, occasions, done, true)
+            or is_setting_of(setting, occasions, done, false) {
+          has_scene(found, setting)
+        }
+      }
+    }
+
     add_date(edit found, date, setting_of(occasions, date, true))
     if date == leap_day - 1 or date == leap_day + 1 {
       add_date(edit found, date, setting_of(occasions, date, false))
@@ -96,6 +116,15 @@ pub fn scenes(occasions: [Occasion]) -> List<Scene> {
 }
 
 fn add_date(edit found: List<Scene>, date: DateNumber, take setting: Setting) {
+  claim has_scene(found, old setting)
+  claim every other: Setting {
+    if has_scene(old found, other) { has_scene(found, other) }
+  }
+
+  claim every scene in found {
+    scene.setting == old setting or has_scene(old found, scene.setting)
+  }
+
   if found.find_last_where(it => it.setting == setting) is some(place) {
     if found[place].dates.last() != date { found[place].dates.push(date) }
   } else {

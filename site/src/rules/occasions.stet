@@ -67,6 +67,9 @@ pub fn Occasion.rank(self) -> (Int, Id) { (@length(), @id) }
 pub fn Occasion.meets(self, other: Occasion) -> Bool {
   claim result == any date in 0..per_year { @includes(date) and other.includes(date) }
 
+  // If they share a date, they share one of their first dates.
+  proof try_date(self, other, @first.number())
+  proof try_date(self, other, other.first.number())
   @includes(other.first.number()) or other.includes(@first.number())
 }
 
@@ -81,7 +84,22 @@ pub fn Occasion.is_exception_to(self, outer: Occasion) -> Bool {
   claim result == soundness.is_nested_in(self, outer)
 
   delay = (@first.number() - outer.first.number()).floor_mod(per_year)
+
+  // One that reaches outside has its own first date there, or else the day after the other's last.
+  proof try_date(self, outer, @first.number())
+  proof try_date(self, outer, (outer.last.number() + 1) % per_year)
   @length() < outer.length() and (outer.length() == per_year or delay + @length() <= outer.length())
+}
+
+// One date can show that two occasions meet, or that one isn't within the other.
+proof fn try_date(one: Occasion, other: Occasion, date: DateNumber) {
+  claim if one.includes(date) and other.includes(date) {
+    any shared in 0..per_year { one.includes(shared) and other.includes(shared) }
+  }
+
+  claim if one.includes(date) and not other.includes(date) {
+    not soundness.is_nested_in(one, other)
+  }
 }
 
 // This goes by days and months, so it shares no counting with the code.

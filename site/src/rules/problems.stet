@@ -1,6 +1,6 @@
 // Finds the conflicts and broken references in a license, each with the clause that it's written
 // in.
-import ./blame { Spell, whenever }
+import ./blame { Spell, Survey }
 import ./calendar { Scene, Setting }
 import ./conflicts
 import ./license { Clause, Condition, License, Permission, Piece }
@@ -82,9 +82,34 @@ pub fn find(license: License) -> List<Problem> {
   }
 
   year = calendar.scenes(license.occasions.items)
-  in_opening(license, year)
-    + license.permissions.items.flat_map(permission => in_permission(license, year, permission))
-    + license.conditions.items.flat_map(condition => in_condition(license, year, condition))
+  prove is_whole(license, year)
+  in_opening(license, year) + in_permissions(license, year) + in_conditions(license, year)
+}
+
+fn in_permissions(license: License, year: [Scene]) -> List<Problem> {
+  proved require is_whole(license, year)
+  claim result.is_empty()
+    == every it in license.permissions.items { soundness.is_permission_sound(license, it) }
+  claim every problem in result { problem.clause is :permission(_) }
+  claim every permission in license.permissions.items {
+    result.any(it => it.clause == :permission(permission.id))
+      == not soundness.is_permission_sound(license, permission)
+  }
+
+  license.permissions.items.flat_map(permission => in_permission(license, year, permission))
+}
+
+fn in_conditions(license: License, year: [Scene]) -> List<Problem> {
+  proved require is_whole(license, year)
+  claim result.is_empty()
+    == every it in license.conditions.items { soundness.is_condition_sound(license, it) }
+  claim every problem in result { problem.clause is :condition(_) }
+  claim every condition in license.conditions.items {
+    result.any(it => it.clause == :condition(condition.id))
+      == not soundness.is_condition_sound(license, condition)
+  }
+
+  license.conditions.items.flat_map(condition => in_condition(license, year, condition))
 }
 
 // A clause's problems in just these scenes.
@@ -99,31 +124,19 @@ pub fn in_clause(license: License, scenes: [Scene], clause: Clause) -> List<Prob
 
 // The functions below look at the scenes that they're given, which may be just some of the year's.
 spec fn is_whole(license: License, year: [Scene]) -> Bool {
-  every setting: Setting {
-    year.any(it => it.setting == setting) == soundness.occurs(license, setting)
-  }
+  opaque
+  calendar.are_all(year, license.occasions.items)
 }
 
 fn in_opening(license: License, year: [Scene]) -> List<Problem> {
   claim if is_whole(license, year) { result.is_empty() == soundness.is_opening_sound(license) }
   claim every problem in result { problem.clause == :opening }
 
+  survey = Survey { license, year, clause: :opening }
   in_schedule(license, year, :opening, license.opening_schedule())
-    + whenever(
-      license,
-      year,
-      :opening,
-      :breaks(:dead_hours),
-      it => conflicts.dead_hours(license, it),
-    )
-    + whenever(
-      license,
-      year,
-      :opening,
-      :breaks(:door_staff),
-      it => conflicts.without_door_staff(license, it),
-    )
-    + whenever(license, year, :opening, :nowhere_open, it => conflicts.nowhere_open(license, it))
+    + survey.whenever(:breaks(:dead_hours), it => conflicts.dead_hours(license, it))
+    + survey.whenever(:breaks(:door_staff), it => conflicts.without_door_staff(license, it))
+    + survey.whenever(:nowhere_open, it => conflicts.nowhere_open(license, it))
 }
 
 fn in_permission(license: License, year: [Scene], permission: Permission) -> List<Problem> {
@@ -151,46 +164,19 @@ fn while_permitted(license: License, year: [Scene], permission: Permission) -> L
 
   claim every problem in result { problem.clause == :permission(permission.id) }
 
-  clause = Clause.permission(permission.id)
-  whenever(
-    license,
-    year,
-    clause,
-    :outside_opening,
-    it => conflicts.outside_opening(license, permission, it),
-  )
-    + whenever(
-      license,
-      year,
-      clause,
-      :permitted_twice,
-      it => conflicts.repeated(license, permission, it),
-    )
-    + whenever(
-      license,
-      year,
-      clause,
-      :left_nowhere,
-      it => conflicts.left_nowhere(license, permission, it),
-    )
-    + whenever(
-      license,
-      year,
-      clause,
+  survey = Survey { license, year, clause: :permission(permission.id) }
+  survey.whenever(:outside_opening, it => conflicts.outside_opening(license, permission, it))
+    + survey.whenever(:permitted_twice, it => conflicts.repeated(license, permission, it))
+    + survey.whenever(:left_nowhere, it => conflicts.left_nowhere(license, permission, it))
+    + survey.whenever(
       :breaks(:drinking_up),
       it => conflicts.without_drinking_up(license, permission, it),
     )
-    + whenever(
-      license,
-      year,
-      clause,
+    + survey.whenever(
       :breaks(:outdoor_music),
       it => conflicts.disturbing_street(license, permission, it),
     )
-    + whenever(
-      license,
-      year,
-      clause,
+    + survey.whenever(
       :breaks(:proof_of_age),
       it => conflicts.without_proof_of_age(license, permission, it),
     )
@@ -246,7 +232,14 @@ fn in_schedule(
 
   lost_occasions(license, clause, schedule)
     + clashes(license, year, clause, schedule)
-    + whenever(license, year, clause, :overlapping_lines, it => schedule.overlaps(it))
+    + overlaps(license, year, clause, schedule)
+}
+
+fn overlaps(license: License, year: [Scene], clause: Clause, schedule: Schedule) -> List<Problem> {
+  claim result.is_empty() == every scene in year { soundness.are_apart_on(schedule, scene.setting) }
+  claim every problem in result { problem.clause == clause }
+
+  Survey { license, year, clause }.whenever(:overlapping_lines, it => schedule.overlaps(it))
 }
 
 fn only_if(clause: Clause, fault: Fault, is_wrong: Bool) -> List<Problem> {
@@ -368,10 +361,16 @@ fn canceled_areas(license: License, year: [Scene], permission: Permission) -> Li
 
   claim every problem in result { problem.clause == :permission(permission.id) }
 
-  if not permission.areas.any(area => is_ever_used(license, year, permission, area)) { return [] }
-  idle = permission.areas.filter(
-    area => license.areas.has(area) and not is_ever_used(license, year, permission, area)
-  )
+  var is_used = false, idle = List<Id>()
+  for area in permission.areas {
+    if is_ever_used(license, year, permission, area) {
+      is_used = true
+    } else if license.areas.has(area) {
+      idle.push(area)
+    }
+  }
+
+  if not is_used { return [] }
   idle.map(area => Problem { clause: :permission(permission.id), fault: :canceled_in(area) })
 }
 

@@ -106,15 +106,24 @@ fn on_days(is_chosen: pure fn(Day) -> Bool, start: Int, end: Int) -> Quarters {
   }
 
   var words: [Word; word_count] = [0; word_count]
-  for day in Day.all {
-    if not is_chosen(day) { continue }
-    for part in 0..words_per_day {
-      words[day.number * words_per_day + part] =
-        bits_below(end - part * per_word) & ~bits_below(start - part * per_word)
+  for i in 0..word_count {
+    offset = i % words_per_day * per_word
+    words[i] = if start < offset + per_word
+        and offset < end
+        and is_chosen(Day.all[i / words_per_day]) {
+      bits_between(start - offset, end - offset)
+    } else {
+      0
     }
   }
 
   Quarters { words }
+}
+
+fn bits_between(start: Int, end: Int) -> Word {
+  claim every place in 0..24 { has_bit(result, place) == (start <= place < end) }
+
+  bits_below(end) & ~bits_below(start)
 }
 
 fn bits_below(limit: Int) -> Word {
@@ -161,7 +170,12 @@ pub fn of_several<T>(items: [T], quarters_of: pure fn(T) -> Quarters) -> Quarter
   }
 
   var once = empty, twice = empty
-  for item in items {
+  for at, item in items {
+    invariant every it in 0..per_week {
+      count = items[..at].count(done => quarters_of(done).has(it))
+      once.has(it) == (count > 0) and twice.has(it) == (count > 1)
+    }
+
     own = quarters_of(item)
     twice = twice.plus(once.within(own))
     once = once.plus(own)

@@ -43,6 +43,11 @@ pub spec fn are_apart(schedule: Schedule, now: Instant) -> Bool {
   }
 }
 
+pub spec fn are_apart_on(schedule: Schedule, setting: Setting) -> Bool {
+  opaque
+  every quarter in 0..per_week { are_apart(schedule, Instant { quarter, setting }) }
+}
+
 pub spec fn covers_some_time(license: License, schedule: Schedule) -> Bool {
   any setting: Setting {
     occurs(license, setting)
@@ -53,9 +58,7 @@ pub spec fn covers_some_time(license: License, schedule: Schedule) -> Bool {
 // This is asked of every clause that has hours.
 pub spec fn is_schedule_sound(license: License, schedule: Schedule) -> Bool {
   never_overlaps = every setting: Setting {
-    if occurs(license, setting) {
-      every quarter in 0..per_week { are_apart(schedule, Instant { quarter, setting }) }
-    }
+    if occurs(license, setting) { are_apart_on(schedule, setting) }
   }
 
   never_overlaps and has_its_occasions(license, schedule) and has_no_clash(license, schedule)
@@ -89,6 +92,7 @@ pub spec fn is_nested_in(inner: Occasion, outer: Occasion) -> Bool {
 }
 
 pub spec fn is_opening_sound(license: License) -> Bool {
+  opaque
   is_schedule_sound(license, Schedule {
     usual: license.opening,
     occasional: license.occasional_opening,
@@ -125,6 +129,7 @@ pub spec fn admits_the_public(license: License, now: Instant) -> Bool {
 }
 
 pub spec fn is_permission_sound(license: License, permission: Permission) -> Bool {
+  opaque
   schedule = Schedule { usual: permission.hours, occasional: permission.occasional }
   not permission.areas.is_empty()
     and (every area in permission.areas { has_area(license, area) })
@@ -150,6 +155,7 @@ pub spec fn is_permission_sound_on(
 }
 
 pub spec fn is_used_in(license: License, permission: Permission, area: Id) -> Bool {
+  opaque
   any setting: Setting {
     occurs(license, setting) and is_used_on(license, permission, area, setting)
   }
@@ -161,6 +167,7 @@ pub spec fn is_used_on(
   area: Id,
   setting: Setting,
 ) -> Bool {
+  opaque
   any quarter in 0..per_week {
     now = Instant { quarter, setting }
     is_in_permitted_hours(permission, now) and allows(license, permission.activity, area, now)
@@ -228,6 +235,7 @@ pub spec fn keeps_quiet(license: License, permission: Permission, now: Instant) 
 }
 
 pub spec fn is_condition_sound(license: License, condition: Condition) -> Bool {
+  opaque
   has_its_targets = every piece in condition.wording {
     (piece is not :unmatched(_) | :range(_) | :unlinked(_))
       and (if piece is :area(id) { has_area(license, id) })
@@ -309,6 +317,11 @@ pub proof fn unstamped_drinkers_have_half_an_hour(
   require 0 <= wait <= 2
   require occurs(license, now.setting)
   claim any area in license.areas.items { is_area_open(license, area.id, now.later(wait)) }
+
+  // The dead hours come between any sale and the next dawn, so the date's the same.
+  prove keeps_dead_hours(license, Instant { quarter: now.quarter, setting: now.setting })
+  prove now.later(wait) == Instant { quarter: week.wrap(now.quarter + wait), setting: now.setting }
+  prove is_open(license, now.later(wait))
 }
 
 // An unstamped certificate never lets music outdoors keep the neighbors awake.
