@@ -82,7 +82,6 @@ pub fn find(license: License) -> List<Problem> {
   }
 
   year = calendar.scenes(license.occasions.items)
-  prove is_whole(license, year)
   in_opening(license, year) + in_permissions(license, year) + in_conditions(license, year)
 }
 

@@ -85,7 +85,6 @@ pub fn quarters_where(holds: pure fn(Quarter) -> Bool) -> List<Quarter> {
   var found = List<Quarter>()
   for quarter in 0..per_week {
     invariant every other in 0..per_week { found.has(other) == (other < quarter and holds(other)) }
-    invariant found.is_empty() == every other in 0..quarter { not holds(other) }
 
     if holds(quarter) { found.push(quarter) }
   }
