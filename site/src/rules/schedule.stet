@@ -15,6 +15,12 @@ pub data Schedule { usual: [Period], occasional: [OccasionHours] }
 pub fn Schedule.has(self, occasion: Id) -> Bool { @occasional.any(it => it.occasion == occasion) }
 
 pub fn Schedule.lines_of(self, occasion: Id?) -> [Period] {
+  claim if occasion is some(id) and @has(id) {
+    any given in @occasional { given.occasion == id and result == given.lines }
+  } else {
+    result == @usual
+  }
+
   if @occasional.first_where(it => it.occasion == occasion) is some(it) { it.lines } else { @usual }
 }
 
@@ -68,6 +74,25 @@ pub fn Schedule.overlaps(self, setting: Setting) -> Quarters {
   } else {
     quarters.of_several(lines, quarters.from_today)
   }
+}
+
+// A time is covered by just the lines of the date on which they began. This goes by the clock: a
+// line began today if it has run for no longer than it's been since 06:00.
+pub proof fn hours_belong_to_the_date_they_began(schedule: Schedule, now: Instant) {
+  spec since_dawn = quarters_since(week.clock(6), now)
+  spec began_today = any line in schedule.lines_on(now.setting.today) {
+    line.covers(now.quarter) and quarters_since(line.from, now) <= since_dawn
+  }
+
+  spec began_yesterday = any line in schedule.lines_on(now.setting.yesterday) {
+    line.covers(now.quarter) and quarters_since(line.from, now) > since_dawn
+  }
+
+  claim schedule.covers(now) == (began_today or began_yesterday)
+}
+
+spec fn quarters_since(time: week.Time, now: Instant) -> Int {
+  (week.time_of(now.quarter) - time).floor_mod(week.per_day)
 }
 
 // Where one set of lines holds both today and yesterday, they read as any weekly hours do.
