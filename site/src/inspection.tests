@@ -111,3 +111,19 @@ test "ten areas with long names each have their whole name beside their lane" {
       .all(it => it.x == track.x and it.width == track.width)
   }
 }
+
+test "on a date, the steps and the arrow keys go into the neighboring week" {
+  set_time_limit(2m)
+  tab = open_tab("/")
+  steps.inspect_date(tab, "2028-01-02", 5, minute: 45)
+  tab.press_in("Time of the week", "right")
+  expect dial(tab)[..2] == ["06:00 Monday morning", "Monday 3 January 2028"]
+  tab.press_in("Time of the week", "left")
+  expect dial(tab)[..2] == ["05:45 Sunday night", "Sunday 2 January 2028"]
+  tab.click("Next change")
+  expect dial(tab)[..2] == ["11:00 Monday morning", "Monday 3 January 2028"]
+  tab.click("Previous change")
+  expect dial(tab)[..2] == ["01:00 Sunday night", "Sunday 2 January 2028"]
+  tab.click("Show the usual week")
+  expect dial(tab) == ["01:00 Sunday night", "Early Monday · Closed"] and tab.value("Date") == ""
+}

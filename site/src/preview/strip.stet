@@ -29,6 +29,15 @@ view Week() {
   live clock = phrases.time(week.time_of(inspection.now.quarter))
   live dated = if inspection.date is some(date) { ", {phrases.full_date(date)}" } else { "" }
 
+  // The slider stops at its ends, where a week of the calendar has a neighbor to go into.
+  fn step_out(key: Str) -> Bool {
+    is_out =
+      (key == "ArrowLeft" and @position == 0) or (key == "ArrowRight" and @position == per_week - 1)
+    if not is_out or inspection.date is none { return false }
+    inspection.step(if @position == 0 { -1 } else { 1 })
+    true
+  }
+
   <div class="strip">
     <div class="days" aria-hidden="true">
       for day in Day.all {
@@ -52,6 +61,7 @@ view Week() {
         max={per_week - 1}
         value={@position}
         on.input={inspection.drag_to(value)}
+        on.keydown={if step_out(event.key) { event.prevent_default() }}
       />
       <div class="needle" style.left="{F64(@position) * 100.0 / F64(per_week)}%">
         <span>{@clock}</span>
