@@ -42,16 +42,9 @@ pub fn Survey.whenever(
   found = spells(@year, times_on)
   if found.is_empty() { return [] }
 
-  // Occasions may replace the usual hours on every date, and then the usual week is never at fault.
-  weekly = times_on(Setting {})
-  as_usual = found.filter(it => @own_set(it) is none and weekly.includes(it.times))
-  usual = quarters.of_any(as_usual, it => it.times)
+  usual = @usual_times(fault, found, times_on)
   causes = found.map(spell => {
-    if @is_repeat(fault, usual, spell) {
-      Setting {}
-    } else {
-      cause_of(spell, @own_set(spell), times_on)
-    }
+    if @is_repeat(fault, usual, spell) { Setting {} } else { @cause_of(fault, spell, times_on) }
   })
 
   var problems = List<Problem>()
@@ -86,14 +79,51 @@ pub fn Survey.whenever(
   problems.sorted_by(it => not it.is_usual())
 }
 
-// The occasion whose lines the clause has during a spell, or none for its usual ones.
-fn Survey.own_set(self, spell: Spell) -> Id? {
-  @license.schedule_of(@clause).prevailing(spell.scene.setting.today)
+// The times at which the usual week is at fault. Seasons may replace its hours on every date, so
+// it takes a date on which they have no part in the fault, or else a fault on all dates.
+fn Survey.usual_times(
+  self,
+  fault: Fault,
+  found: [Spell],
+  times_on: pure fn(Setting) -> Quarters,
+) -> Quarters {
+  weekly = times_on(Setting {})
+  as_usual = found.filter(spell => {
+    setting = spell.scene.setting
+    if not @has_usual_lines(spell) or not weekly.includes(spell.times) { return false }
+    if setting.today.is_empty() { return true }
+    is_untouched = spell.times == weekly
+      and @written_for(fault, spell) is none
+      and setting.today.all(it => times_on(without(setting, it)) == weekly)
+    is_untouched or (found.size == @year.size and found.all(it => it.times.includes(spell.times)))
+  })
+
+  quarters.of_any(as_usual, it => it.times)
+}
+
+fn Survey.has_usual_lines(self, spell: Spell) -> Bool {
+  @license.schedule_of(@clause).prevailing(spell.scene.setting.today) is none
+}
+
+// The occasion that has the lines which a remedy would have to change, if any does. They're the
+// clause's own, or those of the standard condition that falls short.
+fn Survey.written_for(self, fault: Fault, spell: Spell) -> Id? {
+  falling_short = @license.conditions.items.filter(it => match fault {
+    :breaks(:door_staff) => it.is_standard(town.door_staff_code)
+    :breaks(:proof_of_age) => it.is_standard(town.proof_of_age_code)
+    else => false
+  })
+
+  clauses = [@clause] + falling_short.map(it => Clause.condition(it.id))
+  giving = spell.scene.setting.today.filter(
+    occasion => clauses.any(it => @license.schedule_of(it).has(occasion.id))
+  )
+  giving.min_by(it => it.rank())?.id
 }
 
 // An occasion's lines overlap, or reach the dead hours, whatever the usual ones do.
 fn Survey.may_be_usual(self, fault: Fault, spell: Spell) -> Bool {
-  fault is not :overlapping_lines | :breaks(:dead_hours) or @own_set(spell) is none
+  fault is not :overlapping_lines | :breaks(:dead_hours) or @has_usual_lines(spell)
 }
 
 // Whether a spell is just the usual week's problem again.
@@ -106,25 +136,43 @@ fn Survey.is_repeat(self, fault: Fault, usual: Quarters, spell: Spell) -> Bool {
     and not @license.conditions.items.any(it => it.is_standard(town.proof_of_age_code))
 }
 
-// Leaves out each occasion without which the fault would bite all the same. It keeps the one whose
-// lines the clause has, since those are what a remedy would have to change.
-fn cause_of(spell: Spell, own: Id?, times_on: pure fn(Setting) -> Quarters) -> Setting {
+// Leaves out each occasion without which the fault would bite all the same.
+fn Survey.cause_of(
+  self,
+  fault: Fault,
+  spell: Spell,
+  times_on: pure fn(Setting) -> Quarters,
+) -> Setting {
+  kept = @written_for(fault, spell)
+
+  // If the usual hours would be even worse, leaving out an occasion mustn't fall back on them.
+  is_usual_worse = times_on(Setting {}).includes(spell.times)
   var needed = spell.scene.setting
   for occasion in each_once(needed).sorted_by(it => it.rank()) {
-    if occasion.id == own { continue }
-    fewer = Setting {
-      yesterday: needed.yesterday.filter(it => it != occasion),
-      today: needed.today.filter(it => it != occasion),
-      tomorrow: needed.tomorrow.filter(it => it != occasion),
+    if occasion.id == kept { continue }
+    fewer = without(needed, occasion)
+    times = times_on(fewer)
+    is_same = if is_usual_worse {
+      times == spell.times and not fewer.today.is_empty()
+    } else {
+      times.includes(spell.times)
     }
 
-    if times_on(fewer).includes(spell.times) { needed = fewer }
+    if is_same { needed = fewer }
   }
 
   // An occasion's first, middle and last days all have the same cause.
   yesterday = needed.yesterday.filter(it => not needed.today.has(it))
   tomorrow = needed.tomorrow.filter(it => not needed.today.has(it) and not yesterday.has(it))
   Setting { yesterday, today: needed.today, tomorrow }
+}
+
+fn without(setting: Setting, occasion: Occasion) -> Setting {
+  Setting {
+    yesterday: setting.yesterday.filter(it => it != occasion),
+    today: setting.today.filter(it => it != occasion),
+    tomorrow: setting.tomorrow.filter(it => it != occasion),
+  }
 }
 
 fn each_once(setting: Setting) -> List<Occasion> {
