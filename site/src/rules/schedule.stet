@@ -40,6 +40,12 @@ pub fn Schedule.prevailing(self, occasions: [Occasion]) -> Id? {
 }
 
 pub fn Schedule.lines_on(self, occasions: [Occasion]) -> [Period] {
+  claim if @prevailing(occasions) is some(winner) {
+    any given in @occasional { given.occasion == winner and result == given.lines }
+  } else {
+    result == @usual
+  }
+
   @lines_of(@prevailing(occasions))
 }
 
