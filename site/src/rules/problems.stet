@@ -82,7 +82,12 @@ pub fn find(license: License) -> List<Problem> {
   }
 
   year = calendar.scenes(license.occasions.items)
-  in_opening(license, year) + in_permissions(license, year) + in_conditions(license, year)
+  of_opening = in_opening(license, year)
+
+  // If the opening hours are at fault, the very first problem is theirs.
+  prove is_whole(license, year)
+  prove of_opening.is_empty() or of_opening[0].clause == :opening
+  of_opening + in_permissions(license, year) + in_conditions(license, year)
 }
 
 fn in_permissions(license: License, year: [Scene]) -> List<Problem> {
