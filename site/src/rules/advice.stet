@@ -83,6 +83,8 @@ table breach(bylaw: Bylaw) -> Str {
 
 fn explain_reference(license: License, piece: Piece) -> Text {
   match piece {
+    :area(id) if license.is_left_behind(piece) => "It refers to the area “{names.area(license, id)}” of the license that it was borrowed from. Choose a place in this one."
+    :condition(id) if license.is_left_behind(piece) => "It refers to the condition “{names.title(license, :condition(id))}” of the license that it was borrowed from. Replace the reference, typing @ to choose."
     :area(id) => "It refers to the area “{names.area(license, id)}”, which has been deleted."
     :condition(id) =>
       "It refers to the condition “{names.title(license, :condition(id))}”, which has been deleted."

@@ -1,4 +1,7 @@
 import ./fixtures { bar, daily, give, impose, occasion, permit, tavern, terrace, weekly }
+import ./license { Condition, LeftBehind }
+import ./prose
+import ./remedies
 
 test "a conflict is explained with its times and the other clause" {
   var license = tavern()
@@ -94,4 +97,22 @@ test "an occasion's early line and a clash name their occasions" {
     "“Winter” and “Summer” both give it hours from 30 March to 31 March and on 1 October. One has to be shorter, and lie wholly within the other.",
     "The time from 00:00 to 12:00 every night, in the hours for Winter, runs into the next day. A day’s own hours start at 06:00.",
   ]
+}
+
+test "what was left behind in another license is named, and can't be restored" {
+  var license = tavern()
+  license.left_behind = [
+    LeftBehind { reference: :area(7), name: "Cellar" },
+    LeftBehind { reference: :condition(7), name: "Door staff" },
+  ]
+
+  citing = Condition { id: 1, area: 7, wording: [:words("See condition "), :condition(7)] }
+  license.conditions.add(citing)
+  expect prose.text(license, citing)
+    == "See condition [missing: Door staff]. This applies to the [missing area: Cellar]."
+  expect explained(license) == [
+    "It refers to the condition “Door staff” of the license that it was borrowed from. Replace the reference, typing @ to choose.",
+    "It refers to the area “Cellar” of the license that it was borrowed from. Choose a place in this one.",
+  ]
+  expect problems.find(license).all(it => remedies.offered(license, it).is_empty())
 }

@@ -67,6 +67,10 @@ pub data Condition {
   stock_code: Text? = none,  // The standard condition that it began as.
 }
 
+// An area or a condition of another license, which a borrowed condition refers to. Only its name is
+// kept, under an id that no clause of this license will ever have.
+pub data LeftBehind { reference: Piece, name: Text }
+
 pub data License {
   particulars: Particulars = Particulars {},
   opening: List<Period> = [],
@@ -75,6 +79,7 @@ pub data License {
   permissions: Roll<Permission> = Roll(),
   conditions: Roll<Condition> = Roll(),
   occasions: Roll<Occasion> = Roll(),
+  left_behind: List<LeftBehind> = [],
 }
 
 pub License is Json
@@ -127,6 +132,10 @@ pub fn Permission.grants(self, activity: Activity, area: Id, now: Instant) -> Bo
 }
 
 pub fn License.total_capacity(self) -> Int { @areas.items.sum(area => area.capacity) }
+
+pub fn License.is_left_behind(self, reference: Piece) -> Bool {
+  @left_behind.any(it => it.reference == reference)
+}
 
 // They're in the order that they were added, which deleting and restoring one doesn't change.
 pub fn License.occasions_in_order(self) -> List<Occasion> {

@@ -1,5 +1,5 @@
 // What the clauses are called. Every label is worked out from the present order.
-import ./license { Area, Clause, Condition, License }
+import ./license { Area, Clause, Condition, License, Piece }
 import ./occasions { Occasion }
 import ./roll { Id }
 
@@ -37,10 +37,14 @@ pub fn title(license: License, clause: Clause) -> Text {
 
 // Areas that share a name are told apart by their labels.
 pub fn area(license: License, id: Id) -> Text {
-  found = license.areas.get(id) else (license.areas.get_deleted(id) else return "Unknown area")
-  name = given_name(found)
+  name = unlabeled_area(license, id)
   is_shared = license.areas.has(id) and license.areas.items.count(it => given_name(it) == name) > 1
   if is_shared { "{name} ({label(license, :area(id))})" } else { name }
+}
+
+pub fn unlabeled_area(license: License, id: Id) -> Text {
+  found = license.areas.get(id) else license.areas.get_deleted(id)
+  if found is some(it) { given_name(it) } else { left_behind(license, :area(id)) else "Unknown area" }
 }
 
 fn given_name(found: Area) -> Text { tidy(found.name, "Unnamed area") }
@@ -61,8 +65,13 @@ pub fn occasion(license: License, id: Id) -> Text {
 fn occasion_name(found: Occasion) -> Text { tidy(found.name, "Unnamed occasion") }
 
 fn condition(license: License, id: Id) -> Text {
-  found = license.conditions.get(id) else (license.conditions.get_deleted(id) else return "Unknown")
-  tidy(found.title, "Untitled")
+  found = license.conditions.get(id) else license.conditions.get_deleted(id)
+  if found is some(it) { return tidy(it.title, "Untitled") }
+  left_behind(license, :condition(id)) else "Unknown"
+}
+
+fn left_behind(license: License, reference: Piece) -> Text? {
+  license.left_behind.first_where(it => it.reference == reference).map(it => tidy(it.name, "Unknown"))
 }
 
 // Square brackets mark a reference, so a name can't have any of its own.

@@ -95,9 +95,9 @@ pub fn print(license: License, piece: Piece) -> Text {
     if piece == :condition(it.id) { result == "{index + 1}" }
   }
 
-  // A reference to a deleted condition is never a number, which another might have by now.
+  // A reference to a condition that isn't there is never a number, which another might have.
   claim if piece is :condition(id) and not license.conditions.has(id) {
-    result.starts_with("[deleted: ")
+    result.starts_with(if license.is_left_behind(piece) { "[missing: " } else { "[deleted: " })
   }
 
   if piece is :area(id) and license.areas.has(id) { return names.area(license, id) }

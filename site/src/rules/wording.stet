@@ -42,10 +42,14 @@ pub fn spell(license: License, piece: Piece) -> Text {
   match piece {
     :words(text) | :unmatched(text) | :range(text) | :unlinked(text) => text
     :area(id) if license.areas.has(id) => bracketed(names.area(license, id))
-    :area(id) => bracketed("deleted area: {names.area(license, id)}")
+    :area(id) => bracketed("{absence(license, piece)} area: {names.area(license, id)}")
     :condition(id) if license.conditions.has(id) => names.label(license, :condition(id))
-    :condition(id) => bracketed("deleted: {names.title(license, :condition(id))}")
+    :condition(id) => bracketed("{absence(license, piece)}: {names.title(license, :condition(id))}")
   }
+}
+
+fn absence(license: License, reference: Piece) -> Str {
+  if license.is_left_behind(reference) { "missing" } else { "deleted" }
 }
 
 fn bracketed(name: Str) -> Text { "[{name}]" }
