@@ -44,7 +44,11 @@ pub fn area(license: License, id: Id) -> Text {
 
 pub fn unlabeled_area(license: License, id: Id) -> Text {
   found = license.areas.get(id) else license.areas.get_deleted(id)
-  if found is some(it) { given_name(it) } else { left_behind(license, :area(id)) else "Unknown area" }
+  if found is some(it) {
+    given_name(it)
+  } else {
+    left_behind(license, :area(id)) else "Unknown area"
+  }
 }
 
 fn given_name(found: Area) -> Text { tidy(found.name, "Unnamed area") }
@@ -71,7 +75,9 @@ fn condition(license: License, id: Id) -> Text {
 }
 
 fn left_behind(license: License, reference: Piece) -> Text? {
-  license.left_behind.first_where(it => it.reference == reference).map(it => tidy(it.name, "Unknown"))
+  license.left_behind
+    .first_where(it => it.reference == reference)
+    .map(it => tidy(it.name, "Unknown"))
 }
 
 // Square brackets mark a reference, so a name can't have any of its own.

@@ -56,6 +56,15 @@ pub fn Roll.add(edit self, take item: T) {
   @next_id += 1
 }
 
+// Uses up an id, so that no member will ever have it.
+pub fn Roll.reserve(edit self) -> Id {
+  claim result == old @next_id and @next_id == result + 1
+  claim identical(@items, old @items) and identical(@deleted, old @deleted)
+
+  @next_id += 1
+  @next_id - 1
+}
+
 // Replaces the member that has this one's id, if it's still there.
 pub fn Roll.update(edit self, take item: T) {
   claim @items.size == old @items.size and @deleted == old @deleted and @next_id == old @next_id
