@@ -35,13 +35,19 @@ pub fn download() {
 pub action open_file(file: File) {
   queue if running
 
+  opened = await read_file(file) else return
+  await offer_to_replace(opened)
+}
+
+// Tells the officer if the file is refused.
+pub fn read_file(file: File) -> Casefile? {
   text = await Files.read_text(file)
-  opened = Casefile.open(text else "") else {
+  opened = Casefile.open(text else "")
+  if opened is none {
     toasts.show("That file isn’t a license saved from this page.", kind: :error)
-    return
   }
 
-  await offer_to_replace(opened)
+  opened
 }
 
 pub action start_blank() {

@@ -32,7 +32,8 @@ pub live can_redo = @history.can_redo()
 // After every event, the stamp and the flags are those of the license that's saved.
 tested claim @problems == find(@store.value.draft) and @is_draft == not @problems.is_empty()
 
-pub fn change(make_change: fn(edit License), typed_in: Text? = none) {
+// Returns false if the change wasn't taken.
+pub fn change(make_change: fn(edit License), typed_in: Text? = none) -> ignorable Bool {
   var changed = copy @casefile
   make_change(edit changed.draft)
   put(changed, typed_in: typed_in)

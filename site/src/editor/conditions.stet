@@ -6,6 +6,7 @@ import ../rules/license { Condition }
 import ../rules/names
 import ../rules/prose
 import ../rules/roll { Id }
+import ./borrow_dialog { BorrowButton }
 import ./card { Card }
 import ./condition_form { ConditionForm }
 import ./place
@@ -26,6 +27,7 @@ pub view Conditions() {
     </button>
     <button class="adder" on.click={add()}><Icon name={icons.plus}/>"Write a condition"</button>
   </div>
+  <BorrowButton/>
   if desk.license.conditions.items.is_empty() {
     <p class="aside">"This license has no conditions yet."</p>
   } else {
