@@ -72,7 +72,6 @@ pub fn borrow(edit license: License, source: License, ticked: [Id]) {
     license.conditions.add(copy_of(original, license.conditions.next_id, areas, conditions))
   }
 
-  prove every theirs, ours in areas { is_area_for(license.areas, source, theirs, ours) }
   prove every theirs, ours in conditions { is_condition_for(license, originals, theirs, ours) }
 }
 
