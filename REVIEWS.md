@@ -73,3 +73,56 @@ These limits are known, and can still hurt:
 - After a reload, a deleted condition that nothing cites and hours that were switched off can't be got back.
   The page can't fetch a save that it couldn't read, either.
 - A duty that ends in "%" or a quotation mark runs on: "above 6% This applies to the Terrace."
+
+## 8 January 2027, a second look, at ea4854d
+
+The code hasn't changed since the review above, so its findings stand and aren't repeated.
+
+**Tried,** on the built page in Chromium: printing to a PDF of up to seven pages, dark mode, typing and
+reordering by keyboard, `@` beside accents and emoji, Japanese input, both kinds of Undo in a field, the
+review of a move, far time zones, odd file names, blocked storage, 100 occasions and a wording of 33,000
+characters. The slowest edit took under half a second. These found nothing:
+
+- 13,500 random presses and edits in 75 runs. After each run, Undo went all the way back, and Redo and a
+  reload gave the same certificate.
+- On 40 generated licenses with occasions, 334 presses of "Show on the strip" under Activities, and 588 of
+  "Next change" and "Previous change", which I compared with stepping by quarter hours.
+
+Each case starts from the sample. Press "Trim the hours", and set condition 9's place to the Terrace.
+
+### Bugs, worst first
+
+**1. Undo can't bring back a wording that was finished, left, and later typed over.**
+
+Press "Write a condition", and word it "The yard gate shall be kept locked." Go to the Areas tab and come
+back, changing nothing. Select the whole wording and type "x" by mistake. Press the Undo button.
+
+- **Right:** the sentence comes back. The slip was a separate visit to the field, and README.md doesn't list
+  this among what can't be recovered.
+- **It did:** emptied the wording, taking the writing and the slip as one step. Redo gave "x". Ctrl+Z in the
+  field does bring the sentence back if it's tried first, but not after the button. Then it's lost for good.
+
+**2. A title or an area's name that ends in a full stop is printed with two.** This only spoils the look.
+
+Give condition 9 the title "Glasses, bottles etc.", and rename the Terrace "Terrace on Quay St."
+
+- **Right:** one full stop after each, as a duty's wording gets when it ends that way.
+- **It did:** printed "Glasses, bottles etc.. No drinks shall be left on the parapet. This applies to the
+  Terrace on Quay St..", and issued it.
+
+### For the owner to decide
+
+I saw each of these, and none brings a flag or the stamp.
+
+1. **Should a reference reach across a line break?** Word a condition on three lines: "Each extinguisher shall
+   be:", "1. kept in good condition" and "2. checked monthly". The 2 is linked to Door staff. Move that to 5, and
+   the certificate reads "5. checked monthly". It's the known limit of "icy conditions", in likelier wording.
+2. **Should the certificate's other labels follow, or be flagged?** Write "Activity P2 shall pass through a
+   limiter", meaning the live music, and delete P1. The wording is unchanged, and P2 is now the recorded music.
+3. **Should a trim keep the dates that its flag spares?** Add "Summer", 1 June to 31 August, opening from 11:00
+   to 01:00, or to 02:00 on Friday and Saturday. End the recorded music at 00:30. It's flagged for Monday to
+   Thursday, "except from 1 June to 31 August", but "Trim the hours" ends it at 23:30 on those dates too.
+4. **Should Undo take back an issue without asking?** Issue the license, press Undo once, and change anything.
+   Today's issue can't be got back, though it may have been signed, and the review compares with March 2025's.
+5. **Should every printed page name its license?** Only the first page of each sheet does. With enough
+   conditions, the page that's signed and dated has no venue or license number.
