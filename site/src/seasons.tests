@@ -1,7 +1,7 @@
 // The owner's cases for seasons and special dates. The simulated clock starts on 1 March 2027.
 import test_tabs { BrowserTab, css, open_tab, role }
 import ./steps {
-  add_occasion, dial, findings, flagged, flags, give, inspect_date, is_sound, lit, open_mended,
+  add_occasion, dial, findings, flagged, flags, give, inspect_date, is_sound, is_terrace_open, lit, open_mended,
   open_part, set_date, set_line,
 }
 
@@ -13,11 +13,6 @@ fn grant_new_years_eve(tab: BrowserTab) {
   add_occasion(tab, eve, "31 December", "31 December")
   give(tab, "activity P1", eve, "11:00-02:30")
   give(tab, "opening hours", eve, "11:00-03:00")
-}
-
-fn is_terrace_open(tab: BrowserTab, date: Str, hour: Int) -> Bool {
-  inspect_date(tab, date, hour)
-  findings(tab)[4] != "Terrace shut"
 }
 
 fn bars(tab: BrowserTab) -> List<Text> {

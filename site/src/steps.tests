@@ -86,3 +86,8 @@ pub fn inspect_date(tab: BrowserTab, date: Str, hour: Int, minute: Int = 0) {
   day = time.Date.parse(date) else panic("this should be a date")
   inspect(tab, day.weekday() - 1, if hour < 6 { hour + 24 } else { hour }, minute: minute)
 }
+
+pub fn is_terrace_open(tab: BrowserTab, date: Str, hour: Int) -> Bool {
+  inspect_date(tab, date, hour)
+  findings(tab)[4] != "Terrace shut"
+}
