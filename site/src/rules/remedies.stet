@@ -1,10 +1,12 @@
 // The changes that clear a problem in one press.
+import ./calendar { Instant }
 import ./hours { Period }
 import ./license { Clause, License, Permission }
 import ./names
 import ./occasions { Occasion }
 import ./problems { Problem }
 import ./roll { Id }
+import ./soundness
 import ./stock
 import ./town
 import ./week { Quarter }
@@ -109,6 +111,10 @@ pub fn label(license: License, remedy: Remedy) -> Text {
 }
 
 pub fn apply(edit license: License, problem: Problem, remedy: Remedy) {
+  // On every date, a merge keeps a clause's hours, and a trim only takes hours away.
+  claim if remedy is :trim | :merge { adds_no_time(old license, license, problem.clause) }
+  claim if remedy == :merge { adds_no_time(license, old license, problem.clause) }
+
   clause = problem.clause
   match remedy {
     :trim | :merge => {
@@ -136,6 +142,14 @@ pub fn apply(edit license: License, problem: Problem, remedy: Remedy) {
     :extend(id) => add_to_occasion(edit license, problem, :condition(id))
     :restore_occasion(id) => license.occasions.restore(id)
     :leave_out_hours(id) => license.set_occasion_hours(clause, id, none)
+  }
+}
+
+spec fn adds_no_time(before: License, after: License, clause: Clause) -> Bool {
+  every now: Instant {
+    if soundness.occurs(after, now.setting) and after.schedule_of(clause).covers(now) {
+      before.schedule_of(clause).covers(now)
+    }
   }
 }
 

@@ -1,4 +1,4 @@
-import ./calendar
+import random
 import ./fixtures { bar, daily, give, impose, occasion, permit, tavern, terrace, weekly }
 import ./license { Activity, Condition, Effect }
 import ./week { Day, clock }
@@ -93,6 +93,58 @@ test "a remedy for an occasion clears its problem, and changes no line of any ot
           (had, has) = (before.quarters(scene.setting), after.quarters(scene.setting))
           expect remedy is :adopt(_) | :extend(_) or had.includes(has)
           expect remedy == :trim or has.includes(had)
+        }
+      }
+    }
+  }
+}
+
+// These hours often run past dawn and overlap, in a clause that has others for a day or a week.
+fn with_an_occasion(seed: u32) -> License {
+  var rng = random.new(seed)
+  times = [0, 3, 6, 8, 9, 13, 22]
+  sets = List.filled_by(4, set => {
+    var lines = List<Period>()
+    for _ in 0..(if set < 2 { 2 } else { rng.below(3) }) {
+      days = if rng.below(2) == 0 { Day.all.map(it => it) } else { [Day.all[rng.below(7)]] }
+      lines.append(weekly(days, times[rng.below(times.size)], times[rng.below(times.size)]))
+    }
+
+    lines
+  })
+
+  var license = License { ..tavern(), opening: sets[0] }
+  permit(edit license, :films, [bar], sets[1])
+  impose(edit license, :shut, hours: sets[1])
+  regatta = occasion((10, 7), (if rng.below(2) == 0 { 10 } else { 16 }, 7))
+  give(edit license, :opening, regatta, sets[2])
+  give(
+    edit license,
+    if rng.below(2) == 0 { :permission(1) } else { :condition(1) },
+    regatta,
+    sets[3],
+  )
+  license
+}
+
+test "on every date, a merge keeps each clause's hours, and a trim adds none" (seed: u32) {
+  set_time_limit(3m)
+  license = with_an_occasion(seed)
+  year = calendar.scenes(license.occasions.items)
+  for problem in problems.find(license) {
+    for remedy in offered(license, problem).filter(it => it is :trim | :merge) {
+      var mended = copy license
+      apply(edit mended, problem, remedy)
+      expect mended != license
+      for clause in [Clause.opening, :permission(1), :condition(1)] {
+        for scene in year {
+          had = license.schedule_of(clause).quarters(scene.setting)
+          has = mended.schedule_of(clause).quarters(scene.setting)
+          expect if remedy == :trim and clause == problem.clause {
+            had.includes(has)
+          } else {
+            had == has
+          }
         }
       }
     }
