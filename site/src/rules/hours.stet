@@ -78,14 +78,21 @@ pub fn from_quarters(quarters: [Quarter]) -> List<Period> {
 
 // Writes a set of quarters as a clause's lines. One that would run into the next day is cut at
 // dawn, so that each part names its own days.
-pub fn lines_for(quarters: [Quarter]) -> List<Period> {
-  from_quarters(quarters).flat_map(cut_at_dawn)
+pub fn lines_for(quarters: [Quarter], is_occasional: Bool = false) -> List<Period> {
+  from_quarters(quarters).flat_map(it => {
+    if it.runs_into_next_day(is_occasional: is_occasional) {
+      [it.until_dawn(), it.from_dawn()]
+    } else {
+      [it]
+    }
+  })
 }
 
-fn cut_at_dawn(period: Period) -> List<Period> {
-  if not period.runs_into_next_day() { return [period] }
-  next_days = Day.all.filter(day => period.days.has(day.previous))
-  [Period { ..period, until: dawn }, Period { days: next_days, from: dawn, until: period.until }]
+// These are the two parts of a line that runs into the next day.
+pub fn Period.until_dawn(self) -> Period { Period { ..self, until: dawn } }
+
+pub fn Period.from_dawn(self) -> Period {
+  Period { days: Day.all.filter(day => @days.has(day.previous)), from: dawn, until: @until }
 }
 
 // Writes lines that each start on the day that they're for, which matters where the next day may

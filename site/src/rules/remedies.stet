@@ -23,7 +23,11 @@ pub type Remedy =
   | leave_out_hours(Id)
 
 pub fn offered(license: License, problem: Problem) -> List<Remedy> {
-  if problem.is_usual() { return candidates(license, problem) }
+  if problem.is_usual() {
+    return candidates(license, problem)
+      .filter(it => it is not :trim | :merge or rewritten(license, problem, it) is not none)
+  }
+
   if candidates(license, problem).first_where(it => clears(license, problem, it)) is some(it) {
     [it]
   } else {
@@ -40,13 +44,10 @@ pub fn occasion_to_change(problem: Problem) -> Occasion? {
 fn candidates(license: License, problem: Problem) -> List<Remedy> {
   match problem.fault {
     :nowhere_open
-        | :outside_opening
-        | :left_nowhere
-        | :breaks(:dead_hours)
-        | :breaks(:drinking_up) => {
-      is_anything_left = not hours_without(license, problem.clause, problem.quarters).is_empty()
-      if is_anything_left or not problem.is_usual() { [:trim] } else { [] }
-    }
+      | :outside_opening
+      | :left_nowhere
+      | :breaks(:dead_hours)
+      | :breaks(:drinking_up) => [:trim]
     :canceled_in(area) => [:leave_out(area)]
     :overlapping_lines => [:merge]
     :breaks(:proof_of_age) => ways_to_add(license, problem, town.proof_of_age_code)
@@ -117,14 +118,7 @@ pub fn apply(edit license: License, problem: Problem, remedy: Remedy) {
 
   clause = problem.clause
   match remedy {
-    :trim | :merge => {
-      unwanted = if remedy == :trim { problem.quarters } else { [] }
-      if occasion_to_change(problem) is some(occasion) {
-        take_from_occasion(edit license, problem, occasion, unwanted)
-      } else {
-        license.set_hours(clause, hours_without(license, clause, unwanted))
-      }
-    }
+    :trim | :merge => license = rewritten(license, problem, remedy) else return
     :restore_area(id) => license.areas.restore(id)
     :restore_condition(id) => license.conditions.restore(id)
     :leave_out(area) => leave_out(edit license, clause, area)
@@ -153,30 +147,62 @@ spec fn adds_no_time(before: License, after: License, clause: Clause) -> Bool {
   }
 }
 
+// The license after a trim or a merge, if there's a way to write it that harms no date.
+fn rewritten(license: License, problem: Problem, remedy: Remedy) -> License? {
+  claim if result is some(mended) {
+    adds_no_time(license, mended, problem.clause)
+      and (remedy == :trim or adds_no_time(mended, license, problem.clause))
+  }
+
+  clause = problem.clause
+  year = calendar.scenes(license.occasions.items)
+  for lines in ways_to_write(license, problem, remedy) {
+    if lines.is_empty() and problem.is_usual() { continue }
+    var mended = copy license
+    mended.set_hours(clause, lines, occasion: occasion_to_change(problem)?.id)
+    (had, has) = (license.schedule_of(clause), mended.schedule_of(clause))
+    if not had.includes(has, year) { continue }
+    if remedy == :trim { return mended }
+    are_apart = problem.spells.all(it => has.overlaps(it.scene.setting).is_empty())
+    if are_apart and has.includes(had, year) { return mended }
+  }
+
+  none
+}
+
+// The lines that a trim or a merge might leave, best first. Writing the week afresh may start a
+// time on another day, whose date may have other hours.
+fn ways_to_write(license: License, problem: Problem, remedy: Remedy) -> List<List<Period>> {
+  unwanted = Set.of(if remedy == :trim { problem.quarters } else { [] })
+  if occasion_to_change(problem) is some(occasion) {
+    // A problem on the day after can only be in what runs past dawn.
+    first = if problem.cause.today.has(occasion) { 0 } else { week.per_day }
+    return [day_by_day(lines_during(license, problem.clause, occasion), unwanted, first)]
+  }
+
+  usual = license.hours_of(problem.clause)
+  kept = week.quarters_where(now => hours.covers(usual, now) and not unwanted.has(now))
+  if license.occasions_of(problem.clause).is_empty() { return [hours.lines_for(kept)] }
+  in_place = day_by_day(usual, unwanted, 0)
+  if remedy == :trim { [in_place] } else { [hours.lines_for(kept, is_occasional: true), in_place] }
+}
+
+// Takes out the unwanted quarters from `first` after each day's dawn, and drops any piece that
+// would have to start on another day.
+fn day_by_day(lines: [Period], unwanted: Set<Quarter>, first: Int) -> List<Period> {
+  kept = hours.lines_by_day((day, position) => {
+    lines.any(it => it.reaches(day, position))
+      and not (position >= first and unwanted.has(week.after_dawn(day, position)))
+  })
+
+  kept.map(it => if it.runs_into_next_day(is_occasional: true) { it.until_dawn() } else { it })
+}
+
 // The lines that a clause has on an occasion, whether they're its own, a season's or the usual
 // ones.
 fn lines_during(license: License, clause: Clause, occasion: Occasion) -> List<Period> {
   around = license.occasions.items.filter(it => it == occasion or occasion.is_exception_to(it))
   license.schedule_of(clause).lines_on(around)
-}
-
-fn take_from_occasion(
-  edit license: License,
-  problem: Problem,
-  occasion: Occasion,
-  unwanted: [Quarter],
-) {
-  lines = lines_during(license, problem.clause, occasion)
-  dropped = Set.of(unwanted)
-
-  // A problem on the day after can only be in what runs past dawn.
-  first = if problem.cause.today.has(occasion) { 0 } else { week.per_day }
-  kept = hours.lines_by_day((day, position) => {
-    lines.any(it => it.reaches(day, position))
-      and not (position >= first and dropped.has(week.after_dawn(day, position)))
-  })
-
-  license.set_hours(problem.clause, kept, occasion: occasion.id)
 }
 
 fn add_to_occasion(edit license: License, problem: Problem, clause: Clause) {
@@ -189,12 +215,6 @@ fn add_to_occasion(edit license: License, problem: Problem, clause: Clause) {
   })
 
   license.set_hours(clause, extended, occasion: occasion.id)
-}
-
-fn hours_without(license: License, clause: Clause, unwanted: [Quarter]) -> List<Period> {
-  periods = license.hours_of(clause)
-  dropped = Set.of(unwanted)
-  hours.lines_for(week.quarters_where(now => hours.covers(periods, now) and not dropped.has(now)))
 }
 
 fn leave_out(edit license: License, clause: Clause, area: Id) {

@@ -2,6 +2,7 @@ import random
 import ./fixtures { bar, daily, give, impose, occasion, permit, tavern, terrace, weekly }
 import ./license { Activity, Condition, Effect }
 import ./week { Day, clock }
+import ./quarters
 
 test "trimming keeps all the hours that weren't at fault" {
   var license = tavern()
@@ -136,6 +137,8 @@ test "on every date, a merge keeps each clause's hours, and a trim adds none" (s
       var mended = copy license
       apply(edit mended, problem, remedy)
       expect mended != license
+      expect not mended.hours_of(problem.clause, occasion: occasion_to_change(problem)?.id)
+        .any(takes_an_unnamed_noon)
       for clause in [Clause.opening, :permission(1), :condition(1)] {
         for scene in year {
           had = license.schedule_of(clause).quarters(scene.setting)
@@ -147,6 +150,49 @@ test "on every date, a merge keeps each clause's hours, and a trim adds none" (s
           }
         }
       }
+    }
+  }
+}
+
+test "beside an occasion, a trim of the usual hours keeps what can start on its own day" {
+  var license = tavern()
+  permit(edit license, :films, [bar], weekly([:friday], 10, 13) + weekly([:sunday], 20, 14))
+  license.occasions.add(occasion((10, 7), (10, 7)))
+  is_given = each(true, false)
+  if is_given { license.set_hours(:permission(1), [], occasion: 1) }
+  apply(edit license, problems.find(license)[0], :trim)
+  on_own_days = weekly([:friday], 12, 13) + weekly([:sunday], 20, 1)
+  expect license.hours_of(:permission(1))
+    == if is_given { on_own_days } else { weekly([:monday], 12, 14) + on_own_days }
+}
+
+test "a merge joins two days' lines if the occasion's hours hide the difference, or it's deleted" {
+  var license = tavern()
+  impose(edit license, :duty, hours: daily(22, 9) + weekly([:sunday], 7, 8))
+  until = each(7, 8)
+  give(edit license, :condition(1), occasion((10, 7), (10, 7)), daily(23, until))
+  is_deleted = each(true, false)
+  if is_deleted { license.occasions.delete(1) }
+  problem = problems.find(license).first_where(it => it.fault == :overlapping_lines)
+    else panic("the lines overlap")
+  is_harmless = until == 8 or is_deleted
+  expect offered(license, problem) == if is_harmless { [:merge] } else { [] }
+  apply(edit license, problem, :merge)
+  expect (license.hours_of(:condition(1)) == daily(22, 9)) == is_harmless
+}
+
+test "a clause with no occasion is always offered a merge, and a trim if anything would be left" (
+  lines: [Period; 3],
+) {
+  var license = tavern()
+  permit(edit license, :films, [bar], lines)
+  give(edit license, :opening, occasion((10, 7), (10, 7)), daily(11, 1))
+  is_anything_left =
+    quarters.of_any(lines, quarters.of_line).meets(quarters.of_line(daily(12, 1)[0]))
+  for problem in problems.find(license) {
+    if problem.fault == :overlapping_lines { expect offered(license, problem) == [:merge] }
+    if problem.fault == :outside_opening {
+      expect offered(license, problem) == if is_anything_left { [:trim] } else { [] }
     }
   }
 }

@@ -1,5 +1,5 @@
 // A clause's hours through the year: its usual lines, and those that replace them on occasions.
-import ./calendar { Instant, Setting }
+import ./calendar { Instant, Scene, Setting }
 import ./hours { Period }
 import ./occasions { Occasion }
 import ./quarters { Quarters }
@@ -65,6 +65,18 @@ pub fn Schedule.quarters(self, setting: Setting) -> Quarters {
   still_running = @lines_on(setting.yesterday).filter(it => it.end() > week.per_day)
   if still_running.is_empty() { return own }
   own.plus(quarters.of_any(still_running, quarters.from_yesterday))
+}
+
+// Whether it covers every time that the other does, in these scenes.
+pub fn Schedule.includes(self, other: Schedule, year: [Scene]) -> Bool {
+  claim result == every scene in year {
+    every quarter in 0..week.per_week {
+      now = Instant { quarter, setting: scene.setting }
+      if other.covers(now) { @covers(now) }
+    }
+  }
+
+  year.all(it => @quarters(it.setting).includes(other.quarters(it.setting)))
 }
 
 // Lines only overlap within one set, so yesterday's count only if they're from the same one.
