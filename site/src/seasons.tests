@@ -1,8 +1,8 @@
 // The owner's cases for seasons and special dates. The simulated clock starts on 1 March 2027.
 import test_tabs { BrowserTab, css, open_tab, role }
 import ./steps {
-  add_occasion, dial, findings, flagged, flags, give, inspect_date, is_sound, is_terrace_open, lit, open_mended,
-  open_part, set_date, set_line,
+  add_occasion, dial, findings, flagged, flags, give, inspect_date, is_sound, is_terrace_open, lit,
+  open_mended, open_part, set_date, set_line,
 }
 
 with test_tabs

@@ -390,3 +390,20 @@ pub proof fn unstamped_occasions_end_with_their_last_night(
   require period.from < clock(6) and time >= clock(11, minute: 45)
   claim not period.covers(week.at(day, time))
 }
+
+// Nor does any such line take the lunch of a date that has other hours, or none.
+pub proof fn unstamped_conditions_keep_off_dates_with_other_hours(
+  license: License,
+  condition: Condition,
+  period: Period,
+  now: Instant,
+) {
+  require problems.find(license).is_empty() and license.conditions.items.has(condition)
+  require occurs(license, now.setting)
+  require period.from < clock(6) and time_of(now.quarter) >= clock(11, minute: 45)
+  claim if condition.schedule() is some(schedule)
+      and schedule.lines_on(now.setting.yesterday).has(period)
+      and period.covers(now.quarter) {
+    schedule.prevailing(now.setting.today) == schedule.prevailing(now.setting.yesterday)
+  }
+}
