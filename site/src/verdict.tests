@@ -40,7 +40,7 @@ test "a Sunday closure that would fall on Monday's lunch is flagged" {
     set_times(tab, from, until)
     expect_flagged(tab, ["10"])
     expect flags(tab) == [
-      "The time from {from} to {until} on Sunday night runs into the next day. A day’s own hours start at 06:00.",
+      "The time from {from} to {until} on Sunday night runs into the next day. A day’s own hours start at 06:00. Split {from}–{until} into two lines: {from}–06:00 for the night, and 06:00–{until} for the day that follows.",
     ]
   }
 

@@ -25,13 +25,7 @@ pub fn explain(license: License, problem: Problem) -> Text {
     :clash(one, other) => "“{names.occasion(license, one)}” and “{names.occasion(license, other)}” both give it hours {phrases.on_dates(problem.dates else [])}. One has to be shorter, and lie wholly within the other."
     :lost_occasion(id) =>
       "It has hours for the occasion “{names.occasion(license, id)}”, which has been deleted."
-    :runs_into_next_day => {
-      set = problem.cause.today.first()?.id
-      lines = license.hours_of(problem.clause, occasion: set)
-        .filter(period => period.runs_into_next_day(is_occasional: set is not none))
-      whose = if set is some(id) { ", in the hours for {names.occasion(license, id)}," } else { "" }
-      "The time {phrases.when(lines)}{whose} runs into the next day. A day’s own hours start at 06:00."
-    }
+    :runs_into_next_day => explain_overrun(license, problem)
     :permitted_twice => "{subject} is already permitted by {culprits(license, problem)}, {when}."
     :left_nowhere =>
       "{subject} has nowhere to take place {when}, because of {culprits(license, problem)}."
@@ -43,6 +37,20 @@ pub fn explain(license: License, problem: Problem) -> Text {
     :breaks(bylaw) => "{breach(bylaw)} {when}, against Bylaw {bylaw.number}."
     :broken(piece) => explain_reference(license, piece)
   }
+}
+
+fn explain_overrun(license: License, problem: Problem) -> Text {
+  set = problem.cause.today.first()?.id
+  has_occasions = not license.occasions_of(problem.clause).is_empty()
+  lines = license.hours_of(problem.clause, occasion: set)
+    .filter(it => it.runs_into_next_day(has_occasions: has_occasions))
+  whose = if set is some(id) { ", in the hours for {names.occasion(license, id)}," } else { "" }
+  splits = lines.map(it => {
+    (night, day) = (phrases.span(it.until_dawn()), phrases.span(it.from_dawn()))
+    "Split {phrases.span(it)} into two lines: {night} for the night, and {day} for the day that follows."
+  })
+
+  "The time {phrases.when(lines)}{whose} runs into the next day. A day’s own hours start at 06:00. {splits.join(" ")}"
 }
 
 // Gives a problem's times and weekdays, and its dates if it doesn't come on all of them.

@@ -95,7 +95,7 @@ test "an occasion's early line and a clash name their occasions" {
   give(edit license, :condition(1), occasion((30, 3), (1, 10), name: "Summer", id: 2), [])
   expect explained(license) == [
     "“Winter” and “Summer” both give it hours from 30 March to 31 March and on 1 October. One has to be shorter, and lie wholly within the other.",
-    "The time from 00:00 to 12:00 every night, in the hours for Winter, runs into the next day. A day’s own hours start at 06:00.",
+    "The time from 00:00 to 12:00 every night, in the hours for Winter, runs into the next day. A day’s own hours start at 06:00. Split 00:00–12:00 into two lines: 00:00–06:00 for the night, and 06:00–12:00 for the day that follows.",
   ]
 }
 

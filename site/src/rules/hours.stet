@@ -41,15 +41,15 @@ pub proof fn a_line_began_today_or_yesterday(period: Period, quarter: Quarter) {
 }
 
 // "Sunday, 00:00 to 15:00" reads as Sunday's daytime, but takes Monday's. On every day that makes
-// no difference, unless it's for an occasion, which has a first day and a last.
-pub fn Period.runs_into_next_day(self, is_occasional: Bool = false) -> Bool {
-  claim result == not soundness.keeps_to_its_days(self, is_occasional)
+// no difference, unless its clause has hours for an occasion, which has a first day and a last.
+pub fn Period.runs_into_next_day(self, has_occasions: Bool = false) -> Bool {
+  claim result == not soundness.keeps_to_its_days(self, has_occasions)
 
   days = Day.all.count(day => @days.has(day))
   @from < dawn
     and @from + @length() >= week.clock(12)
     and days >= 1
-    and (days <= 6 or is_occasional)
+    and (days <= 6 or has_occasions)
 }
 
 pub fn Period.toggle(edit self, day: Day) {
@@ -78,9 +78,9 @@ pub fn from_quarters(quarters: [Quarter]) -> List<Period> {
 
 // Writes a set of quarters as a clause's lines. One that would run into the next day is cut at
 // dawn, so that each part names its own days.
-pub fn lines_for(quarters: [Quarter], is_occasional: Bool = false) -> List<Period> {
+pub fn lines_for(quarters: [Quarter], has_occasions: Bool = false) -> List<Period> {
   from_quarters(quarters).flat_map(it => {
-    if it.runs_into_next_day(is_occasional: is_occasional) {
+    if it.runs_into_next_day(has_occasions: has_occasions) {
       [it.until_dawn(), it.from_dawn()]
     } else {
       [it]

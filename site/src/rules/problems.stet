@@ -295,8 +295,8 @@ fn overruns(license: License, year: [Scene], clause: Clause, schedule: Schedule)
   claim every problem in result { problem.clause == clause }
 
   giving = license.occasions.items.filter(it => schedule.has(it.id))
-  overruns_in_set(year, clause, schedule, none)
-    + giving.flat_map(it => overruns_in_set(year, clause, schedule, it))
+  overruns_in_set(year, clause, schedule, none, not giving.is_empty())
+    + giving.flat_map(it => overruns_in_set(year, clause, schedule, it, true))
 }
 
 fn overruns_in_set(
@@ -304,15 +304,16 @@ fn overruns_in_set(
   clause: Clause,
   schedule: Schedule,
   occasion: Occasion?,
+  has_occasions: Bool,
 ) -> List<Problem> {
   claim result.is_empty() == every line in schedule.lines_of(occasion?.id) {
-    soundness.keeps_to_its_days(line, occasion is not none)
+    soundness.keeps_to_its_days(line, has_occasions)
   }
 
   claim every problem in result { problem.clause == clause }
 
   set = occasion?.id
-  lines = schedule.lines_of(set).filter(it => it.runs_into_next_day(is_occasional: set is not none))
+  lines = schedule.lines_of(set).filter(it => it.runs_into_next_day(has_occasions: has_occasions))
   if lines.is_empty() { return [] }
 
   (heads, tails) =

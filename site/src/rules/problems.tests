@@ -156,8 +156,21 @@ test "lines only overlap within one set, and on a date when both are running" {
 
 test "an occasion's early line can't last until noon, even on all seven days" {
   var license = tavern()
-  impose(edit license, :duty, hours: daily(0, 12))
+  impose(edit license, :duty, hours: daily(0, 11))
   until = each(11, 12)
   give(edit license, :condition(1), occasion((1, 5), (9, 5)), daily(0, until))
   expect faults(license) == if until == 11 { [] } else { [(:condition(1), :runs_into_next_day)] }
+}
+
+test "nor can a usual one, while an occasion gives its condition other hours or none" {
+  var license = tavern()
+  until = each(11, 12)
+  impose(edit license, :duty, hours: daily(0, until))
+  may_day = occasion((1, 5), (1, 5))
+  give(edit license, :opening, may_day, daily(12, 0))
+  expect faults(license).is_empty()
+  give(edit license, :condition(1), may_day, each([], daily(22, 9)))
+  expect faults(license) == if until == 11 { [] } else { [(:condition(1), :runs_into_next_day)] }
+  license.occasions.delete(1)
+  expect faults(license) == [(:opening, :lost_occasion(1)), (:condition(1), :lost_occasion(1))]
 }

@@ -86,6 +86,11 @@ fn clears(license: License, problem: Problem, remedy: Remedy) -> Bool {
   var mended = copy license
   apply(edit mended, problem, remedy)
   changed = if remedy is :extend(id) { Clause.condition(id) } else { problem.clause }
+  written = mended.hours_of(changed, occasion: occasion_to_change(problem)?.id)
+  if remedy is :extend(_) and written.any(it => it.runs_into_next_day(has_occasions: true)) {
+    return false
+  }
+
   left = problems.in_clause(mended, problem.spells.map(it => it.scene), problem.clause)
   not left.any(it => it.fault == problem.fault)
     and misfits(mended, changed) <= misfits(license, changed)
@@ -184,7 +189,7 @@ fn ways_to_write(license: License, problem: Problem, remedy: Remedy) -> List<Lis
   kept = week.quarters_where(now => hours.covers(usual, now) and not unwanted.has(now))
   if license.occasions_of(problem.clause).is_empty() { return [hours.lines_for(kept)] }
   in_place = day_by_day(usual, unwanted, 0)
-  if remedy == :trim { [in_place] } else { [hours.lines_for(kept, is_occasional: true), in_place] }
+  if remedy == :trim { [in_place] } else { [hours.lines_for(kept, has_occasions: true), in_place] }
 }
 
 // Takes out the unwanted quarters from `first` after each day's dawn, and drops any piece that
@@ -195,7 +200,7 @@ fn day_by_day(lines: [Period], unwanted: Set<Quarter>, first: Int) -> List<Perio
       and not (position >= first and unwanted.has(week.after_dawn(day, position)))
   })
 
-  kept.map(it => if it.runs_into_next_day(is_occasional: true) { it.until_dawn() } else { it })
+  kept.map(it => if it.runs_into_next_day(has_occasions: true) { it.until_dawn() } else { it })
 }
 
 // The lines that a clause has on an occasion, whether they're its own, a season's or the usual

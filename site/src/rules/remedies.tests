@@ -18,6 +18,10 @@ test "opening hours that are shut throughout aren't offered a trim" {
     == [(:nowhere_open, 0)]
 }
 
+fn takes_a_noon(line: Period) -> Bool {
+  line.from < clock(6) and Day.all.any(date => line.covers(week.at(date, clock(11, minute: 45))))
+}
+
 fn takes_an_unnamed_noon(line: Period) -> Bool {
   taken = Day.all.filter(date => line.covers(week.at(date, clock(11, minute: 45))))
   line.from < clock(6) and taken.any(date => not line.days.has(date))
@@ -137,8 +141,14 @@ test "on every date, a merge keeps each clause's hours, and a trim adds none" (s
       var mended = copy license
       apply(edit mended, problem, remedy)
       expect mended != license
-      expect not mended.hours_of(problem.clause, occasion: occasion_to_change(problem)?.id)
-        .any(takes_an_unnamed_noon)
+      written = mended.hours_of(problem.clause, occasion: occasion_to_change(problem)?.id)
+      is_dated = mended.schedule_of(problem.clause).has(1)
+      expect not written.any(it => if is_dated {
+        takes_a_noon(it)
+      } else {
+        takes_an_unnamed_noon(it)
+      })
+
       for clause in [Clause.opening, :permission(1), :condition(1)] {
         for scene in year {
           had = license.schedule_of(clause).quarters(scene.setting)
@@ -230,4 +240,18 @@ test "a license with no Door staff gets them for the occasion alone" {
   apply(edit license, problem, offered(license, problem)[0])
   expect license.hours_of(:condition(1)).is_empty() and problems.find(license).is_empty()
   expect license.hours_of(:condition(1), occasion: 1) == daily(1, 3)
+}
+
+test "Door staff aren't extended if that would write an early line, or make a conflict of one" {
+  var license = tavern()
+  eve = occasion((31, 12), (31, 12))
+  give(edit license, :opening, eve, daily(12, 3))
+  staff = Clause.condition(stock.adopt(edit license, town.door_staff_code))
+  match each("their own", "the usual", "the usual, joined to the evening") {
+    "their own" => give(edit license, staff, eve, daily(2, 13))
+    "the usual" => license.set_hours(staff, daily(2, 13))
+    else => license.set_hours(staff, daily(21, 1) + daily(2, 13))
+  }
+
+  expect offered(license, problems.find(license)[0]) == [:adopt(town.door_staff_code)]
 }

@@ -265,7 +265,8 @@ pub spec fn are_set_hours_sound(license: License, schedule: Schedule) -> Bool {
 }
 
 pub spec fn has_no_overrun(license: License, schedule: Schedule) -> Bool {
-  (every period in schedule.usual { keeps_to_its_days(period, false) })
+  has_occasions = any occasion in license.occasions.items { schedule.has(occasion.id) }
+  (every period in schedule.usual { keeps_to_its_days(period, has_occasions) })
     and every occasion in license.occasions.items {
       if schedule.has(occasion.id) {
         every period in schedule.lines_of(occasion.id) { keeps_to_its_days(period, true) }
@@ -274,9 +275,9 @@ pub spec fn has_no_overrun(license: License, schedule: Schedule) -> Bool {
 }
 
 // A line that starts in the small hours ends before noon, unless it treats all dates alike.
-pub spec fn keeps_to_its_days(period: Period, is_occasional: Bool) -> Bool {
+pub spec fn keeps_to_its_days(period: Period, has_occasions: Bool) -> Bool {
   picks_days = (any day: Day { period.days.has(day) })
-    and (is_occasional or any day: Day { not period.days.has(day) })
+    and (has_occasions or any day: Day { not period.days.has(day) })
   if picks_days and period.from < clock(6) { period.from < period.until < clock(12) }
 }
 
@@ -406,4 +407,10 @@ pub proof fn unstamped_conditions_keep_off_dates_with_other_hours(
       and period.covers(now.quarter) {
     schedule.prevailing(now.setting.today) == schedule.prevailing(now.setting.yesterday)
   }
+
+  prove every it in now.setting.yesterday { license.occasions.items.has(it) }
+  prove every it in now.setting.today { license.occasions.items.has(it) }
+  prove if period.covers(now.quarter) { not keeps_to_its_days(period, true) }
+
+  if condition.schedule() is some(schedule) { prove has_no_overrun(license, schedule) }
 }
