@@ -97,3 +97,28 @@ test "whatever is typed in any field is printed and saved before the field is le
     expect (tab.stored(:unsent, "casefile") else "").contains(number)
   }
 }
+
+test "Undo brings back a wording that was left, and later typed over" {
+  set_time_limit(2m)
+  sentence = "The yard gate shall be kept locked."
+  tab = steps.open_mended()
+  tab.click("Write a condition")
+  tab.type("Wording", sentence)
+  for part in ["Areas", "Conditions"] { open_part(tab, part) }
+  tab.type("Wording", "x")
+  for (button, wording) in [("Undo", sentence), ("Undo", ""), ("Redo", sentence), ("Redo", "x")] {
+    tab.click(button)
+    expect tab.value("Wording") == wording
+  }
+}
+
+test "Undo brings back a venue that was left for the address, and then typed over" {
+  set_time_limit(2m)
+  tab = open_tab("/")
+  open_part(tab, "Premises")
+  tab.type("Venue", "The Anchor")
+  tab.click("Address")
+  tab.type("Venue", "x")
+  tab.click("Undo")
+  expect venue(tab) == "The Anchor"
+}
