@@ -122,3 +122,39 @@ test "Undo brings back a venue that was left for the address, and then typed ove
   tab.click("Undo")
   expect venue(tab) == "The Anchor"
 }
+
+test "in every field, each visit is one step of Undo, however the field was left" {
+  set_time_limit(6m)
+  fields = [
+    ("Premises", "Venue"), ("Premises", "Address"), ("Premises", "License holder"),
+    ("Premises", "Supervisor"), ("Premises", "License number"), ("Premises", "Hearing date"),
+    ("Areas", "Name of area A1"), ("Areas", "Capacity of area A1"), ("Conditions", "Title"),
+    ("Conditions", "Further wording"), ("Conditions", "Most people"),
+    ("Occasions", "Name of occasion O1"),
+  ]
+
+  tab = open_tab("/")
+  tab.click("Go to condition 8")
+  open_part(tab, "Occasions")
+  tab.click("Add an occasion")
+  for (part, field) in fields {
+    open_part(tab, part)
+    var on_entering = List<Text>()
+    for visit in 1..=3 {
+      on_entering.push(tab.value(field))
+      for typed in ["{visit}0", "{visit}1"] {
+        tab.type(field, if field == "Hearing date" { "20{typed}-01-02" } else { typed })
+      }
+
+      if visit == 1 { tab.focus("Time of the week") }
+      if visit == 2 {
+        for shown in ["Activities", part] { open_part(tab, shown) }
+      }
+    }
+
+    for held in reverse on_entering {
+      tab.click("Undo")
+      expect (field, tab.value(field)) == (field, held)
+    }
+  }
+}
