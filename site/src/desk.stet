@@ -9,7 +9,8 @@ import ./rules/sample
 
 var history = History<Casefile>.new(max_steps: 200)
 
-// The field that the latest change was typed in. More typing there joins the same step of Undo.
+// The field that the latest change was typed in. Until it's left, more typing there joins the same
+// step of Undo.
 var last_field: Text? = none
 
 live store = storage.slot(
@@ -49,18 +50,20 @@ pub fn put(changed: Casefile, typed_in: Text? = none) -> ignorable Bool {
   true
 }
 
+pub fn end_step() { @last_field = none }
+
 pub fn undo() {
   if catch_up() { return }
   var restored = copy @casefile
   if @history.undo(edit restored) { @store.set(restored) }
-  @last_field = none
+  end_step()
 }
 
 pub fn redo() {
   if catch_up() { return }
   var restored = copy @casefile
   if @history.redo(edit restored) { @store.set(restored) }
-  @last_field = none
+  end_step()
 }
 
 // A tab that was asleep may have missed another's change, and mustn't save over it. Returns whether
@@ -76,5 +79,5 @@ fn catch_up() -> Bool {
 // After another tab's change, Undo here would erase that tab's work.
 fn forget_history() {
   @history.clear()
-  @last_field = none
+  end_step()
 }

@@ -55,7 +55,7 @@ view Particulars() {
         <input
           type="date"
           value={@given.hearing}
-          on.change={desk.change(it => it.particulars.hearing = value)}
+          on.change={desk.change(it => it.particulars.hearing = value, typed_in: "hearing")}
         />
       </label>
     </div>
