@@ -212,6 +212,34 @@ test "a duty gets a full stop before its place, and the field keeps what was typ
   }
 }
 
+test "a title or a name that has ended its sentence gets no second stop" {
+  set_time_limit(2m)
+  tab = open_mended()
+  tab.type("Title", "Glasses, bottles etc.")
+  open_part(tab, "Areas")
+  tab.type("Name of area A3", "Terrace on Quay St.")
+  expect printed(tab, 9)
+    == "Glasses, bottles etc. No drinks shall be left on the parapet. This applies to the Terrace on Quay St."
+  tab.click("Go to condition 9")
+  tab.type("Title", "Glasses?")
+  expect printed(tab, 9).starts_with("Glasses? No drinks") and tab.value("Title") == "Glasses?"
+}
+
+test "a duty that ends in a percent sign or a quotation gets a stop, unless it has one inside" {
+  set_time_limit(2m)
+  tab = open_mended()
+  for (typed, stopped) in [
+    ("No beer shall be above 6%", "No beer shall be above 6%."),
+    ("A sign shall read “Quiet please”", "A sign shall read “Quiet please”."),
+    ("A sign shall read “Quiet please!”", "A sign shall read “Quiet please!”"),
+    (`A sign shall read "No glass."`, `A sign shall read "No glass."`),
+  ] {
+    tab.type("Wording", typed)
+    expect printed(tab, 9) == "Parapet. {stopped} This applies to the Terrace."
+    expect tab.value("Wording") == typed
+  }
+}
+
 test "a duty's (a) and (b) each start a line, on the screen and in print" {
   set_time_limit(3m)
   tab = open_mended()
