@@ -2,6 +2,8 @@ import json
 import test_tabs { css, open_tab }
 import time
 import ./rules/casefile { Casefile, Issue }
+import ./rules/fixtures { bar, daily, occasion }
+import ./rules/license { Area, Condition, Effect, Particulars }
 import ./rules/sample
 import ./steps { is_stamped, open_mended, open_part }
 
@@ -104,4 +106,59 @@ test "an issued license that's stamped on opening has no date, except in the rev
   tab.click("Review and issue")
   expect tab.is_visible("Nothing has changed since it was issued on Jun 1, 2026.")
   expect tab.is_disabled("Issue")
+}
+
+// Every title, name, particular and duty ends the same way, and is printed wherever one can be.
+fn all_ending_in(ending: Str) -> License {
+  var license = fixtures.tavern()
+  license.particulars = Particulars {
+    venue: ending,
+    address: ending,
+    holder: ending,
+    supervisor: ending,
+    number: ending,
+  }
+
+  license.areas.update(Area { id: bar, name: ending })
+  fixtures.permit(edit license, :films, [bar], daily(19, 22))
+  fixtures.give(edit license, :opening, occasion((1, 6), (31, 8), name: "A {ending}"), daily(11, 1))
+  fixtures.give(
+    edit license,
+    :opening,
+    occasion((1, 7), (1, 7), name: ending, id: 2),
+    daily(12, 21),
+  )
+  for effect in [Effect.duty, :limit(5)] {
+    id = license.conditions.next_id
+    license.conditions.add(Condition {
+      id,
+      title: ending,
+      effect,
+      area: bar,
+      wording: [:words(ending)],
+    })
+  }
+
+  license
+}
+
+test "nowhere on the page does a stop follow text that has ended its own sentence" {
+  set_time_limit(4m)
+  tab = open_tab("/")
+  open_part(tab, "Conditions")
+  for ending in ["zz.", "zz?", "zz! ", "“zz.”", `"zz?"`, "“‘zz!’”", "'zz.'", "zz"] {
+    last_issue = Issue { license: License {}, date: fixtures.date("2026-06-01") }
+    tab.store(:unsent, "casefile", json.encode(Casefile {
+      draft: all_ending_in(ending),
+      last_issue,
+    }))
+
+    tab.click("Review and issue")
+    stops = [".certificate", ".editor", "dialog"].map(part => {
+      tab.texts(css("{part}"))[0].replace(" .", ".").split_text("{ending.trim()}.").list().size - 1
+    })
+
+    expect (ending, stops) == (ending, if ending == "zz" { [5, 2, 9] } else { [0, 0, 0] })
+    tab.click("Close")
+  }
 }

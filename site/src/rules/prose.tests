@@ -17,7 +17,15 @@ table Part     | typed: Str        | printed: Str      | needs_stop: Bool {
   exclaimed    | "never!"          | "never!"          | false
   listing      | "these:"          | "these:"          | false
   quoted       | "“Quiet.”"        | "“Quiet.”"        | false
-  symbol       | "50%"             | "50%"             | false
+  percent      | "50%"             | "50%"             | true
+  symbol       | "A+"              | "A+"              | false
+  asked        | `"Why?"`          | `"Why?"`          | false
+  nested       | "“Say ‘No!’”"     | "“Say ‘No!’”"     | false
+  quoted_area  | "“[Quay St.]”"    | "“Quay St.”"      | false
+  double       | "“Quiet”"         | "“Quiet”"         | true
+  single       | "‘Quiet’"         | "‘Quiet’"         | true
+  straight     | `"Quiet"`         | `"Quiet"`         | true
+  apostrophe   | "the Joneses'"    | "the Joneses'"    | true
 }
 
 table Gap | typed: Str {
