@@ -58,7 +58,7 @@ pub view Review(on.close) {
 fn paragraphs(license: License) -> List<Paragraph> {
   given = license.particulars
   heard = if given.hearing is some(date) { " Heard on {locale.date(date)}." } else { "" }
-  about = "No. {given.number}: {given.venue}, {given.address}. Held by {given.holder}, and supervised by {given.supervisor}.{heard}"
+  about = "No. {given.number}: {given.venue}, {phrases.stopped(given.address)} Held by {given.holder}, and supervised by {phrases.stopped(given.supervisor)}{heard}"
 
   var written: List<Paragraph> = [Paragraph { spans: [Span { text: about }] }]
   written.push(paragraph(license, :opening, "Open {prose.usually(license.opening_schedule())}."))
@@ -76,7 +76,7 @@ fn paragraphs(license: License) -> List<Paragraph> {
   }
 
   for it in license.occasions_in_order() {
-    title = Span { text: "{names.occasion(license, it.id)}. ", marks: [:bold] }
+    title = heading(names.occasion(license, it.id))
     dates = Span { text: "{phrases.dates(it.first, it.last)}, every year." }
     written.push(Paragraph { label: names.occasion_label(license, it.id), spans: [title, dates] })
   }
@@ -85,9 +85,11 @@ fn paragraphs(license: License) -> List<Paragraph> {
 }
 
 fn paragraph(license: License, clause: Clause, text: Str) -> Paragraph {
-  title = Span { text: "{names.title(license, clause)}. ", marks: [:bold] }
+  title = heading(names.title(license, clause))
   Paragraph {
     label: names.label(license, clause),
     spans: [title, Span { text: text + prose.on_occasions(license, clause) }],
   }
 }
+
+fn heading(title: Str) -> Span { Span { text: "{phrases.stopped(title)} ", marks: [:bold] } }

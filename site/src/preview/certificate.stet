@@ -132,7 +132,7 @@ view Conditions() {
   for condition in desk.license.conditions.items {
     <Entry clause={:condition(condition.id)}>
       <p class="condition">
-        if not condition.title.is_blank() { <b>"{condition.title.trim()}. "</b> }
+        if prose.heading(condition) is some(heading) { <b>"{heading} "</b> }
         for i, piece in prose.pieces(desk.license, condition) key i { <Printed piece={piece}/> }
       </p>
     </Entry>

@@ -1,5 +1,6 @@
 // How days, times and lists are put into English.
 import time as calendar
+import unicode
 import ./hours { Period }
 import ./occasions { DateNumber, Yearday, per_year }
 import ./week { Day, Quarter, Time, dawn, per_hour }
@@ -13,6 +14,16 @@ pub fn listed(items: [Text], joiner: Str = "and") -> Text {
   last = items.last() else return ""
   if items.size == 1 { last } else { "{items[..items.size - 1].join(", ")} {joiner} {last}" }
 }
+
+// The full stop to follow a title or a name, which is nothing if that has ended its own sentence.
+pub fn stop_after(text: Str) -> Str {
+  bare = unicode.split_suffix_where(text, it => is_closing_quote(it) or "{it}".is_blank()).0
+  if bare.ends_with(".") or bare.ends_with("?") or bare.ends_with("!") { "" } else { "." }
+}
+
+pub fn stopped(text: Str) -> Text { "{text}{stop_after(text)}" }
+
+pub fn is_closing_quote(mark: Char) -> Bool { mark is '"' | '\'' | '”' | '’' }
 
 // Splits days into runs of neighbors. A run can pass from Sunday to Monday.
 fn runs(chosen: [Day]) -> List<List<Day>> {

@@ -41,7 +41,8 @@ fn with_full_stop(license: License, typed: [Piece]) -> List<Piece> {
   last = typed.find_last_where(piece => not print(license, piece).is_blank()) else return typed
   printed = print(license, typed[last])
   end = unicode.split_suffix_where(printed, it => "{it}".is_blank()).0.size
-  if not needs_full_stop(printed[..end]) { return typed }
+  earlier = typed[..last].map(piece => print(license, piece)).join("")
+  if not needs_full_stop("{earlier}{printed[..end]}") { return typed }
 
   ending = if typed[last] is :words(_) {
     [Piece.words(printed[..end]), Piece.words(".{printed[end..]}")]
@@ -73,15 +74,20 @@ fn needs_full_stop(sentence: Str) -> Bool {
   // An accent may be a character of its own, after its letter.
   var bare = unicode.split_suffix_where(sentence, it => unicode.mark_category(it) is not none).0
   last = bare.next_back() else return false
-  unicode.is_letter(last) or unicode.is_digit(last) or unicode.category(last) == :close_punctuation
+  if phrases.is_closing_quote(last) { return not phrases.stop_after(sentence).is_empty() }
+  last == '%'
+    or unicode.is_letter(last)
+    or unicode.is_digit(last)
+    or unicode.category(last) == :close_punctuation
 }
 
 fn reach_of_duty(license: License, condition: Condition, when: Str) -> List<Piece> {
-  if condition.area is none {
-    return if when.is_empty() { [] } else { [:words(" This applies{when}.")] }
-  }
-
-  [Piece.words(" This applies to ")] + place(license, condition, "the") + [Piece.words("{when}.")]
+  id = condition.area
+    else return if when.is_empty() { [] } else { [:words(" This applies{when}.")] }
+  stop = phrases.stop_after("{print(license, :area(id))}{when}")
+  [Piece.words(" This applies to ")]
+    + place(license, condition, "the")
+    + [Piece.words("{when}{stop}")]
 }
 
 fn place(license: License, condition: Condition, article: Str) -> List<Piece> {
@@ -102,6 +108,11 @@ pub fn print(license: License, piece: Piece) -> Text {
 
   if piece is :area(id) and license.areas.has(id) { return names.area(license, id) }
   wording.spell(license, piece)
+}
+
+// What's printed in bold before a condition, if it has a title.
+pub fn heading(condition: Condition) -> Text? {
+  if condition.title.is_blank() { none } else { phrases.stopped(condition.title.trim()) }
 }
 
 pub fn text(license: License, condition: Condition) -> Text {
@@ -128,7 +139,9 @@ pub fn precedence(license: License, clause: Clause, occasion: Occasion) -> Text 
   beaten =
     license.occasions_of(clause).filter(it => occasion.meets(it) and occasion.rank() < it.rank())
   others = phrases.listed(beaten.map(it => names.occasion(license, it.id)))
-  "Prevails over the usual hours{if beaten.is_empty() { "" } else { ", and those for {others}" }}."
+  phrases.stopped(
+    "Prevails over the usual hours{if beaten.is_empty() { "" } else { ", and those for {others}" }}"
+  )
 }
 
 // A sentence for each occasion that gives a clause hours, to follow those about the usual ones.
