@@ -1,5 +1,5 @@
 import json
-import test_tabs { css, open_tab }
+import test_tabs { BrowserTab, css, open_tab }
 import time
 import ./rules/casefile { Casefile, Issue }
 import ./rules/fixtures { bar, daily, occasion }
@@ -56,6 +56,40 @@ test "an issued license has its date again once a new condition is deleted" {
   expect tab.count(css(".dated")) == 0
   tab.click("Delete condition 9")
   expect tab.count(css(".dated")) == 1
+}
+
+fn add_cameras(tab: BrowserTab) {
+  for target in ["Add from stock", "Add Cameras", "Done"] { tab.click(target) }
+}
+
+fn expect_as_issued(tab: BrowserTab) {
+  expect tab.texts(css(".dated")) == ["Mar 1, 2027"]
+  tab.click("Review and issue")
+  expect tab.is_visible("Nothing has changed since it was issued on Mar 1, 2027.")
+  expect tab.is_disabled("Issue")
+  tab.click("Close")
+}
+
+test "the date stays through a spare line, a space, and a condition that's added again" {
+  set_time_limit(4m)
+  tab = open_mended()
+  add_cameras(tab)
+  steps.issue(tab)
+  open_part(tab, "Premises")
+  tab.click("Add a line of hours")
+  expect_as_issued(tab)
+  tab.click("Go to condition 9")
+  tab.type("Title", "Parapet ")
+  expect_as_issued(tab)
+
+  tab.click("Delete condition 10")
+  expect tab.count(css(".dated")) == 0
+  tab.reload()
+  open_part(tab, "Conditions")
+  add_cameras(tab)
+  expect_as_issued(tab)
+  tab.type("Wording", tab.value("Wording").replace("31 days", "28 days"))
+  expect tab.count(css(".dated")) == 0
 }
 
 test "blank particulars bring no stamp, but are named and stop the issue" {
