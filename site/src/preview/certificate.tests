@@ -4,7 +4,7 @@ import test_tabs { BrowserTab, css, open_tab, wait }
 import time
 import ../rules/casefile { Casefile, Issue }
 import ../rules/fixtures { bar, daily, impose, permit, tavern, terrace }
-import ../rules/license { Condition, License }
+import ../rules/license { Area, Condition, License }
 import ../rules/sample
 import ../steps { add_occasion, give, handle, open_mended, open_part, printed }
 
@@ -198,6 +198,57 @@ test "no event saves over a license that the tab hasn't shown" {
     expect tab.is_disabled("Undo") and tab.is_disabled("Redo")
     tab.reload()
   }
+}
+
+// It's sound, and has a little of everything that's saved. Each of its occasions is printed.
+fn with_everything() -> License {
+  var draft = with_music_until(23)
+  draft.opening = fixtures.weekly([:friday, :saturday], 12, 1) + fixtures.weekly([], 9, 10)
+  draft.set_hours(:permission(1), fixtures.weekly([:friday], 19, 23))
+  draft.conditions.add(Condition { id: 3, title: "Queue", effect: :limit(20), stock_code: "X1" })
+  fixtures.give(edit draft, :condition(1), fixtures.occasion((1, 5), (7, 5), name: "Fair"), [])
+  draft.areas.add(Area { id: 3, name: "Yard" })
+  draft.areas.delete(3)
+  _ = draft.conditions.reserve()
+  draft
+}
+
+// Changes each number, text and switch of a saved license in turn, whatever it stands for.
+fn with_one_change(saved: Str) -> List<Text> {
+  var found = List<Text>()
+  for at in 0..saved.size - 1 {
+    if saved[at] >= 128 { continue }
+    (before, rest) = (saved[..at], saved[at..])
+    is_last = saved[at + 1] is ',' | '}' | ']'
+    if saved[at].to_digit(10) is some(digit) and is_last {
+      found.push("{before}{(digit + 1) % 10}{rest[1..]}")
+    }
+
+    if saved[at] == '"' and is_last { found.extend(["{before} {rest}", "{before}s{rest}"]) }
+    if rest.strip_prefix("false") is some(after) { found.push("{before}true{after}") }
+  }
+
+  found
+}
+
+test "whatever is changed, an unstamped certificate is dated just if it reads as it was issued" {
+  set_time_limit(6m)
+  last_issue = Issue { license: with_everything(), date: fixtures.date("2026-06-01") }
+  tab = open_tab("/")
+  tab.store(:unsent, "casefile", json.encode(Casefile { draft: last_issue.license, last_issue }))
+  wording = css(".leaf > :not(footer)")
+  issued = tab.texts(wording)
+  var outcomes = Set<Bool>()
+  for changed in with_one_change(json.encode(last_issue.license)) {
+    draft = json.try_decode<License>(changed) else continue
+    if not problems.find(draft).is_empty() { continue }
+    tab.store(:unsent, "casefile", json.encode(Casefile { draft, last_issue }))
+    reads_as_issued = tab.texts(wording) == issued
+    expect (changed, tab.count(css(".dated")) == 1) == (changed, reads_as_issued)
+    outcomes.add(reads_as_issued)
+  }
+
+  expect outcomes.size == 2
 }
 
 test "a duty gets a full stop before its place, and the field keeps what was typed" {
