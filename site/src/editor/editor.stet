@@ -10,7 +10,12 @@ import ./premises { Premises }
 
 pub view Editor() {
   // A field that's removed is never told that it lost the focus, so entering one ends a step too.
-  <section class="editor" aria-label="Editor" on.focusin={desk.end_step()} on.focusout={desk.end_step()}>
+  <section
+    class="editor"
+    aria-label="Editor"
+    on.focusin={desk.end_step()}
+    on.focusout={desk.end_step()}
+  >
     <tabs.Tabs
       id="parts"
       aria-label="Parts of the license"

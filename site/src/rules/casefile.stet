@@ -1,9 +1,10 @@
 // All that's kept about one venue, in the browser or in a file.
 import json { Json }
 import time
-import ./license { Condition, License, Piece }
+import ./license { Condition, License }
 import ./problems
 import ./soundness
+import ./terms
 import ./wording
 
 pub data Issue { license: License, date: time.Date }
@@ -71,31 +72,5 @@ pub fn Casefile.issue_date(self) -> time.Date? {
 }
 
 pub fn Casefile.is_as_issued(self) -> Bool {
-  @last_issue is some(issue) and have_same_terms(issue.license, @draft)
-}
-
-// Deleted clauses are no part of a license's terms.
-fn have_same_terms(issued: License, draft: License) -> Bool {
-  issued.particulars == draft.particulars
-    and issued.opening == draft.opening
-    and issued.occasional_opening == draft.occasional_opening
-    and issued.areas.items == draft.areas.items
-    and issued.occasions_in_order() == draft.occasions_in_order()
-    and issued.permissions.items == draft.permissions.items
-    and issued.conditions.items.map(with_words_joined)
-      == draft.conditions.items.map(with_words_joined)
-}
-
-// The same words may be held in different pieces, by whether they were adopted, reread or typed.
-fn with_words_joined(condition: Condition) -> Condition {
-  var joined: List<Piece> = [:words("")]
-  for piece in condition.wording {
-    if piece is :words(text) and edit joined.last() is some(:words(so_far)) {
-      so_far.add(text)
-    } else {
-      joined.extend([piece, :words("")])
-    }
-  }
-
-  Condition { ..condition, wording: joined }
+  @last_issue is some(issue) and terms.are_same(issue.license, @draft)
 }
