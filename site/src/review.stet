@@ -48,8 +48,15 @@ pub view Review(on.close) {
         "Nothing has changed since it was issued on {locale.date(last.date)}."
       </p>
       some(last) => {
+        (before, after) = (paragraphs(last.license), paragraphs(desk.license))
         <p class="aside">"Compared with the license issued on {locale.date(last.date)}."</p>
-        <diff_view.Prose before={paragraphs(last.license)} after={paragraphs(desk.license)}/>
+        if before == after {
+          <p>
+            "The certificate has a small change that isn’t shown here, such as a full stop or a line break."
+          </p>
+        } else {
+          <diff_view.Prose before={before} after={after}/>
+        }
       }
     }
   </dialog.Dialog>

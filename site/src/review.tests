@@ -92,6 +92,18 @@ test "the date stays through a spare line, a space, and a condition that's added
   expect tab.count(css(".dated")) == 0
 }
 
+test "the review doesn't say No changes of a stop that shows only on the certificate" {
+  set_time_limit(2m)
+  tab = open_mended()
+  steps.issue(tab)
+  open_part(tab, "Premises")
+  tab.type("Supervisor", "Marguerite Okafor.")
+  expect tab.count(css(".dated")) == 0
+  tab.click("Review and issue")
+  expect tab.has_text(css("dialog"), "has a small change") and not tab.is_disabled("Issue")
+  expect not tab.has_text(css("dialog"), "No changes")
+}
+
 test "blank particulars bring no stamp, but are named and stop the issue" {
   set_time_limit(2m)
   tab = open_mended()
