@@ -1,9 +1,11 @@
 import json
-import test_tabs { css, open_tab }
+import test_tabs { BrowserTab, css, open_tab }
 import ./rules/casefile { Casefile }
 import ./rules/license { Condition }
 import ./rules/sample
+import ./rules/schedule { OccasionHours }
 import ./steps { is_stamped, open_part, printed, venue }
+import ./rules/fixtures
 
 with test_tabs
 
@@ -60,4 +62,50 @@ test "a wrong file or a change of mind leaves the license alone" {
   expect tab.is_visible("That file isn’t a license saved from this page.")
   for target in ["File", "Start a blank license", "Cancel"] { tab.click(target) }
   expect venue(tab) == "The Eel & Lantern"
+}
+
+fn save(tab: BrowserTab) -> Text {
+  tab.press("ctrl+s")
+  tab.downloads().last()?.text() else panic("a file should have been saved")
+}
+
+fn choose(tab: BrowserTab, field: Str, text: Str) {
+  tab.add_file("chosen.json", "application/json", text.bytes)
+  tab.type(field, "chosen.json")
+}
+
+// Adds a set of opening hours for the first occasion, from 11:00 to 05:00.
+fn edited_by_hand(saved: Str) -> Text {
+  var file = json.try_decode<Casefile>(saved) else panic("it was just saved")
+  file.draft.occasional_opening.push(OccasionHours { occasion: 1, lines: fixtures.daily(11, 5) })
+  json.encode(file)
+}
+
+test "a file is refused if it has two sets for an occasion, or hours for one that it lacks" {
+  set_time_limit(4m)
+  tab = steps.open_mended()
+  without_occasions = save(tab)
+  steps.add_occasion(tab, "Christmas Day", "25 December", "25 December")
+  steps.give(tab, "opening hours", "Christmas Day", "11:00-02:00")
+  steps.give(tab, "condition 2", "Christmas Day", "21:00-03:00")
+  with_christmas = save(tab)
+  choose(tab, "License file", with_christmas)
+  tab.click("Replace")
+  expect steps.is_sound(tab)
+
+  open_part(tab, "Conditions")
+  for saved in [with_christmas, without_occasions] {
+    for field in ["License file", css(".editor input[type=file]")] {
+      choose(tab, field, edited_by_hand(saved))
+      expect tab.is_visible("That file isn’t a license saved from this page.")
+      expect tab.count(css("dialog")) == 0 and tab.stored(:unsent, "casefile") == with_christmas
+      tab.click("Dismiss")
+    }
+  }
+
+  open_part(tab, "Occasions")
+  tab.click("Delete occasion O1")
+  choose(tab, "License file", save(tab))
+  tab.click("Replace")
+  expect steps.flagged(tab) == ["H", "2"] and tab.is_visible("Restore Christmas Day")
 }
