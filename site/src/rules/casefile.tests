@@ -2,6 +2,9 @@ import ./edits
 import ./license { Area, Clause, Permission }
 import ./occasions { Occasion }
 import ./sample
+import ./schedule { OccasionHours }
+import ./fixtures
+import ./remedies
 
 // The sample as it was issued, with a tenth condition whose ending was saved as plain words.
 fn issued_with(ending: Str) -> Casefile {
@@ -153,4 +156,76 @@ test "whatever is saved opens again, with its wording as it was" (saved: Casefil
   opened = reopened(saved).draft
   expect opened.conditions.items.map(it => wording.write(opened, it.wording))
     == saved.draft.conditions.items.map(it => wording.write(saved.draft, it.wording))
+}
+
+type Holder = opening | permission | condition | condition_without_hours
+
+// Occasions 1 and 3 are there, 2 is deleted, and 4 would be added next.
+type OccasionId = Int where 0 <= it <= 4
+
+fn with_sets(holder: Holder, ids: [OccasionId], is_deleted: Bool) -> License {
+  var license = sample.issued()
+  for id in 1..=3 { license.occasions.add(Occasion { id }) }
+  license.occasions.delete(2)
+  occasional = List.filled_by(ids.size, i => OccasionHours {
+    occasion: ids[i],
+    lines: fixtures.daily(12, i % 24),
+  })
+
+  match holder {
+    :opening => license.occasional_opening = occasional
+    :permission =>
+      license.permissions.update(Permission { ..license.permissions.items[0], occasional })
+    :condition => license.conditions.update(Condition { ..license.conditions.items[1], occasional })
+    :condition_without_hours =>
+      license.conditions.update(Condition { ..license.conditions.items[0], occasional })
+  }
+
+  if is_deleted {
+    for clause in [Clause.permission(1), :condition(1), :condition(2)] { license.delete(clause) }
+  }
+
+  license
+}
+
+test "a file opens just if each set of hours, in any clause, is the only one for a known occasion" (
+  holder: Holder,
+  drawn: [OccasionId; 3],
+  is_deleted: Bool,
+  is_in_the_issue: Bool,
+) {
+  ids = drawn[..each(1, 2, 3)]
+  license = with_sets(holder, ids, is_deleted)
+  saved = if is_in_the_issue {
+    Casefile {
+      draft: sample.issued(),
+      last_issue: Issue { license, date: fixtures.date("2026-06-01") },
+    }
+  } else {
+    Casefile { draft: license }
+  }
+
+  could_be_saved = Set.of(ids).size == ids.size and ids.all(id => 1 <= id <= 3)
+  expect Casefile.open(json.encode(saved)) == if could_be_saved { saved } else { none }
+}
+
+test "whatever remedies and deletions make of a license, its file opens as it was" (seed: u32) {
+  var license = fixtures.drawn(seed)
+  for problem in problems.find(license) {
+    for remedy in remedies.offered(license, problem) {
+      remedies.apply(edit license, problem, remedy)
+    }
+  }
+
+  var saved = Casefile {
+    draft: license,
+    last_issue: Issue { license, date: fixtures.date("2026-06-01") },
+  }
+
+  for id in 1..=3 {
+    saved.draft.occasions.delete(id)
+    saved.draft.permissions.delete(id)
+    saved.draft.conditions.delete(id)
+    expect reopened(saved) == saved
+  }
 }
