@@ -16,7 +16,7 @@ var last_field: Text? = none
 live store = storage.slot(
   "casefile",
   sample.casefile(),
-  from_text: Casefile.open,
+  from_text: Casefile.resume,
   area: :unsent,
   on.outside_change: forget_history(),
 )

@@ -1,5 +1,9 @@
+import json
 import test_tabs { css, open_tab, wait }
+import ./rules/casefile { Issue }
+import ./rules/schedule { OccasionHours }
 import ./steps { open_part, venue }
+import ./rules/fixtures
 
 with test_tabs
 
@@ -47,6 +51,26 @@ test "the officer is told if what was saved can't be read" {
   tab.store(:unsent, "casefile", "not a license")
   tab.reload()
   expect tab.has_text(css("[role=alert].warning"), "couldn’t be read")
+}
+
+test "stray hours that an earlier version saved in the browser are dropped, and the rest is kept" {
+  set_time_limit(2m)
+  var draft = sample.issued()
+  draft.particulars.venue = "The Ship"
+  fixtures.give(edit draft, :opening, fixtures.occasion((25, 12), (25, 12)), fixtures.daily(9, 1))
+  draft.opening = fixtures.daily(9, 1)
+  for id in 1..=4 { draft.permissions.delete(id) }
+  draft.occasional_opening.push(OccasionHours {
+    occasion: each(1, 2),
+    lines: fixtures.daily(11, 5),
+  })
+
+  last_issue = Issue { license: draft, date: fixtures.date("2026-06-01") }
+  tab = open_tab("/")
+  tab.store(:unsent, "casefile", json.encode(Casefile { draft, last_issue }))
+  tab.reload()
+  expect venue(tab) == "The Ship" and steps.is_sound(tab) and tab.count(css(".dated")) == 0
+  expect tab.texts(css(".occasional .line")) == ["every day 09:00–01:00"]
 }
 
 test "a tab that slept through another's change doesn't save over it" {

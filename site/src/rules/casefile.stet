@@ -12,9 +12,28 @@ pub data Issue { license: License, date: time.Date }
 pub data Casefile { draft: License, last_issue: Issue? = none }
 pub Casefile is Json
 
-// Opens what was saved, perhaps by a version of the page that found fewer references. The last
-// issue is reread too, so that a draft which hasn't changed still equals it.
+// Opens a file, unless it has hours that the page could never have written.
 pub fn Casefile.open(text: Str) -> Casefile? {
+  opened = try decode(text)
+  if without_stray_hours(opened) == opened { opened } else { none }
+}
+
+// Opens what the browser holds. An earlier version may have saved stray hours there, from a file
+// that it should have refused, and the rest of that work mustn't be lost.
+pub fn Casefile.resume(text: Str) -> Casefile? { without_stray_hours(try decode(text)) }
+
+// An issue that had any is left out, since no certificate could read as it did.
+fn without_stray_hours(saved: Casefile) -> Casefile {
+  is_issue_stray = saved.last_issue is some(it) and it.license.without_stray_hours() != it.license
+  Casefile {
+    draft: saved.draft.without_stray_hours(),
+    last_issue: if is_issue_stray { none } else { saved.last_issue },
+  }
+}
+
+// Reads what was saved, perhaps by a version of the page that found fewer references. The last
+// issue is reread too, so that a draft which hasn't changed still equals it.
+fn decode(text: Str) -> Casefile? {
   var opened = try json.try_decode<Casefile>(text)
   reread(edit opened.draft)
   if edit opened.last_issue is some(issue) { reread(edit issue.license) }

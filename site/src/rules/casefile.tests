@@ -151,9 +151,11 @@ test "the date goes with any change, and comes back when it's put back by hand" 
   expect reopened(file).issue_date() == date
 }
 
-test "whatever is saved opens again, with its wording as it was" (saved: Casefile) {
+test "whatever the browser holds opens again, with its wording as it was" (saved: Casefile) {
   expect json.try_decode<Casefile>(json.encode(saved)) == saved
-  opened = reopened(saved).draft
+  resumed = Casefile.resume(json.encode(saved)) else panic("what was saved should open")
+  expect Casefile.open(json.encode(resumed)) is not none
+  opened = resumed.draft
   expect opened.conditions.items.map(it => wording.write(opened, it.wording))
     == saved.draft.conditions.items.map(it => wording.write(saved.draft, it.wording))
 }

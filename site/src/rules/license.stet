@@ -208,6 +208,40 @@ pub fn License.set_occasion_hours(edit self, clause: Clause, occasion: Id, given
   }
 }
 
+// Hours are stray if their occasion isn't even among the deleted ones, or their clause has an earlier
+// set for it. They're never in force. Deleted clauses count too, since they can be restored.
+pub fn License.without_stray_hours(self) -> License {
+  var license = License { ..self, occasional_opening: @proper_sets(@occasional_opening) }
+  for it in @permissions.items {
+    license.permissions.update(Permission { ..it, occasional: @proper_sets(it.occasional) })
+  }
+
+  for it in @permissions.deleted {
+    license.permissions.update_deleted(Permission { ..it, occasional: @proper_sets(it.occasional) })
+  }
+
+  for it in @conditions.items {
+    license.conditions.update(Condition { ..it, occasional: @proper_sets(it.occasional) })
+  }
+
+  for it in @conditions.deleted {
+    license.conditions.update_deleted(Condition { ..it, occasional: @proper_sets(it.occasional) })
+  }
+
+  license
+}
+
+fn License.proper_sets(self, sets: [OccasionHours]) -> List<OccasionHours> {
+  var kept = List<OccasionHours>()
+  for given in sets {
+    id = given.occasion
+    is_known = @occasions.has(id) or @occasions.get_deleted(id) is not none
+    if is_known and not kept.any(it => it.occasion == id) { kept.push(given) }
+  }
+
+  kept
+}
+
 pub fn License.delete(edit self, clause: Clause) {
   match clause {
     :opening => @opening.clear()

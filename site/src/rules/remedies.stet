@@ -62,7 +62,6 @@ fn candidates(license: License, problem: Problem) -> List<Remedy> {
     :broken(:condition(id)) if license.conditions.get_deleted(id) is not none => [
       :restore_condition(id),
     ]
-    :lost_occasion(id) if license.occasions.get_deleted(id) is none => [:leave_out_hours(id)]
     :lost_occasion(id) => [:restore_occasion(id), :leave_out_hours(id)]
 
     // These need a decision. Trimming would also take hours from areas that aren't at fault.
