@@ -2,6 +2,7 @@
 import storage
 import extra/undo { History }
 import widgets/toasts
+import ./rules/calendar
 import ./rules/casefile { Casefile }
 import ./rules/license { License }
 import ./rules/problems { assess, find }
@@ -25,6 +26,7 @@ pub live casefile = @store.value
 pub live license = @casefile.draft
 live assessment = assess(@license)
 pub live problems = @assessment.problems
+pub live year = calendar.scenes(@license.occasions.items)
 pub live is_draft = @assessment.is_draft
 pub live is_unreadable = @store.is_unreadable
 pub live can_undo = @history.can_undo()

@@ -16,7 +16,7 @@ pub view Flags(clause: Clause) {
 }
 
 view Flag(problem: Problem) {
-  live offered = remedies.offered(desk.license, problem)
+  live offered = remedies.offered(desk.license, desk.year, problem)
 
   <div class="flag">
     <Icon

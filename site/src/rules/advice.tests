@@ -1,7 +1,6 @@
-import ./fixtures { bar, daily, give, impose, occasion, permit, tavern, terrace, weekly }
+import ./fixtures { bar, daily, give, impose, occasion, offers, permit, tavern, terrace, weekly }
 import ./license { Condition, LeftBehind }
 import ./prose
-import ./remedies
 
 test "a conflict is explained with its times and the other clause" {
   var license = tavern()
@@ -114,5 +113,5 @@ test "what was left behind in another license is named, and can't be restored" {
     "It refers to the condition “Door staff” of the license that it was borrowed from. Replace the reference, typing @ to choose.",
     "It refers to the area “Cellar” of the license that it was borrowed from. Choose a place in this one.",
   ]
-  expect problems.find(license).all(it => remedies.offered(license, it).is_empty())
+  expect problems.find(license).all(it => offers(license, it).is_empty())
 }

@@ -214,7 +214,7 @@ test "a file opens just if each set of hours, in any clause, is the only one for
 test "whatever remedies and deletions make of a license, its file opens as it was" (seed: u32) {
   var license = fixtures.drawn(seed)
   for problem in problems.find(license) {
-    for remedy in remedies.offered(license, problem) {
+    for remedy in fixtures.offers(license, problem) {
       remedies.apply(edit license, problem, remedy)
     }
   }

@@ -1,9 +1,12 @@
 // A small, sound license for the rules' tests to spoil.
 import random
 import time
+import ./calendar
 import ./hours { Period }
 import ./license { Activity, Area, Clause, Condition, Effect, License, Permission }
 import ./occasions { Occasion, Yearday }
+import ./problems { Problem }
+import ./remedies { Remedy }
 import ./roll { Id }
 import ./stock
 import ./week { Day, clock }
@@ -54,6 +57,10 @@ pub fn date(text: Str) -> time.Date { time.Date.parse(text) else panic("this sho
 pub fn give(edit license: License, clause: Clause, occasion: Occasion, lines: [Period]) {
   if not license.occasions.has(occasion.id) { license.occasions.add(occasion) }
   license.set_hours(clause, lines, occasion: occasion.id)
+}
+
+pub fn offers(license: License, problem: Problem) -> List<Remedy> {
+  remedies.offered(license, calendar.scenes(license.occasions.items), problem)
 }
 
 // A license with three occasions close together, around the end of February or of the year, and

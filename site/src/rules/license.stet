@@ -208,8 +208,9 @@ pub fn License.set_occasion_hours(edit self, clause: Clause, occasion: Id, given
   }
 }
 
-// Hours are stray if their occasion isn't even among the deleted ones, or their clause has an earlier
-// set for it. They're never in force. Deleted clauses count too, since they can be restored.
+// Hours are stray if their occasion isn't even among the deleted ones, or their clause has an
+// earlier set for it. They're never in force. Deleted clauses count too, since they can be
+// restored.
 pub fn License.without_stray_hours(self) -> License {
   var license = License { ..self, occasional_opening: @proper_sets(@occasional_opening) }
   for it in @permissions.items {

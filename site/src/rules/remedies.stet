@@ -1,5 +1,5 @@
 // The changes that clear a problem in one press.
-import ./calendar { Instant }
+import ./calendar { Instant, Scene }
 import ./hours { Period }
 import ./license { Clause, License, Permission }
 import ./names
@@ -22,13 +22,15 @@ pub type Remedy =
   | restore_occasion(Id)
   | leave_out_hours(Id)
 
-pub fn offered(license: License, problem: Problem) -> List<Remedy> {
+// `year` is the license's scenes, which take a while to find, so all its flags share them.
+pub fn offered(license: License, year: [Scene], problem: Problem) -> List<Remedy> {
   if problem.is_usual() {
     return candidates(license, problem)
-      .filter(it => it is not :trim | :merge or rewritten(license, problem, it) is not none)
+      .filter(it => it is not :trim | :merge or rewritten(license, year, problem, it) is not none)
   }
 
-  if candidates(license, problem).first_where(it => clears(license, problem, it)) is some(it) {
+  if candidates(license, problem).first_where(it => clears(license, year, problem, it))
+      is some(it) {
     [it]
   } else {
     []
@@ -81,9 +83,14 @@ fn ways_to_add(license: License, problem: Problem, code: Str) -> List<Remedy> {
 }
 
 // The problem has to go from all of its dates, and the new hours mustn't be at fault in themselves.
-fn clears(license: License, problem: Problem, remedy: Remedy) -> Bool {
+fn clears(license: License, year: [Scene], problem: Problem, remedy: Remedy) -> Bool {
   var mended = copy license
-  apply(edit mended, problem, remedy)
+  if remedy is :trim | :merge {
+    mended = rewritten(license, year, problem, remedy) else return false
+  } else {
+    apply(edit mended, problem, remedy)
+  }
+
   changed = if remedy is :extend(id) { Clause.condition(id) } else { problem.clause }
   written = mended.hours_of(changed, occasion: occasion_to_change(problem)?.id)
   if remedy is :extend(_) and written.any(it => it.runs_into_next_day(has_occasions: true)) {
@@ -122,7 +129,10 @@ pub fn apply(edit license: License, problem: Problem, remedy: Remedy) {
 
   clause = problem.clause
   match remedy {
-    :trim | :merge => license = rewritten(license, problem, remedy) else return
+    :trim | :merge => {
+      year = calendar.scenes(license.occasions.items)
+      license = rewritten(license, year, problem, remedy) else return
+    }
     :restore_area(id) => license.areas.restore(id)
     :restore_condition(id) => license.conditions.restore(id)
     :leave_out(area) => leave_out(edit license, clause, area)
@@ -144,6 +154,7 @@ pub fn apply(edit license: License, problem: Problem, remedy: Remedy) {
 }
 
 spec fn adds_no_time(before: License, after: License, clause: Clause) -> Bool {
+  opaque
   every now: Instant {
     if soundness.occurs(after, now.setting) and after.schedule_of(clause).covers(now) {
       before.schedule_of(clause).covers(now)
@@ -152,26 +163,33 @@ spec fn adds_no_time(before: License, after: License, clause: Clause) -> Bool {
 }
 
 // The license after a trim or a merge, if there's a way to write it that harms no date.
-fn rewritten(license: License, problem: Problem, remedy: Remedy) -> License? {
-  claim if result is some(mended) {
+fn rewritten(license: License, year: [Scene], problem: Problem, remedy: Remedy) -> License? {
+  claim if calendar.are_all(year, license.occasions.items) and result is some(mended) {
     adds_no_time(license, mended, problem.clause)
       and (remedy == :trim or adds_no_time(mended, license, problem.clause))
   }
 
   clause = problem.clause
-  year = calendar.scenes(license.occasions.items)
   for lines in ways_to_write(license, problem, remedy) {
     if lines.is_empty() and problem.is_usual() { continue }
     var mended = copy license
     mended.set_hours(clause, lines, occasion: occasion_to_change(problem)?.id)
-    (had, has) = (license.schedule_of(clause), mended.schedule_of(clause))
-    if not had.includes(has, year) { continue }
+    if adds_time(license, mended, clause, year) { continue }
     if remedy == :trim { return mended }
-    are_apart = problem.spells.all(it => has.overlaps(it.scene.setting).is_empty())
-    if are_apart and has.includes(had, year) { return mended }
+    schedule = mended.schedule_of(clause)
+    are_apart = problem.spells.all(it => schedule.overlaps(it.scene.setting).is_empty())
+    if are_apart and not adds_time(mended, license, clause, year) { return mended }
   }
 
   none
+}
+
+fn adds_time(before: License, after: License, clause: Clause, year: [Scene]) -> Bool {
+  claim if calendar.are_all(year, after.occasions.items) and not result {
+    adds_no_time(before, after, clause)
+  }
+
+  not before.schedule_of(clause).includes(after.schedule_of(clause), year)
 }
 
 // The lines that a trim or a merge might leave, best first. Writing the week afresh may start a

@@ -1,5 +1,5 @@
 import random
-import ./fixtures { bar, daily, give, impose, occasion, permit, tavern, terrace, weekly }
+import ./fixtures { bar, daily, give, impose, occasion, offers, permit, tavern, terrace, weekly }
 import ./license { Activity, Condition, Effect }
 import ./week { Day, clock }
 import ./quarters
@@ -14,7 +14,7 @@ test "trimming keeps all the hours that weren't at fault" {
 test "opening hours that are shut throughout aren't offered a trim" {
   var license = tavern()
   impose(edit license, :shut)
-  expect problems.find(license).map(it => (it.fault, offered(license, it).size))
+  expect problems.find(license).map(it => (it.fault, offers(license, it).size))
     == [(:nowhere_open, 0)]
 }
 
@@ -43,7 +43,7 @@ test "every remedy that's offered clears its problem, and writes no misleading l
   license.areas.delete(terrace)
 
   for problem in problems.find(license) {
-    for remedy in offered(license, problem) {
+    for remedy in offers(license, problem) {
       var mended = copy license
       apply(edit mended, problem, remedy)
       expect not problems.find(mended)
@@ -76,7 +76,7 @@ test "a remedy for an occasion clears its problem, and changes no line of any ot
   year = calendar.scenes(license.occasions.items)
   for problem in problems.find(license) {
     changed = occasion_to_change(problem) else continue
-    for remedy in offered(license, problem) {
+    for remedy in offers(license, problem) {
       var mended = copy license
       apply(edit mended, problem, remedy)
       left = problems.find(mended)
@@ -137,7 +137,7 @@ test "on every date, a merge keeps each clause's hours, and a trim adds none" (s
   license = with_an_occasion(seed)
   year = calendar.scenes(license.occasions.items)
   for problem in problems.find(license) {
-    for remedy in offered(license, problem).filter(it => it is :trim | :merge) {
+    for remedy in offers(license, problem).filter(it => it is :trim | :merge) {
       var mended = copy license
       apply(edit mended, problem, remedy)
       expect mended != license
@@ -186,7 +186,7 @@ test "a merge joins two days' lines if the occasion's hours hide the difference,
   problem = problems.find(license).first_where(it => it.fault == :overlapping_lines)
     else panic("the lines overlap")
   is_harmless = until == 8 or is_deleted
-  expect offered(license, problem) == if is_harmless { [:merge] } else { [] }
+  expect offers(license, problem) == if is_harmless { [:merge] } else { [] }
   apply(edit license, problem, :merge)
   expect (license.hours_of(:condition(1)) == daily(22, 9)) == is_harmless
 }
@@ -200,9 +200,9 @@ test "a clause with no occasion is always offered a merge, and a trim if anythin
   is_anything_left =
     quarters.of_any(lines, quarters.of_line).meets(quarters.of_line(daily(12, 1)[0]))
   for problem in problems.find(license) {
-    if problem.fault == :overlapping_lines { expect offered(license, problem) == [:merge] }
+    if problem.fault == :overlapping_lines { expect offers(license, problem) == [:merge] }
     if problem.fault == :outside_opening {
-      expect offered(license, problem) == if is_anything_left { [:trim] } else { [] }
+      expect offers(license, problem) == if is_anything_left { [:trim] } else { [] }
     }
   }
 }
@@ -230,14 +230,14 @@ test "no trim is offered that would miss the day after, or clash with a season" 
   }
 
   found = problems.find(license)
-  expect not found.is_empty() and found.all(it => offered(license, it).is_empty())
+  expect not found.is_empty() and found.all(it => offers(license, it).is_empty())
 }
 
 test "a license with no Door staff gets them for the occasion alone" {
   var license = tavern()
   give(edit license, :opening, occasion((31, 12), (31, 12)), daily(12, 3))
   problem = problems.find(license)[0]
-  apply(edit license, problem, offered(license, problem)[0])
+  apply(edit license, problem, offers(license, problem)[0])
   expect license.hours_of(:condition(1)).is_empty() and problems.find(license).is_empty()
   expect license.hours_of(:condition(1), occasion: 1) == daily(1, 3)
 }
@@ -253,5 +253,5 @@ test "Door staff aren't extended if that would write an early line, or make a co
     else => license.set_hours(staff, daily(21, 1) + daily(2, 13))
   }
 
-  expect offered(license, problems.find(license)[0]) == [:adopt(town.door_staff_code)]
+  expect offers(license, problems.find(license)[0]) == [:adopt(town.door_staff_code)]
 }
