@@ -1,5 +1,7 @@
 import ./fixtures { bar, daily, give, occasion, permit, tavern }
 import ./stock
+import ./week
+import ./hours
 
 const summer = occasion((1, 4), (30, 9), name: "Summer", id: 1)
 const winter = occasion((1, 10), (31, 3), name: "Winter", id: 2)
@@ -53,7 +55,14 @@ test "a usual problem is the usual week's too, and any other has an occasion to 
   for id in 1..=3 { plain.occasions.delete(id) }
   weekly = problems.find(plain)
   for problem in problems.find(license).filter(it => not it.spells.is_empty()) {
-    if problem.is_usual() {
+    is_dated = not license.occasions_of(problem.clause).is_empty()
+    if problem.is_usual() and problem.fault == :runs_into_next_day and is_dated {
+      // A line on all seven days is only at fault while there's an occasion, but it's a usual line.
+      early =
+        license.hours_of(problem.clause).filter(it => it.runs_into_next_day(has_occasions: true))
+      expect not early.is_empty()
+        and problem.quarters == week.quarters_where(it => hours.covers(early, it))
+    } else if problem.is_usual() {
       same = weekly.first_where(it => it.clause == problem.clause and it.fault == problem.fault)
       expect same is some(found)
         and not problem.quarters.is_empty()
