@@ -4,7 +4,7 @@ import ./rules/casefile { Casefile }
 import ./rules/license { Condition }
 import ./rules/sample
 import ./rules/schedule { OccasionHours }
-import ./steps { is_stamped, open_part, printed, venue }
+import ./steps { choose_file, is_stamped, open_part, open_stored, printed, stored, venue }
 import ./rules/fixtures
 
 with test_tabs
@@ -22,9 +22,7 @@ test "a license that's saved to a file opens as it was" {
 
   saved = tab.downloads()[0]
   expect saved.name == "The Eel & Lantern.json"
-  tab.add_file(saved.name, "application/json", saved.body)
-  tab.type("License file", saved.name)
-  tab.click("Replace")
+  steps.open_file(tab, saved.body)
   expect tab.texts(css(".certificate")) == before
 }
 
@@ -36,16 +34,9 @@ test "a list that was saved half linked is read in full, from the browser or a f
     wording: [:words("See conditions "), :condition(2), :words(" above and 4 above.")],
   })
 
-  saved = json.encode(Casefile { draft })
-  tab = open_tab("/")
-  if each("browser", "file") == "browser" {
-    tab.store(:unsent, "casefile", saved)
-    tab.reload()
-  } else {
-    tab.add_file("saved.json", "application/json", saved.bytes)
-    tab.type("License file", "saved.json")
-    tab.click("Replace")
-  }
+  is_from_file = each(false, true)
+  tab = if is_from_file { open_tab("/") } else { open_stored(Casefile { draft }) }
+  if is_from_file { steps.open_file(tab, json.encode(Casefile { draft })) }
 
   expect printed(tab, 10) == "See conditions 2 above and 4 above." and not is_stamped(tab)
   open_part(tab, "Conditions")
@@ -57,8 +48,7 @@ test "a list that was saved half linked is read in full, from the browser or a f
 test "a wrong file or a change of mind leaves the license alone" {
   set_time_limit(2m)
   tab = open_tab("/")
-  tab.add_file("other.json", "application/json", `{"name":"x"}`.bytes)
-  tab.type("License file", "other.json")
+  choose_file(tab, :to_open, `{"name":"x"}`)
   expect tab.is_visible("That file isn’t a license saved from this page.")
   for target in ["File", "Start a blank license", "Cancel"] { tab.click(target) }
   expect venue(tab) == "The Eel & Lantern"
@@ -67,11 +57,6 @@ test "a wrong file or a change of mind leaves the license alone" {
 fn save(tab: BrowserTab) -> Text {
   tab.press("ctrl+s")
   tab.downloads().last()?.text() else panic("a file should have been saved")
-}
-
-fn choose(tab: BrowserTab, field: Str, text: Str) {
-  tab.add_file("chosen.json", "application/json", text.bytes)
-  tab.type(field, "chosen.json")
 }
 
 // Adds a set of opening hours for the first occasion, from 11:00 to 05:00.
@@ -89,23 +74,21 @@ test "a file is refused if it has two sets for an occasion, or hours for one tha
   steps.give(tab, "opening hours", "Christmas Day", "11:00-02:00")
   steps.give(tab, "condition 2", "Christmas Day", "21:00-03:00")
   with_christmas = save(tab)
-  choose(tab, "License file", with_christmas)
-  tab.click("Replace")
+  steps.open_file(tab, with_christmas)
   expect steps.is_sound(tab)
 
   open_part(tab, "Conditions")
   for saved in [with_christmas, without_occasions] {
-    for field in ["License file", css(".editor input[type=file]")] {
-      choose(tab, field, edited_by_hand(saved))
+    for purpose in steps.Purpose.all {
+      choose_file(tab, purpose, edited_by_hand(saved))
       expect tab.is_visible("That file isn’t a license saved from this page.")
-      expect tab.count(css("dialog")) == 0 and tab.stored(:unsent, "casefile") == with_christmas
+      expect tab.count(css("dialog")) == 0 and stored(tab) == with_christmas
       tab.click("Dismiss")
     }
   }
 
   open_part(tab, "Occasions")
   tab.click("Delete occasion O1")
-  choose(tab, "License file", save(tab))
-  tab.click("Replace")
+  steps.open_file(tab, save(tab))
   expect steps.flagged(tab) == ["H", "2"] and tab.is_visible("Restore Christmas Day")
 }

@@ -1,8 +1,7 @@
-import json
 import test_tabs { css, open_tab, wait }
 import ./rules/casefile { Issue }
 import ./rules/schedule { OccasionHours }
-import ./steps { open_part, venue }
+import ./steps { open_part, open_stored, stored, venue }
 import ./rules/fixtures
 
 with test_tabs
@@ -48,7 +47,7 @@ test "Undo can't erase what another tab has done" {
 test "the officer is told if what was saved can't be read" {
   set_time_limit(2m)
   tab = open_tab("/")
-  tab.store(:unsent, "casefile", "not a license")
+  steps.store(tab, "not a license")
   tab.reload()
   expect tab.has_text(css("[role=alert].warning"), "couldn’t be read")
 }
@@ -66,9 +65,7 @@ test "stray hours that an earlier version saved in the browser are dropped, and 
   })
 
   last_issue = Issue { license: draft, date: fixtures.date("2026-06-01") }
-  tab = open_tab("/")
-  tab.store(:unsent, "casefile", json.encode(Casefile { draft, last_issue }))
-  tab.reload()
+  tab = open_stored(Casefile { draft, last_issue })
   expect venue(tab) == "The Ship" and steps.is_sound(tab) and tab.count(css(".dated")) == 0
   expect tab.texts(css(".occasional .line")) == ["every day 09:00–01:00"]
 }
@@ -77,8 +74,8 @@ test "a tab that slept through another's change doesn't save over it" {
   set_time_limit(2m)
   tab = open_tab("/")
   tab.click("Trim the hours")
-  newer = (tab.stored(:unsent, "casefile") else "").replace("The Eel & Lantern", "The Ship")
-  tab.store(:unsent, "casefile", newer, is_heard: false)
+  newer = stored(tab).replace("The Eel & Lantern", "The Ship")
+  steps.store(tab, newer, is_heard: false)
   tab.type("Until, line 2", "01:00")
   expect venue(tab) == "The Ship" and tab.has_text(css("body"), "changed in another tab")
 
@@ -118,7 +115,7 @@ test "whatever is typed in any field is printed and saved before the field is le
     tab.click("Go to {clause}")
     tab.type(field, if field == "Hearing date" { "{number}-01-02" } else { number })
     expect tab.texts(css(".certificate"))[0].replace(",", "").contains(number)
-    expect (tab.stored(:unsent, "casefile") else "").contains(number)
+    expect stored(tab).contains(number)
   }
 }
 

@@ -1,9 +1,8 @@
-import json
-import test_tabs { BrowserTab, css, open_tab }
+import test_tabs { css, open_tab }
 import ./rules/casefile { Casefile }
 import ./rules/license { Area }
 import ./rules/sample
-import ./steps { dial, inspect, lit }
+import ./steps { bars, dial, inspect, lit }
 
 with test_tabs
 
@@ -46,14 +45,6 @@ test "Sunday night is at the end of the strip, and the steps come round to Monda
   tab.click("Previous change")
   tab.click("15 minutes earlier")
   expect dial(tab)[0] == "00:45 Sunday night"
-}
-
-fn bars(tab: BrowserTab, lane: Int, group: Str) -> List<Text> {
-  rects = ".lane:nth-child({lane + 2}) .{group} rect"
-  List.filled_by(tab.count(css(rects)), i => {
-    rect = css("{rects}:nth-child({i + 1})")
-    "{tab.attribute(rect, "x") else "?"}+{tab.attribute(rect, "width") else "?"}"
-  })
 }
 
 test "the strip draws what's allowed, and marks the conflict" {
@@ -99,9 +90,7 @@ test "ten areas with long names each have their whole name beside their lane" {
     draft.areas.add(Area { id: draft.areas.next_id, name: "Upper Function Room {room}" })
   }
 
-  tab = open_tab("/")
-  tab.store(:unsent, "casefile", json.encode(Casefile { draft }))
-  tab.reload()
+  tab = steps.open_stored(Casefile { draft })
   for width in [1280, 390] {
     tab.resize(width, 800)
     label = css(".lane span", text: "Upper Function Room 10")

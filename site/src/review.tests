@@ -1,6 +1,5 @@
 import json
 import test_tabs { BrowserTab, css, open_tab }
-import time
 import ./rules/casefile { Casefile, Issue }
 import ./rules/fixtures { bar, daily, occasion }
 import ./rules/license { Area, Condition, Effect, Particulars }
@@ -120,7 +119,7 @@ test "blank particulars bring no stamp, but are named and stop the issue" {
   tab.type("License number", "TOL/1")
   tab.type("Address", "1 Quay")
   tab.type("Supervisor", "")
-  for target in ["Review and issue", "Issue"] { tab.click(target) }
+  steps.issue(tab)
   expect tab.count(css(".dated")) == 1
 }
 
@@ -140,13 +139,11 @@ test "an issued license that's stamped on opening has no date, except in the rev
   set_time_limit(2m)
   var draft = sample.issued()
   draft.set_hours(:condition(5), [])
-  date = time.Date.parse("2026-06-01") else panic("this is a date")
+  date = fixtures.date("2026-06-01")
   saved = json.encode(Casefile { draft, last_issue: Issue { license: draft, date } })
 
   tab = open_tab("/")
-  tab.add_file("saved.json", "application/json", saved.bytes)
-  tab.type("License file", "saved.json")
-  tab.click("Replace")
+  steps.open_file(tab, saved)
   expect steps.printed(tab, 5).ends_with("at no time.")
   expect is_stamped(tab) and tab.count(css(".dated")) == 0
   tab.click("Review and issue")
@@ -194,11 +191,7 @@ test "nowhere on the page does a stop follow text that has ended its own sentenc
   open_part(tab, "Conditions")
   for ending in ["zz.", "zz?", "zz! ", "“zz.”", `"zz?"`, "“‘zz!’”", "'zz.'", "zz"] {
     last_issue = Issue { license: License {}, date: fixtures.date("2026-06-01") }
-    tab.store(:unsent, "casefile", json.encode(Casefile {
-      draft: all_ending_in(ending),
-      last_issue,
-    }))
-
+    steps.store(tab, json.encode(Casefile { draft: all_ending_in(ending), last_issue }))
     tab.click("Review and issue")
     stops = [".certificate", ".editor", "dialog"].map(part => {
       tab.texts(css("{part}"))[0].replace(" .", ".").split_text("{ending.trim()}.").list().size - 1

@@ -15,16 +15,9 @@ fn grant_new_years_eve(tab: BrowserTab) {
   give(tab, "opening hours", eve, "11:00-03:00")
 }
 
-fn bars(tab: BrowserTab) -> List<Text> {
-  var drawn = List<Text>()
-  for lane in 2..=9 {
-    for i in 1..=tab.count(css(".lane:nth-child({lane}) .open rect")) {
-      bar = css(".lane:nth-child({lane}) .open rect:nth-child({i})")
-      drawn.push("{tab.attribute(bar, "x") else "?"}+{tab.attribute(bar, "width") else "?"}")
-    }
-  }
-
-  drawn
+// What's drawn as open in each of the sample's eight lanes.
+fn strip(tab: BrowserTab) -> List<List<Text>> {
+  List.filled_by(8, lane => steps.bars(tab, lane, "open"))
 }
 
 test "case 1: a late New Year's Eve needs door staff when it's a Sunday to Thursday" {
@@ -54,10 +47,10 @@ test "case 1: a late New Year's Eve needs door staff when it's a Sunday to Thurs
 test "case 2: the strip reads New Year's Eve by its licensing day" {
   set_time_limit(3m)
   tab = open_mended()
-  usual = (tab.texts(css(".inspection")), bars(tab))
+  usual = (tab.texts(css(".inspection")), strip(tab))
   grant_new_years_eve(tab)
   give(tab, "condition 2", eve, "21:00-03:00")
-  saved = tab.stored(:unsent, "casefile")
+  saved = steps.stored(tab)
 
   inspect_date(tab, "2028-12-31", 2, minute: 15)
   expect dial(tab)[2] == "Early Monday · Open, up to 200" and lit(tab) == ["H", "P1", "2", "5"]
@@ -88,8 +81,8 @@ test "case 2: the strip reads New Year's Eve by its licensing day" {
   tab.type("Date", "")
   tab.press("enter")
   steps.inspect(tab, 5, 24, minute: 30)
-  expect (tab.texts(css(".inspection")), bars(tab)) == usual
-  expect tab.stored(:unsent, "casefile") == saved
+  expect (tab.texts(css(".inspection")), strip(tab)) == usual
+  expect steps.stored(tab) == saved
 }
 
 test "case 3: closing for Christmas Day flags each activity, and trimming changes only that day" {
@@ -236,13 +229,11 @@ const issued_earlier: [u8] = embed "issued_earlier.json"
 test "case 8: a file from before there were occasions keeps its date, and is the same on any date" {
   set_time_limit(3m)
   tab = open_tab("/")
-  tab.add_file("earlier.json", "application/json", issued_earlier)
-  tab.type("License file", "earlier.json")
-  tab.click("Replace")
+  steps.open_file(tab, issued_earlier)
   expect is_sound(tab) and tab.texts(css(".dated")) == ["Jan 8, 2027"]
-  usual = (findings(tab), lit(tab), bars(tab))
+  usual = (findings(tab), lit(tab), strip(tab))
   for saturday in ["2027-12-25", "2033-12-31", "2048-02-29"] {
     inspect_date(tab, saturday, 0, minute: 30)
-    expect (findings(tab), lit(tab), bars(tab)) == usual
+    expect (findings(tab), lit(tab), strip(tab)) == usual
   }
 }

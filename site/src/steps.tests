@@ -1,6 +1,8 @@
 // Steps and questions that the page tests share.
+import json
 import test_tabs { BrowserTab, css, open_tab, role }
-import time
+import ./rules/casefile { Casefile }
+import ./rules/fixtures
 
 // Opens the sample and mends its two problems, which leaves the editor on the conditions.
 pub fn open_mended() -> BrowserTab {
@@ -8,6 +10,37 @@ pub fn open_mended() -> BrowserTab {
   for target in ["Trim the hours", "Go to condition 9"] { tab.click(target) }
   tab.type("Where", "Terrace")
   tab
+}
+
+// Opens the page in a browser that already holds this license.
+pub fn open_stored(saved: Casefile) -> BrowserTab {
+  tab = open_tab("/")
+  store(tab, json.encode(saved))
+  tab.reload()
+  tab
+}
+
+// Saves a license in the browser, as another tab would. A tab that's asleep doesn't hear of it.
+pub fn store(tab: BrowserTab, saved: Str, is_heard: Bool = true) {
+  tab.store(:unsent, "casefile", saved, is_heard: is_heard)
+}
+
+pub fn stored(tab: BrowserTab) -> Text {
+  tab.stored(:unsent, "casefile") else panic("a license should be saved")
+}
+
+// A file is chosen either to open or, on the Conditions tab, to borrow from.
+pub type Purpose = to_open | to_borrow
+
+pub fn choose_file(tab: BrowserTab, purpose: Purpose, contents: [u8]) {
+  field = if purpose == :to_open { "License file" } else { css(".editor input[type=file]") }
+  tab.add_file("chosen.json", "application/json", contents)
+  tab.type(field, "chosen.json")
+}
+
+pub fn open_file(tab: BrowserTab, contents: [u8]) {
+  choose_file(tab, :to_open, contents)
+  tab.click("Replace")
 }
 
 // Moves the needle. Monday is day 0, and an hour past 24 is in that day's night.
@@ -20,6 +53,16 @@ pub fn dial(tab: BrowserTab) -> List<Text> { tab.texts(css(".dial h2, .dial p"))
 pub fn findings(tab: BrowserTab) -> List<Text> { tab.texts(css(".areas h3, .areas p")) }
 
 pub fn lit(tab: BrowserTab) -> List<Text> { tab.texts(css(".entry.lit .label")) }
+
+// The "open" or "conflict" bars in a lane of the strip, as their starts and lengths. The first lane
+// is 0.
+pub fn bars(tab: BrowserTab, lane: Int, group: Str) -> List<Text> {
+  rects = ".lane:nth-child({lane + 2}) .{group} rect"
+  List.filled_by(tab.count(css(rects)), i => {
+    rect = css("{rects}:nth-child({i + 1})")
+    "{tab.attribute(rect, "x") else "?"}+{tab.attribute(rect, "width") else "?"}"
+  })
+}
 
 pub fn is_stamped(tab: BrowserTab) -> Bool { tab.count(css(".stamp")) > 0 }
 
@@ -83,7 +126,7 @@ pub fn is_sound(tab: BrowserTab) -> Bool {
 pub fn inspect_date(tab: BrowserTab, date: Str, hour: Int, minute: Int = 0) {
   tab.type("Date", date)
   tab.press("enter")
-  day = time.Date.parse(date) else panic("this should be a date")
+  day = fixtures.date(date)
   inspect(tab, day.weekday() - 1, if hour < 6 { hour + 24 } else { hour }, minute: minute)
 }
 

@@ -1,6 +1,6 @@
 import test_tabs { BrowserTab, css }
 import ./rules/week { Day }
-import ./steps { flags, is_stamped, open_mended, open_part, printed, printed_hours }
+import ./steps { flags, is_stamped, open_mended, open_part, printed, printed_hours, set_line }
 
 with test_tabs
 
@@ -10,11 +10,6 @@ fn expect_flagged(tab: BrowserTab, labels: [Text]) {
   expect tab.texts(css(".verdict")) == [if labels.is_empty() { "No conflicts" } else { count }]
   expect tab.texts(css(".entry.flagged .label")) == labels
   expect is_stamped(tab) == not labels.is_empty()
-}
-
-fn set_times(tab: BrowserTab, from: Str, until: Str, line: Int = 1) {
-  tab.type("From, line {line}", from)
-  tab.type("Until, line {line}", until)
 }
 
 fn toggle_days(tab: BrowserTab, days: [Day], line: Int = 1) {
@@ -27,7 +22,7 @@ fn close_on_sunday(tab: BrowserTab, area: Str, from: Str, until: Str) {
   tab.type("What it does", "Closes a place")
   tab.click("Only at set hours")
   toggle_days(tab, Day.all[..6])
-  set_times(tab, from, until)
+  set_line(tab, "line 1", from, until)
 }
 
 test "a Sunday closure that would fall on Monday's lunch is flagged" {
@@ -37,7 +32,7 @@ test "a Sunday closure that would fall on Monday's lunch is flagged" {
   for (from, until) in [
     ("00:00", "15:00"), ("00:00", "12:00"), ("00:00", "00:00"), ("05:00", "01:00"),
   ] {
-    set_times(tab, from, until)
+    set_line(tab, "line 1", from, until)
     expect_flagged(tab, ["10"])
     expect flags(tab) == [
       "The time from {from} to {until} on Sunday night runs into the next day. A day’s own hours start at 06:00. Split {from}–{until} into two lines: {from}–06:00 for the night, and 06:00–{until} for the day that follows.",
@@ -45,11 +40,11 @@ test "a Sunday closure that would fall on Monday's lunch is flagged" {
   }
 
   for (from, until) in [("00:00", "11:45"), ("06:00", "15:00"), ("06:00", "06:00")] {
-    set_times(tab, from, until)
+    set_line(tab, "line 1", from, until)
     expect_flagged(tab, [])
   }
 
-  set_times(tab, "00:00", "15:00")
+  set_line(tab, "line 1", "00:00", "15:00")
   toggle_days(tab, Day.all[..6])
   expect_flagged(tab, [])
 }
@@ -60,7 +55,7 @@ test "merging Sunday's night with Monday's morning names both days" {
   close_on_sunday(tab, "Terrace", "00:00", "09:00")
   tab.click("Add a line of hours")
   toggle_days(tab, Day.all[1..6], line: 2)
-  set_times(tab, "08:00", "15:00", line: 2)
+  set_line(tab, "line 2", "08:00", "15:00")
   expect flags(tab) == ["Two lines of these hours overlap, from 08:00 to 09:00 on Monday."]
   tab.click("Merge the lines")
   expect_flagged(tab, [])

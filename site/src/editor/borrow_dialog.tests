@@ -1,13 +1,13 @@
 // The numbered cases are the owner's.
 import json
-import test_tabs { BrowserTab, css, open_tab, wait }
+import test_tabs { BrowserTab, css, wait }
 import ../rules/casefile { Casefile }
 import ../rules/fixtures { daily, give, occasion, permit, weekly }
 import ../rules/license { Area }
 import ../rules/sample
 import ../rules/week { clock }
 import ../rules/hours { Period }
-import ../steps { dial, flagged, flags, is_sound, is_stamped, open_part, printed }
+import ../steps { dial, flagged, flags, is_sound, is_stamped, open_part, printed, stored }
 
 with test_tabs
 
@@ -19,16 +19,12 @@ fn open_anchor() -> BrowserTab {
   draft.areas.add(Area { id: 2, name: "Saloon", capacity: 100 })
   draft.areas.add(Area { id: 3, name: "Cellar", capacity: 50 })
   permit(edit draft, :alcohol, [2], [Period { ..draft.opening[0], until: clock(1, minute: 30) }])
-  tab = open_tab("/")
-  tab.store(:unsent, "casefile", json.encode(Casefile { draft }))
-  tab.reload()
-  tab
+  steps.open_stored(Casefile { draft })
 }
 
-fn choose(tab: BrowserTab, text: Str) {
+fn list_conditions_in(tab: BrowserTab, file: Str) {
   open_part(tab, "Conditions")
-  tab.add_file("other.json", "application/json", text.bytes)
-  tab.type(css(".editor input[type=file]"), "other.json")
+  steps.choose_file(tab, :to_borrow, file)
 }
 
 fn eel() -> Text { json.encode(sample.casefile()) }
@@ -39,7 +35,7 @@ fn add(tab: BrowserTab, headings: [Text]) {
 }
 
 fn borrow_from_eel(tab: BrowserTab, headings: [Text]) {
-  choose(tab, eel())
+  list_conditions_in(tab, eel())
   add(tab, headings)
 }
 
@@ -51,14 +47,12 @@ fn after_case_1() -> BrowserTab {
 
 fn titles(tab: BrowserTab) -> List<Text> { tab.texts(css(".condition > b")) }
 
-fn saved(tab: BrowserTab) -> Text? { tab.stored(:unsent, "casefile") }
-
 test "case 1: conditions are added in their own order, satisfy their bylaws, and go with one Undo" {
   set_time_limit(2m)
   tab = open_anchor()
-  before = saved(tab)
+  before = stored(tab)
   expect flagged(tab) == ["H", "P1"]
-  choose(tab, eel())
+  list_conditions_in(tab, eel())
   expect tab.texts(css("dialog h2")) == ["The Eel & Lantern"] and tab.count(css(".offer")) == 9
   expect tab.is_disabled("Add")
   add(tab, ["2. Door staff", "1. Proof of age"])
@@ -66,7 +60,7 @@ test "case 1: conditions are added in their own order, satisfy their bylaws, and
   expect is_sound(tab) and tab.count(css(".offer")) == 0 and tab.value("Title") == "Door staff"
 
   tab.click("Undo")
-  expect titles(tab).is_empty() and flagged(tab) == ["H", "P1"] and saved(tab) == before
+  expect titles(tab).is_empty() and flagged(tab) == ["H", "P1"] and stored(tab) == before
   tab.click("Redo")
   expect titles(tab) == ["Proof of age.", "Door staff."] and is_sound(tab)
 }
@@ -119,7 +113,7 @@ test "case 4: hours for occasions are left behind, and the list says so" {
   give(edit source.draft, :condition(2), eve, daily(21, 3))
   tab = open_anchor()
   steps.add_occasion(tab, "Regatta", "10 July", "10 July")
-  choose(tab, json.encode(source))
+  list_conditions_in(tab, json.encode(source))
   expect tab.texts(css(".offer:has(.warning) b")) == ["2. Door staff"]
   expect tab.texts(css(".offer .aside, .offer .warning")) == [
     "New Year’s Eve, 31 December: from 21:00 to 03:00 every day.",
@@ -136,10 +130,10 @@ test "case 5: one that's already there is added again, and is the only change si
   set_time_limit(2m)
   tab = steps.open_mended()
   steps.issue(tab)
-  issued = Casefile.open(saved(tab) else "")?.last_issue
+  issued = Casefile.open(stored(tab))?.last_issue
   borrow_from_eel(tab, ["4. Last entry"])
   expect printed(tab, 10) == printed(tab, 4) and is_sound(tab) and tab.count(css(".dated")) == 0
-  expect issued is not none and Casefile.open(saved(tab) else "")?.last_issue == issued
+  expect issued is not none and Casefile.open(stored(tab))?.last_issue == issued
 
   tab.click("Review and issue")
   expect tab.texts(css("dialog ins")).join(" ") == printed(tab, 10)
@@ -151,19 +145,19 @@ test "case 5: one that's already there is added again, and is the only change si
 test "case 6: a wrong file, one with no conditions, or closing the list changes nothing" {
   set_time_limit(2m)
   tab = open_anchor()
-  before = saved(tab)
-  choose(tab, "")
+  before = stored(tab)
+  list_conditions_in(tab, "")
   expect tab.is_visible("That file isn’t a license saved from this page.")
-  choose(tab, json.encode(Casefile { draft: License {} }))
+  list_conditions_in(tab, json.encode(Casefile { draft: License {} }))
   expect tab.texts(css("dialog h2, dialog p"))
     == ["Unnamed venue", "That license has no conditions."]
   tab.click("Close")
 
-  choose(tab, eel())
+  list_conditions_in(tab, eel())
   tab.click("Select 4. Last entry")
   if each("button", "key") == "button" { tab.click("Close") } else { tab.press("escape") }
-  expect saved(tab) == before and tab.is_disabled("Undo")
-  choose(tab, eel())
+  expect stored(tab) == before and tab.is_disabled("Undo")
+  list_conditions_in(tab, eel())
   expect not tab.is_checked("Select 4. Last entry")
 }
 
@@ -173,7 +167,7 @@ test "the list is of the draft's conditions, as their own certificate numbers an
   source.draft.conditions.delete(2)
   source.draft.conditions.move(5, 0)
   tab = open_anchor()
-  choose(tab, json.encode(source))
+  list_conditions_in(tab, json.encode(source))
   expect tab.texts(css(".offer b")) == [
     "1. Outdoor curfew", "2. Proof of age", "3. Door register", "4. Last entry", "5. Furniture",
     "6. Outdoor speakers", "7. Cellar stairs", "8. Parapet",
@@ -201,7 +195,7 @@ test "ticks are kept from one page of a long list to the next" {
   var draft = License {}
   for id in 1..=30 { draft.conditions.add(Condition { id, title: "T{id}" }) }
   tab = open_anchor()
-  choose(tab, json.encode(Casefile { draft }))
+  list_conditions_in(tab, json.encode(Casefile { draft }))
   for target in ["Next page", "Select 30. T30", "Previous page"] { tab.click(target) }
   add(tab, ["3. T3"])
   expect titles(tab) == ["T3.", "T30."]
@@ -210,15 +204,10 @@ test "ticks are kept from one page of a long list to the next" {
 test "another tab's change while the list is open is kept, and so are the ticks" {
   set_time_limit(2m)
   tab = open_anchor()
-  choose(tab, eel())
+  list_conditions_in(tab, eel())
   tab.click("Select 8. Cellar stairs")
   is_heard = each(true, false)
-  tab.store(
-    :unsent,
-    "casefile",
-    (saved(tab) else "").replace("Saloon", "CELLAR"),
-    is_heard: is_heard,
-  )
+  steps.store(tab, stored(tab).replace("Saloon", "CELLAR"), is_heard: is_heard)
   wait(1s)
   if not is_heard {
     tab.click("Add")

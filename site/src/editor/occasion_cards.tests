@@ -43,8 +43,7 @@ test "a file with an occasion that ends on 31 April is refused" {
   tab.press("ctrl+s")
   day = each(29, 31)
   saved = tab.downloads()[0].text().replace(`"day":30,"month":4`, "\"day\":{day},\"month\":4")
-  tab.add_file("saved.json", "application/json", saved.bytes)
-  tab.type("License file", "saved.json")
+  steps.choose_file(tab, :to_open, saved)
   expect tab.is_visible("That file isn’t a license saved from this page.") == (day == 31)
   expect tab.is_visible("Replace") == (day == 29)
 }

@@ -1,15 +1,11 @@
 import test_tabs { BrowserTab, css, open_tab }
-import ../steps { flags, handle, is_stamped, open_part, printed }
+import ../steps { flags, handle, is_stamped, open_mended, open_part, printed }
 
 with test_tabs
 
 // Mends the sample, and types the wording into a new condition 10.
 fn draft(wording: Str) -> BrowserTab {
-  tab = open_tab("/")
-  tab.click("Trim the hours")
-  open_part(tab, "Conditions")
-  tab.click("Edit condition 9")
-  tab.type("Where", "Terrace")
+  tab = open_mended()
   tab.click("Write a condition")
   tab.type("Wording", wording)
   tab

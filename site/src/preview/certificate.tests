@@ -1,12 +1,11 @@
 import json
 import random
 import test_tabs { BrowserTab, css, open_tab, wait }
-import time
 import ../rules/casefile { Casefile, Issue }
 import ../rules/fixtures { bar, daily, impose, permit, tavern, terrace }
 import ../rules/license { Area, Condition, License }
 import ../rules/sample
-import ../steps { add_occasion, give, handle, open_mended, open_part, printed }
+import ../steps { add_occasion, give, handle, open_mended, open_part, printed, store, stored }
 
 with test_tabs
 
@@ -20,23 +19,19 @@ fn with_music_until(hour: Int) -> License {
 }
 
 // It was last issued with music until 02:00, as if by a version of the page that allowed that.
-fn saved_with_music_until(hour: Int) -> Text {
-  date = time.Date.parse("2026-06-01") else panic("this is a date")
-  last_issue = Issue { license: with_music_until(2), date }
-  json.encode(Casefile { draft: with_music_until(hour), last_issue })
+fn casefile_with_music_until(hour: Int) -> Casefile {
+  last_issue = Issue { license: with_music_until(2), date: fixtures.date("2026-06-01") }
+  Casefile { draft: with_music_until(hour), last_issue }
 }
 
-fn open_sound() -> BrowserTab {
-  tab = open_tab("/")
-  tab.store(:unsent, "casefile", saved_with_music_until(1))
-  tab.reload()
-  tab
-}
+fn saved_with_music_until(hour: Int) -> Text { json.encode(casefile_with_music_until(hour)) }
+
+fn open_sound() -> BrowserTab { steps.open_stored(casefile_with_music_until(1)) }
 
 // Checks all that shows the verdict against the license in storage, and returns whether it's
 // stamped.
 fn check_stamp(tab: BrowserTab) -> ignorable Bool {
-  saved = json.try_decode<Casefile>(tab.stored(:unsent, "casefile") else "")
+  saved = json.try_decode<Casefile>(stored(tab))
   license = saved?.draft else panic("a license should be saved")
   found = problems.find(license)
   is_draft = not found.is_empty()
@@ -83,17 +78,8 @@ fn play(tab: BrowserTab, event: Event) {
     :reword(is_wrong) => if click_if_offered(tab, "Go to condition 1") {
       tab.type(css("#wording"), if is_wrong { "[x]" } else { "x" })
     }
-    :open_file(is_late) => {
-      tab.add_file(
-        "a.json",
-        "application/json",
-        saved_with_music_until(if is_late { 2 } else { 0 }).bytes,
-      )
-      tab.type("License file", "a.json")
-      tab.click("Replace")
-    }
-    :save_elsewhere(is_late) =>
-      tab.store(:unsent, "casefile", saved_with_music_until(if is_late { 2 } else { 0 }))
+    :open_file(is_late) => steps.open_file(tab, saved_with_music_until(if is_late { 2 } else { 0 }))
+    :save_elsewhere(is_late) => store(tab, saved_with_music_until(if is_late { 2 } else { 0 }))
     :delete_terrace => {
       open_part(tab, "Areas")
       click_if_offered(tab, "Delete area A2")
@@ -191,9 +177,9 @@ test "no event saves over a license that the tab hasn't shown" {
     if event == :redo { play(tab, :undo) }
 
     newer = saved_with_music_until(23)
-    tab.store(:unsent, "casefile", newer, is_heard: false)
+    store(tab, newer, is_heard: false)
     play(tab, event)
-    expect tab.stored(:unsent, "casefile") == newer
+    expect stored(tab) == newer
     expect steps.printed_hours(tab, "P1") == ["every day 19:00–23:00"]
     expect tab.is_disabled("Undo") and tab.is_disabled("Redo")
     tab.reload()
@@ -235,14 +221,14 @@ test "whatever is changed, an unstamped certificate is dated just if it reads as
   set_time_limit(6m)
   last_issue = Issue { license: with_everything(), date: fixtures.date("2026-06-01") }
   tab = open_tab("/")
-  tab.store(:unsent, "casefile", json.encode(Casefile { draft: last_issue.license, last_issue }))
+  store(tab, json.encode(Casefile { draft: last_issue.license, last_issue }))
   wording = css(".leaf > :not(footer)")
   issued = tab.texts(wording)
   var outcomes = Set<Bool>()
   for changed in with_one_change(json.encode(last_issue.license)) {
     draft = json.try_decode<License>(changed) else continue
     if not problems.find(draft).is_empty() { continue }
-    tab.store(:unsent, "casefile", json.encode(Casefile { draft, last_issue }))
+    store(tab, json.encode(Casefile { draft, last_issue }))
     reads_as_issued = tab.texts(wording) == issued
     expect (changed, tab.count(css(".dated")) == 1) == (changed, reads_as_issued)
     outcomes.add(reads_as_issued)

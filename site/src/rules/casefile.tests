@@ -14,7 +14,7 @@ fn issued_with(ending: Str) -> Casefile {
     wording: [:words("Condition "), :condition(2), :words(ending)],
   })
 
-  date = time.Date.parse("2026-06-01") else panic("this is a date")
+  date = fixtures.date("2026-06-01")
   Casefile { draft, last_issue: Issue { license: draft, date } }
 }
 

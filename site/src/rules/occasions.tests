@@ -1,7 +1,7 @@
 import ./fixtures { occasion }
 
 test "dates are numbered as the calendar numbers a leap year's" {
-  start = time.Date.parse("2028-01-01") else panic("this is a date")
+  start = fixtures.date("2028-01-01")
   for number in 0..per_year {
     date = start.plus_days(number) else panic("this is in 2028")
     expect Yearday.numbered(number) == Yearday { day: date.day, month: date.month }
