@@ -1,4 +1,5 @@
-// The owner's cases for seasons and special dates. The simulated clock starts on 1 March 2027.
+// Seasons and special dates, from the editor to the certificate and the strip. The simulated clock
+// starts on 1 March 2027.
 import test_tabs { BrowserTab, css, open_tab, role }
 import ./steps {
   add_occasion, dial, findings, flagged, flags, give, inspect_date, is_sound, is_terrace_open, lit,
@@ -20,7 +21,7 @@ fn strip(tab: BrowserTab) -> List<List<Text>> {
   List.filled_by(8, lane => steps.bars(tab, lane, "open"))
 }
 
-test "case 1: a late New Year's Eve needs door staff when it's a Sunday to Thursday" {
+test "a late New Year's Eve needs door staff when it's a Sunday to Thursday" {
   set_time_limit(3m)
   tab = open_mended()
   grant_new_years_eve(tab)
@@ -44,7 +45,7 @@ test "case 1: a late New Year's Eve needs door staff when it's a Sunday to Thurs
   expect steps.printed(tab, 2).ends_with("This applies from 21:00 to 03:00 on Friday and Saturday.")
 }
 
-test "case 2: the strip reads New Year's Eve by its licensing day" {
+test "the strip reads New Year's Eve by its licensing day" {
   set_time_limit(3m)
   tab = open_mended()
   usual = (tab.texts(css(".inspection")), strip(tab))
@@ -85,7 +86,7 @@ test "case 2: the strip reads New Year's Eve by its licensing day" {
   expect steps.stored(tab) == saved
 }
 
-test "case 3: closing for Christmas Day flags each activity, and trimming changes only that day" {
+test "closing for Christmas Day flags each activity, and trimming changes only that day" {
   set_time_limit(3m)
   tab = open_mended()
   labels: List<Text> = ["P1", "P2", "P3", "P4"]
@@ -115,7 +116,7 @@ test "case 3: closing for Christmas Day flags each activity, and trimming change
   }
 }
 
-test "case 4: the Terrace is shut for the winter, but for a fair that lies within it" {
+test "the Terrace is shut for the winter, but for a fair that lies within it" {
   set_time_limit(3m)
   tab = open_mended()
   add_occasion(tab, "Winter", "1 October", "31 March")
@@ -144,7 +145,7 @@ test "case 4: the Terrace is shut for the winter, but for a fair that lies withi
   expect tab.value("Date") == "2027-03-31"
 }
 
-test "case 5: the curfew of the day before still runs on the Regatta's morning" {
+test "the curfew of the day before still runs on the Regatta's morning" {
   set_time_limit(3m)
   tab = open_mended()
   open_part(tab, "Premises")
@@ -170,7 +171,7 @@ test "case 5: the curfew of the day before still runs on the Regatta's morning" 
   expect not is_terrace_open(tab, "2027-07-10", 8) and not is_terrace_open(tab, "2027-07-12", 8)
 }
 
-test "case 6: two seasons that miss 29 February leave it without door staff" {
+test "two seasons that miss 29 February leave it without door staff" {
   set_time_limit(3m)
   tab = open_mended()
   add_occasion(tab, "Summer", "1 March", "31 October")
@@ -190,7 +191,7 @@ test "case 6: two seasons that miss 29 February leave it without door staff" {
   expect is_sound(tab)
 }
 
-test "case 7: an occasion is issued, renamed, deleted and restored" {
+test "an occasion is issued, renamed, deleted and restored" {
   set_time_limit(3m)
   tab = open_mended()
   grant_new_years_eve(tab)
@@ -226,7 +227,7 @@ test "case 7: an occasion is issued, renamed, deleted and restored" {
 // The page saved this before it had occasions.
 const issued_earlier: [u8] = embed "issued_earlier.json"
 
-test "case 8: a file from before there were occasions keeps its date, and is the same on any date" {
+test "a file from before there were occasions keeps its date, and is the same on any date" {
   set_time_limit(3m)
   tab = open_tab("/")
   steps.open_file(tab, issued_earlier)

@@ -3,6 +3,7 @@ import json
 import test_tabs { BrowserTab, css, open_tab, role }
 import ./rules/casefile { Casefile }
 import ./rules/fixtures
+import ./rules/week { Day }
 
 // Opens the sample and mends its two problems, which leaves the editor on the conditions.
 pub fn open_mended() -> BrowserTab {
@@ -133,4 +134,25 @@ pub fn inspect_date(tab: BrowserTab, date: Str, hour: Int, minute: Int = 0) {
 pub fn is_terrace_open(tab: BrowserTab, date: Str, hour: Int) -> Bool {
   inspect_date(tab, date, hour)
   findings(tab)[4] != "Terrace shut"
+}
+
+// Expects one problem on each of these clauses and no others, and the stamp if there are any.
+pub fn expect_flagged(tab: BrowserTab, labels: [Text]) {
+  count = labels.size.with_noun("problem", "problems")
+  expect tab.texts(css(".verdict")) == [if labels.is_empty() { "No conflicts" } else { count }]
+  expect flagged(tab) == labels
+  expect is_stamped(tab) == not labels.is_empty()
+}
+
+pub fn toggle_days(tab: BrowserTab, days: [Day], line: Int = 1) {
+  for day in days { tab.click("{day.label}, line {line}") }
+}
+
+pub fn close_on_sunday(tab: BrowserTab, area: Str, from: Str, until: Str) {
+  tab.click("Write a condition")
+  tab.type("Where", area)
+  tab.type("What it does", "Closes a place")
+  tab.click("Only at set hours")
+  toggle_days(tab, Day.all[..6])
+  set_line(tab, "line 1", from, until)
 }

@@ -1,4 +1,3 @@
-// The numbered cases are the owner's.
 import json
 import test_tabs { BrowserTab, css, wait }
 import ../rules/casefile { Casefile }
@@ -39,7 +38,8 @@ fn borrow_from_eel(tab: BrowserTab, headings: [Text]) {
   add(tab, headings)
 }
 
-fn after_case_1() -> BrowserTab {
+// The same venue, once it has borrowed the two conditions that the bylaws ask for.
+fn open_sound_anchor() -> BrowserTab {
   tab = open_anchor()
   borrow_from_eel(tab, ["2. Door staff", "1. Proof of age"])
   tab
@@ -47,7 +47,7 @@ fn after_case_1() -> BrowserTab {
 
 fn titles(tab: BrowserTab) -> List<Text> { tab.texts(css(".condition > b")) }
 
-test "case 1: conditions are added in their own order, satisfy their bylaws, and go with one Undo" {
+test "conditions are added in their own order, satisfy their bylaws, and go with one Undo" {
   set_time_limit(2m)
   tab = open_anchor()
   before = stored(tab)
@@ -65,9 +65,9 @@ test "case 1: conditions are added in their own order, satisfy their bylaws, and
   expect titles(tab) == ["Proof of age.", "Door staff."] and is_sound(tab)
 }
 
-test "case 2: a condition goes to the area of the same name, and is checked there" {
+test "a condition goes to the area of the same name, and is checked there" {
   set_time_limit(2m)
-  tab = after_case_1()
+  tab = open_sound_anchor()
   borrow_from_eel(tab, ["5. Outdoor curfew", "8. Cellar stairs"])
   for _ in 0..2 {
     open_part(tab, "Conditions")
@@ -81,9 +81,9 @@ test "case 2: a condition goes to the area of the same name, and is checked ther
   }
 }
 
-test "case 3: one with no such area is flagged, and does nothing until it's given a place" {
+test "a condition whose area is missing is flagged, and does nothing until it's given a place" {
   set_time_limit(2m)
-  tab = after_case_1()
+  tab = open_sound_anchor()
   open_part(tab, "Areas")
   tab.type("Name of area A3", "Vault")
   borrow_from_eel(tab, ["8. Cellar stairs", "9. Parapet"])
@@ -106,7 +106,7 @@ test "case 3: one with no such area is flagged, and does nothing until it's give
   expect is_sound(tab) and dial(tab)[1] == "Early Sunday · Open, up to 140"
 }
 
-test "case 4: hours for occasions are left behind, and the list says so" {
+test "hours for occasions are left behind, and the list says so" {
   set_time_limit(2m)
   var source = sample.casefile()
   eve = occasion((31, 12), (31, 12), name: "New Year’s Eve")
@@ -126,7 +126,7 @@ test "case 4: hours for occasions are left behind, and the list says so" {
   expect tab.count(css(".extent")) == 1 and tab.value("Name of occasion O1") == "Regatta"
 }
 
-test "case 5: one that's already there is added again, and is the only change since the issue" {
+test "a condition that's already there is added again, and is the only change since the issue" {
   set_time_limit(2m)
   tab = steps.open_mended()
   steps.issue(tab)
@@ -142,7 +142,7 @@ test "case 5: one that's already there is added again, and is the only change si
   expect tab.count(css(".dated")) == 1
 }
 
-test "case 6: a wrong file, one with no conditions, or closing the list changes nothing" {
+test "a wrong file, one with no conditions, or closing the list changes nothing" {
   set_time_limit(2m)
   tab = open_anchor()
   before = stored(tab)
@@ -181,7 +181,7 @@ test "the list is of the draft's conditions, as their own certificate numbers an
 
 test "a borrowed reference follows what came with it, or is flagged until it's replaced" {
   set_time_limit(2m)
-  tab = after_case_1()
+  tab = open_sound_anchor()
   borrow_from_eel(tab, ["6. Furniture", "5. Outdoor curfew", "3. Door register"])
   expect printed(tab, 5).starts_with("Furniture. When the terrace closes under condition 4,")
   expect printed(tab, 3).contains("condition [missing: Door staff] ") and flagged(tab) == ["3"]
