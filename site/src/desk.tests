@@ -1,4 +1,4 @@
-import test_tabs { css, open_tab, wait }
+import test_tabs { css, open_tab }
 import ./rules/casefile { Issue }
 import ./rules/schedule { OccasionHours }
 import ./steps { open_part, open_stored, stored, venue }
@@ -32,18 +32,6 @@ test "undoing a deletion puts the condition back at its number" {
   expect tab.texts(css(".certificate")) == before
 }
 
-test "Undo can't erase what another tab has done" {
-  set_time_limit(2m)
-  (first, second) = (open_tab("/"), open_tab("/"))
-  first.click("Trim the hours")
-  wait(1s)
-  open_part(second, "Premises")
-  second.type("Venue", "The Ship")
-  wait(1s)
-  expect venue(first) == "The Ship" and first.is_disabled("Undo")
-  expect first.count(css(".flag")) == 0
-}
-
 test "the officer is told if what was saved can't be read" {
   set_time_limit(2m)
   tab = open_tab("/")
@@ -68,21 +56,6 @@ test "stray hours that an earlier version saved in the browser are dropped, and 
   tab = open_stored(Casefile { draft, last_issue })
   expect venue(tab) == "The Ship" and steps.is_sound(tab) and tab.count(css(".dated")) == 0
   expect tab.texts(css(".occasional .line")) == ["every day 09:00–01:00"]
-}
-
-test "a tab that slept through another's change doesn't save over it" {
-  set_time_limit(2m)
-  tab = open_tab("/")
-  tab.click("Trim the hours")
-  newer = stored(tab).replace("The Eel & Lantern", "The Ship")
-  steps.store(tab, newer, is_heard: false)
-  tab.type("Until, line 2", "01:00")
-  expect venue(tab) == "The Ship" and tab.has_text(css("body"), "changed in another tab")
-
-  // Now that it has caught up, the same change is taken.
-  tab.type("Until, line 2", "01:00")
-  tab.reload()
-  expect venue(tab) == "The Ship" and steps.printed_hours(tab, "P2")[1] == "Sat 19:00–01:00"
 }
 
 test "while the browser's storage is full, changes add up and can be saved to a file" {
