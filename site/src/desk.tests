@@ -152,3 +152,20 @@ test "in every field, each visit is one step of Undo, however the field was left
     }
   }
 }
+
+test "picking a reference is part of the typing, and a switch between two visits is its own step" {
+  set_time_limit(2m)
+  tab = steps.open_mended()
+  tab.click("Write a condition")
+  tab.type("Wording", "Despite @curf")
+  tab.press("enter")
+  tab.paste("Wording", ", sweep up.")
+  tab.click("Only at set hours")
+  tab.paste("Wording", " Daily.")
+  words = "Despite condition 5, sweep up."
+  expect tab.value("Wording") == "{words} Daily."
+  for (wording, has_set_hours) in [(words, true), (words, false), ("", false)] {
+    tab.click("Undo")
+    expect tab.value("Wording") == wording and tab.is_checked("Only at set hours") == has_set_hours
+  }
+}

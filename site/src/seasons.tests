@@ -238,3 +238,20 @@ test "a file from before there were occasions keeps its date, and is the same on
     expect (findings(tab), lit(tab), strip(tab)) == usual
   }
 }
+
+test "a summer's conflict is marked on just its own dates, and not in the usual week" {
+  set_time_limit(3m)
+  tab = open_mended()
+  add_occasion(tab, "Summer", "1 June", "31 August")
+  give(tab, "activity P3", "Summer", "12:00-00:00")
+  steps.expect_flagged(tab, ["P3"])
+  expect flags(tab) == [
+    "Recorded music runs while the premises are closed, from 23:30 to 00:00 on Monday to Thursday, from 1 June to 31 August (Summer).",
+  ]
+
+  expect tab.count(css(".conflict rect")) == 0
+  for (monday, marks) in [("2027-05-31", 3), ("2027-06-07", 4), ("2027-08-30", 2)] {
+    inspect_date(tab, monday, 12)
+    expect tab.count(css(".conflict rect")) == marks
+  }
+}

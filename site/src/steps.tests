@@ -148,11 +148,16 @@ pub fn toggle_days(tab: BrowserTab, days: [Day], line: Int = 1) {
   for day in days { tab.click("{day.label}, line {line}") }
 }
 
-pub fn close_on_sunday(tab: BrowserTab, area: Str, from: Str, until: Str) {
+// Writes a condition that closes an area, or the "Whole premises".
+pub fn close_daily(tab: BrowserTab, area: Str, from: Str, until: Str) {
   tab.click("Write a condition")
   tab.type("Where", area)
   tab.type("What it does", "Closes a place")
   tab.click("Only at set hours")
-  toggle_days(tab, Day.all[..6])
   set_line(tab, "line 1", from, until)
+}
+
+pub fn close_on_sunday(tab: BrowserTab, area: Str, from: Str, until: Str) {
+  close_daily(tab, area, from, until)
+  toggle_days(tab, Day.all[..6])
 }

@@ -35,11 +35,7 @@ test "a Sunday closure that would fall on Monday's lunch is flagged" {
 test "a daily closure from midnight to 15:00 has to be split once the Regatta lifts it" {
   set_time_limit(3m)
   tab = open_mended()
-  tab.click("Write a condition")
-  tab.type("Where", "Terrace")
-  tab.type("What it does", "Closes a place")
-  tab.click("Only at set hours")
-  set_line(tab, "line 1", "00:00", "15:00")
+  steps.close_daily(tab, "Terrace", "00:00", "15:00")
   expect is_sound(tab)
   add_occasion(tab, "Regatta", "10 July", "10 July")
   expect is_sound(tab)

@@ -1,5 +1,5 @@
 // What pressing a flag's remedy does to the certificate.
-import test_tabs { BrowserTab }
+import test_tabs { BrowserTab, css }
 import ../rules/week { Day }
 import ../steps {
   add_occasion, close_on_sunday, dial, expect_flagged, flags, give, inspect_date, is_sound,
@@ -96,4 +96,58 @@ test "a trim doesn't open the morning after Christmas Day" {
   expect dial(tab)[2].contains("Closed") and not flags(tab).any(it => it.contains("Bylaw 1"))
   expect printed_hours(tab, "H")
     == ["Mon to Thu 11:00–23:30", "Fri and Sat 11:00–02:00", "Sun 12:00–03:00"]
+}
+
+test "a merge of the Fair's lines says that it changes those alone, and does" {
+  set_time_limit(3m)
+  tab = open_mended()
+  usual = printed(tab, 4)
+  add_occasion(tab, "Fair", "1 May", "3 May")
+  give(tab, "condition 4", "Fair", "20:00-22:00")
+  for target in ["Add a line of hours for Fair", "Monday, line 2 for Fair"] { tab.click(target) }
+  set_line(tab, "line 2 for Fair", "21:00", "23:00")
+  expect tab.texts(css(".flag small")) == ["This remedy changes hours for Fair alone."]
+
+  tab.click("Merge the lines")
+  expect tab.texts(css("#clause-4 .occasional .line"))
+    == ["Mon 20:00–23:00", "Tue to Sun 20:00–22:00"]
+  expect printed(tab, 4) == usual and is_sound(tab)
+}
+
+test "Proof of age is given the hours that it lacks for the Regatta, and isn't added again" {
+  set_time_limit(3m)
+  tab = open_mended()
+  for target in ["Go to condition 1", "Only at set hours"] { tab.click(target) }
+  set_line(tab, "line 1", "11:00", "02:00")
+  add_occasion(tab, "Regatta", "10 July", "10 July")
+  give(tab, "condition 1", "Regatta", "12:00-02:00")
+  expect_flagged(tab, ["P1"])
+  open_part(tab, "Activities")
+  expect flags(tab) == [
+    "Alcohol is sold without the standard Proof of age condition from 11:00 to 12:00 when 10 July (Regatta) is a Monday to Saturday, against Bylaw 4.",
+  ]
+
+  tab.click("Add Proof of age")
+  expect tab.texts(css("#clause-1 .occasional .line"))
+    == ["Mon to Sat 11:00–02:00", "Sun 12:00–02:00"]
+  expect tab.count(css("#clause-10")) == 0 and is_sound(tab)
+}
+
+test "a daily early line is flagged if its deleted occasion is restored, but not if it's left out" {
+  set_time_limit(3m)
+  tab = open_mended()
+  steps.close_daily(tab, "Terrace", "00:00", "15:00")
+  add_occasion(tab, "Regatta", "10 July", "10 July")
+  give(tab, "condition 10", "Regatta", "")
+  open_part(tab, "Occasions")
+  tab.click("Delete occasion O1")
+  open_part(tab, "Conditions")
+  expect_flagged(tab, ["10"])
+  expect flags(tab) == ["It has hours for the occasion “Regatta”, which has been deleted."]
+
+  tab.click("Restore Regatta")
+  expect_flagged(tab, ["10"])
+  expect flags(tab)[0].contains("Split 00:00–15:00 into two lines")
+  for target in ["Undo", "Leave out the hours for Regatta"] { tab.click(target) }
+  expect is_sound(tab)
 }

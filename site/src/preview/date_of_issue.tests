@@ -1,6 +1,6 @@
 // The certificate is dated while it reads as it was issued, and has no stamp.
 import json
-import test_tabs { BrowserTab, css, open_tab }
+import test_tabs { BrowserTab, css, open_tab, role }
 import ../events { with_music_until }
 import ../rules/casefile { Casefile, Issue }
 import ../rules/fixtures
@@ -125,4 +125,47 @@ test "whatever is changed, an unstamped certificate is dated just if it reads as
   }
 
   expect outcomes.size == 2
+}
+
+test "the date goes when one of two Fairs is deleted, and is back when it's restored" {
+  set_time_limit(3m)
+  tab = open_mended()
+  for date in ["1 May", "1 September"] { steps.add_occasion(tab, "Fair", date, date) }
+  steps.give(tab, "condition 5", "Fair (O1)", "23:00-09:00")
+  steps.give(tab, "condition 5", "Fair (O2)", "21:00-09:00")
+  steps.issue(tab)
+  as_issued: List<Text> = [
+    "Fair (O1), 1 May. Prevails over the usual hours.",
+    "every day 23:00–09:00",
+    "Fair (O2), 1 September. Prevails over the usual hours.",
+    "every day 21:00–09:00",
+  ]
+
+  expect tab.texts(css("#clause-5 .occasional > *")) == as_issued
+  open_part(tab, "Occasions")
+  tab.click("Delete occasion O1")
+  expect tab.texts(css("#clause-5 .occasional > p"))
+    == ["[deleted: Fair]", "Fair, 1 September. Prevails over the usual hours."]
+  expect is_stamped(tab) and tab.count(css(".dated")) == 0
+
+  open_part(tab, "Conditions")
+  tab.click("Restore Fair")
+  expect tab.texts(css("#clause-5 .occasional > *")) == as_issued
+  expect_as_issued(tab)
+}
+
+test "the date goes while an activity's areas are printed in another order" {
+  set_time_limit(3m)
+  tab = open_mended()
+  steps.issue(tab)
+  tab.click("Go to activity P2")
+  for (area, places, dates) in [
+    ("Main Bar", "Cellar, Main Bar", 0), ("Cellar", "Main Bar, Cellar", 1),
+  ] {
+    tab.click("Remove: {area}")
+    tab.type("Areas where it’s permitted", area)
+    tab.click(role(:option, area))
+    expect tab.texts(css("#clause-P2 .places")) == [places]
+    expect tab.count(css(".dated")) == dates and not is_stamped(tab)
+  }
 }
