@@ -55,13 +55,13 @@ fn explain_overrun(license: License, problem: Problem) -> Text {
 
 // Gives a problem's times and weekdays, and its dates if it doesn't come on all of them.
 fn times(license: License, problem: Problem) -> Text {
-  weekly = phrases.when(hours.from_quarters(problem.quarters))
+  weekly = phrases.when(hours.from_quarters(problem.times))
   dates = problem.dates else return weekly
   cause = occasions_named(license, problem.cause)
   if dates is [only] {
-    bitten = Set.of(problem.quarters)
     lines = hours.lines_by_day(
-      (day, position) => position < week.per_day and bitten.has(week.after_dawn(day, position))
+      (day, position) => position < week.per_day
+        and problem.times.has(week.after_dawn(day, position))
     )
     return phrases.when_date_is(lines, "{phrases.yearday(Yearday.numbered(only))}{cause}")
   }

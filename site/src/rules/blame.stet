@@ -61,17 +61,10 @@ pub fn Survey.whenever(
         felt =
           found.filter(it => own.has(it) or (it.times.meets(usual) and @may_be_usual(fault, it)))
         dates = if felt.size == @year.size { none } else { some(dates_of(felt)) }
-        Problem { clause: @clause, fault, quarters: usual.list(), dates, spells: own }
+        Problem { clause: @clause, fault, times: usual, dates, spells: own }
       } else {
-        times = quarters.of_any(own, it => it.times).list()
-        Problem {
-          clause: @clause,
-          fault,
-          quarters: times,
-          dates: dates_of(own),
-          cause,
-          spells: own,
-        }
+        times = quarters.of_any(own, it => it.times)
+        Problem { clause: @clause, fault, times, dates: dates_of(own), cause, spells: own }
       }
     )
   }

@@ -61,12 +61,12 @@ test "a usual problem is the usual week's too, and any other has an occasion to 
       early =
         license.hours_of(problem.clause).filter(it => it.runs_into_next_day(has_occasions: true))
       expect not early.is_empty()
-        and problem.quarters == week.quarters_where(it => hours.covers(early, it))
+        and problem.times.list() == week.quarters_where(it => hours.covers(early, it))
     } else if problem.is_usual() {
       same = weekly.first_where(it => it.clause == problem.clause and it.fault == problem.fault)
       expect same is some(found)
-        and not problem.quarters.is_empty()
-        and problem.quarters.all(it => found.quarters.has(it))
+        and not problem.times.is_empty()
+        and found.times.includes(problem.times)
     } else {
       expect problem.dates is some(dates) and not dates.is_empty()
     }

@@ -124,5 +124,5 @@ test "at each time of each date, the problems are those that walking the calenda
     }
   }
 
-  expect found.all(it => it.quarters.is_empty() or seen.has((it.clause, it.fault)))
+  expect found.all(it => it.times.is_empty() or seen.has((it.clause, it.fault)))
 }

@@ -1,5 +1,6 @@
 // Weekly hours, as a license writes them.
 import json { Json }
+import ./quarters { Quarters }
 import ./soundness
 import ./week { Day, Quarter, Time, at, dawn, per_day }
 
@@ -66,9 +67,9 @@ pub fn covers(hours: [Period], quarter: Quarter) -> Bool {
 
 // Writes a set of quarters as periods, which cover just those and never overlap. Days that have the
 // same times share a period.
-pub fn from_quarters(quarters: [Quarter]) -> List<Period> {
+pub fn from_quarters(times: Quarters) -> List<Period> {
   var periods = List<Period>()
-  for stretch in stretches(quarters) {
+  for stretch in stretches(times) {
     day = week.licensing_day(stretch.start)
     add_day(edit periods, day, week.time_of(stretch.start), week.time_of(stretch.end()))
   }
@@ -78,8 +79,8 @@ pub fn from_quarters(quarters: [Quarter]) -> List<Period> {
 
 // Writes a set of quarters as a clause's lines. One that would run into the next day is cut at
 // dawn, so that each part names its own days.
-pub fn lines_for(quarters: [Quarter], has_occasions: Bool = false) -> List<Period> {
-  from_quarters(quarters).flat_map(it => {
+pub fn lines_for(times: Quarters, has_occasions: Bool = false) -> List<Period> {
+  from_quarters(times).flat_map(it => {
     if it.runs_into_next_day(has_occasions: has_occasions) {
       [it.until_dawn(), it.from_dawn()]
     } else {
@@ -135,17 +136,15 @@ fn Stretch.end(self) -> Quarter { week.wrap(@start + @length) }
 
 // Joins neighboring quarters into stretches of at most a day, which is the longest that a period
 // can be.
-fn stretches(quarters: [Quarter]) -> List<Stretch> {
-  members = Set.of(quarters)
-
+fn stretches(times: Quarters) -> List<Stretch> {
   // Starting at a gap keeps a stretch whole if it runs over the end of the week.
-  gaps = week.quarters_where(quarter => not members.has(quarter))
+  gaps = week.quarters_where(quarter => not times.has(quarter))
   origin = gaps.min_by(week.since_start) else dawn
 
   var found = List<Stretch>()
   for step in 0..week.per_week {
     quarter = week.wrap(origin + step)
-    if not members.has(quarter) { continue }
+    if not times.has(quarter) { continue }
     if edit found.last() is some(last) and last.end() == quarter and last.length < per_day {
       last.length += 1
     } else {

@@ -40,7 +40,7 @@ test "a period covers what walking the clock from its start does" (period: Perio
 }
 
 test "hours that are written afresh cover the same quarters, once each" (hours: List<Period>) {
-  rewritten = from_quarters(week.quarters_where(quarter => covers(hours, quarter)))
+  rewritten = from_quarters(quarters.of_any(hours, quarters.of_line))
   for quarter in 0..per_week {
     expect rewritten.count(it => it.covers(quarter)) == if covers(hours, quarter) { 1 } else { 0 }
   }
@@ -48,8 +48,8 @@ test "hours that are written afresh cover the same quarters, once each" (hours: 
 
 test "a period that runs over the end of the week is written back whole" {
   nightly = Period { days: Day.all, from: clock(22), until: clock(9) }
-  expect from_quarters(week.quarters_where(quarter => nightly.covers(quarter))) == [nightly]
-  expect from_quarters(week.quarters_where(_ => true))
+  expect from_quarters(quarters.of_line(nightly)) == [nightly]
+  expect from_quarters(quarters.whole)
     == [Period { days: Day.all, from: clock(6), until: clock(6) }]
 }
 

@@ -3,7 +3,6 @@
 import time
 import ./allowed
 import ./calendar { Instant, Setting }
-import ./hours
 import ./license { Activity, Clause, License }
 import ./names
 import ./needle
@@ -71,11 +70,7 @@ fn conditions_on(license: License, area: Id?) -> List<Clause> {
 }
 
 fn usually(problem: Problem) -> Quarters {
-  if problem.is_usual() {
-    quarters.of_any(hours.from_quarters(problem.quarters), quarters.of_line)
-  } else {
-    quarters.empty
-  }
+  if problem.is_usual() { problem.times } else { quarters.empty }
 }
 
 fn on_dates(problem: Problem, settings: [Setting]) -> Quarters {

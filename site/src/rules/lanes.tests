@@ -27,7 +27,7 @@ test "under the needle, the strip shows what the reading says and marks each con
     expect lanes.map(lane => is_drawn(lane.bars, position))
       == [seen.is_open, seen.areas[0].is_open, seen.areas[1].is_open, has_music]
 
-    at_fault = found.filter(it => it.quarters.has(now)).map(it => it.clause)
+    at_fault = found.filter(it => it.times.has(now)).map(it => it.clause)
     expect lanes.map(lane => is_drawn(lane.conflicts, position)) == [
       at_fault.has(:opening) or at_fault.has(:condition(1)),
       at_fault.has(:condition(3)),

@@ -83,14 +83,14 @@ pub fn next_change(license: License, from: Needle, direction: Int) -> Needle? {
 // A problem that comes on every date is shown in the usual week, and any other at its next time.
 pub fn at_problem(license: License, problem: Problem, today: time.Date) -> Needle? {
   if problem.dates is none {
-    return Needle { quarter: try problem.quarters.min_by(week.since_start) }
+    return Needle { quarter: try problem.times.list().min_by(week.since_start) }
   }
 
   for wait in 0..horizon {
     date = try today.plus_days(wait)
     setting = calendar.setting_on(license.occasions.items, date)
     spell = problem.spells.first_where(it => it.scene.setting == setting) else continue
-    if problem.quarters.is_empty() { return in_week_of(date, week.after_dawn(weekday(date), 0)) }
+    if problem.times.is_empty() { return in_week_of(date, week.after_dawn(weekday(date), 0)) }
     times = spell.times.within(quarters.of_day(weekday(date)))
     if times.list().min_by(week.since_dawn) is some(first) { return in_week_of(date, first) }
   }

@@ -10,7 +10,6 @@ import ./roll { Id }
 import ./schedule { Schedule }
 import ./soundness
 import ./town { Bylaw }
-import ./week { Quarter }
 import ./wording
 
 pub type Fault =
@@ -35,7 +34,7 @@ pub type Fault =
 pub data Problem {
   clause: Clause,
   fault: Fault,
-  quarters: List<Quarter> = [],  // When it bites, or empty if it has nothing to do with time.
+  times: Quarters = quarters.empty,  // When it bites, or empty if it has nothing to do with time.
   dates: List<DateNumber>? = none,  // None is every date.
   cause: Setting = Setting {},  // The occasions that bring it about, on its dates or beside them.
   spells: List<Spell> = [],  // Just when it bites on each of its dates.
@@ -323,13 +322,7 @@ fn overruns_in_set(
     if schedule.prevailing(setting.yesterday) == set { begun.plus(tails) } else { begun }
   })
 
-  problem = Problem {
-    clause,
-    fault: :runs_into_next_day,
-    quarters: heads.plus(tails).list(),
-    spells,
-  }
-
+  problem = Problem { clause, fault: :runs_into_next_day, times: heads.plus(tails), spells }
   own = occasion else return [problem]
   [Problem { ..problem, dates: own.dates(), cause: Setting { today: [own] } }]
 }

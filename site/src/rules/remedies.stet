@@ -5,11 +5,12 @@ import ./license { Clause, License, Permission }
 import ./names
 import ./occasions { Occasion }
 import ./problems { Problem }
+import ./quarters { Quarters }
 import ./roll { Id }
 import ./soundness
 import ./stock
 import ./town
-import ./week { Quarter }
+import ./week
 
 pub type Remedy =
   | trim
@@ -144,7 +145,7 @@ pub fn apply(edit license: License, problem: Problem, remedy: Remedy) {
         add_to_occasion(edit license, problem, :condition(id))
       } else if code == town.door_staff_code {
         // The standard hours for door staff may not be the ones that are missing.
-        license.set_hours(:condition(id), hours.lines_for(problem.quarters))
+        license.set_hours(:condition(id), hours.lines_for(problem.times))
       }
     }
     :extend(id) => add_to_occasion(edit license, problem, :condition(id))
@@ -195,7 +196,7 @@ fn adds_time(before: License, after: License, clause: Clause, year: [Scene]) -> 
 // The lines that a trim or a merge might leave, best first. Writing the week afresh may start a
 // time on another day, whose date may have other hours.
 fn ways_to_write(license: License, problem: Problem, remedy: Remedy) -> List<List<Period>> {
-  unwanted = Set.of(if remedy == :trim { problem.quarters } else { [] })
+  unwanted = if remedy == :trim { problem.times } else { quarters.empty }
   if occasion_to_change(problem) is some(occasion) {
     // A problem on the day after can only be in what runs past dawn.
     first = if problem.cause.today.has(occasion) { 0 } else { week.per_day }
@@ -203,7 +204,7 @@ fn ways_to_write(license: License, problem: Problem, remedy: Remedy) -> List<Lis
   }
 
   usual = license.hours_of(problem.clause)
-  kept = week.quarters_where(now => hours.covers(usual, now) and not unwanted.has(now))
+  kept = quarters.of_any(usual, quarters.of_line).without(unwanted)
   if license.occasions_of(problem.clause).is_empty() { return [hours.lines_for(kept)] }
   in_place = day_by_day(usual, unwanted, 0)
   if remedy == :trim { [in_place] } else { [hours.lines_for(kept, has_occasions: true), in_place] }
@@ -211,7 +212,7 @@ fn ways_to_write(license: License, problem: Problem, remedy: Remedy) -> List<Lis
 
 // Takes out the unwanted quarters from `first` after each day's dawn, and drops any piece that
 // would have to start on another day.
-fn day_by_day(lines: [Period], unwanted: Set<Quarter>, first: Int) -> List<Period> {
+fn day_by_day(lines: [Period], unwanted: Quarters, first: Int) -> List<Period> {
   kept = hours.lines_by_day((day, position) => {
     lines.any(it => it.reaches(day, position))
       and not (position >= first and unwanted.has(week.after_dawn(day, position)))
@@ -230,10 +231,9 @@ fn lines_during(license: License, clause: Clause, occasion: Occasion) -> List<Pe
 fn add_to_occasion(edit license: License, problem: Problem, clause: Clause) {
   occasion = occasion_to_change(problem) else return
   lines = lines_during(license, clause, occasion)
-  lacking = Set.of(problem.quarters)
   extended = hours.lines_by_day((day, position) => {
     lines.any(it => it.reaches(day, position))
-      or (position < week.per_day and lacking.has(week.after_dawn(day, position)))
+      or (position < week.per_day and problem.times.has(week.after_dawn(day, position)))
   })
 
   license.set_hours(clause, extended, occasion: occasion.id)

@@ -2,7 +2,6 @@ import random
 import ./fixtures { bar, daily, give, impose, occasion, offers, permit, tavern, terrace, weekly }
 import ./license { Activity, Condition, Effect }
 import ./week { Day, clock }
-import ./quarters
 
 test "trimming keeps all the hours that weren't at fault" {
   var license = tavern()
