@@ -42,7 +42,7 @@ view Flag(problem: Problem) {
         <button class="small ghost" on.click={show_on_strip(problem)}>"Show on the strip"</button>
       }
     </div>
-    if not @offered.is_empty() and remedies.occasion_to_change(problem) is some(occasion) {
+    if not @offered.is_empty() and problem.occasion_to_change() is some(occasion) {
       <small>
         "This remedy changes hours for {names.occasion(desk.license, occasion.id)} alone."
       </small>

@@ -1,6 +1,5 @@
 // Says what a problem is, in the officer's terms.
-import ./blame { Spell }
-import ./calendar { Setting }
+import ./blame { Cause, Spell }
 import ./conflicts { hours_in_force }
 import ./hours
 import ./license { Clause, License, Permission, Piece }
@@ -40,7 +39,7 @@ pub fn explain(license: License, problem: Problem) -> Text {
 }
 
 fn explain_overrun(license: License, problem: Problem) -> Text {
-  set = problem.cause.today.first()?.id
+  set = problem.occasion_to_change()?.id
   has_occasions = not license.occasions_of(problem.clause).is_empty()
   lines = license.hours_of(problem.clause, occasion: set)
     .filter(it => it.runs_into_next_day(has_occasions: has_occasions))
@@ -74,11 +73,12 @@ fn times(license: License, problem: Problem) -> Text {
 }
 
 // Gives " (Fair and the day after Winter)", or nothing for the usual week.
-fn occasions_named(license: License, cause: Setting) -> Text {
-  parts = cause.today.map(it => names.occasion(license, it.id))
-    + cause.yesterday.map(it => "the day after {names.occasion(license, it.id)}")
-    + cause.tomorrow.map(it => "the day before {names.occasion(license, it.id)}")
-  if parts.is_empty() { "" } else { " ({phrases.listed(parts)})" }
+fn occasions_named(license: License, cause: Cause) -> Text {
+  :occasions(setting) = cause else return ""
+  parts = setting.today.map(it => names.occasion(license, it.id))
+    + setting.yesterday.map(it => "the day after {names.occasion(license, it.id)}")
+    + setting.tomorrow.map(it => "the day before {names.occasion(license, it.id)}")
+  " ({phrases.listed(parts)})"
 }
 
 table breach(bylaw: Bylaw) -> Str {

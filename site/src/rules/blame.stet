@@ -7,6 +7,10 @@ import ./quarters { Quarters }
 import ./roll { Id }
 import ./town
 
+pub type Cause =
+  | usual_week          // Some dates may be spared all the same.
+  | occasions(Setting)  // Those that bring a problem about, on its dates or beside them.
+
 // The times at which a fault bites on the dates of one scene.
 pub data Spell { scene: Scene, times: Quarters }
 
@@ -44,7 +48,11 @@ pub fn Survey.whenever(
 
   usual = @usual_times(fault, found, times_on)
   causes = found.map(spell => {
-    if @is_repeat(fault, usual, spell) { Setting {} } else { @cause_of(fault, spell, times_on) }
+    if @is_repeat(fault, usual, spell) {
+      Cause.usual_week
+    } else {
+      @cause_of(fault, spell, times_on)
+    }
   })
 
   var problems = List<Problem>()
@@ -56,7 +64,7 @@ pub fn Survey.whenever(
     }
 
     problems.push(
-      if cause == Setting {} {
+      if cause == :usual_week {
         // A date isn't spared just because an occasion makes it worse.
         felt =
           found.filter(it => own.has(it) or (it.times.meets(usual) and @may_be_usual(fault, it)))
@@ -129,13 +137,14 @@ fn Survey.is_repeat(self, fault: Fault, usual: Quarters, spell: Spell) -> Bool {
     and not @license.conditions.items.any(it => it.is_standard(town.proof_of_age_code))
 }
 
-// Leaves out each occasion without which the fault would bite all the same.
+// Leaves out each occasion without which the fault would bite all the same. If that's all of them,
+// it's the usual week's.
 fn Survey.cause_of(
   self,
   fault: Fault,
   spell: Spell,
   times_on: pure fn(Setting) -> Quarters,
-) -> Setting {
+) -> Cause {
   kept = @written_for(fault, spell)
 
   // If the usual hours would be even worse, leaving out an occasion mustn't fall back on them.
@@ -154,10 +163,12 @@ fn Survey.cause_of(
     if is_same { needed = fewer }
   }
 
+  if each_once(needed).is_empty() { return :usual_week }
+
   // An occasion's first, middle and last days all have the same cause.
   yesterday = needed.yesterday.filter(it => not needed.today.has(it))
   tomorrow = needed.tomorrow.filter(it => not needed.today.has(it) and not yesterday.has(it))
-  Setting { yesterday, today: needed.today, tomorrow }
+  :occasions(Setting { yesterday, today: needed.today, tomorrow })
 }
 
 fn without(setting: Setting, occasion: Occasion) -> Setting {

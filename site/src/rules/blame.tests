@@ -9,7 +9,10 @@ const feast = occasion((25, 12), (25, 12), name: "Feast", id: 3)
 
 // The occasions that each problem is blamed on, which are none for the usual week's.
 fn blamed(license: License) -> List<Text> {
-  problems.find(license).map(it => each_once(it.cause).map(cause => cause.name).join(" and "))
+  problems.find(license).map(it => match it.cause {
+    :usual_week => ""
+    :occasions(setting) => each_once(setting).map(cause => cause.name).join(" and ")
+  })
 }
 
 // It has no usual opening hours, so its usual week is at fault whenever there's dancing.

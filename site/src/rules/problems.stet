@@ -1,6 +1,6 @@
 // Finds the conflicts and broken references in a license, each with the clause that it's written
 // in.
-import ./blame { Spell, Survey }
+import ./blame { Cause, Spell, Survey }
 import ./calendar { Scene, Setting }
 import ./conflicts
 import ./license { Clause, Condition, License, Permission, Piece }
@@ -35,13 +35,19 @@ pub data Problem {
   clause: Clause,
   fault: Fault,
   times: Quarters = quarters.empty,  // When it bites, or empty if it has nothing to do with time.
-  dates: List<DateNumber>? = none,  // None is every date.
-  cause: Setting = Setting {},  // The occasions that bring it about, on its dates or beside them.
+  dates: List<DateNumber>? = none,   // None is every date.
+  cause: Cause = :usual_week,
   spells: List<Spell> = [],  // Just when it bites on each of its dates.
 }
 
-// Whether it's a problem of the usual week, though some dates may be spared.
-pub fn Problem.is_usual(self) -> Bool { @cause == Setting {} }
+pub fn Problem.is_usual(self) -> Bool { @cause == :usual_week }
+
+// The occasion whose hours a remedy changes, if any causes the problem. Of several it's the
+// shortest, so that as few dates change as possible.
+pub fn Problem.occasion_to_change(self) -> Occasion? {
+  :occasions(setting) = @cause else return none
+  (setting.today + setting.yesterday + setting.tomorrow).min_by(it => it.rank())
+}
 
 // When a clause is at fault on the dates for which it has one set of hours.
 pub fn times_at_fault(license: License, found: [Problem], clause: Clause, set: Id?) -> Quarters {
@@ -285,7 +291,7 @@ fn clash(year: [Scene], clause: Clause, one: Occasion, other: Occasion) -> Probl
 
   shared = year.filter(it => it.setting.today.has(one) and it.setting.today.has(other))
   spells = shared.map(scene => Spell { scene, times: quarters.empty })
-  cause = Setting { today: [one, other] }
+  cause = Cause.occasions(Setting { today: [one, other] })
   Problem { clause, fault: :clash(one.id, other.id), dates: blame.dates_of(spells), cause, spells }
 }
 
@@ -324,7 +330,7 @@ fn overruns_in_set(
 
   problem = Problem { clause, fault: :runs_into_next_day, times: heads.plus(tails), spells }
   own = occasion else return [problem]
-  [Problem { ..problem, dates: own.dates(), cause: Setting { today: [own] } }]
+  [Problem { ..problem, dates: own.dates(), cause: :occasions(Setting { today: [own] }) }]
 }
 
 pub fn is_broken(license: License, piece: Piece) -> Bool {

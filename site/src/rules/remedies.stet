@@ -38,12 +38,6 @@ pub fn offered(license: License, year: [Scene], problem: Problem) -> List<Remedy
   }
 }
 
-// The occasion whose hours a remedy changes, if any causes the problem. Of several it's the
-// shortest, so that as few dates change as possible.
-pub fn occasion_to_change(problem: Problem) -> Occasion? {
-  (problem.cause.today + problem.cause.yesterday + problem.cause.tomorrow).min_by(it => it.rank())
-}
-
 fn candidates(license: License, problem: Problem) -> List<Remedy> {
   match problem.fault {
     :nowhere_open
@@ -93,7 +87,7 @@ fn clears(license: License, year: [Scene], problem: Problem, remedy: Remedy) -> 
   }
 
   changed = if remedy is :extend(id) { Clause.condition(id) } else { problem.clause }
-  written = mended.hours_of(changed, occasion: occasion_to_change(problem)?.id)
+  written = mended.hours_of(changed, occasion: problem.occasion_to_change()?.id)
   if remedy is :extend(_) and written.any(it => it.runs_into_next_day(has_occasions: true)) {
     return false
   }
@@ -174,7 +168,7 @@ fn rewritten(license: License, year: [Scene], problem: Problem, remedy: Remedy) 
   for lines in ways_to_write(license, problem, remedy) {
     if lines.is_empty() and problem.is_usual() { continue }
     var mended = copy license
-    mended.set_hours(clause, lines, occasion: occasion_to_change(problem)?.id)
+    mended.set_hours(clause, lines, occasion: problem.occasion_to_change()?.id)
     if adds_time(license, mended, clause, year) { continue }
     if remedy == :trim { return mended }
     schedule = mended.schedule_of(clause)
@@ -197,9 +191,14 @@ fn adds_time(before: License, after: License, clause: Clause, year: [Scene]) -> 
 // time on another day, whose date may have other hours.
 fn ways_to_write(license: License, problem: Problem, remedy: Remedy) -> List<List<Period>> {
   unwanted = if remedy == :trim { problem.times } else { quarters.empty }
-  if occasion_to_change(problem) is some(occasion) {
+  if problem.occasion_to_change() is some(occasion) {
     // A problem on the day after can only be in what runs past dawn.
-    first = if problem.cause.today.has(occasion) { 0 } else { week.per_day }
+    first = if problem.cause is :occasions(setting) and setting.today.has(occasion) {
+      0
+    } else {
+      week.per_day
+    }
+
     return [day_by_day(lines_during(license, problem.clause, occasion), unwanted, first)]
   }
 
@@ -229,7 +228,7 @@ fn lines_during(license: License, clause: Clause, occasion: Occasion) -> List<Pe
 }
 
 fn add_to_occasion(edit license: License, problem: Problem, clause: Clause) {
-  occasion = occasion_to_change(problem) else return
+  occasion = problem.occasion_to_change() else return
   lines = lines_during(license, clause, occasion)
   extended = hours.lines_by_day((day, position) => {
     lines.any(it => it.reaches(day, position))

@@ -74,7 +74,7 @@ test "a remedy for an occasion clears its problem, and changes no line of any ot
   license = fixtures.drawn(seed)
   year = calendar.scenes(license.occasions.items)
   for problem in problems.find(license) {
-    changed = occasion_to_change(problem) else continue
+    changed = problem.occasion_to_change() else continue
     for remedy in offers(license, problem) {
       var mended = copy license
       apply(edit mended, problem, remedy)
@@ -140,7 +140,7 @@ test "on every date, a merge keeps each clause's hours, and a trim adds none" (s
       var mended = copy license
       apply(edit mended, problem, remedy)
       expect mended != license
-      written = mended.hours_of(problem.clause, occasion: occasion_to_change(problem)?.id)
+      written = mended.hours_of(problem.clause, occasion: problem.occasion_to_change()?.id)
       is_dated = mended.schedule_of(problem.clause).has(1)
       expect not written.any(it => if is_dated {
         takes_a_noon(it)
