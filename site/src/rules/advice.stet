@@ -40,9 +40,7 @@ pub fn explain(license: License, problem: Problem) -> Text {
 
 fn explain_overrun(license: License, problem: Problem) -> Text {
   set = problem.occasion_to_change()?.id
-  has_occasions = not license.occasions_of(problem.clause).is_empty()
-  lines = license.hours_of(problem.clause, occasion: set)
-    .filter(it => it.runs_into_next_day(has_occasions: has_occasions))
+  lines = license.schedule_of(problem.clause).overruns(set, license.occasions.items)
   whose = if set is some(id) { ", in the hours for {names.occasion(license, id)}," } else { "" }
   splits = lines.map(it => {
     (night, day) = (phrases.span(it.until_dawn()), phrases.span(it.from_dawn()))

@@ -61,8 +61,7 @@ test "a usual problem is the usual week's too, and any other has an occasion to 
     is_dated = not license.occasions_of(problem.clause).is_empty()
     if problem.is_usual() and problem.fault == :runs_into_next_day and is_dated {
       // A line on all seven days is only at fault while there's an occasion, but it's a usual line.
-      early =
-        license.hours_of(problem.clause).filter(it => it.runs_into_next_day(has_occasions: true))
+      early = license.hours_of(problem.clause).filter(it => it.is_early())
       expect not early.is_empty()
         and problem.times.list() == week.quarters_where(it => hours.covers(early, it))
     } else if problem.is_usual() {

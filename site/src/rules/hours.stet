@@ -41,16 +41,12 @@ pub proof fn a_line_began_today_or_yesterday(period: Period, quarter: Quarter) {
   claim period.covers(quarter) == (today or yesterday) and not (today and yesterday)
 }
 
-// "Sunday, 00:00 to 15:00" reads as Sunday's daytime, but takes Monday's. On every day that makes
-// no difference, unless its clause has hours for an occasion, which has a first day and a last.
-pub fn Period.runs_into_next_day(self, has_occasions: Bool = false) -> Bool {
-  claim result == not soundness.keeps_to_its_days(self, has_occasions)
+// An early line starts before 06:00 and lasts until noon. "Sunday, 00:00 to 15:00" reads as
+// Sunday's daytime, but takes Monday's. `Schedule.is_overrun` says when that matters.
+pub fn Period.is_early(self) -> Bool {
+  claim result == not soundness.keeps_to_its_days(self, true)
 
-  days = Day.all.count(day => @days.has(day))
-  @from < dawn
-    and @from + @length() >= week.clock(12)
-    and days >= 1
-    and (days <= 6 or has_occasions)
+  @from < dawn and @from + @length() >= week.clock(12) and not @days.is_empty()
 }
 
 pub fn Period.toggle(edit self, day: Day) {
@@ -77,19 +73,7 @@ pub fn from_quarters(times: Quarters) -> List<Period> {
   periods
 }
 
-// Writes a set of quarters as a clause's lines. One that would run into the next day is cut at
-// dawn, so that each part names its own days.
-pub fn lines_for(times: Quarters, has_occasions: Bool = false) -> List<Period> {
-  from_quarters(times).flat_map(it => {
-    if it.runs_into_next_day(has_occasions: has_occasions) {
-      [it.until_dawn(), it.from_dawn()]
-    } else {
-      [it]
-    }
-  })
-}
-
-// These are the two parts of a line that runs into the next day.
+// These are the two parts of an early line.
 pub fn Period.until_dawn(self) -> Period { Period { ..self, until: dawn } }
 
 pub fn Period.from_dawn(self) -> Period {

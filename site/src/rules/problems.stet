@@ -131,6 +131,14 @@ pub fn in_clause(license: License, scenes: [Scene], clause: Clause) -> List<Prob
   }
 }
 
+// Counts a clause's clashes and overruns, which lie in how its own hours are written. Only a
+// condition is flagged for an overrun.
+pub fn count_misfits(license: License, clause: Clause) -> Int {
+  schedule = license.schedule_of(clause)
+  clashing_pairs(license, schedule).size
+    + if clause is :condition(_) { sets_with_overruns(license, schedule).size } else { 0 }
+}
+
 // The functions below look at the scenes that they're given, which may be just some of the year's.
 spec fn is_whole(license: License, year: [Scene]) -> Bool {
   opaque
@@ -278,10 +286,16 @@ fn clashes(license: License, year: [Scene], clause: Clause, schedule: Schedule) 
   claim result.is_empty() == soundness.has_no_clash(license, schedule)
   claim every problem in result { problem.clause == clause }
 
+  clashing_pairs(license, schedule).map(((one, other)) => clash(year, clause, one, other))
+}
+
+fn clashing_pairs(license: License, schedule: Schedule) -> List<(Occasion, Occasion)> {
+  claim result.is_empty() == soundness.has_no_clash(license, schedule)
+
   giving = license.occasions.items.filter(it => schedule.has(it.id))
   giving.flat_map(one => {
     others = giving.filter(other => one.id < other.id and one.clashes_with(other))
-    others.map(other => clash(year, clause, one, other))
+    others.map(other => (one, other))
   })
 }
 
@@ -299,28 +313,30 @@ fn overruns(license: License, year: [Scene], clause: Clause, schedule: Schedule)
   claim result.is_empty() == soundness.has_no_overrun(license, schedule)
   claim every problem in result { problem.clause == clause }
 
-  giving = license.occasions.items.filter(it => schedule.has(it.id))
-  overruns_in_set(year, clause, schedule, none, not giving.is_empty())
-    + giving.flat_map(it => overruns_in_set(year, clause, schedule, it, true))
+  sets_with_overruns(license, schedule).map(it => overrun(license, year, clause, schedule, it))
 }
 
-fn overruns_in_set(
+// Each set of hours is known by its occasion, which is none for the usual set.
+fn sets_with_overruns(license: License, schedule: Schedule) -> List<Occasion?> {
+  claim result.is_empty() == soundness.has_no_overrun(license, schedule)
+
+  all = license.occasions.items
+  own = all.filter(it => schedule.has(it.id) and not schedule.overruns(it.id, all).is_empty())
+  usual: List<Occasion?> = if schedule.overruns(none, all).is_empty() { [] } else { [none] }
+  usual + own.map(it => some(it))
+}
+
+fn overrun(
+  license: License,
   year: [Scene],
   clause: Clause,
   schedule: Schedule,
   occasion: Occasion?,
-  has_occasions: Bool,
-) -> List<Problem> {
-  claim result.is_empty() == every line in schedule.lines_of(occasion?.id) {
-    soundness.keeps_to_its_days(line, has_occasions)
-  }
-
-  claim every problem in result { problem.clause == clause }
+) -> Problem {
+  claim result.clause == clause
 
   set = occasion?.id
-  lines = schedule.lines_of(set).filter(it => it.runs_into_next_day(has_occasions: has_occasions))
-  if lines.is_empty() { return [] }
-
+  lines = schedule.overruns(set, license.occasions.items)
   (heads, tails) =
     (quarters.of_any(lines, quarters.from_today), quarters.of_any(lines, quarters.from_yesterday))
   spells = blame.spells(year, setting => {
@@ -329,8 +345,8 @@ fn overruns_in_set(
   })
 
   problem = Problem { clause, fault: :runs_into_next_day, times: heads.plus(tails), spells }
-  own = occasion else return [problem]
-  [Problem { ..problem, dates: own.dates(), cause: :occasions(Setting { today: [own] }) }]
+  own = occasion else return problem
+  Problem { ..problem, dates: own.dates(), cause: :occasions(Setting { today: [own] }) }
 }
 
 pub fn is_broken(license: License, piece: Piece) -> Bool {

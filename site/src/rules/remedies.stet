@@ -88,19 +88,11 @@ fn clears(license: License, year: [Scene], problem: Problem, remedy: Remedy) -> 
 
   changed = if remedy is :extend(id) { Clause.condition(id) } else { problem.clause }
   written = mended.hours_of(changed, occasion: problem.occasion_to_change()?.id)
-  if remedy is :extend(_) and written.any(it => it.runs_into_next_day(has_occasions: true)) {
-    return false
-  }
+  if remedy is :extend(_) and written.any(it => it.is_early()) { return false }
 
   left = problems.in_clause(mended, problem.spells.map(it => it.scene), problem.clause)
   not left.any(it => it.fault == problem.fault)
-    and misfits(mended, changed) <= misfits(license, changed)
-}
-
-// Counts the faults that don't take any scene to find.
-fn misfits(license: License, clause: Clause) -> Int {
-  problems.in_clause(license, [], clause)
-    .count(it => it.fault is :clash(_, _) | :runs_into_next_day)
+    and problems.count_misfits(mended, changed) <= problems.count_misfits(license, changed)
 }
 
 pub fn label(license: License, remedy: Remedy) -> Text {
@@ -139,7 +131,7 @@ pub fn apply(edit license: License, problem: Problem, remedy: Remedy) {
         add_to_occasion(edit license, problem, :condition(id))
       } else if code == town.door_staff_code {
         // The standard hours for door staff may not be the ones that are missing.
-        license.set_hours(:condition(id), hours.lines_for(problem.times))
+        license.set_hours(:condition(id), afresh(license, :condition(id), problem.times))
       }
     }
     :extend(id) => add_to_occasion(edit license, problem, :condition(id))
@@ -204,9 +196,23 @@ fn ways_to_write(license: License, problem: Problem, remedy: Remedy) -> List<Lis
 
   usual = license.hours_of(problem.clause)
   kept = quarters.of_any(usual, quarters.of_line).without(unwanted)
-  if license.occasions_of(problem.clause).is_empty() { return [hours.lines_for(kept)] }
+  whole_week = afresh(license, problem.clause, kept)
+  if license.occasions_of(problem.clause).is_empty() { return [whole_week] }
   in_place = day_by_day(usual, unwanted, 0)
-  if remedy == :trim { [in_place] } else { [hours.lines_for(kept, has_occasions: true), in_place] }
+  if remedy == :trim { [in_place] } else { [whole_week, in_place] }
+}
+
+// Writes times as a clause's usual lines. One that would be an overrun is cut at dawn, so that each
+// part names its own days.
+fn afresh(license: License, clause: Clause, times: Quarters) -> List<Period> {
+  schedule = license.schedule_of(clause)
+  hours.from_quarters(times).flat_map(it => {
+    if schedule.is_overrun(it, license.occasions.items) {
+      [it.until_dawn(), it.from_dawn()]
+    } else {
+      [it]
+    }
+  })
 }
 
 // Takes out the unwanted quarters from `first` after each day's dawn, and drops any piece that
@@ -217,7 +223,7 @@ fn day_by_day(lines: [Period], unwanted: Quarters, first: Int) -> List<Period> {
       and not (position >= first and unwanted.has(week.after_dawn(day, position)))
   })
 
-  kept.map(it => if it.runs_into_next_day(has_occasions: true) { it.until_dawn() } else { it })
+  kept.map(it => if it.is_early() { it.until_dawn() } else { it })
 }
 
 // The lines that a clause has on an occasion, whether they're its own, a season's or the usual

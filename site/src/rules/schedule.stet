@@ -5,7 +5,7 @@ import ./occasions { Occasion }
 import ./quarters { Quarters }
 import ./roll { Id }
 import ./soundness
-import ./week
+import ./week { Day }
 
 pub data OccasionHours { occasion: Id, lines: List<Period> }
 
@@ -13,6 +13,8 @@ pub data OccasionHours { occasion: Id, lines: List<Period> }
 pub data Schedule { usual: [Period], occasional: [OccasionHours] }
 
 pub fn Schedule.has(self, occasion: Id) -> Bool { @occasional.any(it => it.occasion == occasion) }
+
+pub fn Schedule.has_any(self, occasions: [Occasion]) -> Bool { occasions.any(it => @has(it.id)) }
 
 pub fn Schedule.lines_of(self, occasion: Id?) -> [Period] {
   claim if occasion is some(id) and @has(id) {
@@ -92,6 +94,19 @@ pub fn Schedule.overlaps(self, setting: Setting) -> Quarters {
   } else {
     quarters.of_several(lines, quarters.from_today)
   }
+}
+
+// Whether a line would take the daytime of a date that it doesn't seem to be for. An early line on
+// all seven days treats every date alike, unless one of the license's occasions has other hours.
+pub fn Schedule.is_overrun(self, line: Period, occasions: [Occasion]) -> Bool {
+  spec has_occasions = any it in occasions { @has(it.id) }
+  claim result == not soundness.keeps_to_its_days(line, has_occasions)
+
+  line.is_early() and (Day.all.any(day => not line.days.has(day)) or @has_any(occasions))
+}
+
+pub fn Schedule.overruns(self, set: Id?, occasions: [Occasion]) -> List<Period> {
+  @lines_of(set).filter(it => @is_overrun(it, occasions))
 }
 
 // A time is covered by just the lines of the date on which they began. This goes by the clock: a
