@@ -7,10 +7,9 @@ import ./names
 import ./occasions { Yearday }
 import ./phrases
 import ./problems { Problem }
-import ./quarters
+import ./quarters { Reach }
 import ./roll { Id }
 import ./town { Bylaw }
-import ./week
 
 pub fn explain(license: License, problem: Problem) -> Text {
   subject = names.title(license, problem.clause)
@@ -52,14 +51,11 @@ fn explain_overrun(license: License, problem: Problem) -> Text {
 
 // Gives a problem's times and weekdays, and its dates if it doesn't come on all of them.
 fn times(license: License, problem: Problem) -> Text {
-  weekly = phrases.when(hours.from_quarters(problem.times))
+  weekly = phrases.when(hours.lines_ignoring_occasions(problem.times))
   dates = problem.dates else return weekly
   cause = occasions_named(license, problem.cause)
   if dates is [only] {
-    lines = hours.lines_by_day(
-      (day, position) => position < week.per_day
-        and problem.times.has(week.after_dawn(day, position))
-    )
+    lines = hours.lines_safe_beside_occasions(Reach { own_day: problem.times })
     return phrases.when_date_is(lines, "{phrases.yearday(Yearday.numbered(only))}{cause}")
   }
 

@@ -1,6 +1,6 @@
 // Weekly hours, as a license writes them.
 import json { Json }
-import ./quarters { Quarters }
+import ./quarters { Quarters, Reach }
 import ./soundness
 import ./week { Day, Quarter, Time, at, dawn, per_day }
 
@@ -61,9 +61,9 @@ pub fn covers(hours: [Period], quarter: Quarter) -> Bool {
   hours.any(period => period.covers(quarter))
 }
 
-// Writes a set of quarters as periods, which cover just those and never overlap. Days that have the
-// same times share a period.
-pub fn from_quarters(times: Quarters) -> List<Period> {
+// Writes times as lines that cover just those, and never overlap. It joins times across dawn, so a
+// time may come to start on another day, whose date may have other hours.
+pub fn lines_ignoring_occasions(times: Quarters) -> List<Period> {
   var periods = List<Period>()
   for stretch in stretches(times) {
     day = week.licensing_day(stretch.start)
@@ -80,16 +80,15 @@ pub fn Period.from_dawn(self) -> Period {
   Period { days: Day.all.filter(day => @days.has(day.previous)), from: dawn, until: @until }
 }
 
-// Writes lines that each start on the day that they're for, which matters where the next day may
-// have other hours. Positions count from that day's dawn, and a stretch that would start in the
-// next day is left out.
-pub fn lines_by_day(holds: fn(Day, Int) -> Bool) -> List<Period> {
+// Writes lines in which every time still starts on the day that it did, so none moves onto a date
+// that has other hours. A stretch that would have to start in the next day is left out.
+pub fn lines_safe_beside_occasions(reach: Reach) -> List<Period> {
   var lines = List<Period>()
   for day in Day.all {
     var start = 0
     while start < per_day {
       var end = start
-      while end < 2 * per_day - 1 and holds(day, end) { end += 1 }
+      while end < 2 * per_day - 1 and reach.has(day, end) { end += 1 }
       if end == start {
         start += 1
         continue

@@ -40,7 +40,7 @@ test "a period covers what walking the clock from its start does" (period: Perio
 }
 
 test "hours that are written afresh cover the same quarters, once each" (hours: List<Period>) {
-  rewritten = from_quarters(quarters.of_any(hours, quarters.of_line))
+  rewritten = lines_ignoring_occasions(quarters.of_any(hours, quarters.of_line))
   for quarter in 0..per_week {
     expect rewritten.count(it => it.covers(quarter)) == if covers(hours, quarter) { 1 } else { 0 }
   }
@@ -48,13 +48,13 @@ test "hours that are written afresh cover the same quarters, once each" (hours: 
 
 test "a period that runs over the end of the week is written back whole" {
   nightly = Period { days: Day.all, from: clock(22), until: clock(9) }
-  expect from_quarters(quarters.of_line(nightly)) == [nightly]
-  expect from_quarters(quarters.whole)
+  expect lines_ignoring_occasions(quarters.of_line(nightly)) == [nightly]
+  expect lines_ignoring_occasions(quarters.whole)
     == [Period { days: Day.all, from: clock(6), until: clock(6) }]
 }
 
 test "lines that are written day by day give each day just what it had, once" (lines: [Period; 3]) {
-  rewritten = lines_by_day((day, position) => lines.any(it => it.reaches(day, position)))
+  rewritten = lines_safe_beside_occasions(quarters.reach_of(lines))
   for quarter in 0..per_week {
     expect rewritten.count(it => it.covers_from_today(quarter))
       == min(1, lines.count(it => it.covers_from_today(quarter)))

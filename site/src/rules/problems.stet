@@ -336,15 +336,14 @@ fn overrun(
   claim result.clause == clause
 
   set = occasion?.id
-  lines = schedule.overruns(set, license.occasions.items)
-  (heads, tails) =
-    (quarters.of_any(lines, quarters.from_today), quarters.of_any(lines, quarters.from_yesterday))
+  reach = quarters.reach_of(schedule.overruns(set, license.occasions.items))
   spells = blame.spells(year, setting => {
-    begun = if schedule.prevailing(setting.today) == set { heads } else { quarters.empty }
-    if schedule.prevailing(setting.yesterday) == set { begun.plus(tails) } else { begun }
+    begun = if schedule.prevailing(setting.today) == set { reach.own_day } else { quarters.empty }
+    if schedule.prevailing(setting.yesterday) == set { begun.plus(reach.next_day) } else { begun }
   })
 
-  problem = Problem { clause, fault: :runs_into_next_day, times: heads.plus(tails), spells }
+  times = reach.own_day.plus(reach.next_day)
+  problem = Problem { clause, fault: :runs_into_next_day, times, spells }
   own = occasion else return problem
   Problem { ..problem, dates: own.dates(), cause: :occasions(Setting { today: [own] }) }
 }

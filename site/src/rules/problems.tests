@@ -5,7 +5,8 @@ import ./hours
 
 // Each problem, with its times in words.
 fn found(license: License) -> List<(Clause, Fault, Text)> {
-  find(license).map(it => (it.clause, it.fault, phrases.when(hours.from_quarters(it.times))))
+  find(license)
+    .map(it => (it.clause, it.fault, phrases.when(hours.lines_ignoring_occasions(it.times))))
 }
 
 test "music may run up to closing time, but not past it, even on Sunday night" {

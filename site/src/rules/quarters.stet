@@ -152,6 +152,20 @@ pub fn of_line(line: Period) -> Quarters {
   from_today(line).plus(from_yesterday(line))
 }
 
+// What some lines cover, split by whether it's in the licensing day on which they start. That
+// matters where the next day may have other hours.
+pub data Reach { own_day: Quarters, next_day: Quarters = empty }
+
+pub fn reach_of(lines: [Period]) -> Reach {
+  Reach { own_day: of_any(lines, from_today), next_day: of_any(lines, from_yesterday) }
+}
+
+// The position counts from the day's dawn, and may be in the next day.
+pub fn Reach.has(self, day: Day, position: Int) -> Bool {
+  quarter = week.after_dawn(day, position)
+  if position < week.per_day { @own_day.has(quarter) } else { @next_day.has(quarter) }
+}
+
 // The quarters that any of the items has.
 pub fn of_any<T>(items: [T], quarters_of: pure fn(T) -> Quarters) -> Quarters {
   claim every it in 0..per_week {

@@ -5,12 +5,11 @@ import ./license { Clause, License, Permission }
 import ./names
 import ./occasions { Occasion }
 import ./problems { Problem }
-import ./quarters { Quarters }
+import ./quarters { Quarters, Reach }
 import ./roll { Id }
 import ./soundness
 import ./stock
 import ./town
-import ./week
 
 pub type Remedy =
   | trim
@@ -184,21 +183,14 @@ fn adds_time(before: License, after: License, clause: Clause, year: [Scene]) -> 
 fn ways_to_write(license: License, problem: Problem, remedy: Remedy) -> List<List<Period>> {
   unwanted = if remedy == :trim { problem.times } else { quarters.empty }
   if problem.occasion_to_change() is some(occasion) {
-    // A problem on the day after can only be in what runs past dawn.
-    first = if problem.cause is :occasions(setting) and setting.today.has(occasion) {
-      0
-    } else {
-      week.per_day
-    }
-
-    return [day_by_day(lines_during(license, problem.clause, occasion), unwanted, first)]
+    return [day_by_day(without(lines_during(license, problem.clause, occasion), problem, unwanted))]
   }
 
   usual = license.hours_of(problem.clause)
   kept = quarters.of_any(usual, quarters.of_line).without(unwanted)
   whole_week = afresh(license, problem.clause, kept)
   if license.occasions_of(problem.clause).is_empty() { return [whole_week] }
-  in_place = day_by_day(usual, unwanted, 0)
+  in_place = day_by_day(without(usual, problem, unwanted))
   if remedy == :trim { [in_place] } else { [whole_week, in_place] }
 }
 
@@ -206,7 +198,7 @@ fn ways_to_write(license: License, problem: Problem, remedy: Remedy) -> List<Lis
 // part names its own days.
 fn afresh(license: License, clause: Clause, times: Quarters) -> List<Period> {
   schedule = license.schedule_of(clause)
-  hours.from_quarters(times).flat_map(it => {
+  hours.lines_ignoring_occasions(times).flat_map(it => {
     if schedule.is_overrun(it, license.occasions.items) {
       [it.until_dawn(), it.from_dawn()]
     } else {
@@ -215,15 +207,21 @@ fn afresh(license: License, clause: Clause, times: Quarters) -> List<Period> {
   })
 }
 
-// Takes out the unwanted quarters from `first` after each day's dawn, and drops any piece that
-// would have to start on another day.
-fn day_by_day(lines: [Period], unwanted: Quarters, first: Int) -> List<Period> {
-  kept = hours.lines_by_day((day, position) => {
-    lines.any(it => it.reaches(day, position))
-      and not (position >= first and unwanted.has(week.after_dawn(day, position)))
-  })
+fn without(lines: [Period], problem: Problem, unwanted: Quarters) -> Reach {
+  // A problem on the day after an occasion can only be in what runs past dawn.
+  is_on_another_date = problem.cause is :occasions(setting)
+    and not setting.today.any(it => it == problem.occasion_to_change())
+  reach = quarters.reach_of(lines)
+  Reach {
+    own_day: if is_on_another_date { reach.own_day } else { reach.own_day.without(unwanted) },
+    next_day: reach.next_day.without(unwanted),
+  }
+}
 
-  kept.map(it => if it.is_early() { it.until_dawn() } else { it })
+// Beside an occasion every early line is an overrun, so one ends at dawn.
+fn day_by_day(reach: Reach) -> List<Period> {
+  hours.lines_safe_beside_occasions(reach)
+    .map(it => if it.is_early() { it.until_dawn() } else { it })
 }
 
 // The lines that a clause has on an occasion, whether they're its own, a season's or the usual
@@ -235,12 +233,9 @@ fn lines_during(license: License, clause: Clause, occasion: Occasion) -> List<Pe
 
 fn add_to_occasion(edit license: License, problem: Problem, clause: Clause) {
   occasion = problem.occasion_to_change() else return
-  lines = lines_during(license, clause, occasion)
-  extended = hours.lines_by_day((day, position) => {
-    lines.any(it => it.reaches(day, position))
-      or (position < week.per_day and problem.times.has(week.after_dawn(day, position)))
-  })
-
+  reach = quarters.reach_of(lines_during(license, clause, occasion))
+  extended =
+    hours.lines_safe_beside_occasions(Reach { ..reach, own_day: reach.own_day.plus(problem.times) })
   license.set_hours(clause, extended, occasion: occasion.id)
 }
 
