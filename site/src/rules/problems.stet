@@ -342,8 +342,7 @@ fn overrun(
     if schedule.prevailing(setting.yesterday) == set { begun.plus(reach.next_day) } else { begun }
   })
 
-  times = reach.own_day.plus(reach.next_day)
-  problem = Problem { clause, fault: :runs_into_next_day, times, spells }
+  problem = Problem { clause, fault: :runs_into_next_day, times: reach.times(), spells }
   own = occasion else return problem
   Problem { ..problem, dates: own.dates(), cause: :occasions(Setting { today: [own] }) }
 }

@@ -160,6 +160,8 @@ pub fn reach_of(lines: [Period]) -> Reach {
   Reach { own_day: of_any(lines, from_today), next_day: of_any(lines, from_yesterday) }
 }
 
+pub fn Reach.times(self) -> Quarters { @own_day.plus(@next_day) }
+
 // The position counts from the day's dawn, and may be in the next day.
 pub fn Reach.has(self, day: Day, position: Int) -> Bool {
   quarter = week.after_dawn(day, position)

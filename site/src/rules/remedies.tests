@@ -1,6 +1,8 @@
 import random
 import ./fixtures { bar, daily, give, impose, occasion, offers, permit, tavern, terrace, weekly }
+import ./hours { Period }
 import ./license { Activity, Condition, Effect }
+import ./quarters
 import ./week { Day, clock }
 
 test "trimming keeps all the hours that weren't at fault" {
