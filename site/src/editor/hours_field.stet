@@ -50,7 +50,7 @@ view OccasionLines(clause: Clause, occasion: Occasion) {
         class="ghost icon small"
         aria-label="Use the usual hours for {@name}"
         data-tip="Use the usual hours"
-        on.click={desk.change(it => it.set_occasion_hours(clause, occasion.id, none))}
+        on.click={desk.change(it => it.remove_hours(clause, occasion.id))}
       >
         <Icon name={icons.trash}/>
       </button>

@@ -41,16 +41,10 @@ fn decode(text: Str) -> Casefile? {
 }
 
 fn reread(edit license: License) {
-  for it in copy license.conditions.items {
-    license.conditions.update(Condition { ..it, wording: wording.reread(license, it.wording) })
-  }
-
-  for it in copy license.conditions.deleted {
-    license.conditions.update_deleted(Condition {
-      ..it,
-      wording: wording.reread(license, it.wording),
-    })
-  }
+  license.conditions = license.conditions.revised(it => Condition {
+    ..it,
+    wording: wording.reread(license, it.wording),
+  })
 }
 
 // Names what a license still needs before it can be issued. None of it is a conflict.

@@ -100,7 +100,11 @@ fn make(edit license: License, change: Change, is_back: Bool) {
         :condition => :condition(4)
       }
 
-      license.set_occasion_hours(clause, 1, if is_back { none } else { issued.hours_of(clause) })
+      if is_back {
+        license.remove_hours(clause, 1)
+      } else {
+        license.set_hours(clause, issued.hours_of(clause), occasion: 1)
+      }
     }
     :add(part) if is_back => license.delete(match part {
       :area => :area(license.areas.next_id - 1)

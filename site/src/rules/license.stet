@@ -173,63 +173,56 @@ pub fn License.hours_of(self, clause: Clause, occasion: Id? = none) -> List<Peri
   @schedule_of(clause).lines_of(occasion)
 }
 
-// Sets a clause's usual hours, or its hours for an occasion.
+// Sets a clause's usual hours, or its hours for an occasion. A condition has set hours from then
+// on.
 pub fn License.set_hours(
   edit self,
   clause: Clause,
-  take periods: List<Period>,
+  take lines: List<Period>,
   occasion: Id? = none,
 ) {
-  if occasion is some(id) { return @set_occasion_hours(clause, id, periods) }
-  match clause {
-    :opening => @opening = periods
-    :area(_) => {}
-    :permission(id) =>
-      @permissions.update(Permission { ..(@permissions.get(id) else return), hours: periods })
-    :condition(id) =>
-      @conditions.update(Condition { ..(@conditions.get(id) else return), hours: periods })
-  }
+  was = @schedule_of(clause)
+  id = occasion else return @set_schedule(clause, lines, was.occasional)
+  @set_schedule(clause, was.usual, was.sets_with(id, lines))
 }
 
-// With none for `given`, the clause goes back to its usual hours on that occasion.
-pub fn License.set_occasion_hours(edit self, clause: Clause, occasion: Id, given: List<Period>?) {
-  var occasional = @schedule_of(clause).occasional.filter(it => it.occasion != occasion)
-  if given is some(lines) { occasional.push(OccasionHours { occasion, lines }) }
+// The clause goes back to its usual hours on that occasion.
+pub fn License.remove_hours(edit self, clause: Clause, occasion: Id) {
+  was = @schedule_of(clause)
+  if was.has(occasion) { @set_schedule(clause, was.usual, was.sets_without(occasion)) }
+}
 
-  // The same hours are the same terms, in whichever order they were given.
-  occasional.sort_by(it => it.occasion)
+fn License.set_schedule(
+  edit self,
+  clause: Clause,
+  take hours: List<Period>,
+  take occasional: List<OccasionHours>,
+) {
   match clause {
-    :opening => @occasional_opening = occasional
+    :opening => (@opening, @occasional_opening) = (hours, occasional)
     :area(_) => {}
     :permission(id) =>
-      @permissions.update(Permission { ..(@permissions.get(id) else return), occasional })
+      @permissions.update(Permission { ..(@permissions.get(id) else return), hours, occasional })
     :condition(id) =>
-      @conditions.update(Condition { ..(@conditions.get(id) else return), occasional })
+      @conditions.update(Condition { ..(@conditions.get(id) else return), hours, occasional })
   }
 }
 
 // Hours are stray if their occasion isn't even among the deleted ones, or their clause has an
-// earlier set for it. They're never in force. Deleted clauses count too, since they can be
-// restored.
+// earlier set for it. They're never in force.
 pub fn License.without_stray_hours(self) -> License {
-  var license = License { ..self, occasional_opening: @proper_sets(@occasional_opening) }
-  for it in @permissions.items {
-    license.permissions.update(Permission { ..it, occasional: @proper_sets(it.occasional) })
+  License {
+    ..self,
+    occasional_opening: @proper_sets(@occasional_opening),
+    permissions: @permissions.revised(it => Permission {
+      ..it,
+      occasional: @proper_sets(it.occasional),
+    }),
+    conditions: @conditions.revised(it => Condition {
+      ..it,
+      occasional: @proper_sets(it.occasional),
+    }),
   }
-
-  for it in @permissions.deleted {
-    license.permissions.update_deleted(Permission { ..it, occasional: @proper_sets(it.occasional) })
-  }
-
-  for it in @conditions.items {
-    license.conditions.update(Condition { ..it, occasional: @proper_sets(it.occasional) })
-  }
-
-  for it in @conditions.deleted {
-    license.conditions.update_deleted(Condition { ..it, occasional: @proper_sets(it.occasional) })
-  }
-
-  license
 }
 
 fn License.proper_sets(self, sets: [OccasionHours]) -> List<OccasionHours> {

@@ -122,7 +122,7 @@ pub fn apply(edit license: License, problem: Problem, remedy: Remedy) {
     :adopt(code) => adopt(edit license, problem, code)
     :extend(id) => rewrites.extend(edit license, problem, :condition(id))
     :restore_occasion(id) => license.occasions.restore(id)
-    :leave_out_hours(id) => license.set_occasion_hours(clause, id, none)
+    :leave_out_hours(id) => license.remove_hours(clause, id)
   }
 }
 

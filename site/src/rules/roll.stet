@@ -76,7 +76,16 @@ pub fn Roll.update(edit self, take item: T) {
   @items[place] = item
 }
 
-pub fn Roll.update_deleted(edit self, take item: T) {
+// Revises every member, and the deleted ones too, since they can be restored. Each has to keep its
+// id.
+pub fn Roll.revised(self, revise: fn(T) -> T) -> Roll<T> {
+  var roll = copy self
+  for item in @items { roll.update(revise(item)) }
+  for item in @deleted { roll.update_deleted(revise(item)) }
+  roll
+}
+
+fn Roll.update_deleted(edit self, take item: T) {
   place = @deleted.find_where(other => other.id() == item.id()) else return
   @deleted[place] = item
 }

@@ -26,6 +26,16 @@ pub fn Schedule.lines_of(self, occasion: Id?) -> [Period] {
   if @occasional.first_where(it => it.occasion == occasion) is some(it) { it.lines } else { @usual }
 }
 
+// The sets for occasions, but for one's. They're put in order, so that the same hours are the same
+// terms in whichever order they were given.
+pub fn Schedule.sets_without(self, occasion: Id) -> List<OccasionHours> {
+  @occasional.filter(it => it.occasion != occasion).sorted_by(it => it.occasion)
+}
+
+pub fn Schedule.sets_with(self, occasion: Id, take lines: List<Period>) -> List<OccasionHours> {
+  (@sets_without(occasion) + [OccasionHours { occasion, lines }]).sorted_by(it => it.occasion)
+}
+
 // Says whose hours these are on a date that falls in these occasions.
 pub fn Schedule.prevailing(self, occasions: [Occasion]) -> Id? {
   claim (result is none) == every it in occasions { not @has(it.id) }
