@@ -1,10 +1,9 @@
 // The fields of one condition.
 import ../desk
-import ../rules/hours { Period }
+import ../rules/hours { Period, nightly }
 import ../rules/license { Activity, Condition, Effect }
 import ../rules/names
 import ../rules/prose
-import ../rules/week { Day, clock }
 import ./headcount_field { HeadcountField }
 import ./hours_field { HoursField }
 import ./wording_field { WordingField }
@@ -23,7 +22,7 @@ table kind_of(effect: Effect) -> Kind {
   :limit(_) => :limit
 }
 
-const overnight: List<Period> = [Period { days: Day.all, from: clock(22), until: clock(6) }]
+const overnight: List<Period> = [nightly(22, 6)]
 
 fn update(changed: Condition, typed_in: Text? = none) {
   desk.change(it => it.conditions.update(changed), typed_in: typed_in)

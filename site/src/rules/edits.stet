@@ -92,7 +92,7 @@ fn untouched_references(
   require 0 <= caret <= typed.size
   claim every i, was in previous {
     every to in 0..=typed.size {
-      if was.is_reference()
+      if was.is_looked_up()
           and is_untouched(
             written(license, previous),
             typed,
@@ -109,11 +109,11 @@ fn untouched_references(
   before = wording.write(license, previous)
   (head, tail) = unchanged_ends(before, typed, caret)
   read_afresh = with_positions(license, wording.parse(license, before))
-  cited = Set.of(read_afresh.filter(it => it.2.is_reference()).map(it => it.0))
+  cited = Set.of(read_afresh.filter(it => it.2.is_looked_up()).map(it => it.0))
   placed = with_positions(license, previous)
   var kept = Map<Int, Kept>()
   for (start, end, piece) in placed {
-    if not piece.is_reference() { continue }
+    if not piece.is_looked_up() { continue }
     reference = Kept { piece, is_bare: not cited.has(start) }
     if end <= head {
       kept[start] = reference

@@ -9,6 +9,11 @@ import ./week { Day, Quarter, Time, at, dawn, per_day }
 pub data Period { days: List<Day>, from: Time, until: Time }
 pub Period is Json
 
+// The same whole hours on all seven days.
+pub fn nightly(from: Int, until: Int) -> Period {
+  Period { days: Day.all, from: week.clock(from), until: week.clock(until) }
+}
+
 pub fn Period.length(self) -> Int {
   if @until > @from { @until - @from } else { @until - @from + per_day }
 }

@@ -53,8 +53,9 @@ pub type Piece =
   | range(Text)      // The end of "conditions 2 to 5", whose meaning a reordering would change.
   | unlinked(Text)   // The 3 of "condition 2, 3", which may or may not be a condition's number.
 
-// The other pieces are known by their text alone.
-pub fn Piece.is_reference(self) -> Bool { self is :area(_) | :condition(_) | :unmatched(_) }
+// Whether it was looked up when it was typed, so that an edit has to keep what was found. The other
+// pieces are known by their text alone, even those that are flagged as broken references.
+pub fn Piece.is_looked_up(self) -> Bool { self is :area(_) | :condition(_) | :unmatched(_) }
 
 pub data Condition {
   key id: Id,
@@ -238,7 +239,7 @@ fn License.proper_sets(self, sets: [OccasionHours]) -> List<OccasionHours> {
 
 pub fn License.delete(edit self, clause: Clause) {
   match clause {
-    :opening => @opening.clear()
+    :opening => {}  // Every license has them.
     :area(id) => @areas.delete(id)
     :permission(id) => @permissions.delete(id)
     :condition(id) => @conditions.delete(id)

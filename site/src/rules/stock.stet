@@ -1,9 +1,9 @@
 // The town's standard conditions.
-import ./hours { Period }
+import ./hours { Period, nightly }
 import ./license { Condition, Effect, License, Piece }
 import ./roll { Id }
 import ./town
-import ./week { Day, clock }
+import ./week { clock }
 
 pub data Standard {
   key code: Text,
@@ -16,12 +16,8 @@ pub data Standard {
   is_for_outdoors: Bool = false,
 }
 
-fn nightly(from: Int, until: Int) -> List<Period> {
-  [Period { days: Day.all, from: clock(from), until: clock(until) }]
-}
-
-fn weekends(from: Int, until: Int) -> List<Period> {
-  [Period { days: [:friday, :saturday], from: clock(from), until: clock(until) }]
+fn weekends(from: Int, until: Int) -> Period {
+  Period { days: [:friday, :saturday], from: clock(from), until: clock(until) }
 }
 
 pub const all: List<Standard> = [
@@ -43,14 +39,14 @@ pub const all: List<Standard> = [
     topic: "Children",
     title: "Adults only",
     wording: "Nobody under 18 shall remain on the premises.",
-    hours: nightly(21, 6),
+    hours: [nightly(21, 6)],
   },
   Standard {
     code: town.door_staff_code,
     topic: "Disorder",
     title: "Door staff",
     wording: "Two registered door supervisors shall be on duty while the premises are open.",
-    hours: weekends(21, 3),
+    hours: [weekends(21, 3)],
   },
   Standard {
     code: "D2",
@@ -64,7 +60,7 @@ pub const all: List<Standard> = [
     topic: "Disorder",
     title: "Last entry",
     wording: "No customer shall be admitted or readmitted.",
-    hours: weekends(1, 3),
+    hours: [weekends(1, 3)],
   },
   Standard {
     code: "D4",
@@ -77,7 +73,7 @@ pub const all: List<Standard> = [
     topic: "Nuisance",
     title: "Outdoor curfew",
     effect: :shut,
-    hours: nightly(22, 9),
+    hours: [nightly(22, 9)],
     is_for_outdoors: true,
   },
   Standard {
@@ -85,7 +81,7 @@ pub const all: List<Standard> = [
     topic: "Nuisance",
     title: "Outdoor speakers",
     effect: :ban(:recorded_music),
-    hours: nightly(20, 9),
+    hours: [nightly(20, 9)],
     is_for_outdoors: true,
   },
   Standard {
@@ -93,14 +89,14 @@ pub const all: List<Standard> = [
     topic: "Nuisance",
     title: "Windows closed",
     wording: "Windows and outer doors shall be kept closed, except to let people in and out.",
-    hours: nightly(22, 3),
+    hours: [nightly(22, 3)],
   },
   Standard {
     code: "N4",
     topic: "Nuisance",
     title: "Bottles",
     wording: "No bottles shall be emptied into outside bins.",
-    hours: nightly(23, 7),
+    hours: [nightly(23, 7)],
   },
   Standard {
     code: "N5",
@@ -113,7 +109,7 @@ pub const all: List<Standard> = [
     topic: "Safety",
     title: "Late capacity",
     effect: :limit(60),
-    hours: weekends(0, 3),
+    hours: [weekends(0, 3)],
   },
   Standard {
     code: "S2",

@@ -1,6 +1,5 @@
 // The Borough of Tollmouth and its bylaws, all of which are invented.
-import ./hours { Period }
-import ./week { Day, clock }
+import ./hours { nightly }
 
 pub const name = "Borough of Tollmouth"
 
@@ -19,7 +18,3 @@ pub const door_staff_code = "D1"
 pub const dead_hours = nightly(3, 6)
 pub const quiet_hours = nightly(22, 9)
 pub const door_staff_hours = nightly(1, 6)
-
-fn nightly(from: Int, until: Int) -> Period {
-  Period { days: Day.all, from: clock(from), until: clock(until) }
-}

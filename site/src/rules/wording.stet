@@ -121,7 +121,7 @@ pub fn parse(
 
 spec fn agrees(license: License, piece: Piece, kept: Kept?) -> Bool {
   if kept is some(it)
-      and piece.is_reference()
+      and piece.is_looked_up()
       and spell(license, it.piece) == spell(license, piece) {
     piece == it.piece
   }
