@@ -169,3 +169,20 @@ test "picking a reference is part of the typing, and a switch between two visits
     expect tab.value("Wording") == wording and tab.is_checked("Only at set hours") == has_set_hours
   }
 }
+
+test "the browser's own Undo starts a new step when it reaches back into the previous field" {
+  set_time_limit(2m)
+  tab = open_tab("/")
+  open_part(tab, "Premises")
+  for field in ["Venue", "Address"] {
+    tab.click(field)
+    for key in ["end", "x"] { tab.press(key) }
+  }
+
+  for _ in 0..2 { tab.press("ctrl+z") }
+  expect venue(tab) == "The Eel & Lantern"
+  for shown in ["The Eel & Lanternx", "The Eel & Lanternx", "The Eel & Lantern"] {
+    tab.click("Undo")
+    expect venue(tab) == shown
+  }
+}
