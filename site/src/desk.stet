@@ -10,9 +10,9 @@ import ./rules/sample
 
 var history = History<Casefile>.new(max_steps: 200)
 
-// The field that the latest change was typed in. Until it's left, more typing there joins the same
-// step of Undo.
-var last_field: Text? = none
+// Whether the latest change was typed, in a field that hasn't been left since. Then more typing
+// joins the same step of Undo. The editor calls `end_step` when typing moves on.
+var is_step_open = false
 
 live store = storage.slot(
   "casefile",
@@ -36,35 +36,37 @@ pub live can_redo = @history.can_redo()
 tested claim @problems == find(@store.value.draft) and @is_draft == not @problems.is_empty()
 
 // Returns false if the change wasn't taken.
-pub fn change(make_change: fn(edit License), typed_in: Text? = none) -> ignorable Bool {
+pub fn change(make_change: fn(edit License), is_typed: Bool = false) -> ignorable Bool {
   var changed = copy @casefile
   make_change(edit changed.draft)
-  put(changed, typed_in: typed_in)
+  put(changed, is_typed: is_typed)
 }
 
 // Returns false if the change wasn't taken.
-pub fn put(changed: Casefile, typed_in: Text? = none) -> ignorable Bool {
+pub fn put(changed: Casefile, is_typed: Bool = false) -> ignorable Bool {
   if catch_up() { return false }
   if changed == @casefile { return true }
-  if typed_in is none or typed_in != @last_field { @history.record(@casefile) }
-  @last_field = typed_in
+  if not (is_typed and @is_step_open) { @history.record(@casefile) }
+  @is_step_open = is_typed
   @store.set(changed)
   true
 }
 
-pub fn end_step() { @last_field = none }
+pub fn end_step() { @is_step_open = false }
 
 pub fn undo() {
-  if catch_up() { return }
-  var restored = copy @casefile
-  if @history.undo(edit restored) { @store.set(restored) }
-  end_step()
+  travel((edit steps, edit restored) => steps.undo(edit restored))
 }
 
 pub fn redo() {
+  travel((edit steps, edit restored) => steps.redo(edit restored))
+}
+
+// `take_step` returns false if there's no step in its direction.
+fn travel(take_step: fn(edit History<Casefile>, edit Casefile) -> Bool) {
   if catch_up() { return }
   var restored = copy @casefile
-  if @history.redo(edit restored) { @store.set(restored) }
+  if take_step(edit @history, edit restored) { @store.set(restored) }
   end_step()
 }
 

@@ -22,8 +22,8 @@ pub view Areas() {
 view AreaCard(area: Area) {
   live label = names.label(desk.license, :area(area.id))
 
-  fn update(changed: Area, typed_in: Text? = none) {
-    desk.change(it => it.areas.update(changed), typed_in: typed_in)
+  fn update(changed: Area, is_typed: Bool = false) {
+    desk.change(it => it.areas.update(changed), is_typed: is_typed)
   }
 
   <div class="slip">
@@ -36,7 +36,7 @@ view AreaCard(area: Area) {
         placeholder="Name, such as Beer Garden"
         autocomplete="off"
         value={area.name}
-        on.input={update(Area { ..area, name: value }, typed_in: "name {area.id}")}
+        on.input={update(Area { ..area, name: value }, is_typed: true)}
       />
       <Delete clause={:area(area.id)}/>
     </div>
@@ -46,7 +46,7 @@ view AreaCard(area: Area) {
         <HeadcountField
           label="Capacity of area {@label}"
           people={area.capacity}
-          on.input={update(Area { ..area, capacity: value }, typed_in: "capacity {area.id}")}
+          on.input={update(Area { ..area, capacity: value }, is_typed: true)}
         />
         "people"
       </label>

@@ -24,8 +24,8 @@ table kind_of(effect: Effect) -> Kind {
 
 const overnight: List<Period> = [nightly(22, 6)]
 
-fn update(changed: Condition, typed_in: Text? = none) {
-  desk.change(it => it.conditions.update(changed), typed_in: typed_in)
+fn update(changed: Condition, is_typed: Bool = false) {
+  desk.change(it => it.conditions.update(changed), is_typed: is_typed)
 }
 
 pub view ConditionForm(condition: Condition) {
@@ -35,7 +35,7 @@ pub view ConditionForm(condition: Condition) {
       id="condition-title"
       autocomplete="off"
       value={condition.title}
-      on.input={update(Condition { ..condition, title: value }, typed_in: "title {condition.id}")}
+      on.input={update(Condition { ..condition, title: value }, is_typed: true)}
     />
   </label>
   <div class="pair">
@@ -68,10 +68,7 @@ pub view ConditionForm(condition: Condition) {
   <WordingField
     pieces={condition.wording}
     is_extra={condition.effect != :duty}
-    on.change={update(
-      Condition { ..condition, wording: value },
-      typed_in: "wording {condition.id}",
-    )}
+    on.change={update(Condition { ..condition, wording: value }, is_typed: true)}
   />
 }
 
@@ -104,10 +101,7 @@ view EffectDetail(condition: Condition) {
       <HeadcountField
         label="Most people"
         people={people}
-        on.input={update(
-          Condition { ..condition, effect: :limit(value) },
-          typed_in: "limit {condition.id}",
-        )}
+        on.input={update(Condition { ..condition, effect: :limit(value) }, is_typed: true)}
       />
     </label>
   }

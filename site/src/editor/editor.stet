@@ -1,4 +1,5 @@
 // The editor, with a tab for each part of the license.
+import browser
 import widgets/tabs
 import ../desk
 import ./activities { Activities }
@@ -9,12 +10,15 @@ import ./place { Section }
 import ./premises { Premises }
 
 pub view Editor() {
-  // A field that's removed is never told that it lost the focus, so entering one ends a step too.
+  // A step of Undo ends when typing moves on. A field that's removed is never told that it lost the
+  // focus, so entering one counts too. And the browser's own Undo can edit the previous field
+  // before it moves the focus there.
   <section
     class="editor"
     aria-label="Editor"
     on.focusin={desk.end_step()}
     on.focusout={desk.end_step()}
+    on.beforeinput={if not is_at_the_focus(event) { desk.end_step() }}
   >
     <tabs.Tabs
       id="parts"
@@ -41,4 +45,8 @@ pub view Editor() {
       }
     </tabs.Panel>
   </section>
+}
+
+fn is_at_the_focus(event: TextEvent) -> Bool {
+  browser.event_of(event.handle)?.target_element is some(field) and field.matches(":focus")
 }

@@ -24,8 +24,8 @@ pub view Occasions() {
 view OccasionCard(occasion: Occasion) {
   live label = names.occasion_label(desk.license, occasion.id)
 
-  fn update(changed: Occasion, typed_in: Text? = none) {
-    desk.change(it => it.occasions.update(changed), typed_in: typed_in)
+  fn update(changed: Occasion, is_typed: Bool = false) {
+    desk.change(it => it.occasions.update(changed), is_typed: is_typed)
   }
 
   <div class="slip">
@@ -38,7 +38,7 @@ view OccasionCard(occasion: Occasion) {
         placeholder="Name, such as New Year’s Eve"
         autocomplete="off"
         value={occasion.name}
-        on.input={update(Occasion { ..occasion, name: value }, typed_in: "occasion {occasion.id}")}
+        on.input={update(Occasion { ..occasion, name: value }, is_typed: true)}
       />
       <button
         class="ghost icon small"

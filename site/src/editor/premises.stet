@@ -27,35 +27,35 @@ view Particulars() {
     <Field
       label="Venue"
       text={@given.venue}
-      on.input={desk.change(it => it.particulars.venue = value, typed_in: "venue")}
+      on.input={desk.change(it => it.particulars.venue = value, is_typed: true)}
     />
     <Field
       label="Address"
       text={@given.address}
-      on.input={desk.change(it => it.particulars.address = value, typed_in: "address")}
+      on.input={desk.change(it => it.particulars.address = value, is_typed: true)}
     />
     <div class="pair">
       <Field
         label="License holder"
         text={@given.holder}
-        on.input={desk.change(it => it.particulars.holder = value, typed_in: "holder")}
+        on.input={desk.change(it => it.particulars.holder = value, is_typed: true)}
       />
       <Field
         label="Supervisor"
         text={@given.supervisor}
-        on.input={desk.change(it => it.particulars.supervisor = value, typed_in: "supervisor")}
+        on.input={desk.change(it => it.particulars.supervisor = value, is_typed: true)}
       />
       <Field
         label="License number"
         text={@given.number}
-        on.input={desk.change(it => it.particulars.number = value, typed_in: "number")}
+        on.input={desk.change(it => it.particulars.number = value, is_typed: true)}
       />
       <label>
         "Hearing date"
         <input
           type="date"
           value={@given.hearing}
-          on.change={desk.change(it => it.particulars.hearing = value, typed_in: "hearing")}
+          on.change={desk.change(it => it.particulars.hearing = value, is_typed: true)}
         />
       </label>
     </div>
