@@ -1,20 +1,21 @@
-// The certificate, as a ruled form on two sheets.
+// The certificate, as a ruled form on two sheets. Its date of issue goes when what it says has
+// changed, which rules/terms.stet decides from the particulars, the occasions and the rows. So take
+// all that's printed about a clause from its Row.
 import locale
 import ../desk
 import ../editor/place
 import ../inspection
 import ../rules/hours { Period }
-import ../rules/license { Clause, Piece }
 import ../rules/names
 import ../rules/phrases
-import ../rules/problems
-import ../rules/prose
-import ../rules/schedule { OccasionHours, Schedule }
+import ../rules/rows { OccasionRow, Printed, Row }
 import ../rules/town
 import ../rules/week
 import ./crest { Crest }
 
 pub view Certificate() {
+  live all = rows.of(desk.license)
+
   <article class="certificate light" aria-label="Certificate">
     <Sheet>
       <header>
@@ -26,16 +27,19 @@ pub view Certificate() {
         </div>
       </header>
       <Particulars/>
-      <Opening/>
-      <Areas/>
-      <Permissions/>
+      <Part title="Part 1 · Opening hours" entries={@all.filter(it => it.clause == :opening)}/>
+      <Part title="Part 2 · Licensed areas" entries={@all.filter(it => it.clause is :area(_))}/>
+      <Part
+        title="Part 3 · Permitted activities"
+        entries={@all.filter(it => it.clause is :permission(_))}
+      />
     </Sheet>
     <Sheet>
       <p class="running-head">
         <span>"Premises License No. " <b>{desk.license.particulars.number}</b></span>
         <b>{desk.license.particulars.venue}</b>
       </p>
-      <Conditions/>
+      <Part title="Part 4 · Conditions" entries={@all.filter(it => it.clause is :condition(_))}/>
       <footer>
         <p>
           "Hours that run past midnight belong to the day on which they began. "
@@ -82,111 +86,100 @@ view Particulars() {
   </dl>
 }
 
-view Opening() {
-  <h3>"Part 1 · Opening hours"</h3>
-  <Entry clause={:opening}>
-    <b>"Open to the public"</b>
-    <UsualHours schedule={desk.license.opening_schedule()}/>
-  </Entry>
-}
-
-view Areas() {
-  <h3>"Part 2 · Licensed areas"</h3>
-  if desk.license.areas.items.is_empty() { <p class="nil">"None"</p> }
-  for area in desk.license.areas.items {
-    <Entry clause={:area(area.id)}>
-      <b>{names.area(desk.license, area.id)}</b>
-      <div class="line">
-        <span>
-          if area.is_outdoors { "Outdoors " } else { "Indoors " }
-        </span>
-        <span>{area.capacity.with_noun("person", "people")}</span>
-      </div>
-    </Entry>
-  }
-}
-
-view Permissions() {
-  <h3>"Part 3 · Permitted activities"</h3>
-  if desk.license.permissions.items.is_empty() { <p class="nil">"None"</p> }
-  for permission in desk.license.permissions.items {
-    <Entry clause={:permission(permission.id)}>
-      <div>
-        <b>{permission.activity.label}</b>
-        <p class="places">
-          if permission.areas.is_empty() { "In no area" }
-          for i, id in permission.areas key i {
-            if i > 0 { ", " }
-            <Printed piece={:area(id)}/>
-          }
-        </p>
-      </div>
-      <UsualHours schedule={permission.schedule()}/>
-    </Entry>
-  }
-}
-
-view Conditions() {
-  <h3>"Part 4 · Conditions"</h3>
-  if desk.license.conditions.items.is_empty() { <p class="nil">"None"</p> }
-  for condition in desk.license.conditions.items {
-    <Entry clause={:condition(condition.id)}>
-      <p class="condition">
-        if prose.heading(condition) is some(heading) { <b>"{heading} "</b> }
-        for i, piece in prose.pieces(desk.license, condition) key i { <Printed piece={piece}/> }
-      </p>
-    </Entry>
-  }
+view Part(title: Str, entries: [Row]) {
+  <h3>{title}</h3>
+  if entries.is_empty() { <p class="nil">"None"</p> }
+  for row in entries { <Entry row={row}/> }
 }
 
 // One ruled row, which is lit while it's responsible for what the inspector finds.
-view Entry(clause: Clause, children: view()) {
-  live label = names.label(desk.license, clause)
-  live role = inspection.findings.role_of(clause)
+view Entry(row: Row) {
+  live role = inspection.findings.role_of(row.clause)
 
   <div
-    id="clause-{@label}"
+    id="clause-{row.label}"
     class={if @role is some(role) { "entry lit role-{role.name}" } else { "entry" }}
-    class.flagged={desk.problems.any(it => it.clause == clause)}
+    class.flagged={desk.problems.any(it => it.clause == row.clause)}
   >
     <button
       class="plain label"
-      aria-label="Go to {names.full(desk.license, clause)}"
-      on.click={place.go_to(clause)}
+      aria-label="Go to {names.full(desk.license, row.clause)}"
+      on.click={place.go_to(row.clause)}
     >
-      {@label}
+      {row.label}
     </button>
-    children()
-    for i, given in desk.license.schedule_of(clause).occasional key i {
-      <Occasional clause={clause} given={given}/>
+    match row.clause {
+      :opening => <Opening row={row}/>
+      :area(_) => <Area row={row}/>
+      :permission(_) => <Permission row={row}/>
+      :condition(_) => <Condition row={row}/>
+    }
+    for i, given in row.occasional key i {
+      <Occasional given={given} is_condition={row.clause is :condition(_)}/>
     }
   </div>
 }
 
-view Occasional(clause: Clause, given: OccasionHours) {
-  live name = names.occasion(desk.license, given.occasion)
+view Opening(row: Row) {
+  <b>{row.heading}</b>
+  <UsualHours row={row}/>
+}
 
+view Area(row: Row) {
+  <b>{row.heading}</b>
+  if row.room is some(room) {
+    <div class="line">
+      <span>
+        if room.is_outdoors { "Outdoors " } else { "Indoors " }
+      </span>
+      <span>{room.capacity.with_noun("person", "people")}</span>
+    </div>
+  }
+}
+
+view Permission(row: Row) {
+  <div>
+    <b>{row.heading}</b>
+    <p class="places">
+      if row.pieces.is_empty() { "In no area" }
+      for i, piece in row.pieces key i {
+        if i > 0 { ", " }
+        <Piece printed={piece}/>
+      }
+    </p>
+  </div>
+  <UsualHours row={row}/>
+}
+
+view Condition(row: Row) {
+  <p class="condition">
+    if not row.heading.is_empty() { <b>"{row.heading} "</b> }
+    for i, piece in row.pieces key i { <Piece printed={piece}/> }
+  </p>
+}
+
+view Occasional(given: OccasionRow, is_condition: Bool) {
   <div class="occasional">
     <p>
-      if desk.license.occasions.get(given.occasion) is some(occasion) {
-        <b>"{@name}, "</b>
-        "{phrases.dates(occasion.first, occasion.last)}. "
-        <i>{prose.precedence(desk.license, clause, occasion)}</i>
+      if given.dates is some(dates) and given.precedence is some(precedence) {
+        <b>"{given.name}, "</b>
+        "{dates}. "
+        <i>{precedence}</i>
       } else {
-        <span class="broken">"[deleted: {@name}]"</span>
+        <span class="broken">"[deleted: {given.name}]"</span>
       }
     </p>
     <Hours
       periods={given.lines}
-      if_none={if clause is :condition(_) { "No hours: it doesn’t apply" } else { "No hours" }}
+      if_none={if is_condition { "No hours: it doesn’t apply" } else { "No hours" }}
     />
   </div>
 }
 
-view UsualHours(schedule: Schedule) {
+view UsualHours(row: Row) {
   <Hours
-    periods={schedule.usual}
-    if_none={if schedule.occasional.is_empty() { "No hours" } else { "No usual hours" }}
+    periods={row.usual}
+    if_none={if row.occasional.is_empty() { "No hours" } else { "No usual hours" }}
   />
 }
 
@@ -207,8 +200,6 @@ view Hours(periods: [Period], if_none: Str) {
   </div>
 }
 
-view Printed(piece: Piece) {
-  <span class.broken={problems.is_broken(desk.license, piece)}>
-    {prose.print(desk.license, piece)}
-  </span>
+view Piece(printed: Printed) {
+  <span class.broken={printed.is_broken}>{printed.text}</span>
 }

@@ -132,6 +132,14 @@ pub fn Permission.grants(self, activity: Activity, area: Id, now: Instant) -> Bo
   @activity == activity and @areas.has(area) and @schedule().covers(now)
 }
 
+// They're in the order that the certificate has them.
+pub fn License.clauses(self) -> List<Clause> {
+  [Clause.opening]
+    + @areas.items.map(it => Clause.area(it.id))
+    + @permissions.items.map(it => Clause.permission(it.id))
+    + @conditions.items.map(it => Clause.condition(it.id))
+}
+
 pub fn License.total_capacity(self) -> Int { @areas.items.sum(area => area.capacity) }
 
 pub fn License.is_left_behind(self, reference: Piece) -> Bool {

@@ -1,6 +1,7 @@
 // The clauses in words. The sentence that gives a condition's place and hours is built
 // from the same fields that the reading uses, so the two can't drift apart.
 import unicode
+import ./hours { Period }
 import ./license { Clause, Condition, License, Permission, Piece }
 import ./names
 import ./occasions { Occasion }
@@ -147,13 +148,17 @@ pub fn precedence(license: License, clause: Clause, occasion: Occasion) -> Text 
 // A sentence for each occasion that gives a clause hours, to follow those about the usual ones.
 pub fn on_occasions(license: License, clause: Clause) -> Text {
   sentences = license.schedule_of(clause).occasional.map(given => {
-    name = names.occasion(license, given.occasion)
-    when = phrases.when(given.lines)
-    found = license.occasions.get(given.occasion) else return " [deleted: {name}]: {when}."
-    " {name}, {phrases.dates(found.first, found.last)}: {when}."
+    dates = license.occasions.get(given.occasion).map(it => phrases.dates(it.first, it.last))
+    on_occasion(names.occasion(license, given.occasion), dates, given.lines)
   })
 
   sentences.join("")
+}
+
+// An occasion that has been deleted has no dates.
+pub fn on_occasion(name: Str, dates: Text?, lines: [Period]) -> Text {
+  whose = if dates is some(known) { "{name}, {known}" } else { "[deleted: {name}]" }
+  " {whose}: {phrases.when(lines)}."
 }
 
 // A reader who looks down the margin for a printed number finds the condition that was meant, and

@@ -1,14 +1,14 @@
 // A license's terms are what its certificate says, and its occasions. How they came to be written,
 // with which ids, spare lines, spaces or deleted clauses, is no part of them.
-import ./license { Clause, Condition, License, Particulars }
-import ./names
+import ./license { License, Particulars }
 import ./phrases
 import ./prose
+import ./rows { OccasionRow, Room, Row }
 
 pub fn are_same(one: License, other: License) -> Bool {
   particulars(one) == particulars(other)
     and occasions(one) == occasions(other)
-    and entries(one) == entries(other)
+    and rows.of(one).map(entry) == rows.of(other).map(entry)
 }
 
 fn particulars(license: License) -> Particulars {
@@ -27,35 +27,38 @@ fn occasions(license: License) -> List<(Text, Text)> {
   license.occasions.items.map(it => (as_shown(it.name), phrases.dates(it.first, it.last))).sorted()
 }
 
-// The parts of each ruled row.
-fn entries(license: License) -> List<List<Text>> {
-  opening = entry(license, :opening, [prose.usually(license.opening_schedule())])
-  areas = license.areas.items.map(it => {
-    entry(license, :area(it.id), [names.area(license, it.id), "{it.is_outdoors}", "{it.capacity}"])
-  })
-
-  permissions = license.permissions.items.map(it => {
-    places = it.areas.map(id => prose.print(license, :area(id))).join(", ")
-    entry(license, :permission(it.id), [
-      "{it.activity.label}",
-      places,
-      prose.usually(it.schedule()),
-    ])
-  })
-
-  conditions = license.conditions.items.map(it => {
-    wording = prose.pieces(license, it).map(piece => prose.print(license, piece)).join("")
-    entry(license, :condition(it.id), [prose.heading(it) else "", wording])
-  })
-
-  [opening] + areas + permissions + conditions
+// A row as it reads. Its hours are put into words, which leaves out any line that has no days.
+data Entry {
+  label: Text,
+  heading: Text,
+  room: Room?,
+  text: Text,
+  usual: Text,
+  on_occasions: Text,
+  precedences: List<Text>,
 }
 
-fn entry(license: License, clause: Clause, parts: List<Text>) -> List<Text> {
-  precedences = license.occasions_of(clause).map(it => prose.precedence(license, clause, it))
-  ([names.label(license, clause), prose.on_occasions(license, clause)] + parts + precedences).map(
-    it => as_shown(it)
-  )
+fn entry(row: Row) -> Entry {
+  // Every field is named, so that one which is added to a row can't be overlooked here.
+  Row { clause, label, heading, room, pieces, usual, occasional } = row
+
+  // Unlike `prose.text`, this isn't trimmed, since a line break at a wording's start is printed.
+  text = pieces.map(it => it.text).join(if clause is :permission(_) { ", " } else { "" })
+  sentences = occasional.map(it => {
+    OccasionRow { occasion: _, name, dates, precedence: _, lines } = it
+    prose.on_occasion(name, dates, lines)
+  })
+
+  precedences = occasional.sorted_by(it => it.occasion).filter_map(it => it.precedence)
+  Entry {
+    label,
+    heading: as_shown(heading),
+    room,
+    text: as_shown(text),
+    usual: phrases.when(usual),
+    on_occasions: as_shown(sentences.join("")),
+    precedences: precedences.map(it => as_shown(it)),
+  }
 }
 
 // The certificate keeps line breaks, but shows a run of spaces as one, and none at a line's ends.

@@ -1,5 +1,5 @@
 import ./fixtures { bar, daily, give, occasion, permit, tavern, terrace }
-import ./license { Area }
+import ./license { Area, Condition }
 import ./occasions { Occasion }
 
 fn worded(title: Str, wording: Str) -> License {
