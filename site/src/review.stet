@@ -6,7 +6,7 @@ import widgets/dialog
 import widgets/toasts
 import ./desk
 import ./rules/casefile
-import ./rules/license { Clause, License }
+import ./rules/license { License }
 import ./rules/names
 import ./rules/phrases
 import ./rules/prose
@@ -62,24 +62,16 @@ pub view Review(on.close) {
   </dialog.Dialog>
 }
 
+// These are sentences, so they may hide a small change that takes the date off the certificate.
 fn paragraphs(license: License) -> List<Paragraph> {
   given = license.particulars
   heard = if given.hearing is some(date) { " Heard on {locale.date(date)}." } else { "" }
   about = "No. {given.number}: {given.venue}, {phrases.stopped(given.address)} Held by {given.holder}, and supervised by {phrases.stopped(given.supervisor)}{heard}"
 
   var written: List<Paragraph> = [Paragraph { spans: [Span { text: about }] }]
-  written.push(paragraph(license, :opening, "Open {prose.usually(license.opening_schedule())}."))
-  for area in license.areas.items {
-    kind = if area.is_outdoors { "Outdoors" } else { "Indoors" }
-    written.push(paragraph(license, :area(area.id), "{kind}, for {area.capacity}."))
-  }
-
-  for it in license.permissions.items {
-    written.push(paragraph(license, :permission(it.id), prose.summary(license, it)))
-  }
-
-  for it in license.conditions.items {
-    written.push(paragraph(license, :condition(it.id), prose.text(license, it)))
+  for clause in license.clauses() {
+    spans = [heading(names.title(license, clause)), Span { text: prose.summary(license, clause) }]
+    written.push(Paragraph { label: names.label(license, clause), spans })
   }
 
   for it in license.occasions_in_order() {
@@ -89,14 +81,6 @@ fn paragraphs(license: License) -> List<Paragraph> {
   }
 
   written
-}
-
-fn paragraph(license: License, clause: Clause, text: Str) -> Paragraph {
-  title = heading(names.title(license, clause))
-  Paragraph {
-    label: names.label(license, clause),
-    spans: [title, Span { text: text + prose.on_occasions(license, clause) }],
-  }
 }
 
 fn heading(title: Str) -> Span { Span { text: "{phrases.stopped(title)} ", marks: [:bold] } }

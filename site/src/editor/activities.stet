@@ -14,7 +14,7 @@ import ./place
 pub view Activities() {
   <p class="aside">"Only what’s listed here is allowed. Conditions can narrow it further."</p>
   for permission in desk.license.permissions.items {
-    <Card clause={:permission(permission.id)} summary={prose.summary(desk.license, permission)}>
+    <Card clause={:permission(permission.id)}>
       <AreasField permission={permission}/>
       <HoursField clause={:permission(permission.id)}/>
     </Card>

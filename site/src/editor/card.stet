@@ -8,7 +8,7 @@ import ./flags { Flags }
 import ./place
 
 // A card shows its summary until it's opened. Its problems show either way.
-pub view Card(clause: Clause, summary: Str, children: view()) {
+pub view Card(clause: Clause, children: view()) {
   live is_open = place.open == clause
 
   <div id="edit-{names.label(desk.license, clause)}" class="slip" tabindex="-1">
@@ -23,7 +23,7 @@ pub view Card(clause: Clause, summary: Str, children: view()) {
         <b>{names.title(desk.license, clause)}</b>
         <Icon name={if @is_open { icons.chevron_up } else { icons.chevron_down }}/>
         if not @is_open {
-          <span class="aside">"{summary}{prose.on_occasions(desk.license, clause)}"</span>
+          <span class="aside">{prose.summary(desk.license, clause)}</span>
         }
       </button>
       <Delete clause={clause}/>

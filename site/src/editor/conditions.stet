@@ -4,7 +4,6 @@ import extra/sortable { Sortable }
 import ../desk
 import ../rules/license { Condition }
 import ../rules/names
-import ../rules/prose
 import ../rules/roll { Id }
 import ./borrow_dialog { BorrowButton }
 import ./card { Card }
@@ -42,7 +41,7 @@ pub view Conditions() {
       on.move={desk.change(it => it.conditions.move(value.id, value.to.index))}
     >
       view row(condition) {
-        <Card clause={:condition(condition.id)} summary={prose.text(desk.license, condition)}>
+        <Card clause={:condition(condition.id)}>
           <ConditionForm condition={condition}/>
         </Card>
       }

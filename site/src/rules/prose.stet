@@ -2,7 +2,7 @@
 // from the same fields that the reading uses, so the two can't drift apart.
 import unicode
 import ./hours { Period }
-import ./license { Clause, Condition, License, Permission, Piece }
+import ./license { Area, Clause, Condition, License, Permission, Piece }
 import ./names
 import ./occasions { Occasion }
 import ./phrases
@@ -120,13 +120,30 @@ pub fn text(license: License, condition: Condition) -> Text {
   pieces(license, condition).map(piece => print(license, piece)).join("").trim()
 }
 
-pub fn summary(license: License, permission: Permission) -> Text {
+// A clause in sentences, for the review and for its folded card. The certificate lays the same terms
+// out as a form, in rows.stet.
+pub fn summary(license: License, clause: Clause) -> Text {
+  usual = match clause {
+    :opening => "Open {usually(license.opening_schedule())}."
+    :area(id) => describe_area(license.areas.get(id) else return "")
+    :permission(id) => describe_permission(license, license.permissions.get(id) else return "")
+    :condition(id) => text(license, license.conditions.get(id) else return "")
+  }
+
+  usual + on_occasions(license, clause)
+}
+
+fn describe_area(area: Area) -> Text {
+  "{if area.is_outdoors { "Outdoors" } else { "Indoors" }}, for {area.capacity}."
+}
+
+fn describe_permission(license: License, permission: Permission) -> Text {
   places = phrases.listed(permission.areas.map(id => print(license, :area(id))))
   "{if places.is_empty() { "In no area" } else { places }}, {usually(permission.schedule())}."
 }
 
 // A clause's usual hours, to go in a sentence.
-pub fn usually(schedule: Schedule) -> Text {
+fn usually(schedule: Schedule) -> Text {
   has_days = schedule.usual.any(it => not it.days.is_empty())
   if has_days or schedule.occasional.is_empty() {
     phrases.when(schedule.usual)
