@@ -1,4 +1,5 @@
 import test_tabs { css, open_tab }
+import ./steps
 
 with test_tabs
 
@@ -22,6 +23,27 @@ test "the certificate prints the sample, with its two faults marked and both she
   ]
   expect tab.texts(css(".entry.flagged .label")) == ["P2", "9"]
   expect tab.count(css(".stamp")) == 2
+}
+
+test "the README's example runs as shown" {
+  set_time_limit(2m)
+  tab = open_tab("/")
+  expect tab.is_visible("2 problems") and steps.is_stamped(tab)
+  for target in ["Trim the hours", "Go to condition 9"] { tab.click(target) }
+  expect steps.printed_hours(tab, "P2")[1] == "Sat 19:00–02:00"
+  tab.type("Where", "Terrace")
+  expect steps.is_sound(tab)
+
+  expect steps.dial(tab) == ["00:30 Saturday night", "Early Sunday · Open, up to 180"]
+  expect steps.findings(tab) == [
+    "Main Bar up to 120", "Sale of alcohol · Live music",
+    "Cellar up to 60", "Sale of alcohol · Live music · Dancing",
+    "Terrace shut", "Closed to the public",
+  ]
+  expect tab.texts(css(".entry.role-restricts .label")) == ["5", "8"]
+
+  steps.issue(tab)
+  expect tab.texts(css(".dated")) == ["Mar 1, 2027"]
 }
 
 test "a click on a clause of the certificate opens it in the editor" {
