@@ -120,8 +120,8 @@ pub fn text(license: License, condition: Condition) -> Text {
   pieces(license, condition).map(piece => print(license, piece)).join("").trim()
 }
 
-// A clause in sentences, for the review and for its folded card. The certificate lays the same terms
-// out as a form, in rows.stet.
+// A clause in sentences, for the review and for its folded card. The certificate lays the same
+// terms out as a form, in rows.stet.
 pub fn summary(license: License, clause: Clause) -> Text {
   usual = match clause {
     :opening => "Open {usually(license.opening_schedule())}."
